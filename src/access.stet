@@ -1,0 +1,31 @@
+// Who is calling, and which rows they may reach. A statement can only name a table through one of
+// these functions.
+import keys
+import sql
+import server/auth
+import server/http { Staff }
+import server/row_ids
+import server/tables
+
+// The clerk is the only caller who signs in. Everyone else is the public.
+pub type Clerk = Staff<Text>
+
+pub const clerk_role = 1
+
+pub fn sign_in(request: http.SignInRequest, clerk_token: keys.Key) -> auth.SignIn<Text> {
+  proof = auth.verify_key("CLERK_TOKEN", request.bearer(), clerk_token) catch e {
+    return auth.key_unavailable(e)
+  }
+
+  auth.by_proof(proof, clerk_role)
+}
+
+pub type Plots {}
+Plots is tables.Unowned { name = "plot" }
+
+pub Plots is row_ids.Table {
+  Key = Int
+  fn column() -> row_ids.Column { Plots.whole().ids_in("id") }
+}
+
+pub fn plots(clerk: Clerk) -> sql.Writable<Plots, sql.Everyone> { Plots.whole().for_staff(clerk) }

@@ -1,0 +1,46 @@
+// A town clerk's record of cemetery plots and their deeds, as an HTTP service on Postgres.
+// NOTES.md lists the rules that must always hold.
+import cores
+import keys
+import settings
+import server/config
+import server/db { Db }
+import server/http
+import ./access
+import ./database
+import ./plots
+
+fn add_routes(edit router: http.Router<Text>) {
+  plots.add_routes(edit router)
+  router.health("/healthz", () => true)
+}
+
+fn main() {
+  host = settings.host("HOST") else "127.0.0.1"
+  port = settings.port("PORT") else 8080
+  clerk_token = Keys.get("CLERK_TOKEN") else fail config.invalid("CLERK_TOKEN", "it isn't set")
+  if not keys.has_min_size(clerk_token, 16) {
+    fail config.invalid("CLERK_TOKEN", "it's under 16 bytes, so it could be guessed")
+  }
+
+  http_config = http.Config { max_body: 65_536, staff_role: access.clerk_role }
+
+  // Check the settings first, since a migration can't be undone.
+  http_config.validate(host)
+
+  var opened = db.open_from_settings(db.all_serializable())
+  opened.migrate<database.Migrations>()
+
+  cores.each(config.core_count(port), _ => {
+    with Db = opened {
+      http.serve(
+        host,
+        port,
+        http_config,
+        request => access.sign_in(request, clerk_token),
+        http.json_errors,
+        add_routes,
+      )
+    }
+  })
+}

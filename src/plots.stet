@@ -1,0 +1,26 @@
+// The clerk adds each plot before entering its deeds.
+import error
+import json { Json }
+import sql { Row }
+import server/db { Tx }
+import server/http { Created }
+import server/row_ids { Id }
+import server/verbs { Verbs }
+import ./access { Clerk, Plots }
+import ./names { Name }
+
+pub fn add_routes(edit router: http.Router<Text>) { router.change("POST /plots", add_plot) }
+
+type Position = Int where it >= 0
+
+data NewPlot is Json { section: Name, row: Position, number: Position }
+data AddedPlot is Json, Row { id: Id<Plots>, section: Text, row: Int, number: Int }
+
+fn add_plot(clerk: Clerk, edit tx: Tx, new: NewPlot) -> Created<AddedPlot> {
+  added = tx.execute_one<AddedPlot>("""
+    insert into {access.plots(clerk)} (section, section_key, row, number)
+    values ({new.section}, {names.key(new.section)}, {new.row}, {new.number})
+    on conflict (section_key, row, number) do nothing returning *
+    """)
+  Created(added else fail error.conflict("that plot is already on record", code: "plot_exists"))
+}
