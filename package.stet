@@ -7,4 +7,7 @@ limits src/main.stet
 
   // One file says which rows a statement can reach. Plain SQL could reach any.
   only src/access may use server/tables
+
+  // A plot has no owner, so locking one with its deeds takes this opt-out.
+  only src/records may use db.unchecked
   nobody may use other opt-outs

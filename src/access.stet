@@ -29,3 +29,9 @@ pub Plots is row_ids.Table {
 }
 
 pub fn plots(clerk: Clerk) -> sql.Writable<Plots, sql.Everyone> { Plots.whole().for_staff(clerk) }
+
+pub type Deeds {}
+Deeds is tables.Unowned { name = "deed" }
+
+// Deeds have the prices and the addresses. They're only written by `records.change_book`.
+pub fn deeds(clerk: Clerk) -> sql.Rows<Deeds> { Deeds.whole().for_staff(clerk).read_only() }

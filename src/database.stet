@@ -1,5 +1,6 @@
 // The tables.
 import server/db
+import server/db_group
 import server/idempotency_sql
 
 pub type Migrations {}
@@ -20,6 +21,26 @@ pub Migrations is db.Schema {
           row bigint not null,
           number bigint not null,
           constraint one_plot_in_each_place unique (section_key, row, number))
+        """,
+    ),
+    db_group.create_table,
+    db.step(
+      "create_deed",
+      """
+        create table deed (
+          plot_id bigint not null references plot,
+          number bigint not null,
+          grantor text not null,
+          grantee text not null,
+          date date not null,
+          price numeric(14, 2) not null check (price >= 0),
+          address text,
+          primary key (plot_id, number));
+        alter table plot
+          add holder text,
+          add holder_key text collate "C",
+          add holder_deed bigint,
+          add foreign key (id, holder_deed) references deed deferrable initially deferred
         """,
     ),
   ]

@@ -8,10 +8,12 @@ import server/db { Db }
 import server/http
 import ./access
 import ./database
+import ./deeds
 import ./plots
 
 fn add_routes(edit router: http.Router<Text>) {
   plots.add_routes(edit router)
+  deeds.add_routes(edit router)
   router.health("/healthz", () => true)
 }
 

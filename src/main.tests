@@ -3,7 +3,7 @@
 import json
 import keys { FakeKeys }
 import server/db { Schema }
-import server/scenarios { Reply, TestClient, anonymous, as_user }
+import server/scenarios { Reply, TestClient, anonymous, as_user, wait }
 import server/test_db
 
 with scenarios
@@ -46,5 +46,63 @@ test "a plot is on record once, however its section is spelled" {
 test "only the clerk adds a plot" {
   with_server(() => {
     for client in [anonymous(), impostor()] { expect post_plot(client, "A", 1, 1).status() == 401 }
+  })
+}
+
+// ## Deeds
+
+fn add_plot(section: Str = "A", row: Int = 1, number: Int = 1) -> Int {
+  post_plot(clerk(), section, row, number).int_at("id")
+}
+
+fn deed_json(grantor: Str, grantee: Str, date: Str) -> Text {
+  json.object()
+    .put("grantor", grantor)
+    .put("grantee", grantee)
+    .put("date", date)
+    .put("price", 25)
+    .finish()
+}
+
+fn enter(plot: Int, grantor: Str, grantee: Str, date: Str) -> Reply {
+  clerk().post("/plots/{plot}/deeds", deed_json(grantor, grantee, date))
+}
+
+fn chain(plot: Int) -> Text { clerk().get("/plots/{plot}/chain").body }
+
+test "a gap in a chain is reported until its deed is found" {
+  with_server(() => {
+    (plot, neighbor) = (add_plot(), add_plot(number: 2))
+    expect enter(plot, "Town", "Ann Lee", "1890-05-01").body
+      == `{"plot_id":1,"deed":1,"chain":{"status":"whole","holder":"Ann Lee","deed":1}}`
+    expect enter(plot, "Bo Lee", "Cy Ray", "1950-05-01").status() == 201
+    expect chain(plot)
+      == `{"status":"broken","deed":2,"grantor":"Bo Lee","expected_grantor":"Ann Lee"}`
+
+    expect enter(plot, "ANN  LEE", "Bo Lee", "1921-05-01").int_at("deed") == 3
+    expect chain(plot) == `{"status":"whole","holder":"Cy Ray","deed":2}`
+    expect chain(neighbor) == `{"status":"whole","holder":"Town"}`
+  })
+}
+
+test "a deed needs a plot, names, a date that has come and a price in cents" {
+  with_server(() => {
+    plot = add_plot()
+    expect enter(plot + 1, "Town", "Ann", "1890-05-01").status() == 404
+    expect clerk().get("/plots/{plot + 1}/chain").status() == 404
+    expect enter(plot, "Town", " ", "1890-05-01").text_at("field") == "grantee"
+    for date in ["1890-02-30", "0000-01-01", "May 1890"] {
+      expect enter(plot, "Town", "Ann", date).text_at("field") == "date"
+    }
+
+    for price in ["-0.01", "1.005", "1000000000000", "null"] {
+      body = deed_json("Town", "Ann", "1890-05-01").replace("25", price)
+      expect clerk().post("/plots/{plot}/deeds", body).text_at("field") == "price"
+    }
+
+    // March 2 first begins at 10:00 UTC on March 1.
+    expect enter(plot, "Town", "Ann", "2027-03-02").text_at("code") == "future_date"
+    wait(1h)
+    expect enter(plot, "Town", "Ann", "2027-03-02").int_at("deed") == 1
   })
 }

@@ -1,4 +1,4 @@
-// The clerk adds each plot before entering its deeds.
+// The clerk adds each plot before entering its deeds. Until then the town holds it.
 import error
 import json { Json }
 import sql { Row }
@@ -7,6 +7,7 @@ import server/http { Created }
 import server/row_ids { Id }
 import server/verbs { Verbs }
 import ./access { Clerk, Plots }
+import ./chains
 import ./names { Name }
 
 pub fn add_routes(edit router: http.Router<Text>) { router.change("POST /plots", add_plot) }
@@ -18,8 +19,9 @@ data AddedPlot is Json, Row { id: Id<Plots>, section: Text, row: Int, number: In
 
 fn add_plot(clerk: Clerk, edit tx: Tx, new: NewPlot) -> Created<AddedPlot> {
   added = tx.execute_one<AddedPlot>("""
-    insert into {access.plots(clerk)} (section, section_key, row, number)
-    values ({new.section}, {names.key(new.section)}, {new.row}, {new.number})
+    insert into {access.plots(clerk)} (section, section_key, row, number, holder, holder_key)
+    values ({new.section}, {names.key(new.section)}, {new.row}, {new.number},
+      {chains.town}, {names.key(chains.town)})
     on conflict (section_key, row, number) do nothing returning *
     """)
   Created(added else fail error.conflict("that plot is already on record", code: "plot_exists"))

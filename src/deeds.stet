@@ -1,0 +1,55 @@
+// The clerk's routes for a plot's deeds and its chain of title.
+import error
+import json { Json }
+import time { Date }
+import server/db { Tx }
+import server/http { Created }
+import server/row_ids { Id }
+import server/verbs { Verbs }
+import ./access { Clerk, Plots }
+import ./books { Book, Refusal }
+import ./chains { Deed, Verdict }
+import ./records
+
+pub fn add_routes(edit router: http.Router<Text>) {
+  router.change("POST /plots/:id/deeds", enter_deed)
+  router.query("GET /plots/:id/chain", verify_chain)
+}
+
+// The reply to a change: the number of the deed, and the verdict on the chain afterward.
+data Receipt is Json { plot_id: Id<Plots>, deed: Int, chain: Verdict }
+
+// The verdict's names are from deeds, which are never deleted, so a repeat may always show them.
+Receipt is row_ids.Searchable { skip chain }
+
+fn enter_deed(clerk: Clerk, edit tx: Tx, id: Id<Plots>, deed: Deed) -> Created<Receipt> {
+  today = latest_date_on_earth()
+  Created(save(clerk, edit tx, id, book => book.enter(deed, today)))
+}
+
+fn verify_chain(clerk: Clerk, edit tx: Tx, id: Id<Plots>) -> Verdict {
+  records.read_book(clerk, edit tx, id.value).verify()
+}
+
+// The server doesn't know the town's time zone, and mustn't refuse a deed that was signed today.
+fn latest_date_on_earth() -> Date { time.date(Clock.now() + 14h) }
+
+fn save(
+  clerk: Clerk,
+  edit tx: Tx,
+  plot_id: Id<Plots>,
+  change: pure fn(edit Book) -> Int fails Refusal,
+) -> Receipt {
+  (deed, book) = records.change_book(clerk, edit tx, plot_id.value, change) catch Refusal(refusal) {
+    fail error_for(refusal)
+  }
+
+  Receipt { plot_id, deed, chain: book.verify() }
+}
+
+fn error_for(refusal: Refusal) -> error.Error {
+  match refusal {
+    :future_date => error.bad_request("the deed's date is in the future", code: "future_date")
+    :book_is_full => error.conflict("the plot has as many deeds as it may", code: "too_many_deeds")
+  }
+}
