@@ -35,3 +35,37 @@ test "a full book takes no more deeds" {
   expect book.enter(again, today()) == max_deeds
   expect book.enter(again, today()) fails :book_is_full
 }
+
+fn sold_to_ann() -> Book { Book([deed("Town", "Ann Lee", "1900-01-01")]) }
+
+test "the holder can transfer a plot, however their name is typed, and only once" {
+  var book = sold_to_ann()
+  seller = each("Ann Lee", " ann   LEE ")
+  expect book.transfer(deed(seller, "Bo", each("1900-01-01", "2027-03-01")), today()) == 2
+  expect book.transfer(deed(seller, "Cy", "2027-03-01"), today()) fails :not_holder
+}
+
+test "nobody else can" {
+  var book = sold_to_ann()
+  sale = deed(each("Bo", "Town", "AnnLee", "Ann"), "Bo", "2000-01-01")
+  expect book.transfer(sale, today()) fails :not_holder
+}
+
+test "only the town can make a plot's first sale" {
+  var book = Book {}
+  expect book.transfer(deed("Ann", "Bo", "2000-01-01"), today()) fails :not_holder
+  expect book.transfer(deed("town", "Bo", "2000-01-01"), today()) == 1
+}
+
+test "a transfer is dated from the last deed to today" {
+  var book = sold_to_ann()
+  expect book.transfer(deed("Ann Lee", "Bo", "1899-12-31"), today()) fails :before_last_deed
+  expect book.transfer(deed("Ann Lee", "Bo", "2027-03-02"), today()) fails :future_date
+}
+
+test "nobody on either side of a broken link can transfer the plot" {
+  var book = sold_to_ann()
+  _ = book.enter(deed("Bo", "Cy", "1950-01-01"), today())
+  sale = deed(each("Town", "Ann Lee", "Bo", "Cy"), "Di", "2000-01-01")
+  expect book.transfer(sale, today()) fails :broken_chain
+}

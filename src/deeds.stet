@@ -13,6 +13,7 @@ import ./records
 
 pub fn add_routes(edit router: http.Router<Text>) {
   router.change("POST /plots/:id/deeds", enter_deed)
+  router.change("POST /plots/:id/transfers", transfer)
   router.query("GET /plots/:id/chain", verify_chain)
 }
 
@@ -25,6 +26,11 @@ Receipt is row_ids.Searchable { skip chain }
 fn enter_deed(clerk: Clerk, edit tx: Tx, id: Id<Plots>, deed: Deed) -> Created<Receipt> {
   today = latest_date_on_earth()
   Created(save(clerk, edit tx, id, book => book.enter(deed, today)))
+}
+
+fn transfer(clerk: Clerk, edit tx: Tx, id: Id<Plots>, deed: Deed) -> Created<Receipt> {
+  today = latest_date_on_earth()
+  Created(save(clerk, edit tx, id, book => book.transfer(deed, today)))
 }
 
 fn verify_chain(clerk: Clerk, edit tx: Tx, id: Id<Plots>) -> Verdict {
@@ -51,5 +57,8 @@ fn error_for(refusal: Refusal) -> error.Error {
   match refusal {
     :future_date => error.bad_request("the deed's date is in the future", code: "future_date")
     :book_is_full => error.conflict("the plot has as many deeds as it may", code: "too_many_deeds")
+    :broken_chain => error.conflict("the plot's chain of title is broken", code: "broken_chain")
+    :not_holder => error.conflict("the grantor isn't the plot's current holder", code: "not_holder")
+    :before_last_deed => error.conflict("the plot has a later deed", code: "before_last_deed")
   }
 }

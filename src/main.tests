@@ -2,8 +2,9 @@
 // clock starts on 2027-03-01, just after 09:00 UTC.
 import json
 import keys { FakeKeys }
+import tasks
 import server/db { Schema }
-import server/scenarios { Reply, TestClient, anonymous, as_user, wait }
+import server/scenarios { Reply, TestClient, anonymous, as_user, kill, start, wait }
 import server/test_db
 
 with scenarios
@@ -104,5 +105,80 @@ test "a deed needs a plot, names, a date that has come and a price in cents" {
     expect enter(plot, "Town", "Ann", "2027-03-02").text_at("code") == "future_date"
     wait(1h)
     expect enter(plot, "Town", "Ann", "2027-03-02").int_at("deed") == 1
+  })
+}
+
+// ## Transfers
+
+fn transfer(plot: Int, grantor: Str, grantee: Str, date: Str = "2027-03-01") -> Reply {
+  clerk().post("/plots/{plot}/transfers", deed_json(grantor, grantee, date))
+}
+
+fn plot_held_by(holder: Str, section: Str = "A", row: Int = 1, number: Int = 1) -> Int {
+  plot = add_plot(section, row, number)
+  expect enter(plot, "Town", holder, "1900-01-01").status() == 201
+  plot
+}
+
+fn whole(holder: Str, deed: Int) -> Text {
+  json.object().put("status", "whole").put("holder", holder).put("deed", deed).finish()
+}
+
+fn expect_conflict(reply: Reply, code: Str) {
+  expect reply.status() == 409 and reply.text_at("code") == code
+}
+
+test "a transfer is accepted only from the current holder" {
+  with_server(() => {
+    plot = plot_held_by("Ann Lee")
+    expect_conflict(transfer(plot, "Bo", "Cy"), "not_holder")
+    expect_conflict(transfer(plot, "Ann Lee", "Bo", "1899-01-01"), "before_last_deed")
+    expect transfer(plot + 1, "Town", "Bo").status() == 404
+
+    expect transfer(plot, " ann  LEE", "Bo").status() == 201
+    expect_conflict(transfer(plot, "Ann Lee", "Cy"), "not_holder")
+    expect chain(plot) == whole("Bo", 2)
+
+    _ = enter(plot, "Di", "Ed", "2027-03-01")
+    expect_conflict(transfer(plot, "Ed", "Flo"), "broken_chain")
+  })
+}
+
+test "of several sales of one plot at the same moment, one is accepted" {
+  with_server(() => {
+    plot = plot_held_by("Ann")
+    replies = tasks.map_index(4, i => transfer(plot, "Ann", "Buyer {i}"))
+    winner = replies.find_where(reply => reply.status() == 201) else panic("no sale was accepted")
+    for i, reply in replies {
+      if i != winner { expect_conflict(reply, "not_holder") }
+    }
+
+    expect chain(plot) == whole("Buyer {winner}", 2)
+  })
+}
+
+test "old deeds that are entered at the same moment are all kept" {
+  with_server(() => {
+    plot = plot_held_by("Heir 0")
+    numbers = tasks.map_index(4, i => {
+      enter(plot, "Heir {i}", "Heir {i + 1}", "195{i}-01-01").int_at("deed")
+    })
+
+    expect numbers.sorted() == [2, 3, 4, 5]
+    expect chain(plot) == whole("Heir 4", numbers[3])
+  })
+}
+
+test "a transfer that's sent again after a lost reply is entered once, and outlasts a kill" {
+  with_server(() => {
+    path = "/plots/{plot_held_by("Ann")}/transfers"
+    (client, sale) =
+      (clerk().with_header("idempotency-key", "k"), deed_json("Ann", "Bo", "2027-03-01"))
+    _ = simulate(only: [:lost_reply], () => client.post(path, sale))
+    expect client.post(path, sale).status() == 201
+
+    kill()
+    start([])
+    expect chain(1) == whole("Bo", 2)
   })
 }
