@@ -1,4 +1,5 @@
 // A plot's deed book: its deeds in the order that they were entered, and the ways to change it.
+import sql { Row }
 import time { Date }
 import ./chains { Deed, Link, Verdict }
 import ./names
@@ -6,34 +7,61 @@ import ./names
 // A whole book is loaded for each change. No real plot comes near this.
 pub const max_deeds = 1000
 
-// Deeds are numbered from 1, by their place in `deeds`.
-pub type Book { pub readonly deeds: List<Deed> = [] }
+// A deed that was entered by mistake is marked void. It stays in the book, but leaves the chain.
+pub data Entry { deed: Deed, is_void: Bool = false }
+pub Entry is Row
 
-pub fn Book.new(take deeds: List<Deed>) -> Book { Book { deeds } }
+// Deeds are numbered from 1, by their place in `entries`.
+pub type Book { pub readonly entries: List<Entry> = [] }
+  // No change loses a deed, alters it or gives it another number.
+  claim every method {
+    @entries.size >= (old @entries).size
+      and every at, entry in old @entries { @entries[at].deed == entry.deed }
+  }
 
-pub type Refusal = future_date | book_is_full | broken_chain | not_holder | before_last_deed
+pub fn Book.new(take entries: List<Entry>) -> Book { Book { entries } }
+
+pub type Refusal =
+  | future_date
+  | book_is_full
+  | broken_chain
+  | not_holder
+  | before_last_deed
+  | no_such_deed
 
 // The order of a chain: by date, and deeds of one day in the order that they were entered.
 pub spec fn comes_before(a: Link, b: Link) -> Bool {
   a.deed.date < b.deed.date or (a.deed.date == b.deed.date and a.number < b.number)
 }
 
-// Whether `chain` has each of these deeds once, in order, and nothing else.
-pub spec fn is_chain_of(chain: [Link], deeds: [Deed]) -> Bool {
+pub spec fn is_entered(link: Link, entries: [Entry]) -> Bool {
+  entries.get(link.number - 1) is some(entry) and entry.deed == link.deed and not entry.is_void
+}
+
+// Whether `chain` has each deed that isn't void once, in order, and nothing else.
+pub spec fn is_chain_of(chain: [Link], entries: [Entry]) -> Bool {
   chain.strictly_sorted(comes_before)
-    and every link in chain { deeds.get(link.number - 1) == some(link.deed) }
-    and every at, _ in deeds { chain.any(link => link.number == at + 1) }
+    and every link in chain { is_entered(link, entries) }
+    and every at, entry in entries { entry.is_void or chain.any(link => link.number == at + 1) }
 }
 
 pub fn Book.chain(self) -> List<Link> {
-  claim is_chain_of(result, @deeds)
+  claim is_chain_of(result, @entries)
 
   var links = List<Link>()
-  for at, deed in @deeds { links.push(Link { number: at + 1, deed }) }
+  for at, entry in @entries {
+    invariant every link in links { link.number <= at }
+    invariant every j in 0..links.size {
+      every i in 0..j { links[i].number < links[j].number }
+    }
+
+    if not entry.is_void { links.push(Link { number: at + 1, deed: entry.deed }) }
+  }
+
   chain = links.sorted_by(link => (link.deed.date, link.number))
   prove every at in 1..chain.size { comes_before(chain[at - 1], chain[at]) }
-  prove every link in chain { @deeds.get(link.number - 1) == some(link.deed) }
-  prove every at, _ in @deeds { chain.any(link => link.number == at + 1) }
+  prove every link in chain { is_entered(link, @entries) }
+  prove every at, entry in @entries { entry.is_void or chain.any(link => link.number == at + 1) }
   chain
 }
 
@@ -41,14 +69,28 @@ pub fn Book.verify(self) -> Verdict { chains.verify(@chain()) }
 
 // Enters a deed as it was found, even if that breaks the chain. Returns its number.
 pub fn Book.enter(edit self, deed: Deed, today: Date) -> Int {
-  claim succeeds == (deed.date <= today and (old @deeds).size < max_deeds)
-  claim if succeeds { @deeds == old @deeds + [deed] and result == @deeds.size }
+  claim succeeds == (deed.date <= today and (old @entries).size < max_deeds)
+  claim if succeeds {
+    @entries == old @entries + [Entry { deed }] and result == @entries.size
+  }
+
   claim if fails { identical(self, old self) }
 
   if deed.date > today { fail Refusal.future_date }
-  if @deeds.size >= max_deeds { fail Refusal.book_is_full }
-  @deeds.push(deed)
-  @deeds.size
+  if @entries.size >= max_deeds { fail Refusal.book_is_full }
+  @entries.push(Entry { deed })
+  @entries.size
+}
+
+pub fn Book.void(edit self, number: Int) {
+  claim succeeds == (1 <= number <= (old @entries).size)
+  claim @entries.size == (old @entries).size
+  claim every at, entry in old @entries {
+    @entries[at].is_void == (entry.is_void or at + 1 == number)
+  }
+
+  if not (1 <= number <= @entries.size) { fail Refusal.no_such_deed }
+  @entries[number - 1].is_void = true
 }
 
 // Whether `name` is the plot's current holder.
@@ -62,9 +104,12 @@ pub fn Book.transfer(edit self, deed: Deed, today: Date) -> Int {
     == (is_held_by((old self).chain(), deed.grantor)
       and (old self).chain().all(link => link.deed.date <= deed.date)
       and deed.date <= today
-      and (old @deeds).size < max_deeds)
+      and (old @entries).size < max_deeds)
 
-  claim if succeeds { @deeds == old @deeds + [deed] and result == @deeds.size }
+  claim if succeeds {
+    @entries == old @entries + [Entry { deed }] and result == @entries.size
+  }
+
   claim if fails { identical(self, old self) }
 
   // The buyer gets a good title, and nobody else has one, so the seller can't sell it again.
@@ -80,25 +125,25 @@ pub fn Book.transfer(edit self, deed: Deed, today: Date) -> Int {
   if chain.any(link => link.deed.date > deed.date) { fail Refusal.before_last_deed }
   number = @enter(deed, today)
 
-  proof latest_deed_ends_chain(old @deeds, deed, chain, @chain())
+  proof latest_deed_ends_chain(old @entries, deed, chain, @chain())
   number
 }
 
 // A deed that's no older than the others lands at the end of the chain, and moves none of them.
-proof fn latest_deed_ends_chain(deeds: [Deed], deed: Deed, before: [Link], after: [Link]) {
-  require is_chain_of(before, deeds), is_chain_of(after, deeds + [deed])
+proof fn latest_deed_ends_chain(entries: [Entry], deed: Deed, before: [Link], after: [Link]) {
+  require is_chain_of(before, entries), is_chain_of(after, entries + [Entry { deed }])
   require before.all(link => link.deed.date <= deed.date)
 
   claim after.size == before.size + 1 and after[before.size].deed == deed
   claim after[..before.size] == before
 
-  if after.first_where(link => link.number == deeds.size + 1) is some(added) {
+  if after.first_where(link => link.number == entries.size + 1) is some(added) {
     prove every link in after { link == added or before.has(link) } by {
-      chain_has_link(before, deeds, link)
+      chain_has_link(before, entries, link)
     }
 
     prove every link in before { after.has(link) } by {
-      chain_has_link(after, deeds + [deed], link)
+      chain_has_link(after, entries + [Entry { deed }], link)
     }
 
     prove every link in after { (before + [added]).has(link) }
@@ -106,9 +151,9 @@ proof fn latest_deed_ends_chain(deeds: [Deed], deed: Deed, before: [Link], after
   }
 }
 
-proof fn chain_has_link(chain: [Link], deeds: [Deed], link: Link) {
-  require is_chain_of(chain, deeds)
-  claim if deeds.get(link.number - 1) == some(link.deed) { chain.has(link) }
+proof fn chain_has_link(chain: [Link], entries: [Entry], link: Link) {
+  require is_chain_of(chain, entries)
+  claim if is_entered(link, entries) { chain.has(link) }
 
-  if 1 <= link.number <= deeds.size { prove chain.any(other => other.number == link.number) }
+  if is_entered(link, entries) { prove chain.any(other => other.number == link.number) }
 }

@@ -6,10 +6,12 @@ fn deed(grantor: Str, grantee: Str, on: Str) -> Deed {
   Deed { grantor, grantee, date: date(on), price: 25, address: none }
 }
 
+fn book_of(deeds: [Deed]) -> Book { Book(deeds.map(found => Entry { deed: found })) }
+
 fn numbers_in_chain(book: Book) -> List<Int> { book.chain().map(link => link.number) }
 
 test "a chain is in order of date, and then of entry" {
-  book = Book([
+  book = book_of([
     deed("Bo", "Cy", "1950-06-01"),
     deed("Town", "Ann", "1899-12-31"),
     deed("Cy", "Di", "1950-06-01"),
@@ -31,12 +33,12 @@ test "a deed can't be dated after today" {
 
 test "a full book takes no more deeds" {
   again = deed("Town", "Town", "1900-01-01")
-  var book = Book(List.filled(max_deeds - 1, again))
+  var book = book_of(List.filled(max_deeds - 1, again))
   expect book.enter(again, today()) == max_deeds
   expect book.enter(again, today()) fails :book_is_full
 }
 
-fn sold_to_ann() -> Book { Book([deed("Town", "Ann Lee", "1900-01-01")]) }
+fn sold_to_ann() -> Book { book_of([deed("Town", "Ann Lee", "1900-01-01")]) }
 
 test "the holder can transfer a plot, however their name is typed, and only once" {
   var book = sold_to_ann()
@@ -68,4 +70,13 @@ test "nobody on either side of a broken link can transfer the plot" {
   _ = book.enter(deed("Bo", "Cy", "1950-01-01"), today())
   sale = deed(each("Town", "Ann Lee", "Bo", "Cy"), "Di", "2000-01-01")
   expect book.transfer(sale, today()) fails :broken_chain
+}
+
+test "a void deed leaves the chain, and its number isn't used again" {
+  var book = sold_to_ann()
+  _ = book.transfer(deed("Ann Lee", "Bo", "2000-01-01"), today())
+  book.void(2)
+  expect book.transfer(deed("Ann Lee", "Beau", "1999-01-01"), today()) == 3
+  expect numbers_in_chain(book) == [1, 3]
+  expect book.void(each(Int.min_value(), 0, 4)) fails :no_such_deed
 }

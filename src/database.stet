@@ -1,6 +1,7 @@
 // The tables.
 import server/db
 import server/db_group
+import server/db_rules
 import server/idempotency_sql
 
 pub type Migrations {}
@@ -41,6 +42,17 @@ pub Migrations is db.Schema {
           add holder_key text collate "C",
           add holder_deed bigint,
           add foreign key (id, holder_deed) references deed deferrable initially deferred
+        """,
+    ),
+    db.step("void_deeds", "alter table deed add is_void boolean not null default false"),
+    db_rules.on_delete("deed_is_never_deleted", "deed", "false"),
+    db_rules.on_update(
+      "deed_is_only_voided",
+      "deed",
+      """
+        new.is_void and new.plot_id = old.plot_id and new.number = old.number
+          and new.grantor = old.grantor and new.grantee = old.grantee and new.date = old.date
+          and new.price = old.price and new.address is not distinct from old.address
         """,
     ),
   ]

@@ -1,5 +1,6 @@
 // The clerk's routes for a plot's deeds and its chain of title.
 import error
+import format
 import json { Json }
 import time { Date }
 import server/db { Tx }
@@ -14,6 +15,8 @@ import ./records
 pub fn add_routes(edit router: http.Router<Text>) {
   router.change("POST /plots/:id/deeds", enter_deed)
   router.change("POST /plots/:id/transfers", transfer)
+  router.change("POST /plots/:id/deeds/:number/void", void_deed)
+  router.query("GET /plots/:id/deeds", list_deeds)
   router.query("GET /plots/:id/chain", verify_chain)
 }
 
@@ -31,6 +34,25 @@ fn enter_deed(clerk: Clerk, edit tx: Tx, id: Id<Plots>, deed: Deed) -> Created<R
 fn transfer(clerk: Clerk, edit tx: Tx, id: Id<Plots>, deed: Deed) -> Created<Receipt> {
   today = latest_date_on_earth()
   Created(save(clerk, edit tx, id, book => book.transfer(deed, today)))
+}
+
+fn void_deed(clerk: Clerk, edit tx: Tx, id: Id<Plots>, number: Int) -> Receipt {
+  save(clerk, edit tx, id, book => {
+    book.void(number)
+    number
+  })
+}
+
+data ListedDeed { number: Int, deed: format.Flat<Deed>, is_void: Bool }
+data DeedList is Json { items: List<ListedDeed> }
+
+fn list_deeds(clerk: Clerk, edit tx: Tx, id: Id<Plots>) -> DeedList {
+  var items = List<ListedDeed>()
+  for at, entry in records.read_book(clerk, edit tx, id.value).entries {
+    items.push(ListedDeed { number: at + 1, deed: format.Flat(entry.deed), is_void: entry.is_void })
+  }
+
+  DeedList { items: items.sorted_by(item => item.deed.value.date) }
 }
 
 fn verify_chain(clerk: Clerk, edit tx: Tx, id: Id<Plots>) -> Verdict {
@@ -60,5 +82,6 @@ fn error_for(refusal: Refusal) -> error.Error {
     :broken_chain => error.conflict("the plot's chain of title is broken", code: "broken_chain")
     :not_holder => error.conflict("the grantor isn't the plot's current holder", code: "not_holder")
     :before_last_deed => error.conflict("the plot has a later deed", code: "before_last_deed")
+    :no_such_deed => error.not_found("the plot has no such deed")
   }
 }

@@ -182,3 +182,59 @@ test "a transfer that's sent again after a lost reply is entered once, and outla
     expect chain(1) == whole("Bo", 2)
   })
 }
+
+// ## Mistakes
+
+fn void(plot: Int, deed: Int) -> Reply { clerk().post("/plots/{plot}/deeds/{deed}/void", "") }
+
+test "a misspelled deed is voided and entered again, and both stay on record" {
+  with_server(() => {
+    plot = plot_held_by("Ann Lea")
+    sale =
+      `{"grantor":"Ann Lee","grantee":"Bo","date":"1950-05-01","price":120.50,"address":"9 Elm St"}`
+    expect clerk().post("/plots/{plot}/deeds", sale).text_at("chain.status") == "broken"
+
+    expect void(plot, 1).text_at("chain.expected_grantor") == "Town"
+    expect void(plot, 1).status() == 200 and void(plot, 3).status() == 404
+    expect enter(plot, "Town", "Ann Lee", "1900-01-01").json_at("chain") == whole("Bo", 2)
+
+    deeds = clerk().get("/plots/{plot}/deeds")
+    expect deeds.int_at("items.size") == 3
+    expect deeds.json_at("items.0")
+      == `{"number":1,"grantor":"Town","grantee":"Ann Lea","date":"1900-01-01","price":25.00,"is_void":true}`
+    expect deeds.int_at("items.1.number") == 3
+    expect deeds.json_at("items.2")
+      == `{"number":2,"grantor":"Ann Lee","grantee":"Bo","date":"1950-05-01","price":120.50,"address":"9 Elm St","is_void":false}`
+  })
+}
+
+test "the database refuses to delete a deed, alter it or undo its voiding" {
+  with_server(() => {
+    _ = void(plot_held_by("Ann"), 1)
+    before = test_db.rows("select * from deed")
+    with db.Pool = db.new_pool(), db.Db = test_db.of_scene() {
+      expect db.transaction(tx => tx.execute("delete from deed")) fails _
+      expect db.transaction(tx => tx.execute("update deed set grantee = 'Bo'")) fails _
+      expect db.transaction(tx => tx.execute("update deed set address = '9 Elm St'")) fails _
+      expect db.transaction(tx => tx.execute("update deed set is_void = false")) fails _
+      db.transaction(tx => tx.execute("update deed set is_void = true"))
+    }
+
+    expect test_db.rows("select * from deed") == before
+  })
+}
+
+test "only the clerk reads or changes a plot's deeds" {
+  with_server(() => {
+    plot = plot_held_by("Ann")
+    for client in [anonymous(), impostor()] {
+      for path in ["deeds", "chain"] { expect client.get("/plots/{plot}/{path}").status() == 401 }
+      for path in ["deeds", "transfers", "deeds/1/void"] {
+        expect client.post("/plots/{plot}/{path}", deed_json("Ann", "Bo", "2000-01-01")).status()
+          == 401
+      }
+    }
+
+    expect chain(plot) == whole("Ann", 1)
+  })
+}

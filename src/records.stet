@@ -4,8 +4,8 @@ import sql { Row }
 import server/db { Tx }
 import server/db_group
 import ./access { Clerk }
-import ./books { Book }
-import ./chains { Deed, Verdict }
+import ./books { Book, Entry }
+import ./chains { Verdict }
 import ./names
 
 // The plot's row keeps the verdict on its chain, so that a search needn't walk any chains. All
@@ -24,7 +24,7 @@ fn Holder.of(verdict: Verdict) -> Holder {
 }
 
 // A plot's row and its deeds' rows, by number.
-data PlotRows { plot: Holder, deeds: Map<Int, Deed> }
+data PlotRows { plot: Holder, deeds: Map<Int, Entry> }
 
 fn PlotRows.tables(edit self, edit tables: db_group.Tables) {
   tables.required_row("plot (id)", edit @plot)
@@ -32,8 +32,8 @@ fn PlotRows.tables(edit self, edit tables: db_group.Tables) {
 }
 
 fn PlotRows.of(book: Book) -> PlotRows {
-  var deeds = Map<Int, Deed>()
-  for at, deed in book.deeds { deeds[at + 1] = deed }
+  var deeds = Map<Int, Entry>()
+  for at, entry in book.entries { deeds[at + 1] = entry }
   PlotRows { plot: Holder.of(book.verify()), deeds }
 }
 
@@ -71,6 +71,6 @@ pub fn change_book<T: Owned>(
 pub fn read_book(clerk: Clerk, edit tx: Tx, plot_id: Int) -> Book {
   _ = error.found(tx.one<Int>("select id from {access.plots(clerk)} where id = {plot_id}"))
   Book(
-    tx.all<Deed>("select * from {access.deeds(clerk)} where plot_id = {plot_id} order by number")
+    tx.all<Entry>("select * from {access.deeds(clerk)} where plot_id = {plot_id} order by number")
   )
 }
