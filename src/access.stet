@@ -21,7 +21,22 @@ pub fn sign_in(request: http.SignInRequest, clerk_token: keys.Key) -> auth.SignI
 }
 
 pub type Plots {}
-Plots is tables.Unowned { name = "plot" }
+
+Plots is tables.Unowned {
+  name = "plot"
+  Public = PublicPlot
+}
+
+// All that the public may see, filter on or sort by.
+pub data PublicPlot is sql.Row {
+  id: Int,
+  section: Text,
+  section_key: Text,
+  row: Int,
+  number: Int,
+  holder: Text?,
+  holder_key: Text?,
+}
 
 pub Plots is row_ids.Table {
   Key = Int
@@ -29,6 +44,8 @@ pub Plots is row_ids.Table {
 }
 
 pub fn plots(clerk: Clerk) -> sql.Writable<Plots, sql.Everyone> { Plots.whole().for_staff(clerk) }
+
+pub fn public_plots() -> sql.Rows<PublicPlot> { Plots.readable() }
 
 pub type Deeds {}
 Deeds is tables.Unowned { name = "deed" }

@@ -10,10 +10,12 @@ import ./access
 import ./database
 import ./deeds
 import ./plots
+import ./search
 
 fn add_routes(edit router: http.Router<Text>) {
   plots.add_routes(edit router)
   deeds.add_routes(edit router)
+  search.add_routes(edit router)
   router.health("/healthz", () => true)
 }
 

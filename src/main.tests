@@ -6,6 +6,7 @@ import tasks
 import server/db { Schema }
 import server/scenarios { Reply, TestClient, anonymous, as_user, kill, start, wait }
 import server/test_db
+import server/two_worlds
 
 with scenarios
 
@@ -236,5 +237,111 @@ test "only the clerk reads or changes a plot's deeds" {
     }
 
     expect chain(plot) == whole("Ann", 1)
+  })
+}
+
+// ## The public's search
+
+fn search(parameters: [(Str, Str)]) -> Reply {
+  query = parameters.map(((name, value)) => "{name}={value.percent_encode()}").join("&")
+  anonymous().get("/plots?{query}")
+}
+
+fn ids_in(page: Reply) -> List<Int> {
+  List.filled_by(page.int_at("items.size"), at => page.int_at("items.{at}.id"))
+}
+
+fn found(parameters: [(Str, Str)]) -> List<Int> { ids_in(search(parameters)) }
+
+// Plot 4 was never sold, and plot 5's chain is broken.
+fn fill_cemetery() {
+  _ = plot_held_by("Zoë  Lee", "Old North", 10, 1)
+  _ = plot_held_by("bo lee", "old north", 2, 1)
+  _ = plot_held_by("Cy Ray", "East", 2, 1)
+  _ = add_plot("Old North", 2, 2)
+  _ = enter(plot_held_by("Ann Lee", "Old North", 3, 1), "Di", "Ed Lee", "1950-01-01")
+}
+
+test "anyone can search by section, row and holder, without minding case or spaces" {
+  with_server(() => {
+    fill_cemetery()
+    expect found([("section", " OLD  north")]) == [2, 4, 5, 1]
+    expect found([("row", "2")]) == [3, 2, 4]
+    expect found([("holder", "LEE")]) == [2, 1] and found([("holder", "ZOË LEE")]) == [1]
+    expect found([("section", "old north"), ("row", "2"), ("holder", "lee")]) == [2]
+    expect found([("holder", "%")]).is_empty() and found([("holder", "' or 1=1 --")]).is_empty()
+    expect found([("filter", `row < 10 and (section = "EAST" or holder starts_with "BO")`)])
+      == [3, 2]
+    expect search([("filter", "holder = null")]).body
+      == `{"items":[{"id":5,"section":"Old North","row":3,"number":1,"holder":null}]}`
+    expect search([("filter", "row =")]).status() == 400
+  })
+}
+
+test "a search is sorted as asked, across its pages" {
+  with_server(() => {
+    fill_cemetery()
+    orders: [(Str, List<Int>)] = [
+      ("", [3, 2, 4, 5, 1]),
+      ("holder", [2, 3, 4, 1, 5]),
+      ("-row,-section", [1, 5, 2, 4, 3]),
+    ]
+    for (sort, expected) in orders {
+      var page = search([("sort", sort), ("limit", "1")]), ids = ids_in(page)
+      while page.contains("next") {
+        page = search([("sort", sort), ("limit", "1"), ("after", page.text_at("next"))])
+        ids += ids_in(page)
+      }
+
+      expect ids == expected
+    }
+  })
+}
+
+test "a search follows the holder through a transfer and its voiding" {
+  with_server(() => {
+    plot = plot_held_by("Ann")
+    _ = transfer(plot, "Ann", "Bo")
+    expect found([("holder", "bo")]) == [plot] and found([("holder", "ann")]).is_empty()
+    _ = void(plot, 2)
+    expect found([("holder", "ann")]) == [plot] and found([("holder", "bo")]).is_empty()
+  })
+}
+
+test "a search can't filter or sort on a hidden field" {
+  with_server(() => {
+    _ = plot_held_by("Ann")
+    for field in ["price", "address", "deed.price", "deeds.address", "holder_deed", "holder_key"] {
+      expect search([("filter", "{field} != null")]).status() == 400
+      expect search([("filter", "row = 1 or row < {field}")]).status() == 400
+      expect search([("sort", "row,-{field}")]).status() == 400
+    }
+  })
+}
+
+fn sell_to_bo(plot: Int, price: Int, address: Str) -> Reply {
+  parties = json.object().put("grantor", "Ann").put("grantee", "Bo")
+  sale = parties.put("date", "2000-01-01").put("price", price).put("address", address)
+  clerk().post("/plots/{plot}/transfers", sale.finish())
+}
+
+test "the public is sent the same bytes whatever the price and the address are" {
+  two_worlds.run(with_server, worlds => {
+    (plot, neighbor) = (plot_held_by("Ann"), plot_held_by("Ann", number: 2))
+    _ = sell_to_bo(neighbor, 500, "5 Main Street")
+    _ = worlds.secretly_either(
+      owner: clerk(),
+      outsiders: [anonymous()],
+      () => sell_to_bo(plot, 100, "1 Ash Street"),
+      () => sell_to_bo(plot, 900, "9 Yew Street"),
+    )
+
+    worlds.also_get([
+      "/plots?sort=price",
+      "/plots?sort=address",
+      "/plots?filter=price%3E500",
+      "/plots?filter=address%20contains%20'Yew'",
+      "/plots?sort=holder&limit=1",
+    ])
   })
 }
