@@ -9,6 +9,7 @@ import server/http
 import ./access
 import ./database
 import ./deeds
+import ./notices
 import ./plots
 import ./search
 
@@ -16,6 +17,7 @@ fn add_routes(edit router: http.Router<Text>) {
   plots.add_routes(edit router)
   deeds.add_routes(edit router)
   search.add_routes(edit router)
+  notices.add_routes(edit router)
   router.health("/healthz", () => true)
 }
 

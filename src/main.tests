@@ -1,5 +1,6 @@
 // These tests run the real server beside an empty database, on a simulated network and clock. The
 // clock starts on 2027-03-01, just after 09:00 UTC.
+import csv
 import json
 import keys { FakeKeys }
 import tasks
@@ -343,5 +344,51 @@ test "the public is sent the same bytes whatever the price and the address are" 
       "/plots?filter=address%20contains%20'Yew'",
       "/plots?sort=holder&limit=1",
     ])
+  })
+}
+
+// ## The annual notice
+
+data NoticeLine is csv.Csv { section: Text, row: Int, number: Int, holder: Text, address: Text }
+
+fn notice_lines(section: Str) -> List<Text> {
+  sheet = clerk().get("/holders.csv?section={section.percent_encode()}")
+  expect sheet.status() == 200 and sheet.header("content-type") == "text/csv; charset=utf-8"
+  csv.decode<NoticeLine>(sheet.body, ',')
+    .map(line => "{line.section}|{line.row}|{line.number}|{line.holder}|{line.address}")
+}
+
+test "the notice lists a section's current holders, and nobody else" {
+  with_server(() => {
+    fill_cemetery()
+    resold = plot_held_by("Ann", "Old North", 4, 1)
+    _ = sell_to_bo(resold, 100, "9 Yew St, \"The Pines\"\nElmwood")
+    _ = transfer(plot_held_by("Flo", "Old North", 5, 1), "Flo", "TOWN")
+    expect notice_lines("OLD  NORTH") == [
+      "old north|2|1|bo lee|",
+      "Old North|4|1|Bo|9 Yew St, \"The Pines\"\nElmwood",
+      "Old North|10|1|Zoë  Lee|",
+    ]
+
+    // A new holder's notice doesn't go to the last one's address.
+    _ = transfer(resold, "Bo", "Gus")
+    expect notice_lines("Old North")[1] == "Old North|4|1|Gus|"
+  })
+}
+
+test "a holder's name can't run as a formula" {
+  with_server(() => {
+    _ = plot_held_by("=1+1")
+    expect notice_lines("A") == ["A|1|1|'=1+1|"]
+  })
+}
+
+test "only the clerk exports a section, and it has to exist" {
+  with_server(() => {
+    _ = add_plot("A")
+    expect notice_lines("A").is_empty() and clerk().get("/holders.csv?section=B").status() == 404
+    for client in [anonymous(), impostor()] {
+      expect client.get("/holders.csv?section=A").status() == 401
+    }
   })
 }
