@@ -3,6 +3,7 @@
 import csv
 import json
 import keys { FakeKeys }
+import random
 import tasks
 import server/db { Schema }
 import server/scenarios { Reply, TestClient, anonymous, as_user, kill, start, wait }
@@ -389,6 +390,86 @@ test "only the clerk exports a section, and it has to exist" {
     expect notice_lines("A").is_empty() and clerk().get("/holders.csv?section=B").status() == 404
     for client in [anonymous(), impostor()] {
       expect client.get("/holders.csv?section=A").status() == 401
+    }
+  })
+}
+
+// ## Everything together, against a model that's written from SPEC.md and NOTES.md
+
+// Each row has the spellings of one person. The first is the town.
+const people: List<List<Text>> = [["Town", " TOWN"], ["Ann Lee", "ann  lee"], ["Bo", "bO "]]
+
+data ModelDeed { grantor: Size, grantee: Size, year: Int, is_void: Bool = false }
+type ModelVerdict = held_by(Size) | broken_at(Int)
+
+fn model_verdict(deeds: [ModelDeed]) -> ModelVerdict {
+  var holder: Size = 0
+  for year in 1950..1954 {
+    for at, deed in deeds {
+      if deed.is_void or deed.year != year { continue }
+      if deed.grantor != holder { return :broken_at(at + 1) }
+      holder = deed.grantee
+    }
+  }
+
+  :held_by(holder)
+}
+
+// Makes one random change to both the plot and its model.
+fn change_at_random(edit rng: random.Rng, plot: Int, edit deeds: List<ModelDeed>) {
+  verdict = model_verdict(deeds)
+  likely_grantor = if verdict is :held_by(holder) { holder } else { 0 }
+  deed = ModelDeed {
+    grantor: if rng.below(2) == 0 { likely_grantor } else { rng.below(3) },
+    grantee: rng.below(3),
+    year: 1950 + rng.below(4),
+  }
+
+  (grantor, grantee) = (people[deed.grantor][rng.below(2)], people[deed.grantee][rng.below(2)])
+  match rng.below(4) {
+    0 => {
+      expect enter(plot, grantor, grantee, "{deed.year}-06-01").status() == 201
+      deeds.push(deed)
+    }
+    1 => {
+      number = if verdict is :broken_at(broken) { broken } else { 1 + rng.below(deeds.size + 1) }
+      expect void(plot, number).status() == if number <= deeds.size { 200 } else { 404 }
+      if number <= deeds.size { deeds[number - 1].is_void = true }
+    }
+    else => {
+      is_latest = deeds.all(other => other.is_void or other.year <= deed.year)
+      is_fair = verdict == :held_by(deed.grantor) and is_latest
+      expect transfer(plot, grantor, grantee, "{deed.year}-06-01").status()
+        == if is_fair { 201 } else { 409 }
+      if is_fair { deeds.push(deed) }
+    }
+  }
+}
+
+test "the chain, the search and the notice agree with the model after each change" {
+  set_time_limit(120s)
+  with_server(() => {
+    var rng = random.new(1)
+    for round in 0..15 {
+      section = "Section {round}"
+      plot = add_plot(section)
+      var deeds = List<ModelDeed>()
+      for _ in 0..12 {
+        change_at_random(edit rng, plot, edit deeds)
+        verdict = clerk().get("/plots/{plot}/chain")
+        (listed, lines) = (search([("section", section)]), notice_lines(section))
+        match model_verdict(deeds) {
+          :held_by(person) => {
+            holder = verdict.text_at("holder")
+            expect people[person].has(holder) and listed.text_at("items.0.holder") == holder
+            expect lines.join("\n") == if person == 0 { "" } else { "{section}|1|1|{holder}|" }
+          }
+          :broken_at(number) => {
+            expect verdict.text_at("status") == "broken" and verdict.int_at("deed") == number
+            expect listed.json_at("items.0.holder") == "null" and lines.is_empty()
+          }
+        }
+      }
     }
   })
 }
