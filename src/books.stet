@@ -5,7 +5,7 @@ import ./chains { Deed, Link, Verdict }
 import ./names
 
 // A whole book is loaded for each change. No real plot comes near this.
-pub const max_deeds = 1000
+pub const max_deeds = 200
 
 // A deed that was entered by mistake is marked void. It stays in the book, but leaves the chain.
 pub data Entry { deed: Deed, is_void: Bool = false }

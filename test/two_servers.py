@@ -1,0 +1,117 @@
+#!/usr/bin/env python3
+"""Runs two copies of the built program on one database, with racing sales and the largest inputs."""
+import csv
+import io
+import json
+import os
+import subprocess
+import time
+import urllib.error
+import urllib.parse
+import urllib.request
+from concurrent.futures import ThreadPoolExecutor
+
+TOKEN = "the-clerks-token-for-this-script"
+PORTS = [int(os.environ["PORT"]), int(os.environ["PORT"]) + 1]
+MAX_DEEDS = 200
+
+
+def call(path, body=None, server=0, token=TOKEN):
+    headers = {"content-type": "application/json"}
+    if token:
+        headers["authorization"] = f"Bearer {token}"
+    data = None if body is None else json.dumps(body).encode()
+    request = urllib.request.Request(f"http://127.0.0.1:{PORTS[server]}{path}", data, headers)
+    try:
+        reply = urllib.request.urlopen(request, timeout=60)
+    except urllib.error.HTTPError as refusal:
+        reply = refusal
+    with reply:
+        text = reply.read().decode("utf-8-sig")
+        is_json = "json" in reply.headers.get("content-type", "")
+        return reply.status, json.loads(text) if is_json else text
+
+
+def expect(status, reply):
+    assert reply[0] == status, reply
+    return reply[1]
+
+
+def wait_until_up(server):
+    for _ in range(600):
+        try:
+            if call("/healthz", server=server, token=None)[0] == 200:
+                return
+        except OSError:
+            pass
+        time.sleep(0.1)
+    raise AssertionError("the server didn't start")
+
+
+def add_plot(section, row, number):
+    return expect(201, call("/plots", {"section": section, "row": row, "number": number}))["id"]
+
+
+def deed(grantor, grantee, **rest):
+    return {"grantor": grantor, "grantee": grantee, "date": "1950-06-01", "price": 25, **rest}
+
+
+def racing_sales_have_one_winner():
+    for number in range(10):
+        plot = add_plot("Race", 1, number)
+
+        def sell(i):
+            return call(f"/plots/{plot}/transfers", deed("Town", f"Buyer {i}"), server=i % 2)
+
+        with ThreadPoolExecutor(8) as pool:
+            replies = list(pool.map(sell, range(8)))
+        winners = [i for i, (status, _) in enumerate(replies) if status == 201]
+        refusals = [body["code"] for status, body in replies if status == 409]
+        assert len(winners) == 1 and refusals == ["not_holder"] * 7, replies
+        assert expect(200, call(f"/plots/{plot}/chain"))["holder"] == f"Buyer {winners[0]}"
+
+
+def long_name(n):
+    """200 characters of four bytes each, varied so that Postgres can't compress them."""
+    return "".join(chr(0x20000 + (n + i * i * 7919) % 40000) for i in range(200))
+
+
+def the_fullest_plot_still_works():
+    section, address = long_name(-1), "\U0001f3e0" * 500
+    plot = add_plot(section, 2**63 - 1, 2**63 - 1)
+    holder = "Town"
+    for n in range(MAX_DEEDS):
+        sale = deed(holder, long_name(n), price=999_999_999_999.99, address=address)
+        expect(201, call(f"/plots/{plot}/transfers", sale))
+        holder = long_name(n)
+
+    refusal = expect(409, call(f"/plots/{plot}/transfers", deed(holder, "One more")))
+    assert refusal["code"] == "too_many_deeds"
+    assert len(expect(200, call(f"/plots/{plot}/deeds"))["items"]) == MAX_DEEDS
+
+    query = urllib.parse.urlencode({"section": section, "holder": holder})
+    assert expect(200, call(f"/plots?{query}", token=None))["items"][0]["id"] == plot
+    sheet = expect(200, call("/holders.csv?" + urllib.parse.urlencode({"section": section})))
+    [line] = csv.DictReader(io.StringIO(sheet))
+    assert (line["holder"], line["address"]) == (holder, address)
+
+    assert expect(200, call(f"/plots/{plot}/deeds/100/void", {}))["chain"]["deed"] == 101
+
+
+servers = [
+    subprocess.Popen(
+        [os.environ["PROGRAM"]],
+        env={**os.environ, "PORT": str(port), "CLERK_TOKEN": TOKEN},
+        stderr=open(f"server-{port}.log", "w"),
+    )
+    for port in PORTS
+]
+try:
+    wait_until_up(0)
+    wait_until_up(1)
+    racing_sales_have_one_winner()
+    the_fullest_plot_still_works()
+finally:
+    for process in servers:
+        process.terminate()
+        process.wait()
