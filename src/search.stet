@@ -1,5 +1,6 @@
 // The public's search of plots. It only reaches `access.public_plots`, which has no price and no
 // address, so there's none to show, filter on or sort by.
+import error
 import filters { Filter }
 import json { Json }
 import sql { Row }
@@ -7,15 +8,16 @@ import server/db { Page }
 import server/db_query { column }
 import server/http { Anyone }
 import server/owned
+import server/slots
 import server/verbs { Verbs }
 import ./access
 import ./names
 
+// Anyone can send a slow search, so searches mustn't hold all of the database's connections.
+const max_searches_at_once = 4
+
 pub fn add_routes(edit router: http.Router<Text>) {
-  // Anyone can send a slow search, so it gives way to the clerk's work.
-  router.with(http.Options { time_limit: 5s, priority: :low }, group => {
-    group.read("GET /plots", search_plots)
-  })
+  router.with(http.Options { time_limit: 5s }, group => { group.read("GET /plots", search_plots) })
 }
 
 // A plot has to match all that's given. `holder` is any part of a name.
@@ -36,7 +38,12 @@ fn search_plots(_: Anyone, search: Search, wanted: owned.Wanted<100>) -> Page<Fo
   sort = filters.parse_sort(search.sort) + filters.parse_sort("section,row,number")
   limits = db_query.Limits { max_terms: 50 }
   query = db_query.build("plots", search.to_filter(), sort, _ => plot_table(), limits)
-  query.page<FoundPlot>(wanted.page())
+  slots.run_when_free(
+    "search",
+    () => max_searches_at_once,
+    2s,
+    () => query.page<FoundPlot>(wanted.page()),
+  ) else fail error.new(429, "too many searches are running", code: "busy")
 }
 
 fn Search.to_filter(self) -> Filter {

@@ -71,6 +71,19 @@ def racing_sales_have_one_winner():
         assert expect(200, call(f"/plots/{plot}/chain"))["holder"] == f"Buyer {winners[0]}"
 
 
+def slow_searches_hold_only_four_connections():
+    """Locks the table of plots, so that each search that gets a connection waits out its time."""
+    command = ["psql", "-qAtX", os.environ["DATABASE_URL"]]
+    with subprocess.Popen(command, stdin=subprocess.PIPE, stdout=subprocess.PIPE, text=True) as psql:
+        print("begin; lock table plot; select 'locked';", file=psql.stdin, flush=True)
+        assert psql.stdout.readline() == "locked\n"
+        with ThreadPoolExecutor(20) as pool:
+            statuses = sorted(pool.map(lambda _: call("/plots", token=None)[0], range(20)))
+
+    assert statuses == [429] * 16 + [504] * 4, statuses
+    expect(200, call("/plots", token=None))
+
+
 def long_name(n):
     """200 characters of four bytes each, varied so that Postgres can't compress them."""
     return "".join(chr(0x20000 + (n + i * i * 7919) % 40000) for i in range(200))
@@ -110,6 +123,7 @@ try:
     wait_until_up(0)
     wait_until_up(1)
     racing_sales_have_one_winner()
+    slow_searches_hold_only_four_connections()
     the_fullest_plot_still_works()
 finally:
     for process in servers:
