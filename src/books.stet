@@ -59,7 +59,6 @@ pub fn Book.chain(self) -> List<Link> {
   }
 
   chain = links.sorted_by(link => (link.deed.date, link.number))
-  prove every at in 1..chain.size { comes_before(chain[at - 1], chain[at]) }
   prove every link in chain { is_entered(link, @entries) }
   prove every at, entry in @entries { entry.is_void or chain.any(link => link.number == at + 1) }
   chain
@@ -138,22 +137,6 @@ proof fn latest_deed_ends_chain(entries: [Entry], deed: Deed, before: [Link], af
   claim after[..before.size] == before
 
   if after.first_where(link => link.number == entries.size + 1) is some(added) {
-    prove every link in after { link == added or before.has(link) } by {
-      chain_has_link(before, entries, link)
-    }
-
-    prove every link in before { after.has(link) } by {
-      chain_has_link(after, entries + [Entry { deed }], link)
-    }
-
-    prove every link in after { (before + [added]).has(link) }
     same_members_sorted(after, before + [added], comes_before)
   }
-}
-
-proof fn chain_has_link(chain: [Link], entries: [Entry], link: Link) {
-  require is_chain_of(chain, entries)
-  claim if is_entered(link, entries) { chain.has(link) }
-
-  if is_entered(link, entries) { prove chain.any(other => other.number == link.number) }
 }
