@@ -18,3 +18,27 @@
 4. The public never sees a price or an address, and can't work one out by filtering or sorting.
 5. No deed that the clerk has entered is lost or altered, and only the clerk enters one.
 6. A section's annual notice lists its current holders, and nobody else.
+
+## Other rules
+- The town holds a plot that has no deeds, and a search shows its holder as `Town`. The town may buy
+  a plot back. Its plots are left out of the annual notice.
+- People are known only by name, so two with the same name are one holder. Accents and punctuation
+  count. A name is shown as it was typed on its deed.
+- Sections are compared as names are. No two plots have the same section, row and number, and a plot
+  can't be changed or removed. Rows and numbers are whole numbers from 0.
+- Deeds of the same day are chained in the order that they were entered. To change that order, void
+  one and enter it again.
+- No deed may be dated in the future (400 `future_date`). A date counts as come once it has begun in
+  any time zone.
+- A price has at most two decimal places, is under a trillion, and is 0 for a gift or an inheritance.
+- A name has up to 200 characters on one line, and an address up to 500. A plot takes 200 deeds,
+  counting void ones (409 `too_many_deeds`).
+- Voiding can't be undone, and voiding twice does no harm. Any deed can be voided, which may break
+  the chain or return the plot to its previous holder.
+- The notice has a line for each plot, in order of row and number, with the address on the holder's
+  own deed, or a blank. To change an address, void that deed and enter it again. A section with no
+  plots gets 404.
+- A search finds current holders, and not past ones. Ties are in order of section, row and number.
+  Names sort by code point without case, so "10" comes before "2", and "É" after "Z".
+- A search has at most 50 comparisons and sort keys, of which the order of ties takes three, and 5
+  seconds (504). Four run at once, and one that waits 2 seconds for its turn gets 429.
