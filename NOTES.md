@@ -8,6 +8,9 @@
    as one grantee ("Ann Lee and Bo Lee"). A separate deed to each heir shows as a broken link.
 3. **How is the town's original sale recognized?** For now its grantor is entered as `Town`,
    whatever the paper says. A chain that begins with anyone else is broken at its first deed.
+4. **Does ignoring case cover the Turkish ı and İ?** For now it doesn't: "YILDIZ" isn't "Yıldız", and
+   "ipek" isn't "İpek", so the clerk has to type those letters as the holder's deed has them. To
+   match them would also let "Yildiz" sell the plot of "Yıldız", and would take a migration.
 
 ## Rules that must always hold
 1. Nobody but a plot's current holder can transfer it, and the holder isn't turned away over case

@@ -147,6 +147,17 @@ test "a transfer is accepted only from the current holder" {
   })
 }
 
+test "someone with nearly the holder's name can't sell the plot" {
+  with_server(() => {
+    plot = plot_held_by("Zoë Lee-Ray")
+    for seller in ["Zoë Lee Ray", "Zoe Lee-Ray", "Zoë Lee-Ray Jr", "Zoë Lee"] {
+      expect_conflict(transfer(plot, seller, "Bo"), "not_holder")
+    }
+
+    expect transfer(plot, "ZOË LEE-RAY", "Bo").status() == 201
+  })
+}
+
 test "of several sales of one plot at the same moment, one is accepted" {
   with_server(() => {
     plot = plot_held_by("Ann")

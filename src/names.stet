@@ -13,4 +13,9 @@ fn is_name(text: Str) -> Bool {
 // changing this takes a migration.
 pub fn key(name: Str) -> Text { unicode.name_key(unicode.words(name).join(" ")) }
 
-pub fn are_same(a: Str, b: Str) -> Bool { key(a) == key(b) }
+pub fn are_same(a: Str, b: Str) -> Bool {
+  // The tests of `key` only cover the rules about holders if this adds no leniency of its own.
+  claim result == (key(a) == key(b))
+
+  key(a) == key(b)
+}

@@ -9,6 +9,57 @@ test "any other difference does" {
     each("AnnLee", "Ann Le e", "Lee Ann", "Ann Lee Jr", "Ann Lee.", "Ann"),
   )
   expect not are_same("Zoë", "Zoe")
+  expect not are_same("Ann Lee-Ray", each("Ann Lee Ray", "Ann LeeRay", "Ann Lee - Ray"))
+  expect not are_same("Bo O'Day", each("Bo ODay", "Bo O Day", "Bo O’Day"))
+}
+
+// Keys are stored, so if one of these changes, the stored keys need a migration.
+test key {
+  " Ann \t LEE-Ray, Jr. "                => "ann lee-ray, jr."
+  "The Estate of St. John & Sons (1920)" => "the estate of st. john & sons (1920)"
+  "ZOE\u{308}\u{a0}Weiß"                 => "zo\u{eb} weiss"
+  "山田\u{3000}太郎"                     => "山田 太郎"
+}
+
+// This is NOTES.md's open question about Turkish names.
+test "the capital of i is I, and not İ" {
+  expect not are_same("Yıldız", "YILDIZ") and not are_same("İpek", "ipek")
+}
+
+// Compares names as SPEC.md says to, by Unicode's definition of a caseless match. It shares no
+// function with `key`.
+fn plain_key(name: Str) -> Text {
+  var spaced = "", owes_space = false
+  for char in name.chars {
+    if char.is_space() {
+      owes_space = not spaced.is_empty()
+      continue
+    }
+
+    if owes_space { spaced.push(' ') }
+    owes_space = false
+    spaced.push_char(char)
+  }
+
+  unicode.nfc(unicode.fold_full(unicode.nfd(spaced)))
+}
+
+test "no character is dropped or taken for another, anywhere in a name" {
+  set_time_limit(120s)
+  for code in 0..=0x10ffff {
+    char = Char.of(u32(code)) else continue
+    name = "{char}a{char}{char}b {char} c{char}"
+    expect key(name) == plain_key(name)
+  }
+}
+
+test "a name of any words has the plain key" (words: List<Text>) {
+  name = words.join(" ")
+  expect key(name) == plain_key(name)
+}
+
+test "the longest names are told apart by their last letters" {
+  expect not are_same("{"é ".repeat(99)}ab", "{"é ".repeat(99)}ac")
 }
 
 test "padding a name or shouting it leaves it the same" (name: Text) {
