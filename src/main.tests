@@ -4,6 +4,7 @@ import csv
 import json
 import keys { FakeKeys }
 import random
+import sql
 import tasks
 import server/db { Schema }
 import server/scenarios { Reply, TestClient, anonymous, as_user, kill, start, wait }
@@ -26,6 +27,13 @@ fn clerk() -> TestClient {
 
 fn impostor() -> TestClient {
   as_user("impostor").with_header("authorization", "Bearer a guess")
+}
+
+// Sends a statement straight to the scene's database, as another program could.
+fn run_sql(statement: sql.Statement) {
+  with db.Pool = db.new_pool(), db.Db = test_db.of_scene() {
+    db.transaction(tx => tx.execute(statement))
+  }
 }
 
 // ## Plots
@@ -238,6 +246,24 @@ test "the database refuses to delete a deed, alter it or undo its voiding" {
   })
 }
 
+test "deeds keep their numbers, whatever order the database has their rows in" {
+  with_server(() => {
+    plot = plot_held_by("Ann")
+    _ = transfer(plot, "Ann", "Bo")
+    _ = transfer(plot, "Bo", "Cy")
+    deeds = clerk().get("/plots/{plot}/deeds").body
+
+    // Once Postgres knows that the table is small, it reads the rows as they're stored.
+    run_sql("create index newest_first on deed (number desc)")
+    run_sql("cluster deed using newest_first")
+    run_sql("analyze deed")
+    expect test_db.rows("select number from deed where plot_id = 1") == [["3"], ["2"], ["1"]]
+
+    expect clerk().get("/plots/{plot}/deeds").body == deeds and chain(plot) == whole("Cy", 3)
+    expect void(plot, 3).json_at("chain") == whole("Bo", 2)
+  })
+}
+
 test "only the clerk reads or changes a plot's deeds" {
   with_server(() => {
     plot = plot_held_by("Ann")
@@ -291,23 +317,64 @@ test "anyone can search by section, row and holder, without minding case or spac
   })
 }
 
+// Reads a page for each plot, so that every step from one page to the next is tried.
+fn found_page_by_page(sort: Str) -> List<Int> {
+  var page = search([("sort", sort), ("limit", "1")]), ids = ids_in(page)
+  while page.contains("next") {
+    page = search([("sort", sort), ("limit", "1"), ("after", page.text_at("next"))])
+    ids += ids_in(page)
+  }
+
+  ids
+}
+
 test "a search is sorted as asked, across its pages" {
   with_server(() => {
     fill_cemetery()
-    orders: [(Str, List<Int>)] = [
-      ("", [3, 2, 4, 5, 1]),
-      ("holder", [2, 3, 4, 1, 5]),
-      ("-row,-section", [1, 5, 2, 4, 3]),
-    ]
-    for (sort, expected) in orders {
-      var page = search([("sort", sort), ("limit", "1")]), ids = ids_in(page)
-      while page.contains("next") {
-        page = search([("sort", sort), ("limit", "1"), ("after", page.text_at("next"))])
-        ids += ids_in(page)
-      }
+    expect found_page_by_page("") == [3, 2, 4, 5, 1]
+    expect found_page_by_page("holder") == [2, 3, 4, 1, 5]
+    expect found_page_by_page("-row,-section") == [1, 5, 2, 4, 3]
+  })
+}
 
-      expect ids == expected
+// In order of place, these are plots 4, 3, 5, 2, 1 and 6. Sorting by id, by a section's spelling or
+// by a number's digits gives another order.
+fn add_plots_out_of_order() {
+  _ = plot_held_by("Ann", "East", 10, 1)
+  _ = plot_held_by("ann", "EAST", 2, 10)
+  _ = plot_held_by("ANN", "east", 2, 3)
+  _ = plot_held_by("Ann", "east", 2, 2)
+  _ = plot_held_by("ann", "East", 2, 9)
+  _ = plot_held_by("ANN", "North", 1, 1)
+}
+
+test "a search's ties are in order of section, row and number" {
+  with_server(() => {
+    add_plots_out_of_order()
+    for sort in ["", "holder", "-holder", "section"] {
+      expect found([("sort", sort)]) == [4, 3, 5, 2, 1, 6]
+      expect found_page_by_page(sort) == [4, 3, 5, 2, 1, 6]
     }
+
+    expect found_page_by_page("-row") == [1, 4, 3, 5, 2, 6]
+  })
+}
+
+test "names sort by code point, without case" {
+  with_server(() => {
+    for number, name in ["Émile", "Zoe", "2", "ann", "10"] {
+      _ = plot_held_by(name, name, 1, number)
+    }
+
+    for sort in ["holder", "section"] { expect found_page_by_page(sort) == [5, 3, 4, 2, 1] }
+  })
+}
+
+test "a search has at most 50 comparisons and sort keys, with three for its ties" {
+  with_server(() => {
+    filter = List.filled_by(47, n => "id != {n}").join(" and ")
+    expect search([("filter", filter)]).status() == 200
+    expect search([("filter", filter), ("sort", "holder")]).status() == 400
   })
 }
 
@@ -385,6 +452,14 @@ test "the notice lists a section's current holders, and nobody else" {
     // A new holder's notice doesn't go to the last one's address.
     _ = transfer(resold, "Bo", "Gus")
     expect notice_lines("Old North")[1] == "Old North|4|1|Gus|"
+  })
+}
+
+test "the notice is in order of row and number" {
+  with_server(() => {
+    add_plots_out_of_order()
+    expect notice_lines("East")
+      == ["east|2|2|Ann|", "east|2|3|ANN|", "East|2|9|ann|", "EAST|2|10|ann|", "East|10|1|Ann|"]
   })
 }
 
