@@ -230,19 +230,43 @@ test "a misspelled deed is voided and entered again, and both stay on record" {
   })
 }
 
+type Change {}
+
 test "the database refuses to delete a deed, alter it or undo its voiding" {
   with_server(() => {
-    _ = void(plot_held_by("Ann"), 1)
-    before = test_db.rows("select * from deed")
-    with db.Pool = db.new_pool(), db.Db = test_db.of_scene() {
-      expect db.transaction(tx => tx.execute("delete from deed")) fails _
-      expect db.transaction(tx => tx.execute("update deed set grantee = 'Bo'")) fails _
-      expect db.transaction(tx => tx.execute("update deed set address = '9 Elm St'")) fails _
-      expect db.transaction(tx => tx.execute("update deed set is_void = false")) fails _
-      db.transaction(tx => tx.execute("update deed set is_void = true"))
+    // The chain ends up broken, so that no plot's row refers to a deed and protects it that way.
+    (plot, _) = (plot_held_by("Ann"), add_plot(number: 2))
+    _ = sell_to_bo(plot, 100, "9 Yew St")
+    _ = void(plot, 1)
+    before = test_db.rows("select * from deed order by number")
+
+    // Each statement voids its deeds too, so it's only the other column that can get it refused.
+    for number in [1, 2] {
+      changes: List<sql.Fragment<Change>> = [
+        "plot_id = 2",
+        "number = 3",
+        "grantor = upper(grantor)",
+        "grantee = upper(grantee)",
+        "date = date + 1",
+        "price = price + 0.01",
+        "address = '9 Elm St'",
+      ]
+      for change in changes {
+        expect run_sql("update deed set is_void = true, {change} where number = {number}") fails _
+      }
+
+      expect run_sql("delete from deed where number = {number}") fails _
     }
 
-    expect test_db.rows("select * from deed") == before
+    expect run_sql("update deed set is_void = true, address = null where number = 2") fails _
+    expect run_sql("update deed set is_void = false where number = 1") fails _
+    expect run_sql("delete from deed") fails _
+    expect run_sql("truncate plot cascade") fails _
+    run_sql("update deed set is_void = true where number = 1")
+    expect test_db.rows("select * from deed order by number") == before
+
+    // A new column needs a place in the database's rule, and in `changes` above.
+    expect before[0].size == 8
   })
 }
 
