@@ -5,7 +5,7 @@ import server/db { Tx }
 import server/db_group
 import ./access { Clerk }
 import ./books { Book, Entry }
-import ./chains { Verdict }
+import ./chains { Link, Verdict }
 import ./names
 
 // The plot's row keeps the verdict on its chain, so that a search needn't walk any chains. All
@@ -23,6 +23,20 @@ fn Holder.of(verdict: Verdict) -> Holder {
   }
 }
 
+// Whether this names the last grantee of a whole chain, or nobody if the chain is broken. It
+// doesn't call `Holder.of` or `verify`, so that a slip in those can't pass its own check.
+spec fn Holder.is_of(self, chain: [Link]) -> Bool {
+  if chains.is_whole(chain) {
+    @holder is some(name)
+      and name == chains.grantee_before(chain, chain.size)
+      and @holder_key is some(key)
+      and key == names.key(name)
+      and @holder_deed == chain.last()?.number
+  } else {
+    @holder is none and @holder_key is none and @holder_deed is none
+  }
+}
+
 // A plot's row and its deeds' rows, by number.
 data PlotRows { plot: Holder, deeds: Map<Int, Entry> }
 
@@ -31,15 +45,54 @@ fn PlotRows.tables(edit self, edit tables: db_group.Tables) {
   tables.rows("deed (plot_id, number)", edit @deeds)
 }
 
+// Whether these rows are the book's deeds, each under its number, and the holder that they give.
+spec fn PlotRows.match_book(self, book: Book) -> Bool {
+  every number, _ in @deeds { 1 <= number <= book.entries.size }
+    and every at, entry in book.entries { @deeds.get(at + 1) == some(entry) }
+    and @plot.is_of(book.chain())
+}
+
 fn PlotRows.of(book: Book) -> PlotRows {
+  claim result.match_book(book)
+  claim identical(result.book(), book)
+
   var deeds = Map<Int, Entry>()
-  for at, entry in book.entries { deeds[at + 1] = entry }
+  for at, entry in book.entries {
+    invariant every number, _ in deeds { 1 <= number <= at }
+    invariant every i in 0..at { deeds.get(i + 1) == some(book.entries[i]) }
+    invariant identical(deeds.values(), book.entries[..at])
+
+    deeds[at + 1] = entry
+  }
+
   PlotRows { plot: Holder.of(book.verify()), deeds }
 }
 
 fn PlotRows.book(self) -> Book { Book(@deeds.values()) }
 
-fn PlotRows.agree(self) -> Bool { self == PlotRows.of(@book()) }
+fn PlotRows.agree(self) -> Bool {
+  claim if result { @match_book(@book()) }
+
+  self == PlotRows.of(@book())
+}
+
+// The claims here are proved for each `change` that the program passes.
+fn PlotRows.apply<T: Owned>(edit self, change: pure fn(edit Book) -> T fails books.Refusal) -> T {
+  // The holder that's saved is the one that the saved deeds give.
+  claim if succeeds { @match_book(@book()) }
+
+  // No deed is lost, altered or renumbered, and a void one stays void.
+  claim if succeeds and (old self).agree() {
+    every number, was in old @deeds {
+      @deeds.get(number) is some(now) and now.deed == was.deed and (now.is_void or not was.is_void)
+    }
+  }
+
+  var book = @book()
+  changed = change(edit book)
+  self = PlotRows.of(book)
+  changed
+}
 
 // Locks the plot until the transaction ends, and saves what `change` does to its book. Returns
 // what `change` returns, and the book as it's now stored. Fails with 404 if there's no such plot.
@@ -49,6 +102,8 @@ pub fn change_book<T: Owned>(
   plot_id: Int,
   change: pure fn(edit Book) -> T fails books.Refusal,
 ) -> (T, Book) {
+  claim if succeeds { PlotRows.apply returned _ }
+
   key = db_group.key(["{plot_id}"])
   (answer, saved) = db_group.update(
     edit tx,
@@ -56,12 +111,7 @@ pub fn change_book<T: Owned>(
     PlotRows.of(Book([])),
     PlotRows.tables,
     PlotRows.agree,
-    rows => {
-      var book = rows.book()
-      changed = change(edit book)
-      rows = PlotRows.of(book)
-      changed
-    },
+    rows => rows.apply(change),
   )
 
   (answer, saved.book())
