@@ -8,7 +8,7 @@ import server/http { Created }
 import server/row_ids { Id }
 import server/verbs { Verbs }
 import ./access { Clerk, Plots }
-import ./books { Book, Refusal }
+import ./books { Book, Entry, Refusal }
 import ./chains { Deed, Verdict }
 import ./records
 
@@ -27,17 +27,46 @@ data Receipt is Json { plot_id: Id<Plots>, deed: Int, chain: Verdict }
 Receipt is row_ids.Searchable { skip chain }
 
 fn enter_deed(clerk: Clerk, edit tx: Tx, id: Id<Plots>, deed: Deed) -> Created<Receipt> {
+  claim before records.change_book(_, _, plot_id, _) { plot_id == id.value }
+
   today = latest_date_on_earth()
-  Created(save(clerk, edit tx, id, book => book.enter(deed, today)))
+  Created(save(clerk, edit tx, id, book => {
+    claim if succeeds { book.entries == (old book).entries + [Entry { deed }] }
+
+    book.enter(deed, today)
+  }))
 }
 
 fn transfer(clerk: Clerk, edit tx: Tx, id: Id<Plots>, deed: Deed) -> Created<Receipt> {
+  claim before records.change_book(_, _, plot_id, _) { plot_id == id.value }
+  claim records.change_book.calls.size <= 1
+
+  // A receipt is only given for a transfer that was checked and accepted.
+  claim if succeeds {
+    any Book.transfer(_, sale, _) returned number { sale == deed and number == result.value.deed }
+  }
+
   today = latest_date_on_earth()
-  Created(save(clerk, edit tx, id, book => book.transfer(deed, today)))
+  Created(save(clerk, edit tx, id, book => {
+    // It's from the holder, and adds this deed and nothing else.
+    claim if succeeds {
+      books.is_held_by((old book).chain(), deed.grantor)
+        and book.entries == (old book).entries + [Entry { deed }]
+    }
+
+    book.transfer(deed, today)
+  }))
 }
 
 fn void_deed(clerk: Clerk, edit tx: Tx, id: Id<Plots>, number: Int) -> Receipt {
+  claim before records.change_book(_, _, plot_id, _) { plot_id == id.value }
+
   save(clerk, edit tx, id, book => {
+    claim book.entries.size == (old book).entries.size
+    claim every at, entry in (old book).entries {
+      book.entries[at].is_void == (entry.is_void or at + 1 == number)
+    }
+
     book.void(number)
     number
   })
@@ -56,6 +85,12 @@ fn list_deeds(clerk: Clerk, edit tx: Tx, id: Id<Plots>) -> DeedList {
 }
 
 fn verify_chain(clerk: Clerk, edit tx: Tx, id: Id<Plots>) -> Verdict {
+  claim if succeeds {
+    any records.read_book(_, _, plot_id) returned book {
+      plot_id == id.value and result == chains.verify(book.chain())
+    }
+  }
+
   records.read_book(clerk, edit tx, id.value).verify()
 }
 

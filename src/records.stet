@@ -76,8 +76,20 @@ fn PlotRows.agree(self) -> Bool {
   self == PlotRows.of(@book())
 }
 
+// Only claims use this, since they can't make a call that edits its argument.
+fn after_change<T: Owned>(
+  take book: Book,
+  change: pure fn(edit Book) -> T fails books.Refusal,
+) -> Book {
+  _ = change(edit book)
+  book
+}
+
 // The claims here are proved for each `change` that the program passes.
 fn PlotRows.apply<T: Owned>(edit self, change: pure fn(edit Book) -> T fails books.Refusal) -> T {
+  // `change` is given the stored deeds, and what it leaves is saved.
+  claim if succeeds { identical(@book(), after_change((old self).book(), change)) }
+
   // The holder that's saved is the one that the saved deeds give.
   claim if succeeds { @match_book(@book()) }
 
