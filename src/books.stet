@@ -140,3 +140,35 @@ proof fn latest_deed_ends_chain(entries: [Entry], deed: Deed, before: [Link], af
     same_members_sorted(after, before + [added], comes_before)
   }
 }
+
+// ## Prices and addresses have no bearing on a chain
+
+// Whether two books are the same but for their deeds' prices and addresses.
+pub spec fn differ_only_in_secrets(a: [Entry], b: [Entry]) -> Bool {
+  a.size == b.size and every at, entry in a {
+    entry.is_void == b[at].is_void
+      and entry.deed.grantor == b[at].deed.grantor
+      and entry.deed.grantee == b[at].deed.grantee
+      and entry.deed.date == b[at].deed.date
+  }
+}
+
+pub proof fn secrets_dont_order_chain(a: [Entry], b: [Entry], of_a: [Link], of_b: [Link]) {
+  require differ_only_in_secrets(a, b), is_chain_of(of_a, a), is_chain_of(of_b, b)
+
+  claim of_a.size == of_b.size
+  claim every at, link in of_a {
+    link.number == of_b[at].number
+      and link.deed.grantor == of_b[at].deed.grantor
+      and link.deed.grantee == of_b[at].deed.grantee
+  }
+
+  // With b's deeds in place of a's, a's chain is a chain of b, and a book has only one.
+  swapped = of_a.map(link => Link {
+    number: link.number,
+    deed: b.get(link.number - 1)?.deed else link.deed,
+  })
+
+  prove is_chain_of(swapped, b)
+  same_members_sorted(swapped, of_b, comes_before)
+}

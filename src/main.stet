@@ -18,6 +18,12 @@ import ./search
 claim never uses Db.write except [records.change_book, plots.add_plot]
 
 fn add_routes(edit router: http.Router<Text>) {
+  // The public can only search, and ask whether the service is up.
+  claim before http.Router.adds(_, route, _) {
+    route.entry is :staff
+      or (not route.writes and (route.text == "GET /plots" or route.text == "GET /healthz"))
+  }
+
   plots.add_routes(edit router)
   deeds.add_routes(edit router)
   search.add_routes(edit router)

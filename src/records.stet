@@ -68,6 +68,16 @@ fn PlotRows.of(book: Book) -> PlotRows {
   PlotRows { plot: Holder.of(book.verify()), deeds }
 }
 
+// The public searches the plot's row, so nothing that's saved there may depend on a price or an
+// address, on any deed.
+pub proof fn plot_row_keeps_secrets(a: Book, b: Book) {
+  require books.differ_only_in_secrets(a.entries, b.entries)
+
+  claim PlotRows.of(a).plot == PlotRows.of(b).plot
+
+  books.secrets_dont_order_chain(a.entries, b.entries, a.chain(), b.chain())
+}
+
 fn PlotRows.book(self) -> Book { Book(@deeds.values()) }
 
 fn PlotRows.agree(self) -> Bool {
