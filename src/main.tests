@@ -7,7 +7,9 @@ import random
 import sql
 import tasks
 import server/db { Schema }
-import server/scenarios { Reply, TestClient, anonymous, as_user, checkpoint, kill, start, wait }
+import server/scenarios {
+  Reply, TestClient, anonymous, as_user, checkpoint, fill_in_path, kill, served_routes, start, wait,
+}
 import server/test_db
 import server/two_worlds
 
@@ -457,30 +459,71 @@ test "a search can't filter or sort on a hidden field" {
   })
 }
 
-fn sell_to_bo(plot: Int, price: Int, address: Str) -> Reply {
+fn sell_to_bo(plot: Int, price: Int, address: Str?) -> Reply {
   parties = json.object().put("grantor", "Ann").put("grantee", "Bo")
   sale = parties.put("date", "2000-01-01").put("price", price).put("address", address)
   clerk().post("/plots/{plot}/transfers", sale.finish())
 }
 
+// What becomes of the deed that has the secret.
+type Fate = stays_latest | is_followed | is_voided | breaks_chain
+
 test "the public is sent the same bytes whatever the price and the address are" {
+  set_time_limit(120s)
+  fate = each(Fate.all)
+
+  // One world's sale is for 100, to 1 Ash Street. The other's is dearer, or a gift with no address.
+  other_sales: [(Int, Str?)] = [(900, "9 Yew Street"), (0, none)]
+  (other_price, other_address) = each(other_sales)
+
   two_worlds.run(with_server, worlds => {
     (plot, neighbor) = (plot_held_by("Ann"), plot_held_by("Ann", number: 2))
     _ = sell_to_bo(neighbor, 500, "5 Main Street")
-    _ = worlds.secretly_either(
+    sale = worlds.secretly_either(
       owner: clerk(),
-      outsiders: [anonymous()],
+      outsiders: [anonymous(), impostor()],
       () => sell_to_bo(plot, 100, "1 Ash Street"),
-      () => sell_to_bo(plot, 900, "9 Yew Street"),
+      () => sell_to_bo(plot, other_price, other_address),
     )
+    expect sale.status() == 201
+
+    match fate {
+      :stays_latest => {}
+      :is_followed => expect transfer(plot, "Bo", "Cy").status() == 201
+      :is_voided => expect void(plot, 2).text_at("chain.holder") == "Ann"
+      :breaks_chain => expect void(plot, 1).int_at("chain.deed") == 2
+    }
 
     worlds.also_get([
       "/plots?sort=price",
       "/plots?sort=address",
       "/plots?filter=price%3E500",
       "/plots?filter=address%20contains%20'Yew'",
+      "/plots?filter=address%3Dnull",
+      "/plots?filter=holder%3Dnull",
+      "/plots?holder=bo",
+      "/plots?holder=yew",
       "/plots?sort=holder&limit=1",
+      "/plots?sort=-holder&limit=1",
     ])
+  })
+}
+
+test "every route but the search and the health check turns the public away" {
+  with_server(() => {
+    _ = sell_to_bo(plot_held_by("Ann"), 100, "1 Ash Street")
+    var open_routes = List<Text>()
+    for (method, pattern) in served_routes() {
+      for path in fill_in_path(pattern, ["1"]) {
+        for client in [anonymous(), impostor()] {
+          if client.call(method, path, "").status() != 401 {
+            open_routes.push_unique("{method} {pattern}")
+          }
+        }
+      }
+    }
+
+    expect open_routes.sorted() == ["GET /healthz", "GET /plots"]
   })
 }
 
