@@ -155,6 +155,17 @@ test "a deed needs a plot, names, a date that has come and a price in cents" {
   })
 }
 
+test "an address has 1 to 500 characters that the database can store" {
+  with_server(() => {
+    plot = plot_held_by("Ann")
+    for address in ["", "é".repeat(501), "9 Yew\u{0}St"] {
+      expect sell_to_bo(plot, 100, address).status() == 400
+    }
+
+    expect sell_to_bo(plot, 100, "é".repeat(500)).int_at("deed") == 2
+  })
+}
+
 // ## Transfers
 
 fn transfer(plot: Int, grantor: Str, grantee: Str, date: Str = "2027-03-01") -> Reply {
@@ -568,6 +579,57 @@ test "a holder's name can't run as a formula" {
   with_server(() => {
     _ = plot_held_by("=1+1")
     expect notice_lines("A") == ["A|1|1|'=1+1|"]
+  })
+}
+
+test "nor can a section or an address" {
+  with_server(() => {
+    _ = sell_to_bo(plot_held_by("Ann", "=A"), 100, "=1+1")
+    expect notice_lines("=A") == ["'=A|1|1|Bo|'=1+1"]
+  })
+}
+
+test "a notice and a search leave out sections with similar names" {
+  with_server(() => {
+    sections = ["Old North", "Old North Annex", "Old-North", "North"]
+    for section in sections { _ = plot_held_by("Ann", section) }
+    for at, section in sections {
+      expect notice_lines(section) == ["{section}|1|1|Ann|"]
+      expect found([("section", section)]) == [at + 1]
+    }
+  })
+}
+
+test "the notice goes to the address on the holder's deed, and not on the last one entered" {
+  with_server(() => {
+    plot = plot_held_by("Ann")
+    _ = sell_to_bo(plot, 100, "1 Ash St")
+    _ = void(plot, 2)
+    _ = sell_to_bo(plot, 100, "9 Yew St")
+    _ = void(plot, 1)
+    _ = enter(plot, "Town", "Ann", "1901-01-01")
+    expect notice_lines("A") == ["A|1|1|Bo|9 Yew St"]
+  })
+}
+
+test "if a deed is voided while its grantee sells, the search and the notice follow the chain" {
+  with_server(() => {
+    plot = plot_held_by("Ann")
+    _ = transfer(plot, "Ann", "Bo", "2000-01-01")
+    replies = simulate(only: [], () => {
+      tasks.map_index(2, i => if i == 0 { void(plot, 2) } else { transfer(plot, "Bo", "Cy") })
+    })
+
+    expect replies[0].status() == 200
+    holder = search([]).json_at("items.0.holder")
+    if replies[1].status() == 201 {
+      expect chain(plot) == `{"status":"broken","deed":3,"grantor":"Bo","expected_grantor":"Ann"}`
+      expect holder == "null" and notice_lines("A").is_empty()
+    } else {
+      expect_conflict(replies[1], "not_holder")
+      expect chain(plot) == whole("Ann", 1)
+      expect holder == `"Ann"` and notice_lines("A") == ["A|1|1|Ann|"]
+    }
   })
 }
 

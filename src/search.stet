@@ -9,6 +9,7 @@ import server/db_query { column }
 import server/http { Anyone }
 import server/owned
 import server/slots
+import server/tables
 import server/verbs { Verbs }
 import ./access
 import ./names
@@ -34,6 +35,10 @@ data FoundPlot is Row { id: Int, section: Text, row: Int, number: Int, holder: T
 FoundPlot is Json { writes_null = true }
 
 fn search_plots(_: Anyone, search: Search, wanted: owned.Wanted<100>) -> Page<FoundPlot> {
+  // It gets no rows of either table but those of `public_plots`.
+  claim never uses tables.Unowned.readable except [access.public_plots]
+  claim never uses tables.Unowned.whole
+
   // Plots that the visitor's order leaves tied are in order of place.
   sort = filters.parse_sort(search.sort) + filters.parse_sort("section,row,number")
   limits = db_query.Limits { max_terms: 50 }

@@ -111,6 +111,23 @@ def the_fullest_plot_still_works():
     assert expect(200, call(f"/plots/{plot}/deeds/100/void", {}))["chain"]["deed"] == 101
 
 
+def a_large_section_is_exported_whole():
+    """Fills a section by SQL, with far more plots than the export reads in one batch."""
+    count = 30_000
+    fill = f"""
+        insert into plot (section, section_key, row, number, holder, holder_key, holder_deed)
+        select 'Large', 'large', n / 100, n % 100, 'Heir ' || n, 'heir ' || n, 1
+        from generate_series({count - 1}, 0, -1) n;
+        insert into deed (plot_id, number, grantor, grantee, date, price)
+        select id, 1, 'Town', holder, '1950-06-01', 25 from plot where section_key = 'large';
+        analyze
+        """
+    subprocess.run(["psql", "-qX", os.environ["DATABASE_URL"], "-c", fill], check=True)
+    sheet = expect(200, call("/holders.csv?section=large"))
+    holders = [line["holder"] for line in csv.DictReader(io.StringIO(sheet))]
+    assert holders == [f"Heir {n}" for n in range(count)], len(holders)
+
+
 servers = [
     subprocess.Popen(
         [os.environ["PROGRAM"]],
@@ -125,6 +142,7 @@ try:
     racing_sales_have_one_winner()
     slow_searches_hold_only_four_connections()
     the_fullest_plot_still_works()
+    a_large_section_is_exported_whole()
 finally:
     for process in servers:
         process.terminate()
