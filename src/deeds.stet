@@ -28,6 +28,7 @@ Receipt is row_ids.Searchable { skip chain }
 
 fn enter_deed(clerk: Clerk, edit tx: Tx, id: Id<Plots>, deed: Deed) -> Created<Receipt> {
   claim before records.change_book(_, _, plot_id, _) { plot_id == id.value }
+  claim if succeeds { Book.enter(_, deed, _) returned _ }
 
   today = latest_date_on_earth()
   Created(save(clerk, edit tx, id, book => {
@@ -60,6 +61,7 @@ fn transfer(clerk: Clerk, edit tx: Tx, id: Id<Plots>, deed: Deed) -> Created<Rec
 
 fn void_deed(clerk: Clerk, edit tx: Tx, id: Id<Plots>, number: Int) -> Receipt {
   claim before records.change_book(_, _, plot_id, _) { plot_id == id.value }
+  claim if succeeds { Book.void(_, number) returned _ }
 
   save(clerk, edit tx, id, book => {
     claim book.entries.size == (old book).entries.size

@@ -103,6 +103,9 @@ fn PlotRows.apply<T: Owned>(edit self, change: pure fn(edit Book) -> T fails boo
   // The holder that's saved is the one that the saved deeds give.
   claim if succeeds { @match_book(@book()) }
 
+  // So the check before each commit never refuses a fair change.
+  claim if succeeds { @agree() }
+
   // No deed is lost, altered or renumbered, and a void one stays void.
   claim if succeeds and (old self).agree() {
     every number, was in old @deeds {
