@@ -50,8 +50,10 @@ sort may name `id`, `section`, `row`, `number` and `holder`. A filter has `=`, `
 chains are broken. A page has up to 100 plots, or `limit`. Pass its `next` as `after` for the next one.
 
 ## What's proved, and what's tested
-These are proved of a plot's deeds once they're loaded. Each takes the comparison of two names as
-given. That it ignores case and extra spaces, and nothing more, is only tested.
+The proofs stop at three places. They take the comparison of two names as given, they can't see what
+a SQL statement does, and they don't know which handler a path leads to. Those are only tested.
+
+These are proved of a plot's deeds once they're loaded:
 - A chain has every deed that isn't void, once, in order of date and then of entry.
 - A chain is called whole exactly when its first grantor is the town and every later one is the
   previous grantee. Otherwise the deed that's reported is the first for which that's false.
@@ -59,16 +61,38 @@ given. That it ignores case and extra spaces, and nothing more, is only tested.
   the last deed up to today, and the plot has room for another deed. A refusal changes nothing.
   Working out today's date is only tested.
 - After a transfer, the chain is still whole, and the grantee is the only holder.
-- Entering, transferring and voiding never remove, alter or renumber an earlier deed.
+
+These are proved of the handlers, up to the rows that they hand over to be saved:
+- The handler for transfers only gives a receipt if the grantor is the holder by the loaded deeds,
+  and it adds that deed and nothing else. Entering a deed adds just that deed, and voiding marks just
+  the one that's named. That a fair request gets through, and a refusal's code, are only tested.
+- The handler that verifies a chain returns the verdict on the deeds that it read.
+- Every change saves the chain's last grantee as the holder, with their deed's number, or nobody if
+  the chain is broken. That goes for any change that's added later too.
+- No change removes, alters or renumbers a deed, or undoes its voiding, if the plot's rows agreed
+  with each other when they were loaded.
+- What a change saves in the plot's own row, which is all that the public searches, is the same
+  whatever the prices and addresses are on its deeds, void or not.
+- Every route needs the clerk's role, but for the search and the health check, which write nothing.
+  That only the clerk's token gives that role is only tested.
+
+The compiler checks that only adding a plot and the proved change write to the database, and that
+a search reaches neither the deeds nor any column of a plot that isn't listed as public.
 
 These are checked on every write:
-- The holder that's stored for searches and notices is the one that the stored deeds give.
-- The database refuses to delete a deed, or to change one except by voiding it.
+- The holder that's saved is the one that the saved deeds give. A new plot's holder, the town, isn't
+  covered by this or by the proofs, and is only tested.
+- The database refuses to delete a deed, or to change one except by voiding it. That's tested for
+  each column.
 
 These are only tested:
-- Loading and saving deeds, and that each route applies the proved rules and sends their answer.
+- That two names are the same if they differ in case or extra spaces, and in nothing more. That's
+  compared with a plain version for every Unicode character. NOTES.md has an exception for Turkish.
+- Loading, locking and saving the right plot's deeds, in order of their numbers, and writing replies.
 - That only one of several sales at the same moment is accepted, even across two copies of the service.
-- That the public can't see, filter on or sort by a price or an address, and can only search.
-- The results of a search, and the lines of the export.
+- That the public is sent the same bytes, refusals included, whatever the price and the address are on
+  a latest, earlier, void or broken deed, or if it has no address. How long a reply takes isn't tested.
+- The results of a search and the lines of the export, and their order.
+- That the service won't start without a token of 16 bytes or more.
 
 The script in test/ needs `python3` and `psql`.
