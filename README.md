@@ -76,7 +76,7 @@ These are proved of the handlers, up to the rows that they hand over to be saved
 - Every route needs the clerk's role, but for the search and the health check, which write nothing.
   That only the clerk's token gives that role is only tested.
 
-The compiler checks that only adding a plot and the proved change write to the database, and that
+The compiler checks that only adding a plot and the proved change write to plots or deeds, and that
 a search reaches neither the deeds nor any column of a plot that isn't listed as public.
 
 These are checked on every write:
