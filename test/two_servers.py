@@ -16,8 +16,9 @@ PORTS = [int(os.environ["PORT"]), int(os.environ["PORT"]) + 1]
 MAX_DEEDS = 200
 
 
-def call(path, body=None, server=0, token=TOKEN):
-    headers = {"content-type": "application/json"}
+def call(path, body=None, server=0, token=TOKEN, visitor=0):
+    """Calls as a proxy would, so that each `visitor` has an address of their own."""
+    headers = {"content-type": "application/json", "x-forwarded-for": f"192.0.2.{visitor + 1}"}
     if token:
         headers["authorization"] = f"Bearer {token}"
     data = None if body is None else json.dumps(body).encode()
@@ -128,10 +129,25 @@ def a_large_section_is_exported_whole():
     assert holders == [f"Heir {n}" for n in range(count)], len(holders)
 
 
+def costly_filters_dont_shut_out_another_visitor():
+    """Each filter has Postgres read a text of 32 KB once for every plot, which takes seconds."""
+    fill = """
+        insert into plot (section, section_key, row, number, holder, holder_key)
+        select 'B2', 'b2', n / 100, n % 100, 'Town', 'town' from generate_series(1, 30000) n
+        """
+    subprocess.run(["psql", "-qX", os.environ["DATABASE_URL"], "-c", fill], check=True)
+    query = urllib.parse.urlencode({"filter": f"'{'x' * 32_000}' contains section"})
+    with ThreadPoolExecutor(4) as pool:
+        for _ in range(4):
+            pool.submit(call, f"/plots?{query}", token=None, visitor=1)
+        time.sleep(0.3)
+        expect(200, call("/plots?section=race", token=None, visitor=2))
+
+
 servers = [
     subprocess.Popen(
         [os.environ["PROGRAM"]],
-        env={**os.environ, "PORT": str(port), "CLERK_TOKEN": TOKEN},
+        env={**os.environ, "PORT": str(port), "CLERK_TOKEN": TOKEN, "STET_BEHIND_PROXY": "http"},
         stderr=open(f"server-{port}.log", "w"),
     )
     for port in PORTS
@@ -143,6 +159,7 @@ try:
     slow_searches_hold_only_four_connections()
     the_fullest_plot_still_works()
     a_large_section_is_exported_whole()
+    costly_filters_dont_shut_out_another_visitor()
 finally:
     for process in servers:
         process.terminate()
