@@ -10,6 +10,7 @@ import urllib.error
 import urllib.parse
 import urllib.request
 from concurrent.futures import ThreadPoolExecutor
+from contextlib import contextmanager
 
 TOKEN = "the-clerks-token-for-this-script"
 PORTS = [int(os.environ["PORT"]), int(os.environ["PORT"]) + 1]
@@ -72,17 +73,35 @@ def racing_sales_have_one_winner():
         assert expect(200, call(f"/plots/{plot}/chain"))["holder"] == f"Buyer {winners[0]}"
 
 
-def slow_searches_hold_only_four_connections():
-    """Locks the table of plots, so that each search that gets a connection waits out its time."""
+@contextmanager
+def slow_searches():
+    """Locks the table of plots, so that each search that gets a connection has to wait."""
     command = ["psql", "-qAtX", os.environ["DATABASE_URL"]]
     with subprocess.Popen(command, stdin=subprocess.PIPE, stdout=subprocess.PIPE, text=True) as psql:
         print("begin; lock table plot; select 'locked';", file=psql.stdin, flush=True)
         assert psql.stdout.readline() == "locked\n"
-        with ThreadPoolExecutor(20) as pool:
-            statuses = sorted(pool.map(lambda _: call("/plots", token=None)[0], range(20)))
+        yield
+
+
+def slow_searches_hold_only_four_connections():
+    with slow_searches(), ThreadPoolExecutor(20) as pool:
+        statuses = sorted(pool.map(lambda n: call("/plots", token=None, visitor=n)[0], range(20)))
 
     assert statuses == [429] * 16 + [504] * 4, statuses
     expect(200, call("/plots", token=None))
+
+
+def no_visitor_takes_every_turn():
+    """However many searches one visitor sends, and whatever slows them, another's is answered."""
+    with ThreadPoolExecutor(21) as pool:
+        with slow_searches():
+            for _ in range(20):
+                pool.submit(call, "/plots", token=None, visitor=1)
+            time.sleep(0.3)
+            other = pool.submit(call, "/plots", token=None, visitor=2)
+            time.sleep(2.5)  # This is longer than a search waits for its turn.
+
+        expect(200, other.result())
 
 
 def long_name(n):
@@ -157,6 +176,7 @@ try:
     wait_until_up(1)
     racing_sales_have_one_winner()
     slow_searches_hold_only_four_connections()
+    no_visitor_takes_every_turn()
     the_fullest_plot_still_works()
     a_large_section_is_exported_whole()
     costly_filters_dont_shut_out_another_visitor()
