@@ -44,4 +44,5 @@
 - A search finds current holders, and not past ones. Ties are in order of section, row and number.
   Names sort by code point without case, so "10" comes before "2", and "É" after "Z".
 - A search has at most 50 comparisons and sort keys, of which the order of ties takes three, and 5
-  seconds (504). Four run at once, and one that waits 2 seconds for its turn gets 429.
+  seconds (504). Four run at once, at most two of them from one address, and one that waits 2 seconds
+  for its turn gets 429.

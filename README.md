@@ -6,7 +6,8 @@ holder. Anyone can search the plots, but only the clerk sees prices and addresse
 
 ## Running it
 It needs Postgres 14 or later, and makes its own tables. `HOST` and `PORT` default to 127.0.0.1 and
-8080. The clerk's token has at least 16 bytes.
+8080. The clerk's token has at least 16 bytes. Behind a proxy, set `STET_BEHIND_PROXY=https`, or all
+visitors count as one address, and share its two turns at the search.
 
     stet build
     export CLERK_TOKEN=$(openssl rand -hex 16)
@@ -93,6 +94,7 @@ These are only tested:
 - That the public is sent the same bytes, refusals included, whatever the price and the address are on
   a latest, earlier, void or broken deed, or if it has no address. How long a reply takes isn't tested.
 - The results of a search and the lines of the export, and their order.
+- That one address's slow searches don't shut another address out.
 - That the service won't start without a token of 16 bytes or more.
 
 The script in test/ needs `python3` and `psql`.

@@ -17,6 +17,9 @@ import ./names
 // Anyone can send a slow search, so searches mustn't hold all of the database's connections.
 const max_searches_at_once = 4
 
+// Nor may one visitor's address take every turn, and shut the others out.
+const max_searches_per_address = 2
+
 pub fn add_routes(edit router: http.Router<Text>) {
   router.with(http.Options { time_limit: 5s }, group => { group.read("GET /plots", search_plots) })
 }
@@ -47,6 +50,7 @@ fn search_plots(_: Anyone, search: Search, wanted: owned.Wanted<100>) -> Page<Fo
     "search",
     () => max_searches_at_once,
     2s,
+    max_per_tenant: max_searches_per_address,
     () => query.page<FoundPlot>(wanted.page()),
   ) else fail error.new(429, "too many searches are running", code: "busy")
 }

@@ -104,6 +104,12 @@ def no_visitor_takes_every_turn():
         expect(200, other.result())
 
 
+def a_reading_room_can_share_one_address():
+    with ThreadPoolExecutor(20) as pool:
+        for reply in pool.map(lambda _: call("/plots?section=race", token=None), range(100)):
+            assert len(expect(200, reply)["items"]) == 10
+
+
 def long_name(n):
     """200 characters of four bytes each, varied so that Postgres can't compress them."""
     return "".join(chr(0x20000 + (n + i * i * 7919) % 40000) for i in range(200))
@@ -177,6 +183,7 @@ try:
     racing_sales_have_one_winner()
     slow_searches_hold_only_four_connections()
     no_visitor_takes_every_turn()
+    a_reading_room_can_share_one_address()
     the_fullest_plot_still_works()
     a_large_section_is_exported_whole()
     costly_filters_dont_shut_out_another_visitor()
