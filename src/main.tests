@@ -91,6 +91,13 @@ test "a plot is on record once, however its section is spelled" {
   })
 }
 
+test "a section that's pasted with a byte-order mark doesn't put its plot on record twice" {
+  with_server(() => {
+    _ = add_plot("A")
+    expect post_plot(clerk(), "\u{feff}A", 1, 1).status() == 400
+  })
+}
+
 test "only the clerk adds a plot" {
   with_server(() => {
     for client in [anonymous(), impostor()] { expect post_plot(client, "A", 1, 1).status() == 401 }
@@ -210,6 +217,17 @@ test "someone with nearly the holder's name can't sell the plot" {
     }
 
     expect transfer(plot, "ZOË LEE-RAY", "Bo").status() == 201
+  })
+}
+
+test "a plot can't go to a name that looks blank, or that hides a character" {
+  with_server(() => {
+    plot = plot_held_by("Ann")
+    for buyer in ["\u{200b}", "Bo Ray\u{200b}"] {
+      expect transfer(plot, "Ann", buyer).status() == 400
+    }
+
+    expect chain(plot) == whole("Ann", 1)
   })
 }
 
