@@ -1,7 +1,7 @@
 // A plot's deed book: its deeds in the order that they were entered, and the ways to change it.
 import sql { Row }
 import time { Date }
-import ./chains { Deed, Link, Verdict }
+import ./chains { Deed, Link, NewDeed, Verdict }
 import ./names
 
 // A whole book is loaded for each change. No real plot comes near this.
@@ -66,7 +66,7 @@ pub fn Book.chain(self) -> List<Link> {
 pub fn Book.verify(self) -> Verdict { chains.verify(@chain()) }
 
 // Enters a deed as it was found, even if that breaks the chain. Returns its number.
-pub fn Book.enter(edit self, deed: Deed, today: Date) -> Int {
+pub fn Book.enter(edit self, deed: NewDeed, today: Date) -> Int {
   claim succeeds == (deed.date <= today and (old @entries).size < max_deeds)
   claim if succeeds {
     @entries == old @entries + [Entry { deed }] and result == @entries.size
@@ -97,7 +97,7 @@ pub spec fn is_held_by(chain: [Link], name: Str) -> Bool {
 }
 
 // Enters a new transfer, which has to come from the current holder. Returns its deed's number.
-pub fn Book.transfer(edit self, deed: Deed, today: Date) -> Int {
+pub fn Book.transfer(edit self, deed: NewDeed, today: Date) -> Int {
   claim succeeds
     == (is_held_by((old self).chain(), deed.grantor)
       and (old self).chain().all(link => link.deed.date <= deed.date)

@@ -12,6 +12,7 @@ import server/scenarios {
 }
 import server/test_db
 import server/two_worlds
+import ./names
 
 with scenarios
 
@@ -228,6 +229,49 @@ test "a plot can't go to a name that looks blank, or that hides a character" {
     }
 
     expect chain(plot) == whole("Ann", 1)
+  })
+}
+
+test "no route puts an invisible character on record in a name" {
+  with_server(() => {
+    plot = plot_held_by("Ann")
+    for hidden in [
+      "\u{ad}",
+      "\u{200b}",
+      "\u{200d}",
+      "\u{2060}",
+      "\u{3164}",
+      "\u{fe0f}",
+      "\u{feff}",
+    ] {
+      for name in ["{hidden}", "{hidden}Ann", "An{hidden}n", "Ann{hidden}"] {
+        expect post_plot(clerk(), name, 1, 1).status() == 400
+        expect enter(plot, name, "Bo", "2000-01-01").status() == 400
+        expect enter(plot, "Ann", name, "2000-01-01").status() == 400
+        expect transfer(plot, "Ann", name).status() == 400
+        expect_conflict(transfer(plot, name, "Bo"), "not_holder")
+      }
+    }
+
+    expect found([]) == [plot] and clerk().get("/plots/{plot}/deeds").int_at("items.size") == 1
+  })
+}
+
+test "a stored name that has an invisible character still gets its notice, and can sell" {
+  with_server(() => {
+    (section, holder) = ("\u{feff}A", "Ann\u{200b}")
+    run_sql("""
+      insert into plot (section, section_key, row, number, holder, holder_key, holder_deed)
+      values ({section}, {names.key(section)}, 1, 1, {holder}, {names.key(holder)}, null)
+      """)
+    run_sql("""
+      insert into deed (plot_id, number, grantor, grantee, date, price)
+      values (1, 1, 'Town', {holder}, '1900-01-01', 25)
+      """)
+    run_sql("update plot set holder_deed = 1")
+
+    expect chain(1) == whole(holder, 1) and notice_lines(section) == ["{section}|1|1|{holder}|"]
+    expect transfer(1, holder, "علی\u{200c}رضا").status() == 201
   })
 }
 

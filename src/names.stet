@@ -9,6 +9,28 @@ fn is_name(text: Str) -> Bool {
     and text.chars.all(char => char == '\t' or not char.is_unsafe_to_print())
 }
 
+// Whether a person who reads the name could type it again. An invisible character makes another
+// name of it, so a new one may only have those that shape the letters of a word outside ASCII.
+// `Name` doesn't ask for this, since it also has to fit the names that are already stored.
+pub fn is_legible(name: Str) -> Bool {
+  var last_seen = ' '
+  for char in name.chars {
+    if not unicode.is_default_ignorable(char) {
+      last_seen = char
+    } else if not shapes_letters(char) or last_seen.is_space() or Int(last_seen) < 128 {
+      return false
+    }
+  }
+
+  true
+}
+
+// The joiners of Persian and Indic spelling, and the variation selectors of Mongolian and Japanese.
+fn shapes_letters(char: Char) -> Bool {
+  char is '\u{200c}' | '\u{200d}' | '\u{180b}'..='\u{180f}' | '\u{fe00}'..='\u{fe0f}'
+    | '\u{e0100}'..='\u{e01ef}'
+}
+
 // Two names have the same key if they differ only in case or in extra spaces. Keys are stored, so
 // changing this takes a migration.
 pub fn key(name: Str) -> Text { unicode.name_key(unicode.words(name).join(" ")) }

@@ -72,3 +72,21 @@ test "a name is one line that isn't blank or too long" {
   expect not is_name(each("", "  ", "\u{a0}", "Ann\nLee", "Ann\u{0}"))
     and not is_name("a".repeat(201))
 }
+
+test "no invisible character can be a name, or hide in or around a plain one" {
+  set_time_limit(120s)
+  for code in 0..=0x10ffff {
+    char = Char.of(u32(code)) else continue
+    is_visible = not unicode.is_default_ignorable(char)
+    for name in ["{char}", "{char}Bo", "B{char}o", "Bo{char}", "山田\u{3000}{char}太郎"] {
+      expect is_legible(name) == is_visible
+    }
+  }
+}
+
+test "a name in another script keeps the marks that spell it, and no others" {
+  expect is_legible(
+    each("علی\u{200c}رضا", "ශ්\u{200d}රී", "辻\u{e0100} 太郎", "神\u{fe00}田", "ᠭ\u{180b}\u{180e}ᠠ")
+  )
+  expect not is_legible(each("山田\u{200b}太郎", "Zoë\u{feff}", "Mü\u{ad}ller", "김\u{3164}"))
+}
