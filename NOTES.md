@@ -11,6 +11,9 @@
 4. **Does ignoring case cover the Turkish ı and İ?** For now it doesn't: "YILDIZ" isn't "Yıldız", and
    "ipek" isn't "İpek", so the clerk has to type those letters as the holder's deed has them. To
    match them would also let "Yildiz" sell the plot of "Yıldız", and would take a migration.
+5. **Should an invisible character in a name be refused, or ignored?** For now a new name that has
+   one, such as a pasted zero-width space, is refused, and the clerk types it again. To ignore it
+   would take a migration, and could merge two plots or change who holds one.
 
 ## Rules that must always hold
 1. Nobody but a plot's current holder can transfer it, and the holder isn't turned away over case
@@ -36,6 +39,9 @@
 - A price has at most two decimal places, is under a trillion, and is 0 for a gift or an inheritance.
 - A name has up to 200 characters on one line, and an address up to 500. A plot takes 200 deeds,
   counting void ones (409 `too_many_deeds`).
+- A section, a grantee or an entered deed's grantor gets 400 if it has an invisible character, other
+  than a joiner or a variation selector after a character outside ASCII, as in a Persian or Japanese
+  name. Those count, as accents do. A name that's already stored with one still works if it's pasted.
 - Voiding can't be undone, and voiding twice does no harm. Any deed can be voided, which may break
   the chain or return the plot to its previous holder.
 - The notice has a line for each plot, in order of row and number, with the address on the holder's

@@ -58,9 +58,9 @@ These are proved of a plot's deeds once they're loaded:
 - A chain has every deed that isn't void, once, in order of date and then of entry.
 - A chain is called whole exactly when its first grantor is the town and every later one is the
   previous grantee. Otherwise the deed that's reported is the first for which that's false.
-- A transfer is accepted exactly when the chain is whole, its grantor is the holder, it's dated from
-  the last deed up to today, and the plot has room for another deed. A refusal changes nothing.
-  Working out today's date is only tested.
+- A transfer whose fields are valid is accepted exactly when the chain is whole, its grantor is the
+  holder, it's dated from the last deed up to today, and the plot has room for another deed. A
+  refusal changes nothing. Working out today's date is only tested.
 - After a transfer, the chain is still whole, and the grantee is the only holder.
 
 These are proved of the handlers, up to the rows that they hand over to be saved:
@@ -89,6 +89,7 @@ These are checked on every write:
 These are only tested:
 - That two names are the same if they differ in case or extra spaces, and in nothing more. That's
   compared with a plain version for every Unicode character. NOTES.md has an exception for Turkish.
+- That a new name with an invisible character is refused.
 - Loading, locking and saving the right plot's deeds, in order of their numbers, and writing replies.
 - That only one of several sales at the same moment is accepted, even across two copies of the service.
 - That the public is sent the same bytes, refusals included, whatever the price and the address are on

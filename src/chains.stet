@@ -18,7 +18,7 @@ pub Deed is Json
 pub Deed is Row
 
 // A plot only goes to a name that the clerk can type again. Its grantor may be an older name.
-pub type NewDeed = Deed where names.is_legible(it.grantee), "the grantee has an invisible character"
+pub type NewDeed = Deed where names.is_legible(it.grantee)
 
 // A plot's deeds are numbered as they're entered, which needn't be their order in its chain.
 pub data Link { number: Int, deed: Deed }

@@ -9,7 +9,8 @@ import server/row_ids { Id }
 import server/verbs { Verbs }
 import ./access { Clerk, Plots }
 import ./books { Book, Entry, Refusal }
-import ./chains { Deed, Verdict }
+import ./chains { Deed, NewDeed, Verdict }
+import ./names { NewName }
 import ./records
 
 pub fn add_routes(edit router: http.Router<Text>) {
@@ -26,10 +27,15 @@ data Receipt is Json { plot_id: Id<Plots>, deed: Int, chain: Verdict }
 // The verdict's names are from deeds, which are never deleted, so a repeat may always show them.
 Receipt is row_ids.Searchable { skip chain }
 
-fn enter_deed(clerk: Clerk, edit tx: Tx, id: Id<Plots>, deed: Deed) -> Created<Receipt> {
+fn enter_deed(clerk: Clerk, edit tx: Tx, id: Id<Plots>, sent: Deed) -> Created<Receipt> {
   claim before records.change_book(_, _, plot_id, _) { plot_id == id.value }
-  claim if succeeds { Book.enter(_, deed, _) returned _ }
+  claim if succeeds {
+    any Book.enter(_, entered, _) returned _ { entered == sent }
+  }
 
+  // This grantor needn't be the holder, so nothing else stops one from breaking a link unseen.
+  _ = error.check_field("grantor", NewName.of(sent.grantor), "has an invisible character")
+  deed = check_grantee(sent)
   today = latest_date_on_earth()
   Created(save(clerk, edit tx, id, book => {
     claim if succeeds { book.entries == (old book).entries + [Entry { deed }] }
@@ -38,15 +44,16 @@ fn enter_deed(clerk: Clerk, edit tx: Tx, id: Id<Plots>, deed: Deed) -> Created<R
   }))
 }
 
-fn transfer(clerk: Clerk, edit tx: Tx, id: Id<Plots>, deed: Deed) -> Created<Receipt> {
+fn transfer(clerk: Clerk, edit tx: Tx, id: Id<Plots>, sent: Deed) -> Created<Receipt> {
   claim before records.change_book(_, _, plot_id, _) { plot_id == id.value }
   claim records.change_book.calls.size <= 1
 
   // A receipt is only given for a transfer that was checked and accepted.
   claim if succeeds {
-    any Book.transfer(_, sale, _) returned number { sale == deed and number == result.value.deed }
+    any Book.transfer(_, sale, _) returned number { sale == sent and number == result.value.deed }
   }
 
+  deed = check_grantee(sent)
   today = latest_date_on_earth()
   Created(save(clerk, edit tx, id, book => {
     // It's from the holder, and adds this deed and nothing else.
@@ -94,6 +101,12 @@ fn verify_chain(clerk: Clerk, edit tx: Tx, id: Id<Plots>) -> Verdict {
   }
 
   records.read_book(clerk, edit tx, id.value).verify()
+}
+
+fn check_grantee(sent: Deed) -> NewDeed {
+  claim if succeeds { result == sent }
+
+  error.check_field("grantee", NewDeed.of(sent), "has an invisible character")
 }
 
 // The server doesn't know the town's time zone, and mustn't refuse a deed that was signed today.

@@ -87,7 +87,8 @@ test "a plot is on record once, however its section is spelled" {
     expect added.body == `{"id":1,"section":"Old North","row":2,"number":7}`
     expect post_plot(clerk(), " old  NORTH", 2, 7).text_at("code") == "plot_exists"
     expect post_plot(clerk(), "Old North", 2, 8).status() == 201
-    expect post_plot(clerk(), " ", 2, 9).text_at("field") == "section"
+    expect post_plot(clerk(), " ", 2, 9).text_at("error")
+      == "section: must be one line of 1 to 200 characters"
     expect post_plot(clerk(), "Old North", -1, 9).text_at("field") == "row"
   })
 }
@@ -221,11 +222,15 @@ test "someone with nearly the holder's name can't sell the plot" {
   })
 }
 
+fn expect_invisible(reply: Reply, field: Str) {
+  expect reply.status() == 400 and reply.text_at("error") == "{field}: has an invisible character"
+}
+
 test "a plot can't go to a name that looks blank, or that hides a character" {
   with_server(() => {
     plot = plot_held_by("Ann")
     for buyer in ["\u{200b}", "Bo Ray\u{200b}"] {
-      expect transfer(plot, "Ann", buyer).status() == 400
+      expect_invisible(transfer(plot, "Ann", buyer), "grantee")
     }
 
     expect chain(plot) == whole("Ann", 1)
@@ -245,10 +250,10 @@ test "no route puts an invisible character on record in a name" {
       "\u{feff}",
     ] {
       for name in ["{hidden}", "{hidden}Ann", "An{hidden}n", "Ann{hidden}"] {
-        expect post_plot(clerk(), name, 1, 1).status() == 400
-        expect enter(plot, name, "Bo", "2000-01-01").status() == 400
-        expect enter(plot, "Ann", name, "2000-01-01").status() == 400
-        expect transfer(plot, "Ann", name).status() == 400
+        expect_invisible(post_plot(clerk(), name, 1, 1), "section")
+        expect_invisible(enter(plot, name, "Bo", "2000-01-01"), "grantor")
+        expect_invisible(enter(plot, "Ann", name, "2000-01-01"), "grantee")
+        expect_invisible(transfer(plot, "Ann", name), "grantee")
         expect_conflict(transfer(plot, name, "Bo"), "not_holder")
       }
     }

@@ -2,6 +2,7 @@
 import unicode
 
 pub type Name = Text where is_name(it), "must be one line of 1 to 200 characters"
+pub type NewName = Name where is_legible(it), "has an invisible character"
 
 fn is_name(text: Str) -> Bool {
   text.char_count() <= 200

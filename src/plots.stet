@@ -8,13 +8,13 @@ import server/row_ids { Id }
 import server/verbs { Verbs }
 import ./access { Clerk, Plots }
 import ./chains
-import ./names { Name }
+import ./names { NewName }
 
 pub fn add_routes(edit router: http.Router<Text>) { router.change("POST /plots", add_plot) }
 
 type Position = Int where it >= 0
 
-data NewPlot is Json { section: Name, row: Position, number: Position }
+data NewPlot is Json { section: NewName, row: Position, number: Position }
 data AddedPlot is Json, Row { id: Id<Plots>, section: Text, row: Int, number: Int }
 
 fn add_plot(clerk: Clerk, edit tx: Tx, new: NewPlot) -> Created<AddedPlot> {
