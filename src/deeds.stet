@@ -8,7 +8,7 @@ import server/http { Created }
 import server/row_ids { Id }
 import server/verbs { Verbs }
 import ./access { Clerk, Plots }
-import ./books { Book, Entry, Refusal }
+import ./books { Book, Entry }
 import ./chains { Deed, NewDeed, Verdict }
 import ./names { NewName }
 import ./records
@@ -27,8 +27,13 @@ data Receipt is Json { plot_id: Id<Plots>, deed: Int, chain: Verdict }
 // The verdict's names are from deeds, which are never deleted, so a repeat may always show them.
 Receipt is row_ids.Searchable { skip chain }
 
+fn Receipt.new(plot_id: Id<Plots>, deed: Int, saved: Book) -> Receipt {
+  Receipt { plot_id, deed, chain: saved.verify() }
+}
+
 fn enter_deed(clerk: Clerk, edit tx: Tx, id: Id<Plots>, sent: Deed) -> Created<Receipt> {
   claim before records.change_book(_, _, plot_id, _) { plot_id == id.value }
+  claim records.change_book.calls.size <= 1
   claim if succeeds {
     any Book.enter(_, entered, _) returned _ { entered == sent }
   }
@@ -37,11 +42,13 @@ fn enter_deed(clerk: Clerk, edit tx: Tx, id: Id<Plots>, sent: Deed) -> Created<R
   _ = error.check_field("grantor", NewName.of(sent.grantor), "has an invisible character")
   deed = check_grantee(sent)
   today = latest_date_on_earth()
-  Created(save(clerk, edit tx, id, book => {
+  (number, saved) = records.change_book(clerk, edit tx, id.value, book => {
     claim if succeeds { book.entries == (old book).entries + [Entry { deed }] }
 
     book.enter(deed, today)
-  }))
+  })
+
+  Created(Receipt(id, number, saved))
 }
 
 fn transfer(clerk: Clerk, edit tx: Tx, id: Id<Plots>, sent: Deed) -> Created<Receipt> {
@@ -55,7 +62,7 @@ fn transfer(clerk: Clerk, edit tx: Tx, id: Id<Plots>, sent: Deed) -> Created<Rec
 
   deed = check_grantee(sent)
   today = latest_date_on_earth()
-  Created(save(clerk, edit tx, id, book => {
+  (number, saved) = records.change_book(clerk, edit tx, id.value, book => {
     // It's from the holder, and adds this deed and nothing else.
     claim if succeeds {
       books.is_held_by((old book).chain(), deed.grantor)
@@ -63,22 +70,26 @@ fn transfer(clerk: Clerk, edit tx: Tx, id: Id<Plots>, sent: Deed) -> Created<Rec
     }
 
     book.transfer(deed, today)
-  }))
+  })
+
+  Created(Receipt(id, number, saved))
 }
 
 fn void_deed(clerk: Clerk, edit tx: Tx, id: Id<Plots>, number: Int) -> Receipt {
   claim before records.change_book(_, _, plot_id, _) { plot_id == id.value }
+  claim records.change_book.calls.size <= 1
   claim if succeeds { Book.void(_, number) returned _ }
 
-  save(clerk, edit tx, id, book => {
+  (_, saved) = records.change_book(clerk, edit tx, id.value, book => {
     claim book.entries.size == (old book).entries.size
     claim every at, entry in (old book).entries {
       book.entries[at].is_void == (entry.is_void or at + 1 == number)
     }
 
     book.void(number)
-    number
   })
+
+  Receipt(id, number, saved)
 }
 
 data ListedDeed { number: Int, deed: format.Flat<Deed>, is_void: Bool }
@@ -111,27 +122,3 @@ fn check_grantee(sent: Deed) -> NewDeed {
 
 // The server doesn't know the town's time zone, and mustn't refuse a deed that was signed today.
 fn latest_date_on_earth() -> Date { time.date(Clock.now() + 14h) }
-
-fn save(
-  clerk: Clerk,
-  edit tx: Tx,
-  plot_id: Id<Plots>,
-  change: pure fn(edit Book) -> Int fails Refusal,
-) -> Receipt {
-  (deed, book) = records.change_book(clerk, edit tx, plot_id.value, change) catch Refusal(refusal) {
-    fail error_for(refusal)
-  }
-
-  Receipt { plot_id, deed, chain: book.verify() }
-}
-
-fn error_for(refusal: Refusal) -> error.Error {
-  match refusal {
-    :future_date => error.bad_request("the deed's date is in the future", code: "future_date")
-    :book_is_full => error.conflict("the plot has as many deeds as it may", code: "too_many_deeds")
-    :broken_chain => error.conflict("the plot's chain of title is broken", code: "broken_chain")
-    :not_holder => error.conflict("the grantor isn't the plot's current holder", code: "not_holder")
-    :before_last_deed => error.conflict("the plot has a later deed", code: "before_last_deed")
-    :no_such_deed => error.not_found("the plot has no such deed")
-  }
-}

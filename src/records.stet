@@ -4,7 +4,7 @@ import sql { Row }
 import server/db { Tx }
 import server/db_group
 import ./access { Clerk }
-import ./books { Book, Entry }
+import ./books { Book, Entry, Refusal }
 import ./chains { Link, Verdict }
 import ./names
 
@@ -87,16 +87,13 @@ fn PlotRows.agree(self) -> Bool {
 }
 
 // Only claims use this, since they can't make a call that edits its argument.
-fn after_change<T: Owned>(
-  take book: Book,
-  change: pure fn(edit Book) -> T fails books.Refusal,
-) -> Book {
+fn after_change<T: Owned>(take book: Book, change: pure fn(edit Book) -> T fails Refusal) -> Book {
   _ = change(edit book)
   book
 }
 
 // The claims here are proved for each `change` that the program passes.
-fn PlotRows.apply<T: Owned>(edit self, change: pure fn(edit Book) -> T fails books.Refusal) -> T {
+fn PlotRows.apply<T: Owned>(edit self, change: pure fn(edit Book) -> T fails Refusal) -> T {
   // `change` is given the stored deeds, and what it leaves is saved.
   claim if succeeds { identical(@book(), after_change((old self).book(), change)) }
 
@@ -120,14 +117,16 @@ fn PlotRows.apply<T: Owned>(edit self, change: pure fn(edit Book) -> T fails boo
 }
 
 // Locks the plot until the transaction ends, and saves what `change` does to its book. Returns
-// what `change` returns, and the book as it's now stored. Fails with 404 if there's no such plot.
+// what `change` returns, and the book as it's now stored. Fails with 404 if there's no such plot,
+// and with the client's error for a refusal.
 pub fn change_book<T: Owned>(
   _: Clerk,
   edit tx: Tx,
   plot_id: Int,
-  change: pure fn(edit Book) -> T fails books.Refusal,
+  change: pure fn(edit Book) -> T fails Refusal,
 ) -> (T, Book) {
   claim if succeeds { PlotRows.apply returned _ }
+  claim db_group.update.calls.size <= 1
 
   key = db_group.key(["{plot_id}"])
   (answer, saved) = db_group.update(
@@ -136,10 +135,30 @@ pub fn change_book<T: Owned>(
     PlotRows.of(Book([])),
     PlotRows.tables,
     PlotRows.agree,
-    rows => rows.apply(change),
-  )
+    rows => {
+      // The rows that are handed back to be saved are just what `change` left.
+      claim if succeeds {
+        identical(rows.book(), after_change((old rows).book(), change)) and rows.agree()
+      }
+
+      rows.apply(change)
+    },
+  ) catch Refusal(refusal) {
+    fail error_for(refusal)
+  }
 
   (answer, saved.book())
+}
+
+fn error_for(refusal: Refusal) -> error.Error {
+  match refusal {
+    :future_date => error.bad_request("the deed's date is in the future", code: "future_date")
+    :book_is_full => error.conflict("the plot has as many deeds as it may", code: "too_many_deeds")
+    :broken_chain => error.conflict("the plot's chain of title is broken", code: "broken_chain")
+    :not_holder => error.conflict("the grantor isn't the plot's current holder", code: "not_holder")
+    :before_last_deed => error.conflict("the plot has a later deed", code: "before_last_deed")
+    :no_such_deed => error.not_found("the plot has no such deed")
+  }
 }
 
 // Fails with 404 if there's no such plot.
