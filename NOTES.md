@@ -9,11 +9,18 @@
 3. **How is the town's original sale recognized?** For now its grantor is entered as `Town`,
    whatever the paper says. A chain that begins with anyone else is broken at its first deed.
 4. **Does ignoring case cover the Turkish ı and İ?** For now it doesn't: "YILDIZ" isn't "Yıldız", and
-   "ipek" isn't "İpek", so the clerk has to type those letters as the holder's deed has them. To
-   match them would also let "Yildiz" sell the plot of "Yıldız", and would take a migration.
+   "ipek" isn't "İpek", so the clerk, or a visitor who searches, has to type those letters as the
+   holder's deed has them. To match them would also let "Yildiz" sell the plot of "Yıldız", and
+   would take a migration.
 5. **Should an invisible character in a name be refused, or ignored?** For now a new name that has
    one, such as a pasted zero-width space, is refused, and the clerk types it again. To ignore it
    would take a migration, and could merge two plots or change who holds one.
+6. **How recent may an old deed be?** For now any deed can be entered as an old one, even a
+   stranger's that's dated today. It can't take the plot, but it breaks the chain until it's voided.
+   With a cutoff date, every later deed would have to pass as a transfer.
+7. **In what order do deeds of the same day go?** For now it's the order that they were entered in,
+   so two that are entered the wrong way round show as a broken link until one is voided and entered
+   again. They could be ordered by their names instead, or by a number in the town's register.
 
 ## Rules that must always hold
 1. Nobody but a plot's current holder can transfer it, and the holder isn't turned away over case
@@ -32,8 +39,6 @@
   count. A name is shown as it was typed on its deed.
 - Sections are compared as names are. No two plots have the same section, row and number, and a plot
   can't be changed or removed. Rows and numbers are whole numbers from 0.
-- Deeds of the same day are chained in the order that they were entered. To change that order, void
-  one and enter it again.
 - No deed may be dated in the future (400 `future_date`). A date counts as come once it has begun in
   any time zone.
 - A price has at most two decimal places, is under a trillion, and is 0 for a gift or an inheritance.

@@ -33,7 +33,7 @@ Verify its chain, export the section's holders, and search as a visitor:
 | Route | Who | What it does |
 |-|-|-|
 | `POST /plots` | Clerk | Adds a plot, with its `section`, `row` and `number` |
-| `POST /plots/:id/deeds` | Clerk | Enters an old deed as it was found, in any order, even if it breaks the chain |
+| `POST /plots/:id/deeds` | Clerk | Enters an old deed as it was found, even if it breaks the chain. Only deeds of the same day have to be entered in order |
 | `POST /plots/:id/transfers` | Clerk | Enters a new deed, or refuses it with 409 and the `code` `not_holder`, `broken_chain` or `before_last_deed` |
 | `POST /plots/:id/deeds/:number/void` | Clerk | Takes a mistaken deed out of the chain. It stays on record |
 | `GET /plots/:id/deeds` | Clerk | Lists the plot's deeds in order, with the void ones |
@@ -43,7 +43,8 @@ Verify its chain, export the section's holders, and search as a visitor:
 | `GET /healthz` | Anyone | Says whether the service is up |
 
 A deed has a `grantor`, a `grantee`, a `date`, a `price` and optionally the grantee's `address`. The
-town is written `Town`. A write that's sent again with the same `Idempotency-Key` header is done once.
+town is written `Town`. A write that's sent again within a day with the same `Idempotency-Key` header
+is done once.
 
 A search takes any of `section`, `row`, `holder` (part of a name), `filter` and `sort`. A filter or a
 sort may name `id`, `section`, `row`, `number` and `holder`. A filter has `=`, `!=`, `<`, `<=`, `>`,
