@@ -1,47 +1,44 @@
 # Notes
 
 ## Open questions
-1. **Who holds a plot whose chain is broken?** SPEC.md doesn't say. For now nobody does: the plot
-   can't be transferred, shows no holder in a search, and gets no annual notice, until the clerk
-   mends the chain. Trusting the latest deed instead would let a stranger's deed take a plot.
-2. **How is a plot split among heirs?** A plot has at most one holder, so heirs are named together
-   as one grantee ("Ann Lee and Bo Lee"). A separate deed to each heir shows as a broken link.
-3. **How is the town's original sale recognized?** For now its grantor is entered as `Town`,
-   whatever the paper says. A chain that begins with anyone else is broken at its first deed.
-4. **Does ignoring case cover the Turkish ı and İ?** For now it doesn't: "YILDIZ" isn't "Yıldız", and
-   "ipek" isn't "İpek", so the clerk, or a visitor who searches, has to type those letters as the
-   holder's deed has them. To match them would also let "Yildiz" sell the plot of "Yıldız", and
-   would take a migration.
-5. **Should an invisible character in a name be refused, or ignored?** For now a new name that has
-   one, such as a pasted zero-width space, is refused, and the clerk types it again. To ignore it
-   would take a migration, and could merge two plots or change who holds one.
-6. **How recent may an old deed be?** For now any deed can be entered as an old one, even a
-   stranger's that's dated today. It can't take the plot, but it breaks the chain until it's voided.
-   With a cutoff date, every later deed would have to pass as a transfer.
-7. **In what order do deeds of the same day go?** For now it's the order that they were entered in,
-   so two that are entered the wrong way round show as a broken link until one is voided and entered
-   again. They could be ordered by their names instead, or by a number in the town's register.
+None.
 
 ## Rules that must always hold
-1. Nobody but a plot's current holder can transfer it, and the holder isn't turned away over case
-   or extra spaces.
-2. A plot never has two holders, even if it's sold twice at the same moment.
+1. Nobody but a plot's current owners can transfer it, and an owner isn't turned away over case or
+   extra spaces. No transfer conveys more than its grantors own, or takes anything from anyone else.
+2. A plot never has two holders, though its one holder may be several owners together. While a chain
+   is whole, its owners' shares add up to exactly one plot, even when deeds arrive at once.
 3. The clerk is shown the first broken link in a chain, and a chain is called whole only if every
    link from the town's sale onward holds.
-4. The public never sees a price or an address, and can't work one out by filtering or sorting.
+4. The public never sees a price or any owner's address, and can't work one out by filtering or
+   sorting.
 5. No deed that the clerk has entered is lost or altered, and only the clerk enters one.
-6. A section's annual notice lists its current holders, and nobody else.
+6. A section's annual notice lists its current owners, and nobody else.
 
 ## Other rules
-- The town holds a plot that has no deeds, and a search shows its holder as `Town`. The town may buy
-  a plot back. Its plots are left out of the annual notice.
-- People are known only by name, so two with the same name are one holder. Accents and punctuation
-  count. A name is shown as it was typed on its deed.
+- The town is entered as `Town`, whatever the paper says. It begins with the whole plot, so a chain
+  that begins with anyone else is broken at its first deed. It may buy back a plot or a share, and
+  gets no annual notice.
+- A link holds if each grantor is an owner at that point, and owns at least any `share` given. A
+  grantee adds to a share that they have, and may be one of the grantors. Someone who is left with
+  nothing is no longer an owner. Shares are exact, and are shown in lowest terms.
+- A broken chain has no holder and no owners. The plot can't be transferred, and gets no annual
+  notice, until the clerk mends the chain.
+- Any deed can be entered as an old one, however recent it is. Deeds of the same day go in the order
+  that they were entered.
+- People are known only by name, so two with the same name are one owner. Accents and punctuation
+  count, and ignoring case doesn't cover the Turkish ı and İ: "YILDIZ" isn't "Yıldız". What's typed
+  as one name stays one name, even "Ann Lee and Bo Lee" or "Ann Lee; Bo Lee".
+- An owner's name is spelled as on the latest deed to them. With several owners, the holder is their
+  names in the order that a search sorts names, joined by "; ".
 - Sections are compared as names are. No two plots have the same section, row and number, and a plot
   can't be changed or removed. Rows and numbers are whole numbers from 0.
 - No deed may be dated in the future (400 `future_date`). A date counts as come once it has begun in
   any time zone.
 - A price has at most two decimal places, is under a trillion, and is 0 for a gift or an inheritance.
+- `grantors` and `grantees` each have 2 to 20 people, with no name twice, and `parts` is 1 to 100. A
+  `share` is two numbers in digits alone, with 1 ≤ top ≤ bottom ≤ 10000. The list of deeds shows each
+  as it was entered, so "2/12" isn't reduced there, and `parts` that were left out stay out.
 - A name has up to 200 characters on one line, and an address up to 500. A plot takes 200 deeds,
   counting void ones (409 `too_many_deeds`).
 - A section, a grantee or an entered deed's grantor gets 400 if it has an invisible character, other
@@ -49,11 +46,15 @@
   name. Those count, as accents do. A name that's already stored with one still works if it's pasted.
 - Voiding can't be undone, and voiding twice does no harm. Any deed can be voided, which may break
   the chain or return the plot to its previous holder.
-- The notice has a line for each plot, in order of row and number, with the address on the holder's
-  own deed, or a blank. To change an address, void that deed and enter it again. A section with no
-  plots gets 404.
-- A search finds current holders, and not past ones. Ties are in order of section, row and number.
-  Names sort by code point without case, so "10" comes before "2", and "É" after "Z".
+- The notice has a line for each owner but the town, in order of row, number and name. An owner's
+  address is the latest that a deed gave them, or a blank. Conveying their whole share clears it,
+  before that deed's grantees are added. A section with no plots gets 404.
+- A search finds current owners, and not past ones, and shows a plot once. Ties are in order of
+  section, row and number. Names sort by code point without case, so "10" comes before "2", and "É"
+  after "Z". A plot with no holder sorts last, or first when descending.
+- `holder=` matches part of any one owner's name. A filter that compares `holder` with given text, on
+  either side, by `=`, `in`, `contains` or `starts_with` matches if any one owner does, and `!=` if
+  none has that name. Sorting and other comparisons, such as `like`, use the first owner's name.
 - A search has at most 50 comparisons and sort keys, of which the order of ties takes three, and 5
   seconds (504). Four run at once, at most two of them from one address, and one that waits 2 seconds
   for its turn gets 429.
