@@ -3,6 +3,7 @@ import unicode
 
 pub type Name = Text where is_name(it), "must be one line of 1 to 200 characters"
 pub type NewName = Name where is_legible(it), "has an invisible character"
+pub type Names = List<Name> where are_distinct(it), "has the same name twice"
 
 fn is_name(text: Str) -> Bool {
   text.char_count() <= 200
@@ -41,4 +42,18 @@ pub fn are_same(a: Str, b: Str) -> Bool {
   claim result == (key(a) == key(b))
 
   key(a) == key(b)
+}
+
+pub fn are_distinct(list: [Name]) -> Bool {
+  claim result == every j in 0..list.size {
+    every i in 0..j { key(list[i]) != key(list[j]) }
+  }
+
+  if list.size < 2 { return true }
+  keys = list.map(name => key(name))
+  for at, later in keys {
+    if keys[..at].has(later) { return false }
+  }
+
+  true
 }

@@ -90,3 +90,8 @@ test "a name in another script keeps the marks that spell it, and no others" {
   )
   expect not is_legible(each("山田\u{200b}太郎", "Zoë\u{feff}", "Mü\u{ad}ller", "김\u{3164}"))
 }
+
+test "a list has a name twice if two of its names are the same but for case or spaces" {
+  expect are_distinct([]) and are_distinct(["Ann"]) and are_distinct(["Ann Lee", "AnnLee", "Bo"])
+  expect not are_distinct(["Ann Lee", "Bo", "ann  LEE"])
+}
