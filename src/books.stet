@@ -2,7 +2,6 @@
 import sql { Row }
 import time { Date }
 import ./chains { Deed, Link, NewDeed, Verdict }
-import ./names
 
 // A whole book is loaded for each change. No real plot comes near this.
 pub const max_deeds = 200
@@ -26,16 +25,19 @@ pub type Refusal =
   | book_is_full
   | broken_chain
   | not_holder
+  | share_too_large
   | before_last_deed
   | no_such_deed
 
 // The order of a chain: by date, and deeds of one day in the order that they were entered.
 pub spec fn comes_before(a: Link, b: Link) -> Bool {
-  a.deed.date < b.deed.date or (a.deed.date == b.deed.date and a.number < b.number)
+  a.date < b.date or (a.date == b.date and a.number < b.number)
 }
 
 pub spec fn is_entered(link: Link, entries: [Entry]) -> Bool {
-  entries.get(link.number - 1) is some(entry) and entry.deed == link.deed and not entry.is_void
+  entries.get(link.number - 1) is some(entry)
+    and link == Link.of(link.number, entry.deed)
+    and not entry.is_void
 }
 
 // Whether `chain` has each deed that isn't void once, in order, and nothing else.
@@ -55,10 +57,10 @@ pub fn Book.chain(self) -> List<Link> {
       every i in 0..j { links[i].number < links[j].number }
     }
 
-    if not entry.is_void { links.push(Link { number: at + 1, deed: entry.deed }) }
+    if not entry.is_void { links.push(Link.of(at + 1, entry.deed)) }
   }
 
-  chain = links.sorted_by(link => (link.deed.date, link.number))
+  chain = links.sorted_by(link => (link.date, link.number))
   prove every link in chain { is_entered(link, @entries) }
   chain
 }
@@ -91,16 +93,16 @@ pub fn Book.void(edit self, number: Int) {
   @entries[number - 1].is_void = true
 }
 
-// Whether `name` is the plot's current holder.
-pub spec fn is_held_by(chain: [Link], name: Str) -> Bool {
-  chains.is_whole(chain) and names.are_same(name, chains.grantee_before(chain, chain.size))
+// Whether the chain is whole, and the deed's grantors own what it conveys.
+pub spec fn is_from_owners(chain: [Link], deed: Deed) -> Bool {
+  chains.is_whole(chain) and chains.can_follow(chain, deed.terms())
 }
 
-// Enters a new transfer, which has to come from the current holder. Returns its deed's number.
+// Enters a new transfer, which has to come from current owners. Returns its deed's number.
 pub fn Book.transfer(edit self, deed: NewDeed, today: Date) -> Int {
   claim succeeds
-    == (is_held_by((old self).chain(), deed.grantor)
-      and (old self).chain().all(link => link.deed.date <= deed.date)
+    == (is_from_owners((old self).chain(), deed)
+      and (old self).chain().all(link => link.date <= deed.date)
       and deed.date <= today
       and (old @entries).size < max_deeds)
 
@@ -110,17 +112,18 @@ pub fn Book.transfer(edit self, deed: NewDeed, today: Date) -> Int {
 
   claim if fails { identical(self, old self) }
 
-  // The buyer gets a good title, and nobody else has one, so the seller can't sell it again.
+  // The buyers get a good title, and the plot's shares change by this deed alone.
   claim if succeeds {
-    every name: Text {
-      is_held_by(@chain(), name) == names.are_same(name, deed.grantee)
-    }
+    @chain() == (old self).chain() + [Link.of(result, deed)] and chains.is_whole(@chain())
   }
 
   chain = @chain()
-  :whole(holding) = chains.verify(chain) else fail Refusal.broken_chain
-  if not names.are_same(deed.grantor, holding.holder) { fail Refusal.not_holder }
-  if chain.any(link => link.deed.date > deed.date) { fail Refusal.before_last_deed }
+  :whole(title) = chains.walk(chain) else fail Refusal.broken_chain
+  if title.first_fault(deed.terms()) is some(fault) {
+    fail if fault.owned is none { Refusal.not_holder } else { Refusal.share_too_large }
+  }
+
+  if chain.any(link => link.date > deed.date) { fail Refusal.before_last_deed }
   number = @enter(deed, today)
 
   proof latest_deed_ends_chain(old @entries, deed, chain, @chain())
@@ -130,9 +133,9 @@ pub fn Book.transfer(edit self, deed: NewDeed, today: Date) -> Int {
 // A deed that's no older than the others lands at the end of the chain, and moves none of them.
 proof fn latest_deed_ends_chain(entries: [Entry], deed: Deed, before: [Link], after: [Link]) {
   require is_chain_of(before, entries), is_chain_of(after, entries + [Entry { deed }])
-  require before.all(link => link.deed.date <= deed.date)
+  require before.all(link => link.date <= deed.date)
 
-  claim after.size == before.size + 1 and after[before.size].deed == deed
+  claim after.size == before.size + 1 and after[before.size] == Link.of(entries.size + 1, deed)
   claim after[..before.size] == before
 
   if after.first_where(link => link.number == entries.size + 1) is some(added) {
@@ -155,18 +158,7 @@ pub spec fn differ_only_in_secrets(a: [Entry], b: [Entry]) -> Bool {
 pub proof fn secrets_dont_order_chain(a: [Entry], b: [Entry], of_a: [Link], of_b: [Link]) {
   require differ_only_in_secrets(a, b), is_chain_of(of_a, a), is_chain_of(of_b, b)
 
-  claim of_a.size == of_b.size
-  claim every at, link in of_a {
-    link.number == of_b[at].number
-      and link.deed.grantor == of_b[at].deed.grantor
-      and link.deed.grantee == of_b[at].deed.grantee
-  }
+  claim of_a == of_b
 
-  // With b's deeds in place of a's, a's chain is a chain of b, and a book has only one.
-  swapped = of_a.map(link => Link {
-    number: link.number,
-    deed: b.get(link.number - 1)?.deed else link.deed,
-  })
-
-  same_members_sorted(swapped, of_b, comes_before)
+  same_members_sorted(of_a, of_b, comes_before)
 }

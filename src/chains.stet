@@ -3,9 +3,7 @@ import json { Json }
 import sql { Row }
 import time { Date }
 import ./names { Name }
-
-// The town holds every plot until its original sale, so a chain begins with this grantor.
-pub const town: Str = "Town"
+import ./titles { Fault, Owner, Portion, Terms, Title }
 
 pub type Usd = Decimal(2)
 pub type Price = Usd where 0 <= it < 1_000_000_000_000
@@ -20,62 +18,136 @@ pub Deed is Row
 // A plot only goes to a name that the clerk can type again. Its grantor may be an older name.
 pub type NewDeed = Deed where names.is_legible(it.grantee)
 
+pub fn Deed.terms(self) -> Terms {
+  Terms { grantors: [@grantor], share: none, grantees: [Portion { name: @grantee, parts: 1 }] }
+}
+
 // A plot's deeds are numbered as they're entered, which needn't be their order in its chain.
-pub data Link { number: Int, deed: Deed }
+pub data Link { number: Int, date: Date, terms: Terms }
+
+pub fn Link.of(number: Int, deed: Deed) -> Link {
+  Link { number, date: deed.date, terms: deed.terms() }
+}
 
 pub type Verdict = whole(Holding) | broken(Break)
 pub Verdict is Json { tag = :member("status") }
 
-// `deed` is the number of the holder's deed. It's none if the plot was never sold.
-pub data Holding { holder: Text, deed: Int? }
+// `deed` is the number of the chain's last deed. It's none if the plot was never sold. `owners` is
+// none unless there are several.
+pub data Holding { holder: Text, deed: Int?, owners: List<Owner>? = none }
 
-pub data Break { deed: Int, grantor: Text, expected_grantor: Text }
+pub fn Holding.of(title: Title, chain: [Link]) -> Holding {
+  owners = title.owners()
+  Holding {
+    holder: title.holder(),
+    deed: chain.last()?.number,
+    owners: if owners.size > 1 { owners } else { none },
+  }
+}
 
-// Who had been given the plot by the links that come before position `at`.
-pub spec fn grantee_before(chain: [Link], at: Int) -> Str {
-  if 0 < at <= chain.size { chain[at - 1].deed.grantee } else { town }
+// `owned` is the grantor's share, if they had one and conveyed more.
+pub data Break { deed: Int, grantor: Text, expected_grantor: Text, owned: Text? = none }
+
+// ## What a chain means
+// After a chain, a person's share is exactly `units_of` them, out of `plot_units`.
+
+pub spec fn plot_units(chain: [Link]) -> Int {
+  last = chain.last() else return 1
+  plot_units(chain[..chain.size - 1]) * last.terms.pieces()
+}
+
+pub spec fn units_of(chain: [Link], key: Str) -> Int {
+  last = chain.last() else return if key == names.key(titles.town) { 1 } else { 0 }
+  before = chain[..chain.size - 1]
+  grantors_owned = last.terms.grantors.sum(grantor => units_of(before, names.key(grantor)))
+  last.terms.units_after(key, units_of(before, key), grantors_owned, plot_units(before))
+}
+
+// Whether this is how the latest deed to a person spells their name.
+pub spec fn is_spelled(chain: [Link], key: Str, name: Str) -> Bool {
+  last = chain.last() else return name == titles.town
+  if last.terms.grantees.last_where(grantee => names.key(grantee.name) == key) is some(grantee) {
+    return name == grantee.name
+  }
+
+  is_spelled(chain[..chain.size - 1], key, name)
+}
+
+pub spec fn is_title_after(title: Title, chain: [Link]) -> Bool {
+  title.plot_units() == plot_units(chain)
+    and every key: Text { title.units_of(key) == units_of(chain, key) }
+    and every key: Text {
+      every name: Text {
+        not title.is_spelled(key, name) or is_spelled(chain, key, name)
+      }
+    }
+}
+
+// Whether each of the deed's grantors is an owner after `chain`, and owns at least any share given.
+pub spec fn can_follow(chain: [Link], terms: Terms) -> Bool {
+  every grantor in terms.grantors {
+    titles.is_enough(units_of(chain, names.key(grantor)), plot_units(chain), terms.share)
+  }
 }
 
 pub spec fn holds_before(chain: [Link], end: Int) -> Bool {
-  every at in 0..min(end, chain.size) {
-    names.are_same(chain[at].deed.grantor, grantee_before(chain, at))
-  }
+  every at in 0..min(end, chain.size) { can_follow(chain[..at], chain[at].terms) }
 }
 
 pub spec fn is_whole(chain: [Link]) -> Bool { holds_before(chain, chain.size) }
 
+// Whether this reports a link that doesn't hold, where every earlier one does.
+spec fn is_first_break(found: Break, chain: [Link]) -> Bool {
+  any at in 0..chain.size {
+    holds_before(chain, at)
+      and not can_follow(chain[..at], chain[at].terms)
+      and found.deed == chain[at].number
+      and any title: Title {
+        is_title_after(title, chain[..at])
+          and found.expected_grantor == title.holder()
+          and title.first_fault(chain[at].terms) is some(fault)
+          and found.grantor == fault.grantor
+          and found.owned == fault.owned
+      }
+  }
+}
+
+// ## Walking a chain
+
+pub type Outcome = whole(Title) | broken(Break)
+
 // Walks the chain from the town's original sale. Nobody holds a plot whose chain is broken.
+pub fn walk(chain: [Link]) -> Outcome {
+  claim (result is :whole(_)) == is_whole(chain)
+  claim if result is :whole(title) { is_title_after(title, chain) }
+  claim if result is :broken(found) { is_first_break(found, chain) }
+
+  var title = Title.of_town()
+  for at, link in chain {
+    invariant is_title_after(title, chain[..at]) and holds_before(chain, at)
+
+    if title.first_fault(link.terms) is some(Fault { grantor, owned }) {
+      return :broken(Break { deed: link.number, grantor, expected_grantor: title.holder(), owned })
+    }
+
+    title.convey(link.terms, at)
+  }
+
+  :whole(title)
+}
+
 pub fn verify(chain: [Link]) -> Verdict {
   claim (result is :whole(_)) == is_whole(chain)
   claim if result is :whole(holding) {
-    holding.holder == grantee_before(chain, chain.size) and holding.deed == chain.last()?.number
-  }
-
-  // The deed that's reported is from the wrong person, and no earlier one is.
-  claim if result is :broken(found) {
-    any at in 0..chain.size {
-      found.deed == chain[at].number
-        and found.grantor == chain[at].deed.grantor
-        and found.expected_grantor == grantee_before(chain, at)
-        and not names.are_same(found.grantor, found.expected_grantor)
-        and holds_before(chain, at)
+    any title: Title {
+      is_title_after(title, chain) and holding == Holding.of(title, chain)
     }
   }
 
-  var holder = town
-  for at, link in chain {
-    invariant holder == grantee_before(chain, at) and holds_before(chain, at)
+  claim if result is :broken(found) { is_first_break(found, chain) }
 
-    if not names.are_same(link.deed.grantor, holder) {
-      return :broken(Break {
-        deed: link.number,
-        grantor: link.deed.grantor,
-        expected_grantor: holder,
-      })
-    }
-
-    holder = link.deed.grantee
+  match walk(chain) {
+    :whole(title) => :whole(Holding.of(title, chain))
+    :broken(found) => :broken(found)
   }
-
-  :whole(Holding { holder, deed: chain.last()?.number })
 }

@@ -63,9 +63,9 @@ fn transfer(clerk: Clerk, edit tx: Tx, id: Id<Plots>, sent: Deed) -> Created<Rec
   deed = check_grantee(sent)
   today = latest_date_on_earth()
   (number, saved) = records.change_book(clerk, edit tx, id.value, book => {
-    // It's from the holder, and adds this deed and nothing else.
+    // It's from owners of what it conveys, and adds this deed and nothing else.
     claim if succeeds {
-      books.is_held_by((old book).chain(), deed.grantor)
+      books.is_from_owners((old book).chain(), deed)
         and book.entries == (old book).entries + [Entry { deed }]
     }
 

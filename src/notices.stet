@@ -7,8 +7,8 @@ import server/http
 import server/sheets
 import server/verbs { Verbs }
 import ./access { Clerk }
-import ./chains
 import ./names { Name }
+import ./titles
 
 pub fn add_routes(edit router: http.Router<Text>) {
   router.read("GET /holders.csv", export_holders)
@@ -33,7 +33,7 @@ fn export_holders(clerk: Clerk, wanted: WantedSection) -> http.Response {
     """
       select plot.section, plot.row, plot.number, deed.grantee as holder, deed.address
       from {plots} join {deeds} on deed.plot_id = plot.id and deed.number = plot.holder_deed
-      where plot.section_key = {section_key} and plot.holder_key <> {names.key(chains.town)}
+      where plot.section_key = {section_key} and plot.holder_key <> {names.key(titles.town)}
       order by plot.row, plot.number
       """,
     (batch: List<HeldPlot>) => {

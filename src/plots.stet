@@ -7,8 +7,8 @@ import server/http { Created }
 import server/row_ids { Id }
 import server/verbs { Verbs }
 import ./access { Clerk, Plots }
-import ./chains
 import ./names { NewName }
+import ./titles
 
 pub fn add_routes(edit router: http.Router<Text>) { router.change("POST /plots", add_plot) }
 
@@ -21,7 +21,7 @@ fn add_plot(clerk: Clerk, edit tx: Tx, new: NewPlot) -> Created<AddedPlot> {
   added = tx.execute_one<AddedPlot>("""
     insert into {access.plots(clerk)} (section, section_key, row, number, holder, holder_key)
     values ({new.section}, {names.key(new.section)}, {new.row}, {new.number},
-      {chains.town}, {names.key(chains.town)})
+      {titles.town}, {names.key(titles.town)})
     on conflict (section_key, row, number) do nothing returning *
     """)
   Created(added else fail error.conflict("that plot is already on record", code: "plot_exists"))

@@ -5,33 +5,28 @@ import server/db { Tx }
 import server/db_group
 import ./access { Clerk }
 import ./books { Book, Entry, Refusal }
-import ./chains { Link, Verdict }
-import ./names
+import ./chains { Holding, Link, Outcome }
+import ./titles { Title }
 
 // The plot's row keeps the verdict on its chain, so that a search needn't walk any chains. All
 // three are none while the chain is broken.
 data Holder is Row { holder: Text?, holder_key: Text?, holder_deed: Int? }
 
-fn Holder.of(verdict: Verdict) -> Holder {
-  match verdict {
-    :whole(holding) => Holder {
-      holder: holding.holder,
-      holder_key: names.key(holding.holder),
-      holder_deed: holding.deed,
-    }
-    :broken(_) => Holder { holder: none, holder_key: none, holder_deed: none }
-  }
+fn Holder.of(outcome: Outcome, chain: [Link]) -> Holder {
+  :whole(title) = outcome else return Holder { holder: none, holder_key: none, holder_deed: none }
+  holding = Holding.of(title, chain)
+  Holder { holder: holding.holder, holder_key: title.keys().first(), holder_deed: holding.deed }
 }
 
-// Whether this names the last grantee of a whole chain, or nobody if the chain is broken. It
-// doesn't call `Holder.of` or `verify`, so that a slip in those can't pass its own check.
+// Whether this names the owners after a whole chain, or nobody if the chain is broken. It doesn't
+// call `Holder.of` or `walk`, so that a slip in those can't pass its own check.
 spec fn Holder.is_of(self, chain: [Link]) -> Bool {
   if chains.is_whole(chain) {
-    @holder is some(name)
-      and name == chains.grantee_before(chain, chain.size)
-      and @holder_key is some(key)
-      and key == names.key(name)
-      and @holder_deed == chain.last()?.number
+    any title: Title {
+      chains.is_title_after(title, chain)
+        and @holder == some(title.holder())
+        and @holder_key == title.keys().first()
+    } and @holder_deed == chain.last()?.number
   } else {
     @holder is none and @holder_key is none and @holder_deed is none
   }
@@ -65,7 +60,8 @@ fn PlotRows.of(book: Book) -> PlotRows {
     deeds[at + 1] = entry
   }
 
-  PlotRows { plot: Holder.of(book.verify()), deeds }
+  chain = book.chain()
+  PlotRows { plot: Holder.of(chains.walk(chain), chain), deeds }
 }
 
 // The public searches the plot's row, so nothing that's saved there may depend on a price or an
@@ -156,6 +152,7 @@ fn error_for(refusal: Refusal) -> error.Error {
     :book_is_full => error.conflict("the plot has as many deeds as it may", code: "too_many_deeds")
     :broken_chain => error.conflict("the plot's chain of title is broken", code: "broken_chain")
     :not_holder => error.conflict("the grantor isn't the plot's current holder", code: "not_holder")
+    :share_too_large => error.conflict("the grantor owns less than that", code: "share_too_large")
     :before_last_deed => error.conflict("the plot has a later deed", code: "before_last_deed")
     :no_such_deed => error.not_found("the plot has no such deed")
   }

@@ -16,6 +16,31 @@ pub data Portion { name: Name, parts: Parts }
 pub data Terms { grantors: Names, share: Share?, grantees: List<Portion> }
   where 1 <= grantees.size <= 20, share is none or grantors.size == 1
 
+// Each of a plot's units is cut into this many by the deed, so that it can convey whole ones.
+pub spec fn Terms.pieces(self) -> Int { (@share?.bottom else 1) * @total_parts() }
+
+spec fn Terms.total_parts(self) -> Int { @grantees.sum(grantee => grantee.parts) }
+
+pub spec fn Terms.is_from(self, key: Str) -> Bool {
+  @grantors.any(grantor => names.key(grantor) == key)
+}
+
+pub spec fn Terms.parts_for(self, key: Str) -> Int {
+  @grantees.sum(grantee => if names.key(grantee.name) == key { grantee.parts } else { 0 })
+}
+
+// How many of the finer units someone has after the deed. Before it they had `owned`, its grantors
+// had `grantors_owned` between them, and the plot had `whole`.
+pub spec fn Terms.units_after(self, key: Str, owned: Int, grantors_owned: Int, whole: Int) -> Int {
+  if @share is some(share) {
+    conveyed = whole * share.top
+    kept = owned * share.bottom - if @is_from(key) { conveyed } else { 0 }
+    return kept * @total_parts() + conveyed * @parts_for(key)
+  }
+
+  (if @is_from(key) { 0 } else { owned }) * @total_parts() + grantors_owned * @parts_for(key)
+}
+
 // `since` is the position in the chain from which they've been an owner without a gap.
 data Stake { name: Text, units: Integer, since: Int }
 
@@ -27,11 +52,28 @@ pub type Title { whole: Integer, stakes: Map<Text, Stake> }
   claim @whole.value() > 0
   claim every key, stake in @stakes { stake.units.value() > 0 and key == names.key(stake.name) }
 
+pub spec fn Title.plot_units(self) -> Int { @whole.value() }
+
+pub spec fn Title.units_of(self, key: Str) -> Int { units_in(@stakes, key) }
+
+spec fn units_in(stakes: Map<Text, Stake>, key: Str) -> Int {
+  if stakes.get(key) is some(stake) { stake.units.value() } else { 0 }
+}
+
+pub spec fn Title.is_spelled(self, key: Str, name: Str) -> Bool {
+  @stakes.get(key) is some(stake) and stake.name == name
+}
+
 pub fn Title.of_town() -> Title {
   one = Integer.from_int(1)
   var stakes = Map<Text, Stake>()
   stakes[names.key(town)] = Stake { name: town, units: one, since: 0 }
   Title { whole: one, stakes }
+}
+
+// Whether someone with `owned` of a plot's `whole` units may be a grantor of this share.
+pub spec fn is_enough(owned: Int, whole: Int, share: Share?) -> Bool {
+  owned > 0 and if share is some(given) { owned * given.bottom >= whole * given.top } else { true }
 }
 
 // A grantor who can't convey what a deed says. `owned` is their share, if they have one.
