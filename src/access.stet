@@ -52,3 +52,11 @@ Deeds is tables.Unowned { name = "deed" }
 
 // Deeds have the prices and the addresses. They're only written by `records.change_book`.
 pub fn deeds(clerk: Clerk) -> sql.Rows<Deeds> { Deeds.whole().for_staff(clerk).read_only() }
+
+pub type Owners {}
+Owners is tables.Unowned { name = "owner" }
+
+// A row for each current owner of a plot, with their address.
+pub fn owners(clerk: Clerk) -> sql.Writable<Owners, sql.Everyone> {
+  Owners.whole().for_staff(clerk)
+}

@@ -1,7 +1,9 @@
 // A plot's deed book: its deeds in the order that they were entered, and the ways to change it.
 import sql { Row }
 import time { Date }
-import ./chains { Deed, Link, NewDeed, Verdict }
+import ./chains { Address, Deed, Link, NewDeed, Verdict }
+import ./names
+import ./titles { Title }
 
 // A whole book is loaded for each change. No real plot comes near this.
 pub const max_deeds = 200
@@ -66,6 +68,20 @@ pub fn Book.chain(self) -> List<Link> {
 }
 
 pub fn Book.verify(self) -> Verdict { chains.verify(@chain()) }
+
+// The latest address that a deed gave each of `title`'s owners, by their key. Conveying a whole
+// share clears it. `title` is the one that this book's chain leaves.
+pub fn Book.addresses(self, title: Title) -> Map<Text, Address> {
+  var addresses = Map<Text, Address>()
+  for at, link in @chain() {
+    deed = @entries[link.number - 1].deed
+    address = deed.address else continue
+    key = names.key(deed.grantee)
+    if title.has_owned_since(key, at) { addresses[key] = address }
+  }
+
+  addresses
+}
 
 // Enters a deed as it was found, even if that breaks the chain. Returns its number.
 pub fn Book.enter(edit self, deed: NewDeed, today: Date) -> Int {

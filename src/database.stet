@@ -55,5 +55,22 @@ pub Migrations is db.Schema {
           and new.price = old.price and new.address is not distinct from old.address
         """,
     ),
+    // An older build would change a plot's deeds without its owners, so it mustn't start again.
+    db.step(
+      "create_owner",
+      """
+        create table owner (
+          plot_id bigint not null references plot,
+          name_key text collate "C" not null,
+          name text not null,
+          address text,
+          primary key (plot_id, name_key));
+        insert into owner (plot_id, name_key, name, address)
+          select plot.id, plot.holder_key, plot.holder, deed.address
+          from plot left join deed on deed.plot_id = plot.id and deed.number = plot.holder_deed
+          where plot.holder is not null;
+        analyze owner
+        """,
+    ).block_rollback(),
   ]
 }

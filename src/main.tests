@@ -274,6 +274,7 @@ test "a stored name that has an invisible character still gets its notice, and c
       values (1, 1, 'Town', {holder}, '1900-01-01', 25)
       """)
     run_sql("update plot set holder_deed = 1")
+    run_sql("insert into owner (plot_id, name_key, name) values (1, {names.key(holder)}, {holder})")
 
     expect chain(1) == whole(holder, 1) and notice_lines(section) == ["{section}|1|1|{holder}|"]
     expect transfer(1, holder, "علی\u{200c}رضا").status() == 201
@@ -707,6 +708,37 @@ test "only the clerk exports a section, and it has to exist" {
     for client in [anonymous(), impostor()] {
       expect client.get("/holders.csv?section=A").status() == 401
     }
+  })
+}
+
+// ## Plots that were stored before there were shares
+
+// Plot 1 was resold, 2 was never sold, 3 is broken, and 4 went back to the town.
+const rows_before_shares: Sql = """
+  insert into plot (section, section_key, row, number, holder, holder_key) values
+    ('A', 'a', 1, 1, 'Bo  Ray', 'bo ray'), ('A', 'a', 1, 2, 'Town', 'town'),
+    ('A', 'a', 1, 3, null, null), ('A', 'a', 1, 4, 'TOWN', 'town');
+  insert into deed (plot_id, number, grantor, grantee, date, price, address, is_void) values
+    (1, 1, 'Ann', 'Bo  Ray', '1950-01-01', 25, '9 Yew St', false),
+    (1, 2, 'Town', 'Ann', '1900-01-01', 25, '1 Ash St', false),
+    (1, 3, 'Bo Ray', 'Cy', '1960-01-01', 25, '5 Elm St', true),
+    (3, 1, 'Di', 'Ed', '1900-01-01', 25, '7 Fir St', false),
+    (4, 1, 'Town', 'TOWN', '1900-01-01', 25, null, false);
+  update plot set holder_deed = 1 where id in (1, 4)
+  """
+
+test "plots that were stored before there were shares answer as they did" {
+  test_db.run(main, database.Migrations.steps[..8], inserts: [rows_before_shares], () => {
+    expect chain(1) == whole("Bo  Ray", 1) and notice_lines("A") == ["A|1|1|Bo  Ray|9 Yew St"]
+    expect search([("holder", "ray")]).body
+      == `{"items":[{"id":1,"section":"A","row":1,"number":1,"holder":"Bo  Ray"}]}`
+    expect found([("filter", `holder = "town"`)]) == [2, 4]
+    expect found([("filter", "holder = null")]) == [3]
+
+    expect transfer(1, "bo ray", "Flo").status() == 201
+      and transfer(2, "Town", "Gus").status() == 201
+    expect void(3, 1).status() == 200 and transfer(3, "Town", "Hal").status() == 201
+    expect notice_lines("A") == ["A|1|1|Flo|", "A|1|2|Gus|", "A|1|3|Hal|"]
   })
 }
 

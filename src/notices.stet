@@ -1,4 +1,4 @@
-// The sheet of a section's current holders, from which the clerk addresses the annual notice.
+// The sheet of a section's current owners, from which the clerk addresses the annual notice.
 import csv
 import error
 import sql { Row }
@@ -17,9 +17,9 @@ pub fn add_routes(edit router: http.Router<Text>) {
 data WantedSection is http.Query { section: Name }
 data HeldPlot is Row { section: Text, row: Int, number: Int, holder: Text, address: Text? }
 
-// A plot that nobody holds has no `holder_deed` to join, and the town sends itself no notice.
+// A plot whose chain is broken has no owners to join, and the town sends itself no notice.
 fn export_holders(clerk: Clerk, wanted: WantedSection) -> http.Response {
-  (plots, deeds) = (access.plots(clerk), access.deeds(clerk))
+  (plots, owners) = (access.plots(clerk), access.owners(clerk))
   section_key = names.key(wanted.section)
 
   // A misspelled section mustn't look like one with no holders.
@@ -31,10 +31,10 @@ fn export_holders(clerk: Clerk, wanted: WantedSection) -> http.Response {
   sheet.write_row(["section", "row", "number", "holder", "address"])
   db.each_batch(
     """
-      select plot.section, plot.row, plot.number, deed.grantee as holder, deed.address
-      from {plots} join {deeds} on deed.plot_id = plot.id and deed.number = plot.holder_deed
-      where plot.section_key = {section_key} and plot.holder_key <> {names.key(titles.town)}
-      order by plot.row, plot.number
+      select plot.section, plot.row, plot.number, owner.name as holder, owner.address
+      from {plots} join {owners} on owner.plot_id = plot.id
+      where plot.section_key = {section_key} and owner.name_key <> {names.key(titles.town)}
+      order by plot.row, plot.number, owner.name_key
       """,
     (batch: List<HeldPlot>) => {
       for plot in batch {

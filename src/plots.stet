@@ -24,5 +24,10 @@ fn add_plot(clerk: Clerk, edit tx: Tx, new: NewPlot) -> Created<AddedPlot> {
       {titles.town}, {names.key(titles.town)})
     on conflict (section_key, row, number) do nothing returning *
     """)
-  Created(added else fail error.conflict("that plot is already on record", code: "plot_exists"))
+    else fail error.conflict("that plot is already on record", code: "plot_exists")
+  tx.execute("""
+    insert into {access.owners(clerk)} (plot_id, name_key, name)
+    values ({added.id}, {names.key(titles.town)}, {titles.town})
+    """)
+  Created(added)
 }

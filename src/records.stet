@@ -5,7 +5,7 @@ import server/db { Tx }
 import server/db_group
 import ./access { Clerk }
 import ./books { Book, Entry, Refusal }
-import ./chains { Holding, Link, Outcome }
+import ./chains { Address, Holding, Link, Outcome }
 import ./titles { Title }
 
 // The plot's row keeps the verdict on its chain, so that a search needn't walk any chains. All
@@ -32,12 +32,27 @@ spec fn Holder.is_of(self, chain: [Link]) -> Bool {
   }
 }
 
-// A plot's row and its deeds' rows, by number.
-data PlotRows { plot: Holder, deeds: Map<Int, Entry> }
+// One of a plot's current owners, as the notice is addressed to them.
+data Addressee is Row { name: Text, address: Address? }
+
+fn addressees(outcome: Outcome, book: Book) -> Map<Text, Addressee> {
+  var found = Map<Text, Addressee>()
+  :whole(title) = outcome else return found
+  addresses = book.addresses(title)
+  for key in title.keys() {
+    found[key] = Addressee { name: title.name_of(key), address: addresses.get(key) }
+  }
+
+  found
+}
+
+// A plot's row, its deeds' rows by number, and its owners' rows by their names' keys.
+data PlotRows { plot: Holder, deeds: Map<Int, Entry>, owners: Map<Text, Addressee> }
 
 fn PlotRows.tables(edit self, edit tables: db_group.Tables) {
   tables.required_row("plot (id)", edit @plot)
   tables.rows("deed (plot_id, number)", edit @deeds)
+  tables.rows_by_text("owner (plot_id, name_key)", edit @owners)
 }
 
 // Whether these rows are the book's deeds, each under its number, and the holder that they give.
@@ -61,7 +76,8 @@ fn PlotRows.of(book: Book) -> PlotRows {
   }
 
   chain = book.chain()
-  PlotRows { plot: Holder.of(chains.walk(chain), chain), deeds }
+  outcome = chains.walk(chain)
+  PlotRows { plot: Holder.of(outcome, chain), deeds, owners: addressees(outcome, book) }
 }
 
 // The public searches the plot's row, so nothing that's saved there may depend on a price or an

@@ -141,11 +141,18 @@ fn Title.share_of(self, stake: Stake) -> Text {
 // The owners' keys, in the order that a search sorts names.
 pub fn Title.keys(self) -> List<Text> { @stakes.keys().sorted() }
 
+pub fn Title.name_of(self, key: Str) -> Text { @stakes[key].name }
+
+// Whether this is an owner who hasn't conveyed their whole share since the deed at position `at`.
+pub fn Title.has_owned_since(self, key: Str, at: Int) -> Bool {
+  @stakes.get(key) is some(stake) and stake.since <= at
+}
+
 // The owners' names, as one text.
-pub fn Title.holder(self) -> Text { @keys().map(key => @stakes[key].name).join("; ") }
+pub fn Title.holder(self) -> Text { @keys().map(key => @name_of(key)).join("; ") }
 
 pub data Owner is Json { name: Text, share: Text }
 
 pub fn Title.owners(self) -> List<Owner> {
-  @keys().map(key => Owner { name: @stakes[key].name, share: @share_of(@stakes[key]) })
+  @keys().map(key => Owner { name: @name_of(key), share: @share_of(@stakes[key]) })
 }

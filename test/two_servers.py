@@ -146,6 +146,8 @@ def a_large_section_is_exported_whole():
         from generate_series({count - 1}, 0, -1) n;
         insert into deed (plot_id, number, grantor, grantee, date, price)
         select id, 1, 'Town', holder, '1950-06-01', 25 from plot where section_key = 'large';
+        insert into owner (plot_id, name_key, name)
+        select id, holder_key, holder from plot where section_key = 'large';
         analyze
         """
     subprocess.run(["psql", "-qX", os.environ["DATABASE_URL"], "-c", fill], check=True)
@@ -158,7 +160,9 @@ def costly_filters_dont_shut_out_another_visitor():
     """Each filter has Postgres read a text of 32 KB once for every plot, which takes seconds."""
     fill = """
         insert into plot (section, section_key, row, number, holder, holder_key)
-        select 'B2', 'b2', n / 100, n % 100, 'Town', 'town' from generate_series(1, 30000) n
+        select 'B2', 'b2', n / 100, n % 100, 'Town', 'town' from generate_series(1, 30000) n;
+        insert into owner (plot_id, name_key, name)
+        select id, holder_key, holder from plot where section_key = 'b2'
         """
     subprocess.run(["psql", "-qX", os.environ["DATABASE_URL"], "-c", fill], check=True)
     query = urllib.parse.urlencode({"filter": f"'{'x' * 32_000}' contains section"})
