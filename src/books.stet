@@ -1,7 +1,7 @@
 // A plot's deed book: its deeds in the order that they were entered, and the ways to change it.
 import sql { Row }
 import time { Date }
-import ./chains { Address, Deed, Link, NewDeed, Verdict }
+import ./chains { Address, Deed, Grantee, Link, NewDeed, Verdict }
 import ./names
 import ./titles { Title }
 
@@ -74,10 +74,11 @@ pub fn Book.verify(self) -> Verdict { chains.verify(@chain()) }
 pub fn Book.addresses(self, title: Title) -> Map<Text, Address> {
   var addresses = Map<Text, Address>()
   for at, link in @chain() {
-    deed = @entries[link.number - 1].deed
-    address = deed.address else continue
-    key = names.key(deed.grantee)
-    if title.has_owned_since(key, at) { addresses[key] = address }
+    for grantee in chains.grantees_of(@entries[link.number - 1].deed) {
+      address = grantee.address else continue
+      key = names.key(grantee.name)
+      if title.has_owned_since(key, at) { addresses[key] = address }
+    }
   }
 
   addresses
@@ -111,7 +112,7 @@ pub fn Book.void(edit self, number: Int) {
 
 // Whether the chain is whole, and the deed's grantors own what it conveys.
 pub spec fn is_from_owners(chain: [Link], deed: Deed) -> Bool {
-  chains.is_whole(chain) and chains.can_follow(chain, deed.terms())
+  chains.is_whole(chain) and chains.can_follow(chain, chains.terms_of(deed))
 }
 
 // Enters a new transfer, which has to come from current owners. Returns its deed's number.
@@ -135,7 +136,7 @@ pub fn Book.transfer(edit self, deed: NewDeed, today: Date) -> Int {
 
   chain = @chain()
   :whole(title) = chains.walk(chain) else fail Refusal.broken_chain
-  if title.first_fault(deed.terms()) is some(fault) {
+  if title.first_fault(chains.terms_of(deed)) is some(fault) {
     fail if fault.owned is none { Refusal.not_holder } else { Refusal.share_too_large }
   }
 
@@ -166,9 +167,20 @@ pub spec fn differ_only_in_secrets(a: [Entry], b: [Entry]) -> Bool {
   a.size == b.size and every at, entry in a {
     entry.is_void == b[at].is_void
       and entry.deed.grantor == b[at].deed.grantor
+      and entry.deed.grantors == b[at].deed.grantors
+      and entry.deed.share == b[at].deed.share
       and entry.deed.grantee == b[at].deed.grantee
+      and differ_only_in_addresses(
+        entry.deed.grantees?.value else [],
+        b[at].deed.grantees?.value else [],
+      )
       and entry.deed.date == b[at].deed.date
   }
+}
+
+spec fn differ_only_in_addresses(a: [Grantee], b: [Grantee]) -> Bool {
+  a.size == b.size
+    and every at, grantee in a { grantee.name == b[at].name and grantee.parts == b[at].parts }
 }
 
 pub proof fn secrets_dont_order_chain(a: [Entry], b: [Entry], of_a: [Link], of_b: [Link]) {

@@ -1,9 +1,11 @@
+import ./chains { DeedFields }
+
 fn date(text: Str) -> Date { Date.parse(text) else panic("that's a date") }
 
 fn today() -> Date { date("2027-03-01") }
 
 fn deed(grantor: Str, grantee: Str, on: Str) -> Deed {
-  Deed { grantor, grantee, date: date(on), price: 25, address: none }
+  DeedFields { grantor, grantee, date: date(on), price: 25, address: none }
 }
 
 fn book_of(deeds: [Deed]) -> Book { Book(deeds.map(found => Entry { deed: found })) }

@@ -2,31 +2,71 @@
 import json { Json }
 import sql { Row }
 import time { Date }
-import ./names { Name }
-import ./titles { Fault, Owner, Portion, Terms, Title }
+import ./names { Name, Names }
+import ./shares { Share }
+import ./titles { Fault, Owner, Parts, Portion, Terms, Title }
 
 pub type Usd = Decimal(2)
 pub type Price = Usd where 0 <= it < 1_000_000_000_000
 pub type DeedDate = Date where it.year >= 1
 pub type Address = Text where 1 <= it.char_count() <= 500
 
-// The address is the grantee's.
-pub data Deed { grantor: Name, grantee: Name, date: DeedDate, price: Price, address: Address? }
-pub Deed is Json
-pub Deed is Row
+pub data Grantee is Json { name: Name, address: Address? = none, parts: Parts? = none }
 
-// A plot only goes to a name that the clerk can type again. Its grantor may be an older name.
-pub type NewDeed = Deed where names.is_legible(it.grantee)
+pub type Grantors = Names where 2 <= it.size <= 20, "must have 2 to 20 names"
 
-pub fn Deed.terms(self) -> Terms {
-  Terms { grantors: [@grantor], share: none, grantees: [Portion { name: @grantee, parts: 1 }] }
+pub type Grantees = List<Grantee>
+  where 2 <= it.size <= 20, "must have 2 to 20 people",
+    names.are_distinct(it.map(grantee => grantee.name)), "has the same name twice"
+
+// A deed as the clerk entered it. The address is the grantee's.
+pub data DeedFields {
+  grantor: Name?,
+  grantors: json.AsText<Grantors>? = none,
+  share: Share? = none,
+  grantee: Name?,
+  grantees: json.AsText<Grantees>? = none,
+  date: DeedDate,
+  price: Price,
+  address: Address?,
+}
+
+pub DeedFields is Json
+pub DeedFields is Row
+
+// Each side of a deed is one person or a list, and a list replaces the fields for one person.
+pub type Deed = DeedFields
+  where (it.grantor is none) != (it.grantors is none),
+    (it.grantee is none) != (it.grantees is none),
+    it.grantors is none or it.share is none,
+    it.grantees is none or it.address is none
+
+// A plot only goes to names that the clerk can type again. Its grantors may be older names.
+pub type NewDeed = Deed where grantees_of(it).all(grantee => names.is_legible(grantee.name))
+
+pub fn grantors_of(deed: Deed) -> Names {
+  if deed.grantor is some(name) { return [name] }
+  deed.grantors?.value else panic("a deed has a grantor or grantors")
+}
+
+pub fn grantees_of(deed: Deed) -> List<Grantee> {
+  if deed.grantee is some(name) { return [Grantee { name, address: deed.address }] }
+  deed.grantees?.value else panic("a deed has a grantee or grantees")
+}
+
+pub fn terms_of(deed: Deed) -> Terms {
+  Terms {
+    grantors: grantors_of(deed),
+    share: deed.share,
+    grantees: grantees_of(deed).map(one => Portion { name: one.name, parts: one.parts else 1 }),
+  }
 }
 
 // A plot's deeds are numbered as they're entered, which needn't be their order in its chain.
 pub data Link { number: Int, date: Date, terms: Terms }
 
 pub fn Link.of(number: Int, deed: Deed) -> Link {
-  Link { number, date: deed.date, terms: deed.terms() }
+  Link { number, date: deed.date, terms: terms_of(deed) }
 }
 
 pub type Verdict = whole(Holding) | broken(Break)

@@ -3,7 +3,7 @@ fn chain_of(parties: [(Str, Str)]) -> List<Link> {
   date = Date.of(1950, 6, 1) else panic("that's a date")
   List.filled_by(parties.size, at => {
     (grantor, grantee) = parties[at]
-    Link.of(10 * (at + 1), Deed { grantor, grantee, date, price: 25, address: none })
+    Link.of(10 * (at + 1), DeedFields { grantor, grantee, date, price: 25, address: none })
   })
 }
 

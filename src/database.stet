@@ -72,5 +72,33 @@ pub Migrations is db.Schema {
         analyze owner
         """,
     ).block_rollback(),
+    db.step(
+      "deed_in_shares",
+      """
+        alter table deed
+          alter grantor drop not null,
+          alter grantee drop not null,
+          add grantors jsonb,
+          add share text,
+          add grantees jsonb,
+          add constraint deed_has_both_sides
+            check (num_nonnulls(grantor, grantors) = 1 and num_nonnulls(grantee, grantees) = 1)
+        """,
+    ),
+    db_rules.on_update(
+      "deed_in_shares_is_only_voided",
+      "deed",
+      """
+        new.is_void and new.plot_id = old.plot_id and new.number = old.number
+          and new.grantor is not distinct from old.grantor
+          and new.grantors is not distinct from old.grantors
+          and new.share is not distinct from old.share
+          and new.grantee is not distinct from old.grantee
+          and new.grantees is not distinct from old.grantees
+          and new.date = old.date and new.price = old.price
+          and new.address is not distinct from old.address
+        """,
+    ),
+    db_rules.drop("deed_is_only_voided"),
   ]
 }

@@ -9,8 +9,8 @@ import server/row_ids { Id }
 import server/verbs { Verbs }
 import ./access { Clerk, Plots }
 import ./books { Book, Entry }
-import ./chains { Deed, NewDeed, Verdict }
-import ./names { NewName }
+import ./chains { Deed, DeedFields, NewDeed, Verdict }
+import ./names
 import ./records
 
 pub fn add_routes(edit router: http.Router<Text>) {
@@ -31,16 +31,14 @@ fn Receipt.new(plot_id: Id<Plots>, deed: Int, saved: Book) -> Receipt {
   Receipt { plot_id, deed, chain: saved.verify() }
 }
 
-fn enter_deed(clerk: Clerk, edit tx: Tx, id: Id<Plots>, sent: Deed) -> Created<Receipt> {
+fn enter_deed(clerk: Clerk, edit tx: Tx, id: Id<Plots>, sent: DeedFields) -> Created<Receipt> {
   claim before records.change_book(_, _, plot_id, _) { plot_id == id.value }
   claim records.change_book.calls.size <= 1
   claim if succeeds {
     any Book.enter(_, entered, _) returned _ { entered == sent }
   }
 
-  // This grantor needn't be the holder, so nothing else stops one from breaking a link unseen.
-  _ = error.check_field("grantor", NewName.of(sent.grantor), "has an invisible character")
-  deed = check_grantee(sent)
+  deed = check_grantees(check_grantors(check_sides(sent)))
   today = latest_date_on_earth()
   (number, saved) = records.change_book(clerk, edit tx, id.value, book => {
     claim if succeeds { book.entries == (old book).entries + [Entry { deed }] }
@@ -51,7 +49,7 @@ fn enter_deed(clerk: Clerk, edit tx: Tx, id: Id<Plots>, sent: Deed) -> Created<R
   Created(Receipt(id, number, saved))
 }
 
-fn transfer(clerk: Clerk, edit tx: Tx, id: Id<Plots>, sent: Deed) -> Created<Receipt> {
+fn transfer(clerk: Clerk, edit tx: Tx, id: Id<Plots>, sent: DeedFields) -> Created<Receipt> {
   claim before records.change_book(_, _, plot_id, _) { plot_id == id.value }
   claim records.change_book.calls.size <= 1
 
@@ -60,7 +58,7 @@ fn transfer(clerk: Clerk, edit tx: Tx, id: Id<Plots>, sent: Deed) -> Created<Rec
     any Book.transfer(_, sale, _) returned number { sale == sent and number == result.value.deed }
   }
 
-  deed = check_grantee(sent)
+  deed = check_grantees(check_sides(sent))
   today = latest_date_on_earth()
   (number, saved) = records.change_book(clerk, edit tx, id.value, book => {
     // It's from owners of what it conveys, and adds this deed and nothing else.
@@ -92,7 +90,7 @@ fn void_deed(clerk: Clerk, edit tx: Tx, id: Id<Plots>, number: Int) -> Receipt {
   Receipt(id, number, saved)
 }
 
-data ListedDeed { number: Int, deed: format.Flat<Deed>, is_void: Bool }
+data ListedDeed { number: Int, deed: format.Flat<DeedFields>, is_void: Bool }
 data DeedList is Json { items: List<ListedDeed> }
 
 fn list_deeds(clerk: Clerk, edit tx: Tx, id: Id<Plots>) -> DeedList {
@@ -114,10 +112,30 @@ fn verify_chain(clerk: Clerk, edit tx: Tx, id: Id<Plots>) -> Verdict {
   records.read_book(clerk, edit tx, id.value).verify()
 }
 
-fn check_grantee(sent: Deed) -> NewDeed {
+fn check_sides(sent: DeedFields) -> Deed {
   claim if succeeds { result == sent }
 
-  error.check_field("grantee", NewDeed.of(sent), "has an invisible character")
+  if sent.grantors is none { _ = error.check_field("grantor", sent.grantor, "is needed") }
+  if sent.grantees is none { _ = error.check_field("grantee", sent.grantee, "is needed") }
+  Deed.of(sent) else fail error.bad_request(
+    "grantors can't go with grantor or share, nor grantees with grantee or address"
+  )
+}
+
+// An old deed's grantors needn't be owners, so nothing else stops one from breaking a link unseen.
+fn check_grantors(deed: Deed) -> Deed {
+  claim if succeeds { result == deed }
+
+  field = if deed.grantors is none { "grantor" } else { "grantors" }
+  is_legible = chains.grantors_of(deed).all(name => names.is_legible(name))
+  error.check_field(field, if is_legible { deed } else { none }, "has an invisible character")
+}
+
+fn check_grantees(deed: Deed) -> NewDeed {
+  claim if succeeds { result == deed }
+
+  field = if deed.grantees is none { "grantee" } else { "grantees" }
+  error.check_field(field, NewDeed.of(deed), "has an invisible character")
 }
 
 // The server doesn't know the town's time zone, and mustn't refuse a deed that was signed today.

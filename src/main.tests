@@ -380,8 +380,8 @@ test "the database refuses to delete a deed, alter it or undo its voiding" {
     run_sql("update deed set is_void = true where number = 1")
     expect test_db.rows("select * from deed order by number") == before
 
-    // A new column needs a place in the database's rule, and in `changes` above.
-    expect before[0].size == 8
+    // A new column needs a place in the database's rule, and in `changes` here or under Shares.
+    expect before[0].size == 11
   })
 }
 
@@ -708,6 +708,251 @@ test "only the clerk exports a section, and it has to exist" {
     for client in [anonymous(), impostor()] {
       expect client.get("/holders.csv?section=A").status() == 401
     }
+  })
+}
+
+// ## Shares
+
+// `parties` is the deed's JSON members, but for its date and price.
+fn post_deed(plot: Int, route: Str, parties: Str) -> Reply {
+  clerk().post("/plots/{plot}/{route}", "\{{parties},{`"date":"1950-01-01","price":25.00`}}")
+}
+
+fn convey(plot: Int, parties: Str) -> Reply { post_deed(plot, "transfers", parties) }
+
+fn deed_count(plot: Int) -> Int { clerk().get("/plots/{plot}/deeds").int_at("items.size") }
+
+data ShownOwner is json.Json { name: Text, share: Text }
+
+fn owners_json(owners: [(Str, Str)]) -> Text {
+  json.encode(owners.map(((name, share)) => ShownOwner { name, share }))
+}
+
+fn owners_of(plot: Int) -> Text { clerk().get("/plots/{plot}/chain").json_at("owners") }
+
+const to_marsh_heirs: Str = `"grantor":"Silas Marsh","grantees":[{"name":"Cy Marsh"},{"name":"Ann Marsh","address":"1 Oak St","parts":2},{"name":"Bo Marsh","address":"2 Oak St"}]`
+const ann_to_bo: Str = `"grantor":"ann  MARSH","share":"2/12","grantee":"BO MARSH"`
+const all_to_di: Str = `"grantors":["Town","Bo Marsh","Ann Marsh"],"grantee":"Di Fox"`
+
+fn marsh_plot() -> Int {
+  plot = plot_held_by("Silas Marsh", "Heirs")
+  expect post_deed(plot, "deeds", to_marsh_heirs).status() == 201
+  plot
+}
+
+test "a plot that's left to three heirs is theirs in shares, and each gets the notice" {
+  with_server(() => {
+    expect chain(marsh_plot())
+      == `{"status":"whole","holder":"Ann Marsh; Bo Marsh; Cy Marsh","deed":2,"owners":[{"name":"Ann Marsh","share":"1/2"},{"name":"Bo Marsh","share":"1/4"},{"name":"Cy Marsh","share":"1/4"}]}`
+    expect notice_lines("Heirs")
+      == ["Heirs|1|1|Ann Marsh|1 Oak St", "Heirs|1|1|Bo Marsh|2 Oak St", "Heirs|1|1|Cy Marsh|"]
+  })
+}
+
+test "an heir can sell her part and no more, and nobody else can sell any" {
+  with_server(() => {
+    plot = marsh_plot()
+    expect_conflict(
+      convey(plot, `"grantor":"Bo Marsh","share":"1/3","grantee":"Di"`),
+      "share_too_large",
+    )
+    for seller in [
+      `"grantor":"Silas Marsh"`,
+      `"grantor":"Silas Marsh","share":"1/3"`,
+      `"grantors":["Ann Marsh","Silas Marsh"]`,
+      `"grantor":"Ann Marsh; Bo Marsh; Cy Marsh"`,
+    ] {
+      expect_conflict(convey(plot, seller + `,"grantee":"Di"`), "not_holder")
+    }
+
+    expect deed_count(plot) == 2
+    expect convey(plot, ann_to_bo).json_at("chain.owners")
+      == owners_json([("Ann Marsh", "1/3"), ("BO MARSH", "5/12"), ("Cy Marsh", "1/4")])
+    expect notice_lines("Heirs")[1] == "Heirs|1|1|BO MARSH|2 Oak St"
+  })
+}
+
+test "the town can own a share, all the owners can sell together, and a void brings them back" {
+  with_server(() => {
+    plot = marsh_plot()
+    _ = convey(plot, ann_to_bo)
+    expect transfer(plot, "Cy Marsh", "Town", "1950-01-01").text_at("chain.holder")
+      == "Ann Marsh; BO MARSH; Town"
+    lines: List<Text> = ["Heirs|1|1|Ann Marsh|1 Oak St", "Heirs|1|1|BO MARSH|2 Oak St"]
+    expect notice_lines("Heirs") == lines
+
+    expect convey(plot, all_to_di).status() == 201 and chain(plot) == whole("Di Fox", 5)
+    expect notice_lines("Heirs") == ["Heirs|1|1|Di Fox|"]
+
+    expect void(plot, 5).json_at("chain.owners")
+      == owners_json([("Ann Marsh", "1/3"), ("BO MARSH", "5/12"), ("Town", "1/4")])
+    expect notice_lines("Heirs") == lines
+  })
+}
+
+test "an old deed that conveys too much is a broken link until it's mended" {
+  with_server(() => {
+    plot = plot_held_by("Ed Roe", "Heirs", number: 2)
+    _ = post_deed(plot, "deeds", `"grantor":"Ed Roe","grantee":"Flo Roe","share":"2/3"`)
+    _ = post_deed(plot, "deeds", `"grantor":"Ed Roe","grantee":"Gus Roe","share":"1/2"`)
+    expect chain(plot)
+      == `{"status":"broken","deed":3,"grantor":"Ed Roe","expected_grantor":"Ed Roe; Flo Roe","owned":"1/3"}`
+    expect search([]).body
+      == `{"items":[{"id":1,"section":"Heirs","row":1,"number":2,"holder":null}]}`
+    expect notice_lines("Heirs").is_empty()
+    expect_conflict(transfer(plot, "Flo Roe", "Di"), "broken_chain")
+
+    _ = void(plot, 3)
+    mended = post_deed(plot, "deeds", `"grantor":"Ed Roe","grantee":"Gus Roe","share":"1/3"`)
+    expect mended.text_at("chain.holder") == "Flo Roe; Gus Roe"
+    expect owners_of(plot) == owners_json([("Flo Roe", "2/3"), ("Gus Roe", "1/3")])
+
+    _ = post_deed(plot, "deeds", `"grantors":["Gus Roe","ED ROE","Al"],"grantee":"Di"`)
+    expect chain(plot)
+      == `{"status":"broken","deed":5,"grantor":"ED ROE","expected_grantor":"Flo Roe; Gus Roe"}`
+  })
+}
+
+test "shares stay exact through fifty divisions" {
+  with_server(() => {
+    plot = plot_held_by("Hal Poe", "Heirs", number: 3)
+    split =
+      `"grantor":"Hal Poe","grantees":[{"name":"Hal Poe","parts":1},{"name":"Ida Poe","parts":2}]`
+    for _ in 0..50 { expect convey(plot, split).status() == 201 }
+    expect owners_of(plot) == owners_json([
+      ("Hal Poe", "1/717897987691852588770249"),
+      ("Ida Poe", "717897987691852588770248/717897987691852588770249"),
+    ])
+  })
+}
+
+test "of ten sales of a third at the same moment, three are accepted" {
+  with_server(() => {
+    plot = plot_held_by("Jo Orr", "Heirs", number: 4)
+    replies = tasks.map_index(10, i => {
+      convey(plot, `"grantor":"Jo Orr","share":"1/3","grantee":` + json.quote("Buyer {i}"))
+    })
+
+    var buyers = List<ShownOwner>()
+    for i, reply in replies {
+      if reply.status() == 201 {
+        buyers.push(ShownOwner { name: "Buyer {i}", share: "1/3" })
+      } else {
+        expect_conflict(reply, "not_holder")
+      }
+    }
+
+    expect buyers.size == 3 and owners_of(plot) == json.encode(buyers)
+  })
+}
+
+fn heirs_json(count: Int) -> Text {
+  "[{List.filled_by(count, n => json.object().put("name", "Heir {n}").finish()).join(",")}]"
+}
+
+test "a deed outside the limits for lists, parts and shares enters nothing" {
+  with_server(() => {
+    plot = plot_held_by("Ann")
+    var bad: List<Text> = [
+      `"grantor":"Ann","grantee":"Bo","grantees":` + heirs_json(2),
+      `"grantor":"Ann","address":"1 Oak St","grantees":` + heirs_json(2),
+      `"grantor":"Ann","grantors":["Ann","Bo"],"grantee":"Cy"`,
+      `"grantors":["Ann","Bo"],"share":"1/3","grantee":"Cy"`,
+    ]
+    for count in [0, 1, 21] {
+      bad.push(`"grantor":"Ann","grantees":` + heirs_json(count))
+      bad.push(`"grantee":"Bo","grantors":` + json.encode(List.filled_by(count, n => "Heir {n}")))
+    }
+
+    for second in [`"ann  LEE"`, `" "`, `"Bo\nRay"`, "null"] {
+      bad.push(`"grantee":"Bo","grantors":["Ann Lee",` + second + "]")
+    }
+
+    for second in [
+      `{"name":"ann  LEE"}`,
+      `{"name":"Bo","parts":0}`,
+      `{"name":"Bo","parts":101}`,
+      `{"name":"Bo","parts":1.5}`,
+      `{"name":"Bo\u200b"}`,
+      `{"name":" "}`,
+      `{"parts":1}`,
+      `{"name":"Bo","share":"1/2"}`,
+      `{"name":"Bo","address":""}`,
+      `{"name":"Bo","address":"9 Yew\u0000St"}`,
+      json.object().put("name", "Bo").put("address", "é".repeat(501)).finish(),
+    ] {
+      bad.push(`"grantor":"Ann","grantees":[{"name":"Ann Lee"},` + second + "]")
+    }
+
+    for share in [`"0/3"`, `"4/3"`, `"1/0"`, `"1/10001"`, `"0.5"`, "0.5", "1", `""`] {
+      bad.push(`"grantor":"Ann","grantee":"Bo","share":` + share)
+    }
+
+    for parties in bad {
+      for route in ["deeds", "transfers"] { expect post_deed(plot, route, parties).status() == 400 }
+    }
+
+    hidden = `"grantors":["Ann","Bo\u200b"],"grantee":"Cy"`
+    expect_invisible(post_deed(plot, "deeds", hidden), "grantors")
+    expect_conflict(convey(plot, hidden), "not_holder")
+    expect convey(plot, `"grantee":"Bo"`).text_at("error") == "grantor: is needed"
+    expect convey(plot, `"grantor":"Ann"`).text_at("error") == "grantee: is needed"
+    expect deed_count(plot) == 1
+    expect convey(plot, `"grantor":"Ann","share":"1/10000","grantees":` + heirs_json(20))
+        .text_at("chain.owners.20.share")
+      == "1/200000"
+  })
+}
+
+test "the list of deeds shows each as it was entered" {
+  with_server(() => {
+    plot = marsh_plot()
+    odd = `"grantors":["NULL"," a,\"b\" {c}\\"],"grantees":[{"name":"Bo","parts":1},{"name":"Al","parts":100}]`
+    for parties in [ann_to_bo, all_to_di, odd] { _ = post_deed(plot, "deeds", parties) }
+    deeds = clerk().get("/plots/{plot}/deeds")
+    for at, parties in [to_marsh_heirs, ann_to_bo, all_to_di, odd] {
+      expect deeds.json_at("items.{at + 1}")
+        == `{"number":`
+          + "{at + 2},{parties},"
+          + `"date":"1950-01-01","price":25.00,"is_void":false}`
+    }
+  })
+}
+
+test "an owner keeps their latest address until they convey their whole share" {
+  with_server(() => {
+    plot = marsh_plot()
+    _ = convey(plot, `"grantor":"Cy Marsh","grantee":"Ann Marsh","address":"3 Elm St"`)
+    _ = convey(plot, `"grantor":"Ann Marsh","share":"1/4","grantee":"Ann Marsh"`)
+    _ = convey(plot, `"grantor":"Bo Marsh","share":"1/4","grantee":"Bo Marsh"`)
+    expect notice_lines("Heirs") == ["Heirs|1|1|Ann Marsh|3 Elm St", "Heirs|1|1|Bo Marsh|"]
+
+    // The last deed has no address, but its grantee was already an owner.
+    expect transfer(plot, "Bo Marsh", "Ann Marsh").json_at("chain") == whole("Ann Marsh", 6)
+    expect notice_lines("Heirs") == ["Heirs|1|1|Ann Marsh|3 Elm St"]
+  })
+}
+
+test "the database refuses to alter a deed's lists or its share" {
+  with_server(() => {
+    plot = marsh_plot()
+    for parties in [ann_to_bo, all_to_di] { _ = post_deed(plot, "deeds", parties) }
+    before = test_db.rows("select * from deed order by number")
+    changes: List<(Int, sql.Fragment<Change>)> = [
+      (2, "grantees = grantees - 0"),
+      (2, "grantees = null, grantee = 'Cy Marsh'"),
+      (2, "share = '1/2'"),
+      (3, "share = '1/6'"),
+      (3, "share = null"),
+      (4, "grantors = grantors - 0"),
+      (4, "grantors = null, grantor = 'Town'"),
+    ]
+    for (number, change) in changes {
+      expect run_sql("update deed set is_void = true, {change} where number = {number}") fails _
+    }
+
+    expect test_db.rows("select * from deed order by number") == before
+    for number in 2..=4 { expect void(plot, number).status() == 200 }
   })
 }
 

@@ -1,9 +1,9 @@
 import time { Date }
-import ./chains { Deed }
+import ./chains { DeedFields }
 
 fn entry(grantor: Str, grantee: Str) -> Entry {
   date = Date.of(1950, 6, 1) else panic("that's a date")
-  Entry { deed: Deed { grantor, grantee, date, price: 25, address: none } }
+  Entry { deed: DeedFields { grantor, grantee, date, price: 25, address: none } }
 }
 
 fn held_by(holder: Str, key: Str, deed: Int) -> Holder {
