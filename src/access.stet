@@ -1,11 +1,13 @@
 // Who is calling, and which rows they may reach. A statement can only name a table through one of
 // these functions.
+import json
 import keys
 import sql
 import server/auth
 import server/http { Staff }
 import server/row_ids
 import server/tables
+import ./titles { Owner }
 
 // The clerk is the only caller who signs in. Everyone else is the public.
 pub type Clerk = Staff<Text>
@@ -36,6 +38,7 @@ pub data PublicPlot is sql.Row {
   number: Int,
   holder: Text?,
   holder_key: Text?,
+  owners: json.AsText<List<Owner>>?,
 }
 
 pub Plots is row_ids.Table {
@@ -54,7 +57,16 @@ Deeds is tables.Unowned { name = "deed" }
 pub fn deeds(clerk: Clerk) -> sql.Rows<Deeds> { Deeds.whole().for_staff(clerk).read_only() }
 
 pub type Owners {}
-Owners is tables.Unowned { name = "owner" }
+
+Owners is tables.Unowned {
+  name = "owner"
+  Public = PublicOwner
+}
+
+// All of an owner that the public may filter on.
+pub data PublicOwner is sql.Row { plot_id: Int, name: Text, name_key: Text }
+
+pub fn public_owners() -> sql.Rows<PublicOwner> { Owners.readable() }
 
 // A row for each current owner of a plot, with their address.
 pub fn owners(clerk: Clerk) -> sql.Writable<Owners, sql.Everyone> {

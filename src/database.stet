@@ -100,5 +100,6 @@ pub Migrations is db.Schema {
         """,
     ),
     db_rules.drop("deed_is_only_voided"),
+    db.step("show_owners", "alter table plot add owners jsonb"),
   ]
 }

@@ -530,7 +530,10 @@ test "a search follows the holder through a transfer and its voiding" {
 test "a search can't filter or sort on a hidden field" {
   with_server(() => {
     _ = plot_held_by("Ann")
-    for field in ["price", "address", "deed.price", "deeds.address", "holder_deed", "holder_key"] {
+    for field in [
+      "price", "address", "deed.price", "deeds.address", "holder_deed", "holder_key", "owners",
+      "owners.address", "each_owner.address", "each_owner.holder",
+    ] {
       expect search([("filter", "{field} != null")]).status() == 400
       expect search([("filter", "row = 1 or row < {field}")]).status() == 400
       expect search([("sort", "row,-{field}")]).status() == 400
@@ -714,8 +717,8 @@ test "only the clerk exports a section, and it has to exist" {
 // ## Shares
 
 // `parties` is the deed's JSON members, but for its date and price.
-fn post_deed(plot: Int, route: Str, parties: Str) -> Reply {
-  clerk().post("/plots/{plot}/{route}", "\{{parties},{`"date":"1950-01-01","price":25.00`}}")
+fn post_deed(plot: Int, route: Str, parties: Str, price: Str = "25") -> Reply {
+  clerk().post("/plots/{plot}/{route}", `{"date":"1950-01-01","price":` + "{price},{parties}}")
 }
 
 fn convey(plot: Int, parties: Str) -> Reply { post_deed(plot, "transfers", parties) }
@@ -930,6 +933,110 @@ test "an owner keeps their latest address until they convey their whole share" {
     // The last deed has no address, but its grantee was already an owner.
     expect transfer(plot, "Bo Marsh", "Ann Marsh").json_at("chain") == whole("Ann Marsh", 6)
     expect notice_lines("Heirs") == ["Heirs|1|1|Ann Marsh|3 Elm St"]
+  })
+}
+
+test "a visitor finds a shared plot once, by any one of its owners" {
+  with_server(() => {
+    _ = convey(marsh_plot(), ann_to_bo)
+    for query in [
+      ("holder", "marsh"),
+      ("filter", `holder = "cy marsh"`),
+      ("filter", `holder starts_with "bo"`),
+    ] {
+      expect search([query]).body
+        == `{"items":[{"id":1,"section":"Heirs","row":1,"number":1,"holder":"Ann Marsh; BO MARSH; Cy Marsh","owners":[{"name":"Ann Marsh","share":"1/3"},{"name":"BO MARSH","share":"5/12"},{"name":"Cy Marsh","share":"1/4"}]}]}`
+    }
+
+    expect found([("holder", "marsh; bo")]).is_empty()
+    expect found([("filter", `holder != "bo marsh"`)]).is_empty()
+  })
+}
+
+// Plot 1 is the three Marshes', 2 has one name that looks like two, 3 is broken and 4 is unsold.
+fn fill_heirs_section() {
+  _ = marsh_plot()
+  _ = plot_held_by("Ann Marsh; Al Marsh", "Heirs", number: 2)
+  _ = enter(add_plot("Heirs", number: 3), "Di", "Bo Marsh", "1950-01-01")
+  _ = add_plot("Heirs", number: 4)
+}
+
+test "a filter tests given text against each owner, and anything else against the first" {
+  with_server(() => {
+    fill_heirs_section()
+    cases: [(Str, [Int])] = [
+      (`holder in ("CY  marsh", "Bo Marsh", "town")`, [1, 4]),
+      (`holder not in ("cy marsh", "town")`, [2, 3]),
+      (`holder != "cy marsh"`, [2, 3, 4]),
+      (`holder = "bo marsh" and holder = "cy marsh"`, [1]),
+      (`not (holder contains "y m" or number = 4)`, [2, 3]),
+      (`holder contains "; "`, [2]),
+      (`holder = "ann marsh; bo marsh; cy marsh"`, []),
+      (`holder starts_with "al"`, []),
+      (`"CY MARSH" = holder`, [1]),
+      (`"Mr Bo Marsh" contains holder`, [1]),
+      (`holder <= "ann marsh"`, [1]),
+      (`holder > "b"`, [4]),
+      (`holder like "%marsh"`, [1, 2]),
+      (`holder like "bo%"`, []),
+      (`holder < section`, [1, 2]),
+      (`holder = null`, [3]),
+      (`holder != null`, [1, 2, 4]),
+    ]
+    for (filter, ids) in cases {
+      expect (filter, found([("filter", filter)])[..]) == (filter, ids)
+    }
+  })
+}
+
+test "a shared plot sorts by its first owner, and one with no holder sorts last" {
+  with_server(() => {
+    fill_heirs_section()
+    _ = plot_held_by("Ann Marsh", "Heirs", number: 5)
+    expect found_page_by_page("holder") == [1, 5, 2, 4, 3]
+    expect found_page_by_page("-holder") == [3, 4, 2, 1, 5]
+  })
+}
+
+test "a test of each owner counts as one comparison, at any depth" {
+  with_server(() => {
+    plot = marsh_plot()
+    filter = List.filled_by(47, n => `holder != ` + json.quote("Heir {n}")).join(" and ")
+    expect found([("filter", filter)]) == [plot]
+    expect search([("filter", filter), ("sort", "holder")]).status() == 400
+
+    var nested = `holder = "cy marsh"`
+    for level in 0..46 {
+      nested = if level % 2 == 0 { "row = 1 and ({nested})" } else { "row = 0 or ({nested})" }
+    }
+
+    expect found([("filter", nested)]) == [plot]
+  })
+}
+
+test "the public is sent the same bytes whatever the heirs' addresses and the price are" {
+  set_time_limit(120s)
+  two_worlds.run(with_server, worlds => {
+    plot = plot_held_by("Silas Marsh", "Heirs")
+    other_heirs = to_marsh_heirs
+      .replace(`"address":"1 Oak St",`, "")
+      .replace(`"Cy Marsh"`, `"Cy Marsh","address":"9 Yew St"`)
+    _ = worlds.secretly_either(
+      owner: clerk(),
+      outsiders: [anonymous(), impostor()],
+      () => convey(plot, to_marsh_heirs),
+      () => post_deed(plot, "transfers", other_heirs, price: "900"),
+    )
+    expect convey(plot, ann_to_bo).int_at("chain.owners.size") == 3
+
+    worlds.also_get([
+      "/plots?holder=marsh",
+      "/plots?holder=oak",
+      "/plots?filter=owners%20contains%20'Oak'",
+      "/plots?filter=owners.address%3Dnull",
+      "/plots?filter=each_owner.any(address%20contains%20'Yew')",
+      "/plots?sort=each_owner.address",
+    ])
   })
 }
 

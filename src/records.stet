@@ -1,21 +1,32 @@
 // Loads and saves a plot's deed book. Every change to one goes through `change_book`.
 import error
+import json
 import sql { Row }
 import server/db { Tx }
 import server/db_group
 import ./access { Clerk }
 import ./books { Book, Entry, Refusal }
 import ./chains { Address, Holding, Link, Outcome }
-import ./titles { Title }
+import ./titles { Owner, Title }
 
 // The plot's row keeps the verdict on its chain, so that a search needn't walk any chains. All
-// three are none while the chain is broken.
-data Holder is Row { holder: Text?, holder_key: Text?, holder_deed: Int? }
+// four are none while the chain is broken. The key is the first owner's.
+data Holder is Row {
+  holder: Text? = none,
+  holder_key: Text? = none,
+  holder_deed: Int? = none,
+  owners: json.AsText<List<Owner>>? = none,
+}
 
 fn Holder.of(outcome: Outcome, chain: [Link]) -> Holder {
-  :whole(title) = outcome else return Holder { holder: none, holder_key: none, holder_deed: none }
+  :whole(title) = outcome else return Holder {}
   holding = Holding.of(title, chain)
-  Holder { holder: holding.holder, holder_key: title.keys().first(), holder_deed: holding.deed }
+  Holder {
+    holder: holding.holder,
+    holder_key: title.keys().first(),
+    holder_deed: holding.deed,
+    owners: holding.owners.map(owners => json.AsText(owners)),
+  }
 }
 
 // Whether this names the owners after a whole chain, or nobody if the chain is broken. It doesn't
@@ -26,9 +37,10 @@ spec fn Holder.is_of(self, chain: [Link]) -> Bool {
       chains.is_title_after(title, chain)
         and @holder == some(title.holder())
         and @holder_key == title.keys().first()
+        and @owners?.value == Holding.of(title, chain).owners
     } and @holder_deed == chain.last()?.number
   } else {
-    @holder is none and @holder_key is none and @holder_deed is none
+    @holder is none and @holder_key is none and @holder_deed is none and @owners is none
   }
 }
 
