@@ -13,12 +13,18 @@ import ./chains { Deed, DeedFields, NewDeed, Verdict }
 import ./names
 import ./records
 
+// A deed with the longest lists takes 216 KB if its JSON escapes every character. And a plot can
+// have 4,000 owners, who take seconds and 400 MB to work out and save.
+const largest_plot = http.Options { max_body: 262_144, cpu: 10s, memory: 1 << 30 }
+
 pub fn add_routes(edit router: http.Router<Text>) {
-  router.change("POST /plots/:id/deeds", enter_deed)
-  router.change("POST /plots/:id/transfers", transfer)
-  router.change("POST /plots/:id/deeds/:number/void", void_deed)
-  router.query("GET /plots/:id/deeds", list_deeds)
-  router.query("GET /plots/:id/chain", verify_chain)
+  router.with(largest_plot, group => {
+    group.change("POST /plots/:id/deeds", enter_deed)
+    group.change("POST /plots/:id/transfers", transfer)
+    group.change("POST /plots/:id/deeds/:number/void", void_deed)
+    group.query("GET /plots/:id/deeds", list_deeds)
+    group.query("GET /plots/:id/chain", verify_chain)
+  })
 }
 
 // The reply to a change: the number of the deed, and the verdict on the chain afterward.

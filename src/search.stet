@@ -73,9 +73,18 @@ fn search_plots(_: Anyone, search: Search, wanted: owned.Wanted<100>) -> Page<Sh
     () => max_searches_at_once,
     2s,
     max_per_tenant: max_searches_per_address,
-    () => query.page<FoundPlot>(wanted.page()),
+    () => read_page(query, wanted.page()),
   ) else fail error.new(429, "too many searches are running", code: "busy")
   Page { items: page.items.map(plot => plot.shown()), next: page.next }
+}
+
+// Postgres prices a look at the owners as if every plot were shared. With its JIT on, it would then
+// spend far longer compiling a search than running it.
+fn read_page(query: db_query.Query, request: db.PageRequest) -> Page<FoundPlot> {
+  db.snapshot(tx => {
+    _ = tx.one<Text>("select set_config('jit', 'off', true)")
+    query.page_in<FoundPlot>(edit tx, request)
+  })
 }
 
 fn Search.to_filter(self) -> Filter {
@@ -103,6 +112,8 @@ fn build_query(filter: Filter, sort: [filters.Sort]) -> db_query.Query {
   db_query.build("plots", for_any_owner(filter), sort, table_with_owners, room)
 }
 
+const each_owner = filters.Name { text: "each_owner" }
+
 // Has each test of `holder` against given text ask whether any one owner passes it. `!=` is `not`
 // around an `=`, so it then says that no owner has the name.
 fn for_any_owner(filter: Filter) -> Filter {
@@ -116,7 +127,11 @@ fn for_any_owner(filter: Filter) -> Filter {
     :compare(_, _, _) | :is_null(_) | :exists(_, _) => false
   }
 
-  if is_of_owners { :exists(filters.Name { text: "each_owner" }, filter) } else { filter }
+  if not is_of_owners { return filter }
+
+  // The plot's own row answers for its first owner, so only a shared plot's owners are looked up.
+  // Asking every plot's owners is slower, and a few such tests together take Postgres seconds.
+  :any_of([filter, :all_of([filters.parse("owners != null"), :exists(each_owner, filter)])])
 }
 
 fn is_holder(operand: Operand) -> Bool { operand is :field(name) and name.text == "holder" }
@@ -155,7 +170,7 @@ fn table_with_owners(take name: Text) -> db_query.Table {
     access.public_plots(),
     fields: plot_fields() + [column("owners", :text)],
     rule: filters.everything(),
-    relations: [db_query.relation("each_owner", "id", "owners", "plot_id")],
+    relations: [db_query.relation(each_owner.text, "id", "owners", "plot_id")],
   )
 }
 

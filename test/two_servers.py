@@ -11,6 +11,7 @@ import urllib.parse
 import urllib.request
 from concurrent.futures import ThreadPoolExecutor
 from contextlib import contextmanager
+from fractions import Fraction
 
 TOKEN = "the-clerks-token-for-this-script"
 PORTS = [int(os.environ["PORT"]), int(os.environ["PORT"]) + 1]
@@ -71,6 +72,23 @@ def racing_sales_have_one_winner():
         refusals = [body["code"] for status, body in replies if status == 409]
         assert len(winners) == 1 and refusals == ["not_holder"] * 7, replies
         assert expect(200, call(f"/plots/{plot}/chain"))["holder"] == f"Buyer {winners[0]}"
+
+
+def racing_sales_of_a_third_have_three_winners():
+    for number in range(10):
+        plot = add_plot("Thirds", 1, number)
+
+        def sell(i):
+            sale = deed("Town", f"Buyer {i}", share="1/3")
+            return call(f"/plots/{plot}/transfers", sale, server=i % 2)
+
+        with ThreadPoolExecutor(10) as pool:
+            replies = list(pool.map(sell, range(10)))
+        refusals = [body["code"] for status, body in replies if status == 409]
+        assert refusals == ["not_holder"] * 7, replies
+        assert expect(200, call(f"/plots/{plot}/chain"))["owners"] == [
+            {"name": f"Buyer {i}", "share": "1/3"} for i, reply in enumerate(replies) if reply[0] == 201
+        ]
 
 
 @contextmanager
@@ -137,6 +155,51 @@ def the_fullest_plot_still_works():
     assert expect(200, call(f"/plots/{plot}/deeds/100/void", {}))["chain"]["deed"] == 101
 
 
+def heirs(generation):
+    """The longest list of grantees. Their parts add up to a prime, so shares seldom cancel."""
+    address = "\U0001f3e0" * 500
+    return [
+        {"name": long_name(20 * generation + n), "address": address, "parts": 100 if n else 99}
+        for n in range(20)
+    ]
+
+
+def the_most_divided_plot_still_works():
+    """Each deed adds 20 owners, out of a share of the town's or all of an earlier heir's."""
+    plot = add_plot("Divided", 1, 1)
+    shares, deeds = {"Town": Fraction(1)}, []
+    for n in range(MAX_DEEDS):
+        if n == MAX_DEEDS - 1:
+            side = {"grantors": [heir["name"] for heir in heirs(n - 1)]}
+            conveyed = sum(shares.pop(name) for name in side["grantors"])
+        elif n < 50:
+            side, conveyed = {"grantor": "Town", "share": f"1/{9999 - n}"}, Fraction(1, 9999 - n)
+            shares["Town"] -= conveyed
+        else:
+            side = {"grantor": heirs(n - 1)[0]["name"]}
+            conveyed = shares.pop(side["grantor"])
+        shares.update({heir["name"]: conveyed * heir["parts"] / 1999 for heir in heirs(n)})
+        deeds.append({**side, "grantees": heirs(n), "date": "1950-06-01", "price": 25})
+
+    # Each request walks the whole chain, so all but the last two deeds are entered by SQL.
+    rows = [{**one, "plot_id": plot, "number": n + 1, "is_void": False} for n, one in enumerate(deeds)]
+    fill = f"insert into deed select * from json_populate_recordset(null::deed, '{json.dumps(rows[:-2])}')"
+    subprocess.run(["psql", "-qX", "-v", "ON_ERROR_STOP=1", os.environ["DATABASE_URL"]], input=fill, text=True, check=True)
+    expect(201, call(f"/plots/{plot}/deeds", deeds[-2]))
+    verdict = expect(201, call(f"/plots/{plot}/transfers", deeds[-1]))["chain"]
+
+    owners = [{"name": name, "share": str(shares[name])} for name in sorted(shares)]
+    assert len(owners) > 3800 and verdict["owners"] == owners
+    assert expect(200, call(f"/plots/{plot}/chain")) == verdict
+    assert expect(200, call(f"/plots/{plot}/deeds"))["items"][-1]["grantees"] == deeds[-1]["grantees"]
+    query = urllib.parse.urlencode({"holder": owners[-1]["name"], "section": "divided"})
+    assert expect(200, call(f"/plots?{query}", token=None))["items"][0]["owners"] == owners
+    lines = csv.DictReader(io.StringIO(expect(200, call("/holders.csv?section=divided"))))
+    assert [line["holder"] for line in lines] == sorted(shares)[1:]
+
+    assert expect(200, call(f"/plots/{plot}/deeds/100/void", {}))["chain"]["deed"] == 101
+
+
 def a_large_section_is_exported_whole():
     """Fills a section by SQL, with far more plots than the export reads in one batch."""
     count = 30_000
@@ -185,10 +248,12 @@ try:
     wait_until_up(0)
     wait_until_up(1)
     racing_sales_have_one_winner()
+    racing_sales_of_a_third_have_three_winners()
     slow_searches_hold_only_four_connections()
     no_visitor_takes_every_turn()
     a_reading_room_can_share_one_address()
     the_fullest_plot_still_works()
+    the_most_divided_plot_still_works()
     a_large_section_is_exported_whole()
     costly_filters_dont_shut_out_another_visitor()
 finally:
