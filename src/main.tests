@@ -1096,79 +1096,244 @@ test "plots that were stored before there were shares answer as they did" {
 
 // ## Everything together, against a model that's written from SPEC.md and NOTES.md
 
-// Each row has the spellings of one person. The first is the town.
-const people: List<List<Text>> = [["Town", " TOWN"], ["Ann Lee", "ann  lee"], ["Bo", "bO "]]
+// Each row has the spellings of one person. They're in order of name, so the town is the last.
+const people: List<List<Text>> = [
+  ["Ann Lee", "ann  lee"],
+  ["Bo", "bO "],
+  ["cy", "Cy"],
+  ["Town", " TOWN"],
+]
 
-data ModelDeed { grantor: Size, grantee: Size, year: Int, is_void: Bool = false }
-type ModelVerdict = held_by(Size) | broken_at(Int)
+const the_town = 3
 
-fn model_verdict(deeds: [ModelDeed]) -> ModelVerdict {
-  var holder: Size = 0
+// Each owner's share is a fraction of its own here, where the program has one unit for them all.
+data Fraction { top: Int, bottom: Int }
+
+fn fraction(top: Int, bottom: Int) -> Fraction {
+  Fraction { top: top / top.gcd(bottom), bottom: bottom / top.gcd(bottom) }
+}
+
+fn Fraction.plus(self, other: Fraction) -> Fraction {
+  fraction(@top * other.bottom + other.top * @bottom, @bottom * other.bottom)
+}
+
+fn Fraction.minus(self, other: Fraction) -> Fraction {
+  @plus(Fraction { ..other, top: -other.top })
+}
+
+fn Fraction.shown(self) -> Text { "{@top}/{@bottom}" }
+
+data Party { person: Size, name: Text, parts: Int? = none, address: Text? = none }
+
+data ModelDeed {
+  grantors: List<Party>,
+  share: Fraction?,
+  grantees: List<Party>,
+  year: Int,
+  is_void: Bool = false,
+}
+
+data ModelOwner { name: Text, share: Fraction = Fraction { top: 0, bottom: 1 }, address: Text = "" }
+
+// `standing` has everyone in `people`, as they were at the end of the chain or at its first break.
+data ModelChain { standing: List<ModelOwner>, last: Int? = none, broken_at: Int? = none }
+
+fn ModelChain.owners(self) -> List<ModelOwner> { @standing.filter(owner => owner.share.top > 0) }
+
+fn ModelChain.holder(self) -> Text { @owners().map(owner => owner.name).join("; ") }
+
+fn ModelChain.at_fault(self, deed: ModelDeed) -> Party? {
+  deed.grantors.first_where(grantor => {
+    owned = @standing[grantor.person].share
+    owned.top == 0 or (deed.share is some(share) and owned.minus(share).top < 0)
+  })
+}
+
+fn ModelChain.convey(edit self, deed: ModelDeed) {
+  var conveyed = fraction(0, 1)
+  for grantor in deed.grantors {
+    edit owner = @standing[grantor.person]
+    given = deed.share else owner.share
+    conveyed = conveyed.plus(given)
+    owner.share = owner.share.minus(given)
+    if owner.share.top == 0 { owner.address = "" }
+  }
+
+  all_parts = deed.grantees.sum(grantee => grantee.parts else 1)
+  for grantee in deed.grantees {
+    edit owner = @standing[grantee.person]
+    portion = fraction(conveyed.top * (grantee.parts else 1), conveyed.bottom * all_parts)
+    owner.share = owner.share.plus(portion)
+    owner.name = grantee.name
+    if grantee.address is some(address) { owner.address = address }
+  }
+}
+
+fn model_chain(deeds: [ModelDeed]) -> ModelChain {
+  var model = ModelChain { standing: people.map(spellings => ModelOwner { name: spellings[0] }) }
+  model.standing[the_town].share = fraction(1, 1)
   for year in 1950..1954 {
     for at, deed in deeds {
       if deed.is_void or deed.year != year { continue }
-      if deed.grantor != holder { return :broken_at(at + 1) }
-      holder = deed.grantee
+      if model.at_fault(deed) is not none { return ModelChain { ..model, broken_at: at + 1 } }
+      model.convey(deed)
+      model.last = at + 1
     }
   }
 
-  :held_by(holder)
+  model
+}
+
+fn ModelChain.shown_owners(self) -> List<ShownOwner>? {
+  if @broken_at is not none or @owners().size == 1 { return none }
+  @owners().map(owner => ShownOwner { name: owner.name, share: owner.share.shown() })
+}
+
+data ModelVerdict is json.Json {
+  status: Text,
+  holder: Text? = none,
+  deed: Int?,
+  owners: List<ShownOwner>? = none,
+  grantor: Text? = none,
+  expected_grantor: Text? = none,
+  owned: Text? = none,
+}
+
+fn ModelChain.verdict(self, deeds: [ModelDeed]) -> ModelVerdict {
+  number = @broken_at else return ModelVerdict {
+    status: "whole",
+    holder: @holder(),
+    deed: @last,
+    owners: @shown_owners(),
+  }
+
+  grantor = @at_fault(deeds[number - 1]) else panic("a broken link has a grantor at fault")
+  owned = @standing[grantor.person].share
+  ModelVerdict {
+    status: "broken",
+    deed: number,
+    grantor: grantor.name,
+    expected_grantor: @holder(),
+    owned: if owned.top > 0 { owned.shown() } else { none },
+  }
+}
+
+data SentGrantee is json.Json { name: Text, parts: Int?, address: Text? }
+
+fn ModelDeed.body(self) -> Text {
+  var body = json.object().put("date", "{@year}-06-01").put("price", 25)
+  body = match @grantors {
+    [one] => body.put("grantor", one.name).put("share", @share.map(share => share.shown()))
+    else => body.put("grantors", @grantors.map(grantor => grantor.name))
+  }
+
+  if @grantees is [one] {
+    return body.put("grantee", one.name).put("address", one.address).finish()
+  }
+
+  sent =
+    @grantees.map(one => SentGrantee { name: one.name, parts: one.parts, address: one.address })
+  body.put("grantees", sent).finish()
+}
+
+// Picks up to `most` different people out of `among`.
+fn some_of(edit rng: random.Rng, take among: List<Size>, most: Int) -> List<Party> {
+  rng.shuffle(edit among)
+  among.first_items(1 + rng.below(most)).map(person => Party {
+    person,
+    name: people[person][rng.below(2)],
+    parts: if rng.below(2) == 0 { none } else { 1 + rng.below(2) },
+    address: if rng.below(2) == 0 { none } else { "{rng.below(1000)} Oak St" },
+  })
+}
+
+// Unless it's `in_shares`, the deed has none of the fields for shares.
+fn random_deed(edit rng: random.Rng, model: ModelChain, in_shares: Bool) -> ModelDeed {
+  everyone: List<Size> = [0, 1, 2, 3]
+  owners = everyone.filter(person => model.standing[person].share.top > 0)
+  most = if in_shares { 3 } else { 1 }
+  grantors = some_of(edit rng, if rng.below(4) > 0 { owners } else { everyone }, most)
+  has_share = in_shares and grantors.size == 1 and rng.below(3) > 0
+  bottom = 2 + rng.below(3)
+  ModelDeed {
+    grantors,
+    share: if has_share { Fraction { top: 1 + rng.below(2), bottom } } else { none },
+    grantees: some_of(edit rng, everyone, most),
+    year: if in_shares and rng.below(3) > 0 { 1953 } else { 1950 + rng.below(4) },
+  }
+}
+
+// The code that a transfer is refused with, if it is.
+fn model_refusal(deeds: [ModelDeed], deed: ModelDeed) -> Str? {
+  model = model_chain(deeds)
+  if model.broken_at is not none { return "broken_chain" }
+  if model.at_fault(deed) is some(grantor) {
+    return if model.standing[grantor.person].share.top == 0 {
+      "not_holder"
+    } else {
+      "share_too_large"
+    }
+  }
+
+  is_latest = deeds.all(other => other.is_void or other.year <= deed.year)
+  if is_latest { none } else { "before_last_deed" }
 }
 
 // Makes one random change to both the plot and its model.
-fn change_at_random(edit rng: random.Rng, plot: Int, edit deeds: List<ModelDeed>) {
-  verdict = model_verdict(deeds)
-  likely_grantor = if verdict is :held_by(holder) { holder } else { 0 }
-  deed = ModelDeed {
-    grantor: if rng.below(2) == 0 { likely_grantor } else { rng.below(3) },
-    grantee: rng.below(3),
-    year: 1950 + rng.below(4),
-  }
-
-  (grantor, grantee) = (people[deed.grantor][rng.below(2)], people[deed.grantee][rng.below(2)])
+fn change_at_random(edit rng: random.Rng, plot: Int, edit deeds: List<ModelDeed>, in_shares: Bool) {
+  model = model_chain(deeds)
+  deed = random_deed(edit rng, model, in_shares)
   match rng.below(4) {
     0 => {
-      expect enter(plot, grantor, grantee, "{deed.year}-06-01").status() == 201
+      expect clerk().post("/plots/{plot}/deeds", deed.body()).status() == 201
       deeds.push(deed)
     }
     1 => {
-      number = if verdict is :broken_at(broken) { broken } else { 1 + rng.below(deeds.size + 1) }
+      number = model.broken_at else (1 + rng.below(deeds.size + 1))
       expect void(plot, number).status() == if number <= deeds.size { 200 } else { 404 }
       if number <= deeds.size { deeds[number - 1].is_void = true }
     }
     else => {
-      is_latest = deeds.all(other => other.is_void or other.year <= deed.year)
-      is_fair = verdict == :held_by(deed.grantor) and is_latest
-      expect transfer(plot, grantor, grantee, "{deed.year}-06-01").status()
-        == if is_fair { 201 } else { 409 }
-      if is_fair { deeds.push(deed) }
+      reply = clerk().post("/plots/{plot}/transfers", deed.body())
+      if model_refusal(deeds, deed) is some(code) { return expect_conflict(reply, code) }
+      expect reply.status() == 201
+      deeds.push(deed)
     }
   }
 }
 
+data Listed is json.Json { holder: Text?, owners: List<ShownOwner>? }
+
+fn expect_like_model(plot: Int, section: Str, deeds: [ModelDeed], person: Size) {
+  model = model_chain(deeds)
+  verdict = model.verdict(deeds)
+  expect json.decode_strict<ModelVerdict>(chain(plot)) == verdict
+  expect json.decode<Listed>(search([("section", section)]).json_at("items.0"))
+    == Listed { holder: verdict.holder, owners: verdict.owners }
+
+  is_whole = model.broken_at is none
+  filter = "holder = {json.quote(people[person][1])}"
+  expect found([("section", section), ("filter", filter)]).has(plot)
+    == (is_whole and model.standing[person].share.top > 0)
+
+  expect notice_lines(section)
+    == model.standing[..the_town]
+      .filter(owner => is_whole and owner.share.top > 0)
+      .map(owner => "{section}|1|1|{owner.name}|{owner.address}")
+}
+
 test "the chain, the search and the notice agree with the model after each change" {
   set_time_limit(120s)
+  in_shares = each(false, true)
   with_server(() => {
     var rng = random.new(1)
     for round in 0..15 {
       section = "Section {round}"
       plot = add_plot(section)
       var deeds = List<ModelDeed>()
-      for _ in 0..12 {
-        change_at_random(edit rng, plot, edit deeds)
-        verdict = clerk().get("/plots/{plot}/chain")
-        (listed, lines) = (search([("section", section)]), notice_lines(section))
-        match model_verdict(deeds) {
-          :held_by(person) => {
-            holder = verdict.text_at("holder")
-            expect people[person].has(holder) and listed.text_at("items.0.holder") == holder
-            expect lines.join("\n") == if person == 0 { "" } else { "{section}|1|1|{holder}|" }
-          }
-          :broken_at(number) => {
-            expect verdict.text_at("status") == "broken" and verdict.int_at("deed") == number
-            expect listed.json_at("items.0.holder") == "null" and lines.is_empty()
-          }
-        }
+      for step in 0..12 {
+        change_at_random(edit rng, plot, edit deeds, in_shares)
+        expect_like_model(plot, section, deeds, step % people.size)
       }
     }
   })
