@@ -38,7 +38,8 @@ pub spec fn comes_before(a: Link, b: Link) -> Bool {
 
 pub spec fn is_entered(link: Link, entries: [Entry]) -> Bool {
   entries.get(link.number - 1) is some(entry)
-    and link == Link.of(link.number, entry.deed)
+    and link.date == entry.deed.date
+    and link.terms == chains.terms_of(entry.deed)
     and not entry.is_void
 }
 
@@ -186,7 +187,7 @@ spec fn differ_only_in_addresses(a: [Grantee], b: [Grantee]) -> Bool {
 pub proof fn secrets_dont_order_chain(a: [Entry], b: [Entry], of_a: [Link], of_b: [Link]) {
   require differ_only_in_secrets(a, b), is_chain_of(of_a, a), is_chain_of(of_b, b)
 
-  claim of_a == of_b
+  claim identical(of_a, of_b)
 
   same_members_sorted(of_a, of_b, comes_before)
 }

@@ -55,6 +55,16 @@ pub fn grantees_of(deed: Deed) -> List<Grantee> {
 }
 
 pub fn terms_of(deed: Deed) -> Terms {
+  claim result.share == deed.share
+  claim if deed.grantor is some(name) { result.grantors == [name] }
+  claim if deed.grantors is some(list) { result.grantors == list.value }
+  claim if deed.grantee is some(name) { result.grantees == [Portion { name, parts: 1 }] }
+  claim if deed.grantees is some(list) {
+    result.grantees.size == list.value.size and every at, one in list.value {
+      result.grantees[at].name == one.name and result.grantees[at].parts == (one.parts else 1)
+    }
+  }
+
   Terms {
     grantors: grantors_of(deed),
     share: deed.share,
@@ -77,6 +87,13 @@ pub Verdict is Json { tag = :member("status") }
 pub data Holding { holder: Text, deed: Int?, owners: List<Owner>? = none }
 
 pub fn Holding.of(title: Title, chain: [Link]) -> Holding {
+  claim result.holder == title.holder() and result.deed == chain.last()?.number
+  claim if title.keys().size > 1 {
+    result.owners == some(title.owners())
+  } else {
+    result.owners is none
+  }
+
   owners = title.owners()
   Holding {
     holder: title.holder(),
@@ -92,6 +109,8 @@ pub data Break { deed: Int, grantor: Text, expected_grantor: Text, owned: Text? 
 // After a chain, a person's share is exactly `units_of` them, out of `plot_units`.
 
 pub spec fn plot_units(chain: [Link]) -> Int {
+  claim result > 0
+
   last = chain.last() else return 1
   plot_units(chain[..chain.size - 1]) * last.terms.pieces()
 }
@@ -106,8 +125,8 @@ pub spec fn units_of(chain: [Link], key: Str) -> Int {
 // Whether this is how the latest deed to a person spells their name.
 pub spec fn is_spelled(chain: [Link], key: Str, name: Str) -> Bool {
   last = chain.last() else return name == titles.town
-  if last.terms.grantees.last_where(grantee => names.key(grantee.name) == key) is some(grantee) {
-    return name == grantee.name
+  if last.terms.grantees.any(grantee => names.key(grantee.name) == key) {
+    return last.terms.grantees.any(grantee => grantee.name == name)
   }
 
   is_spelled(chain[..chain.size - 1], key, name)
@@ -145,10 +164,123 @@ spec fn is_first_break(found: Break, chain: [Link]) -> Bool {
       and any title: Title {
         is_title_after(title, chain[..at])
           and found.expected_grantor == title.holder()
-          and title.first_fault(chain[at].terms) is some(fault)
-          and found.grantor == fault.grantor
-          and found.owned == fault.owned
+          and title.is_first_fault(
+            Fault { grantor: found.grantor, owned: found.owned },
+            chain[at].terms,
+          )
       }
+  }
+}
+
+// ## What must never happen to an owner
+
+// Nobody's share of a whole chain is ever negative, so no grantor has conveyed more than they own.
+pub proof fn nobody_is_overdrawn(chain: [Link]) {
+  require is_whole(chain)
+
+  claim every key: Text { units_of(chain, key) >= 0 }
+
+  if chain.size > 0 {
+    prefix_is_whole(chain, chain.size - 1)
+    nobody_is_overdrawn(chain[..chain.size - 1])
+  }
+}
+
+proof fn prefix_is_whole(chain: [Link], end: Int) {
+  require 0 <= end <= chain.size and holds_before(chain, end)
+
+  claim is_whole(chain[..end])
+
+  prove every at in 0..end { chain[..end][..at] == chain[..at] }
+}
+
+// A deed takes nothing from anyone but its grantors, and gives nothing to anyone but its grantees.
+pub proof fn others_keep_their_shares(chain: [Link], link: Link, key: Str) {
+  require is_whole(chain) and not link.terms.is_from(key)
+
+  spec (before, after) = (units_of(chain, key), units_of(chain + [link], key))
+  claim after * plot_units(chain) >= before * plot_units(chain + [link])
+  claim link.terms.grantees.any(grantee => names.key(grantee.name) == key)
+    or after * plot_units(chain) == before * plot_units(chain + [link])
+
+  nobody_is_overdrawn(chain)
+  prove (chain + [link])[..chain.size] == chain
+}
+
+// ## A chain without shares
+
+spec fn is_plain(terms: Terms) -> Bool {
+  terms.grantors.size == 1 and terms.share is none and terms.grantees.size == 1
+}
+
+// Who had been given the plot by the links that come before position `at`.
+spec fn grantee_before(chain: [Link], at: Int) -> Str {
+  if 0 < at <= chain.size { chain[at - 1].terms.grantees[0].name } else { titles.town }
+}
+
+spec fn is_from_last_grantee(chain: [Link], at: Int) -> Bool {
+  chain.get(at) is some(link)
+    and names.key(link.terms.grantors[0]) == names.key(grantee_before(chain, at))
+}
+
+spec fn has_plain_links(chain: [Link]) -> Bool {
+  every at in 0..chain.size { is_from_last_grantee(chain, at) }
+}
+
+spec fn is_only_owner(chain: [Link], name: Str) -> Bool {
+  every key: Text {
+    units_of(chain, key) == if key == names.key(name) { plot_units(chain) } else { 0 }
+  }
+}
+
+// If each deed is from one person to another, a chain is whole exactly when each grantor is the
+// previous grantee. The last grantee then owns all of the plot, so the seller can't sell it again.
+pub proof fn plain_chain_has_one_owner(chain: [Link]) {
+  require every link in chain { is_plain(link.terms) }
+
+  claim is_whole(chain) == has_plain_links(chain)
+  claim if is_whole(chain) { is_only_owner(chain, grantee_before(chain, chain.size)) }
+
+  if chain.size > 0 {
+    before = chain[..chain.size - 1]
+    plain_chain_has_one_owner(before)
+    prove every at in 0..=before.size {
+      before[..at] == chain[..at] and grantee_before(before, at) == grantee_before(chain, at)
+    }
+
+    prove every at in 0..before.size {
+      is_from_last_grantee(before, at) == is_from_last_grantee(chain, at)
+    }
+
+    prove has_plain_links(chain)
+      == (has_plain_links(before) and is_from_last_grantee(chain, before.size))
+    terms = chain[before.size].terms
+    prove is_whole(chain) == (is_whole(before) and can_follow(before, terms))
+    if is_whole(before) {
+      prove can_follow(before, terms) == is_from_last_grantee(chain, before.size)
+      if can_follow(before, terms) { plain_deed_conveys_all(chain) }
+    }
+  }
+}
+
+proof fn plain_deed_conveys_all(chain: [Link]) {
+  require chain.size > 0
+
+  spec (before, terms) = (chain[..chain.size - 1], chain[chain.size - 1].terms)
+
+  require is_plain(terms) and is_only_owner(before, terms.grantors[0])
+
+  claim is_only_owner(chain, terms.grantees[0].name)
+
+  prove terms.grantors.sum(grantor => units_of(before, names.key(grantor))) == plot_units(before)
+  prove terms.pieces() == terms.grantees[0].parts
+  prove every key: Text {
+    terms.kept(key, units_of(before, key), plot_units(before)) == 0
+  }
+
+  prove every key: Text {
+    titles.parts_for(terms.grantees, key)
+      == if key == names.key(terms.grantees[0].name) { terms.grantees[0].parts } else { 0 }
   }
 }
 
@@ -171,6 +303,7 @@ pub fn walk(chain: [Link]) -> Outcome {
     }
 
     title.convey(link.terms, at)
+    prove chain[..at + 1][..at] == chain[..at]
   }
 
   :whole(title)

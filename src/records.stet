@@ -47,7 +47,13 @@ spec fn Holder.is_of(self, chain: [Link]) -> Bool {
 // One of a plot's current owners, as the notice is addressed to them.
 data Addressee is Row { name: Text, address: Address? }
 
+spec fn owner_name(outcome: Outcome, key: Str) -> Text? {
+  if outcome is :whole(title) { title.spelling(key) } else { none }
+}
+
 fn addressees(outcome: Outcome, book: Book) -> Map<Text, Addressee> {
+  claim every key: Text { result.get(key)?.name == owner_name(outcome, key) }
+
   var found = Map<Text, Addressee>()
   :whole(title) = outcome else return found
   addresses = book.addresses(title)
@@ -56,6 +62,13 @@ fn addressees(outcome: Outcome, book: Book) -> Map<Text, Addressee> {
   }
 
   found
+}
+
+// Whether these are the owners after a whole chain, or nobody if the chain is broken.
+spec fn are_owners_after(owners: Map<Text, Addressee>, chain: [Link]) -> Bool {
+  every key: Text {
+    owners.has(key) == (chains.is_whole(chain) and chains.units_of(chain, key) > 0)
+  } and every key, owner in owners { chains.is_spelled(chain, key, owner.name) }
 }
 
 // A plot's row, its deeds' rows by number, and its owners' rows by their names' keys.
@@ -67,16 +80,21 @@ fn PlotRows.tables(edit self, edit tables: db_group.Tables) {
   tables.rows_by_text("owner (plot_id, name_key)", edit @owners)
 }
 
-// Whether these rows are the book's deeds, each under its number, and the holder that they give.
+// Whether these rows are the book's deeds, each under its number, and the owners that they give.
 spec fn PlotRows.match_book(self, book: Book) -> Bool {
   every number, _ in @deeds { 1 <= number <= book.entries.size }
     and every at, entry in book.entries { @deeds.get(at + 1) == some(entry) }
     and @plot.is_of(book.chain())
+    and are_owners_after(@owners, book.chain())
 }
 
 fn PlotRows.of(book: Book) -> PlotRows {
   claim result.match_book(book)
   claim identical(result.book(), book)
+  claim result.plot == Holder.of(chains.walk(book.chain()), book.chain())
+  claim every key: Text {
+    result.owners.get(key)?.name == owner_name(chains.walk(book.chain()), key)
+  }
 
   var deeds = Map<Int, Entry>()
   for at, entry in book.entries {
@@ -92,12 +110,15 @@ fn PlotRows.of(book: Book) -> PlotRows {
   PlotRows { plot: Holder.of(outcome, chain), deeds, owners: addressees(outcome, book) }
 }
 
-// The public searches the plot's row, so nothing that's saved there may depend on a price or an
-// address, on any deed.
+// The public searches the plot's row and its owners' names, so nothing that's saved there may
+// depend on a price or an address, on any deed.
 pub proof fn plot_row_keeps_secrets(a: Book, b: Book) {
   require books.differ_only_in_secrets(a.entries, b.entries)
 
-  claim PlotRows.of(a).plot == PlotRows.of(b).plot
+  claim if PlotRows.of(a) returns of_a and PlotRows.of(b) returns of_b {
+    of_a.plot == of_b.plot
+      and every key: Text { of_a.owners.get(key)?.name == of_b.owners.get(key)?.name }
+  }
 
   books.secrets_dont_order_chain(a.entries, b.entries, a.chain(), b.chain())
 }
@@ -121,7 +142,7 @@ fn PlotRows.apply<T: Owned>(edit self, change: pure fn(edit Book) -> T fails Ref
   // `change` is given the stored deeds, and what it leaves is saved.
   claim if succeeds { identical(@book(), after_change((old self).book(), change)) }
 
-  // The holder that's saved is the one that the saved deeds give.
+  // The holder and the owners that are saved are the ones that the saved deeds give.
   claim if succeeds { @match_book(@book()) }
 
   // So the check before each commit never refuses a fair change.

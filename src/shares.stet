@@ -20,7 +20,20 @@ pub Share is FromText {
   }
 }
 
+// Whether `text` is a fraction that equals `top / bottom`.
+pub spec fn is_written(text: Str, top: Int, bottom: Int) -> Bool {
+  any a: Nat {
+    any b: Nat {
+      text == decimal(a.value()) + "/" + decimal(b.value())
+        and b.value() > 0
+        and a.value() * bottom == b.value() * top
+    }
+  }
+}
+
 pub fn in_lowest_terms(top: Nat, bottom: Nat) -> Text {
+  claim if bottom.value() > 0 { is_written(result, top.value(), bottom.value()) }
+
   common = top.gcd(bottom)
   "{divide_exactly(top, common).decimal()}/{divide_exactly(bottom, common).decimal()}"
 }
