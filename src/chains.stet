@@ -180,18 +180,7 @@ pub proof fn nobody_is_overdrawn(chain: [Link]) {
 
   claim every key: Text { units_of(chain, key) >= 0 }
 
-  if chain.size > 0 {
-    prefix_is_whole(chain, chain.size - 1)
-    nobody_is_overdrawn(chain[..chain.size - 1])
-  }
-}
-
-proof fn prefix_is_whole(chain: [Link], end: Int) {
-  require 0 <= end <= chain.size and holds_before(chain, end)
-
-  claim is_whole(chain[..end])
-
-  prove every at in 0..end { chain[..end][..at] == chain[..at] }
+  if chain.size > 0 { nobody_is_overdrawn(chain[..chain.size - 1]) }
 }
 
 // A deed takes nothing from anyone but its grantors, and gives nothing to anyone but its grantees.
@@ -244,21 +233,8 @@ pub proof fn plain_chain_has_one_owner(chain: [Link]) {
   if chain.size > 0 {
     before = chain[..chain.size - 1]
     plain_chain_has_one_owner(before)
-    prove every at in 0..=before.size {
-      before[..at] == chain[..at] and grantee_before(before, at) == grantee_before(chain, at)
-    }
-
-    prove every at in 0..before.size {
-      is_from_last_grantee(before, at) == is_from_last_grantee(chain, at)
-    }
-
-    prove has_plain_links(chain)
-      == (has_plain_links(before) and is_from_last_grantee(chain, before.size))
-    terms = chain[before.size].terms
-    prove is_whole(chain) == (is_whole(before) and can_follow(before, terms))
-    if is_whole(before) {
-      prove can_follow(before, terms) == is_from_last_grantee(chain, before.size)
-      if can_follow(before, terms) { plain_deed_conveys_all(chain) }
+    if is_whole(before) and can_follow(before, chain[before.size].terms) {
+      plain_deed_conveys_all(chain)
     }
   }
 }

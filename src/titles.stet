@@ -164,7 +164,6 @@ pub fn Title.convey(edit self, terms: Terms, at: Int) {
   parts = terms.grantees.sum(grantee => grantee.parts)
   prove parts == terms.total_parts()
   subdivide(edit @whole, edit @stakes, parts)
-  prove total(@stakes) + conveyed.value() * parts == @whole.value()
   give_parts(edit @stakes, terms.grantees, conveyed, at)
   prove every key: Text {
     units_in(@stakes, key)
@@ -294,7 +293,6 @@ fn give_parts(edit stakes: Map<Text, Stake>, grantees: [Portion], part: Integer,
         == units_in(old stakes, other) + part.value() * parts_for(grantees[..done], other)
     }
 
-    invariant are_sound(stakes)
     invariant every other, stake in stakes {
       is_respelled(old stakes, grantees[..done], other, stake.name)
     }
