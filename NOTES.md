@@ -39,6 +39,8 @@ None.
 - `grantors` and `grantees` each have 2 to 20 people, with no name twice, and `parts` is 1 to 100. A
   `share` is two numbers in digits alone, with 1 ≤ top ≤ bottom ≤ 10000. The list of deeds shows each
   as it was entered, so "2/12" isn't reduced there, and `parts` that were left out stay out.
+- A write that's repeated with its `Idempotency-Key` gets 409 `already_done` if its first reply was
+  over 1 MiB, which takes a plot with hundreds of owners.
 - A name has up to 200 characters on one line, and an address up to 500. A plot takes 200 deeds,
   counting void ones (409 `too_many_deeds`).
 - A section, a grantee or an entered deed's grantor gets 400 if it has an invisible character, other
