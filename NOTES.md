@@ -14,6 +14,10 @@ None.
    sorting.
 5. No deed that the clerk has entered is lost or altered, and only the clerk enters one.
 6. A section's annual notice lists its current owners, and nobody else.
+7. A change of address moves only that owner's notice for that plot, even if someone of the same name
+   owns another. It changes nobody's share.
+8. An accepted change of address isn't lost when the service restarts, or when another change or a
+   deed for that plot arrives at the same moment.
 
 ## Other rules
 - The town is entered as `Town`, whatever the paper says. It begins with the whole plot, so a chain
@@ -51,6 +55,14 @@ None.
 - The notice has a line for each owner but the town, in order of row, number and name. An owner's
   address is the latest that a deed gave them, or a blank. Conveying their whole share clears it,
   before that deed's grantees are added. A section with no plots gets 404.
+- After a change of address, the notice is addressed as if every deed to that owner that was then in
+  the plot's chain had given the new address, even one that gave none. So a second change replaces the
+  first, and a deed that's entered afterward gives its own address or none, even if it's a voided one
+  entered again. The list of deeds still shows each address as it was entered.
+- A change of address is refused, in this order, for a missing or invalid field or the name Town
+  (400), an unknown plot (404), a broken chain (409 `broken_chain`) and anyone who isn't a current
+  owner (409 `not_holder`). Its name is matched as a transfer's grantor is. There's no limit on
+  changes, and they don't count among a plot's 200 deeds.
 - A search finds current owners, and not past ones, and shows a plot once. Ties are in order of
   section, row and number. Names sort by code point without case, so "10" comes before "2", and "É"
   after "Z". A plot with no holder sorts last, or first when descending.
