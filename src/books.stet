@@ -1,4 +1,5 @@
-// A plot's deed book: its deeds in the order that they were entered, and the ways to change it.
+// A plot's deed book: its deeds in the order that they were entered, its owners' changes of
+// address, and the ways to change it.
 import sql { Row }
 import time { Date }
 import ./chains { Address, Deed, Grantee, Link, NewDeed, Verdict }
@@ -12,8 +13,18 @@ pub const max_deeds = 200
 pub data Entry { deed: Deed, is_void: Bool = false }
 pub Entry is Row
 
-// Deeds are numbered from 1, by their place in `entries`.
-pub type Book { pub readonly entries: List<Entry> = [] }
+// A change of address. It stands in for the address on each deed to that person, up to the number
+// `last_deed`. Voiding can't be undone, so any of those that's in the chain was in it at the
+// change.
+pub data Move { address: Address, last_deed: Int }
+
+// Deeds are numbered from 1, by their place in `entries`. `moves` has each person's latest change
+// of address, by their name's key. It's kept after they sell, since a void can make them an owner
+// again.
+pub type Book {
+  pub readonly entries: List<Entry> = [],
+  pub readonly moves: Map<Text, Move> = Map(),
+}
   // No change loses a deed, alters it or gives it another number.
   claim every method {
     @entries.size >= (old @entries).size
@@ -30,6 +41,7 @@ pub type Refusal =
   | share_too_large
   | before_last_deed
   | no_such_deed
+  | not_owner
 
 // The order of a chain: by date, and deeds of one day in the order that they were entered.
 pub spec fn comes_before(a: Link, b: Link) -> Bool {
@@ -76,13 +88,27 @@ pub fn Book.addresses(self, title: Title) -> Map<Text, Address> {
   var addresses = Map<Text, Address>()
   for at, link in @chain() {
     for grantee in chains.grantees_of(@entries[link.number - 1].deed) {
-      address = grantee.address else continue
       key = names.key(grantee.name)
+      address = address_given(grantee, link.number, @moves.get(key)) else continue
       if title.has_owned_since(key, at) { addresses[key] = address }
     }
   }
 
   addresses
+}
+
+// The address that the deed with this number counts as giving a grantee, after any move of theirs.
+fn address_given(grantee: Grantee, number: Int, latest: Move?) -> Address? {
+  if latest is some(move) and number <= move.last_deed { move.address } else { grantee.address }
+}
+
+// Gives a current owner a new address. Returns their name, as the notice spells it.
+pub fn Book.change_address(edit self, name: Str, address: Address) -> Text {
+  :whole(title) = chains.walk(@chain()) else fail Refusal.broken_chain
+  key = names.key(name)
+  if not title.keys().has(key) { fail Refusal.not_owner }
+  @moves[key] = Move { address, last_deed: @entries.size }
+  title.name_of(key)
 }
 
 // Enters a deed as it was found, even if that breaks the chain. Returns its number.

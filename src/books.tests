@@ -1,4 +1,5 @@
 import ./chains { DeedFields }
+import ./shares { Share }
 
 fn date(text: Str) -> Date { Date.parse(text) else panic("that's a date") }
 
@@ -81,4 +82,68 @@ test "a void deed leaves the chain, and its number isn't used again" {
   expect book.transfer(deed("Ann Lee", "Beau", "1999-01-01"), today()) == 3
   expect numbers_in_chain(book) == [1, 3]
   expect book.void(each(Int.min_value(), 0, 4)) fails :no_such_deed
+}
+
+fn deed_at(grantor: Str, grantee: Str, on: Str, address: Address) -> Deed {
+  DeedFields { ..deed(grantor, grantee, on), address }
+}
+
+fn address_of(book: Book, name: Str) -> Text {
+  :whole(title) = chains.walk(book.chain()) else panic("the chain is whole")
+  book.addresses(title).get(names.key(name)) else ""
+}
+
+test "a change of address replaces a deed's address, a blank or an earlier change" {
+  var book = book_of([
+    each(
+      deed("Town", "Ann Lee", "1900-01-01"),
+      deed_at("Town", "Ann Lee", "1900-01-01", "1 Oak St"),
+    ),
+  ])
+  entries = book.entries
+  for address in ["8 Pine Rd", "9 Pine Rd"] {
+    expect book.change_address(" ann  LEE", address) == "Ann Lee"
+    expect address_of(book, "Ann Lee") == address and book.entries == entries
+  }
+}
+
+test "only a current owner on a whole chain can be given an address" {
+  var book = sold_to_ann()
+  _ = book.transfer(deed("Ann Lee", "Bo", "1950-01-01"), today())
+  expect book.change_address(each("Ann Lee", "Cy", "B"), "8 Pine Rd") fails :not_owner
+  book.void(1)
+  expect book.change_address(each("Bo", "Cy"), "8 Pine Rd") fails :broken_chain
+  expect book.moves.is_empty()
+}
+
+test "a change reaches an owner's deeds from before they sold and bought back" {
+  var book = book_of([
+    deed_at("Town", "Ann", "1900-01-01", "1 Oak St"),
+    deed_at("Ann", "Bo", "1910-01-01", "2 Oak St"),
+    deed("Bo", "Ann", "1920-01-01"),
+  ])
+  _ = book.change_address("Ann", "8 Pine Rd")
+  book.void(3)
+  expect address_of(book, "Bo") == "2 Oak St"
+  book.void(2)
+  expect address_of(book, "Ann") == "8 Pine Rd"
+}
+
+test "a deed that's entered after a change only outranks it from later in the chain" {
+  half = DeedFields { ..deed("Town", "Ann", "1950-01-01"), share: Share.read("1/2") }
+  var book = book_of([half])
+  _ = book.change_address("Ann", "8 Pine Rd")
+
+  (on, expected) = each(("1949-12-31", "8 Pine Rd"), ("1950-01-01", "1 Oak St"))
+  _ = book.enter(DeedFields { ..half, date: date(on), address: "1 Oak St" }, today())
+  expect address_of(book, "Ann") == expected
+}
+
+test "a full book still takes changes of address" {
+  var book = book_of(
+    [deed("Town", "Ann", "1900-01-01")]
+      + List.filled(max_deeds - 1, deed("Ann", "Ann", "1900-01-01"))
+  )
+  _ = book.change_address("Ann", "8 Pine Rd")
+  expect address_of(book, "Ann") == "8 Pine Rd"
 }

@@ -204,6 +204,7 @@ fn error_for(refusal: Refusal) -> error.Error {
     :share_too_large => error.conflict("the grantor owns less than that", code: "share_too_large")
     :before_last_deed => error.conflict("the plot has a later deed", code: "before_last_deed")
     :no_such_deed => error.not_found("the plot has no such deed")
+    :not_owner => error.conflict("that isn't one of the plot's current owners", code: "not_holder")
   }
 }
 
