@@ -17,6 +17,7 @@ pub Entry is Row
 // `last_deed`. Voiding can't be undone, so any of those that's in the chain was in it at the
 // change.
 pub data Move { address: Address, last_deed: Int }
+pub Move is Row
 
 // Deeds are numbered from 1, by their place in `entries`. `moves` has each person's latest change
 // of address, by their name's key. It's kept after they sell, since a void can make them an owner
@@ -31,7 +32,9 @@ pub type Book {
       and every at, entry in old @entries { @entries[at].deed == entry.deed }
   }
 
-pub fn Book.new(take entries: List<Entry>) -> Book { Book { entries } }
+pub fn Book.new(take entries: List<Entry>, take moves: Map<Text, Move> = Map()) -> Book {
+  Book { entries, moves }
+}
 
 pub type Refusal =
   | future_date

@@ -101,5 +101,17 @@ pub Migrations is db.Schema {
     ),
     db_rules.drop("deed_is_only_voided"),
     db.step("show_owners", "alter table plot add owners jsonb"),
+    // An older build would put a deed's address back over a changed one, so it mustn't start again.
+    db.step(
+      "create_address_change",
+      """
+        create table address_change (
+          plot_id bigint not null references plot,
+          name_key text collate "C" not null,
+          address text not null,
+          last_deed bigint not null,
+          primary key (plot_id, name_key))
+        """,
+    ).block_rollback(),
   ]
 }

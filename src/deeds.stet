@@ -1,4 +1,4 @@
-// The clerk's routes for a plot's deeds and its chain of title.
+// The clerk's routes for a plot's deeds, its chain of title and its owners' addresses.
 import error
 import format
 import json { Json }
@@ -9,9 +9,10 @@ import server/row_ids { Id }
 import server/verbs { Verbs }
 import ./access { Clerk, Plots }
 import ./books { Book, Entry }
-import ./chains { Deed, DeedFields, NewDeed, Verdict }
-import ./names
+import ./chains { Address, Deed, DeedFields, NewDeed, Verdict }
+import ./names { Name }
 import ./records
+import ./titles
 
 // A deed with the longest lists takes 216 KB if its JSON escapes every character. And a plot can
 // have 4,000 owners, who take seconds and 400 MB to work out and save.
@@ -22,6 +23,7 @@ pub fn add_routes(edit router: http.Router<Text>) {
     group.change("POST /plots/:id/deeds", enter_deed)
     group.change("POST /plots/:id/transfers", transfer)
     group.change("POST /plots/:id/deeds/:number/void", void_deed)
+    group.change("POST /plots/:id/address", change_address)
     group.query("GET /plots/:id/deeds", list_deeds)
     group.query("GET /plots/:id/chain", verify_chain)
   })
@@ -94,6 +96,22 @@ fn void_deed(clerk: Clerk, edit tx: Tx, id: Id<Plots>, number: Int) -> Receipt {
   })
 
   Receipt(id, number, saved)
+}
+
+type NotTown = Name where not names.are_same(it, titles.town), "is the town, which gets no notice"
+
+// The database refuses a NUL too, but only after the plot and its owner have been looked for.
+type StorableAddress = Address where not it.contains("\u{0}"), "has a NUL character"
+
+data NewAddress is Json { name: NotTown, address: StorableAddress }
+data ChangedAddress is Json { plot_id: Id<Plots>, name: Text, address: Text }
+
+fn change_address(clerk: Clerk, edit tx: Tx, id: Id<Plots>, sent: NewAddress) -> ChangedAddress {
+  (name, _) = records.change_book(clerk, edit tx, id.value, book => {
+    book.change_address(sent.name, sent.address)
+  })
+
+  ChangedAddress { plot_id: id, name, address: sent.address }
 }
 
 data ListedDeed { number: Int, deed: format.Flat<DeedFields>, is_void: Bool }

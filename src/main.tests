@@ -1094,6 +1094,152 @@ test "plots that were stored before there were shares answer as they did" {
   })
 }
 
+// ## Changes of address
+
+fn address_json(name: Str, address: Str) -> Text {
+  json.object().put("name", name).put("address", address).finish()
+}
+
+fn readdress(plot: Int, name: Str, address: Str) -> Reply {
+  clerk().post("/plots/{plot}/address", address_json(name, address))
+}
+
+fn plot_of_ann_lee(number: Int) -> Int {
+  plot = add_plot("Moves", 1, number)
+  expect convey(plot, `"grantor":"Town","grantee":"Ann Lee","address":"1 Oak St"`).status() == 201
+  plot
+}
+
+test "a change of address moves the notice for one plot, and outlasts a kill" {
+  with_server(() => {
+    (plot, _) = (plot_of_ann_lee(1), plot_of_ann_lee(2))
+    (deeds, plots) = (clerk().get("/plots/{plot}/deeds").body, search([]).body)
+    changed = readdress(plot, "ann  LEE", "8 Pine Rd")
+    expect changed.status() == 200
+    expect changed.body == `{"plot_id":1,"name":"Ann Lee","address":"8 Pine Rd"}`
+    expect readdress(plot, "Ann Lee", "9 Pine Rd").status() == 200
+    lines: List<Text> = ["Moves|1|1|Ann Lee|9 Pine Rd", "Moves|1|2|Ann Lee|1 Oak St"]
+    expect notice_lines("Moves") == lines
+
+    kill()
+    start([])
+    expect notice_lines("Moves") == lines and chain(plot) == whole("Ann Lee", 1)
+    expect clerk().get("/plots/{plot}/deeds").body == deeds and search([]).body == plots
+  })
+}
+
+test "selling clears a changed address, and voiding the sale brings it back" {
+  with_server(() => {
+    plot = plot_of_ann_lee(1)
+    for address in ["8 Pine Rd", "9 Pine Rd"] { _ = readdress(plot, "Ann Lee", address) }
+    _ = transfer(plot, "Ann Lee", "Ed Fox")
+    expect_conflict(readdress(plot, "Ann Lee", "10 Pine Rd"), "not_holder")
+    _ = transfer(plot, "Ed Fox", "Ann Lee")
+    expect notice_lines("Moves") == ["Moves|1|1|Ann Lee|"]
+
+    for number in [3, 2] { _ = void(plot, number) }
+    expect notice_lines("Moves") == ["Moves|1|1|Ann Lee|9 Pine Rd"]
+  })
+}
+
+fn plot_of_rays() -> Int {
+  plot = add_plot("Moves", 1, 3)
+  heirs = `"grantor":"Town","grantees":[{"name":"Bo Ray","address":"2 Oak St"},{"name":"Cy Ray"},{"name":"Di Ray","address":"4 Oak St"}]`
+  expect convey(plot, heirs).status() == 201
+  plot
+}
+
+fn rays_with_cy_at(address: Str) -> List<Text> {
+  ["Moves|1|3|Bo Ray|2 Oak St", "Moves|1|3|Cy Ray|{address}", "Moves|1|3|Di Ray|4 Oak St"]
+}
+
+test "a change for one heir leaves the others' addresses and everyone's share" {
+  with_server(() => {
+    plot = plot_of_rays()
+    expect readdress(plot, "Cy Ray", "5 Elm St").status() == 200
+    expect notice_lines("Moves") == rays_with_cy_at("5 Elm St")
+    expect owners_of(plot) == owners_json([("Bo Ray", "1/3"), ("Cy Ray", "1/3"), ("Di Ray", "1/3")])
+  })
+}
+
+test "a change covers each deed that an heir has, and a later deed can give a newer address" {
+  with_server(() => {
+    plot = plot_of_rays()
+    _ = readdress(plot, "Cy Ray", "5 Elm St")
+    _ = convey(plot, `"grantor":"Di Ray","grantee":"Cy Ray"`)
+    expect notice_lines("Moves") == rays_with_cy_at("5 Elm St")[..2]
+
+    _ = readdress(plot, "Cy Ray", "6 Elm St")
+    _ = void(plot, 2)
+    expect notice_lines("Moves") == rays_with_cy_at("6 Elm St")
+
+    _ = convey(plot, `"grantor":"Bo Ray","share":"1/6","grantee":"Cy Ray","address":"7 Elm St"`)
+    expect notice_lines("Moves") == rays_with_cy_at("7 Elm St")
+    _ = void(plot, 3)
+    expect notice_lines("Moves") == rays_with_cy_at("6 Elm St")
+  })
+}
+
+test "a changed address outlasts a break in the chain, but not the voiding of the owner's deed" {
+  with_server(() => {
+    plot = plot_held_by("Flo Orr", "Moves", 1, 4)
+    to_hal = `"grantor":"Gus Orr","grantee":"Hal Orr","address":"3 Ash St"`
+    _ = post_deed(plot, "deeds", to_hal)
+    for name in ["Hal Orr", "Nobody"] {
+      expect_conflict(readdress(plot, name, "4 Ash St"), "broken_chain")
+    }
+
+    _ = enter(plot, "Flo Orr", "Gus Orr", "1920-01-01")
+    expect notice_lines("Moves") == ["Moves|1|4|Hal Orr|3 Ash St"]
+    expect readdress(plot, "Hal Orr", "4 Ash St").status() == 200
+    expect notice_lines("Moves") == ["Moves|1|4|Hal Orr|4 Ash St"]
+
+    expect void(plot, 3).text_at("chain.status") == "broken"
+    _ = enter(plot, "Flo Orr", "Gus Orr", "1920-01-01")
+    expect notice_lines("Moves") == ["Moves|1|4|Hal Orr|4 Ash St"]
+
+    _ = void(plot, 2)
+    _ = post_deed(plot, "deeds", to_hal)
+    expect notice_lines("Moves") == ["Moves|1|4|Hal Orr|3 Ash St"]
+  })
+}
+
+test "a change of address is refused for its fields first, then its plot, then its owner" {
+  with_server(() => {
+    (plot, broken, unknown) = (plot_of_ann_lee(2), add_plot(), 99)
+    _ = enter(broken, "Di", "Ann Lee", "1950-01-01")
+    var bad: List<Text> = [
+      `{"address":"8 Pine Rd"}`,
+      `{"name":"Ann Lee"}`,
+      `{"name":"Ann Lee","address":null}`,
+    ]
+    for address in ["", "é".repeat(501), "9 Yew\u{0}St"] {
+      for name in ["Ann Lee", "Bo Ray"] { bad.push(address_json(name, address)) }
+    }
+
+    for name in [" town", " ", "Ann\nLee"] { bad.push(address_json(name, "8 Pine Rd")) }
+    for body in bad {
+      for id in [plot, broken, unknown] {
+        expect (id, body, clerk().post("/plots/{id}/address", body).status()) == (id, body, 400)
+      }
+    }
+
+    expect readdress(unknown, "Ann Lee", "8 Pine Rd").status() == 404
+    for name in ["Bo Ray", "Ann", "Ann Lee\u{200b}"] {
+      expect_conflict(readdress(plot, name, "8 Pine Rd"), "not_holder")
+    }
+
+    for client in [anonymous(), impostor()] {
+      expect client.post("/plots/{plot}/address", address_json("Ann Lee", "8 Pine Rd")).status()
+        == 401
+    }
+
+    expect notice_lines("Moves") == ["Moves|1|2|Ann Lee|1 Oak St"]
+    expect test_db.rows("select * from address_change").is_empty()
+    expect readdress(plot, "Ann Lee", "é".repeat(500)).status() == 200
+  })
+}
+
 // ## Everything together, against a model that's written from SPEC.md and NOTES.md
 
 // Each row has the spellings of one person. They're in order of name, so the town is the last.

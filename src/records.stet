@@ -5,7 +5,7 @@ import sql { Row }
 import server/db { Tx }
 import server/db_group
 import ./access { Clerk }
-import ./books { Book, Entry, Refusal }
+import ./books { Book, Entry, Move, Refusal }
 import ./chains { Address, Holding, Link, Outcome }
 import ./titles { Owner, Title }
 
@@ -71,13 +71,19 @@ spec fn are_owners_after(owners: Map<Text, Addressee>, chain: [Link]) -> Bool {
   } and every key, owner in owners { chains.is_spelled(chain, key, owner.name) }
 }
 
-// A plot's row, its deeds' rows by number, and its owners' rows by their names' keys.
-data PlotRows { plot: Holder, deeds: Map<Int, Entry>, owners: Map<Text, Addressee> }
+// A plot's row, its deeds' rows by number, and its owners and changes of address by names' keys.
+data PlotRows {
+  plot: Holder,
+  deeds: Map<Int, Entry>,
+  owners: Map<Text, Addressee>,
+  moves: Map<Text, Move>,
+}
 
 fn PlotRows.tables(edit self, edit tables: db_group.Tables) {
   tables.required_row("plot (id)", edit @plot)
   tables.rows("deed (plot_id, number)", edit @deeds)
   tables.rows_by_text("owner (plot_id, name_key)", edit @owners)
+  tables.rows_by_text("address_change (plot_id, name_key)", edit @moves)
 }
 
 // Whether these rows are the book's deeds, each under its number, and the owners that they give.
@@ -107,7 +113,8 @@ fn PlotRows.of(book: Book) -> PlotRows {
 
   chain = book.chain()
   outcome = chains.walk(chain)
-  PlotRows { plot: Holder.of(outcome, chain), deeds, owners: addressees(outcome, book) }
+  owners = addressees(outcome, book)
+  PlotRows { plot: Holder.of(outcome, chain), deeds, owners, moves: book.moves }
 }
 
 // The public searches the plot's row and its owners' names, so nothing that's saved there may
@@ -123,7 +130,7 @@ pub proof fn plot_row_keeps_secrets(a: Book, b: Book) {
   books.secrets_dont_order_chain(a.entries, b.entries, a.chain(), b.chain())
 }
 
-fn PlotRows.book(self) -> Book { Book(@deeds.values()) }
+fn PlotRows.book(self) -> Book { Book(@deeds.values(), @moves) }
 
 fn PlotRows.agree(self) -> Bool {
   claim if result { @match_book(@book()) }
@@ -208,7 +215,8 @@ fn error_for(refusal: Refusal) -> error.Error {
   }
 }
 
-// Fails with 404 if there's no such plot.
+// Reads just the deeds, since a change of address has no bearing on them or on their chain. Fails
+// with 404 if there's no such plot.
 pub fn read_book(clerk: Clerk, edit tx: Tx, plot_id: Int) -> Book {
   _ = error.found(tx.one<Int>("select id from {access.plots(clerk)} where id = {plot_id}"))
   Book(
