@@ -277,6 +277,7 @@ test "a stored name that has an invisible character still gets its notice, and c
     run_sql("insert into owner (plot_id, name_key, name) values (1, {names.key(holder)}, {holder})")
 
     expect chain(1) == whole(holder, 1) and notice_lines(section) == ["{section}|1|1|{holder}|"]
+    expect readdress(1, holder, "8 Pine Rd").text_at("name") == holder
     expect transfer(1, holder, "علی\u{200c}رضا").status() == 201
   })
 }
@@ -576,6 +577,7 @@ test "the public is sent the same bytes whatever the price and the address are" 
       :breaks_chain => expect void(plot, 1).int_at("chain.deed") == 2
     }
 
+    try_readdress_as_outsiders(plot, "Bo")
     worlds.also_get([
       "/plots?sort=price",
       "/plots?sort=address",
@@ -1029,6 +1031,7 @@ test "the public is sent the same bytes whatever the heirs' addresses and the pr
     )
     expect convey(plot, ann_to_bo).int_at("chain.owners.size") == 3
 
+    try_readdress_as_outsiders(plot, "Cy Marsh")
     worlds.also_get([
       "/plots?holder=marsh",
       "/plots?holder=oak",
@@ -1102,6 +1105,12 @@ fn address_json(name: Str, address: Str) -> Text {
 
 fn readdress(plot: Int, name: Str, address: Str) -> Reply {
   clerk().post("/plots/{plot}/address", address_json(name, address))
+}
+
+fn try_readdress_as_outsiders(plot: Int, name: Str) {
+  for client in [anonymous(), impostor()] {
+    expect client.post("/plots/{plot}/address", address_json(name, "9 Yew St")).status() == 401
+  }
 }
 
 fn plot_of_ann_lee(number: Int) -> Int {
@@ -1229,14 +1238,99 @@ test "a change of address is refused for its fields first, then its plot, then i
       expect_conflict(readdress(plot, name, "8 Pine Rd"), "not_holder")
     }
 
-    for client in [anonymous(), impostor()] {
-      expect client.post("/plots/{plot}/address", address_json("Ann Lee", "8 Pine Rd")).status()
-        == 401
-    }
-
+    try_readdress_as_outsiders(plot, "Ann Lee")
     expect notice_lines("Moves") == ["Moves|1|2|Ann Lee|1 Oak St"]
     expect test_db.rows("select * from address_change").is_empty()
     expect readdress(plot, "Ann Lee", "é".repeat(500)).status() == 200
+  })
+}
+
+test "twenty changes of address and a transfer at the same moment are all kept" {
+  with_server(() => {
+    plot = add_plot("Moves", 1, 5)
+    _ = convey(plot, `"grantor":"Town","grantees":` + heirs_json(20))
+    statuses = tasks.map_index(21, n => {
+      if n < 20 { return readdress(plot, "Heir {n}", "{n} Elm St").status() }
+      convey(plot, `"grantor":"Heir 0","share":"1/40","grantee":"Heir 1"`).status()
+    })
+
+    expect statuses == List.filled(20, 200) + [201]
+    expect notice_lines("Moves").sorted()
+      == List.filled_by(20, n => "Moves|1|5|Heir {n}|{n} Elm St").sorted()
+    expect owners_of(plot)
+      .starts_with(`[{"name":"Heir 0","share":"1/40"},{"name":"Heir 1","share":"3/40"},`)
+  })
+}
+
+test "a change that races its owner's sale is either refused, or kept for when the sale is voided" {
+  with_server(() => {
+    plot = plot_of_ann_lee(1)
+    replies = simulate(only: [], () => {
+      tasks.map_index(2, i => {
+        if i == 0 {
+          readdress(plot, "Ann Lee", "8 Pine Rd")
+        } else {
+          transfer(plot, "Ann Lee", "Ed")
+        }
+      })
+    })
+
+    expect replies[1].status() == 201 and notice_lines("Moves") == ["Moves|1|1|Ed|"]
+    _ = void(plot, 2)
+    if replies[0].status() == 200 {
+      expect notice_lines("Moves") == ["Moves|1|1|Ann Lee|8 Pine Rd"]
+    } else {
+      expect_conflict(replies[0], "not_holder")
+      expect notice_lines("Moves") == ["Moves|1|1|Ann Lee|1 Oak St"]
+    }
+  })
+}
+
+test "a change that's sent again with its key gets its first reply, and doesn't undo a later one" {
+  with_server(() => {
+    plot = plot_of_ann_lee(1)
+    (client, path) = (clerk().with_header("idempotency-key", "k"), "/plots/{plot}/address")
+    change = address_json("Ann Lee", "8 Pine Rd")
+    _ = simulate(only: [:lost_reply], () => client.post(path, change))
+    first = client.post(path, change)
+    expect first.status() == 200 and notice_lines("Moves") == ["Moves|1|1|Ann Lee|8 Pine Rd"]
+
+    _ = readdress(plot, "Ann Lee", "9 Pine Rd")
+    expect client.post(path, change).body == first.body
+    expect_conflict(client.post(path, address_json("Ann Lee", "10 Pine Rd")), "key_reused")
+    expect notice_lines("Moves") == ["Moves|1|1|Ann Lee|9 Pine Rd"]
+  })
+}
+
+test "the public is sent the same bytes whether or not an address was changed" {
+  set_time_limit(120s)
+  two_worlds.run(with_server, worlds => {
+    plot = marsh_plot()
+    _ = convey(plot, ann_to_bo)
+    _ = worlds.secretly(
+      owner: clerk(),
+      outsiders: [anonymous(), impostor()],
+      () => readdress(plot, "Cy Marsh", "9 Yew St"),
+    )
+    try_readdress_as_outsiders(plot, "Cy Marsh")
+    worlds.also_get([
+      "/plots?holder=marsh",
+      "/plots?holder=yew",
+      "/plots?filter=address_change.address%3Dnull",
+      "/plots?sort=-holder&limit=1",
+    ])
+  })
+}
+
+test "an address can be changed on a plot that was stored before there were shares" {
+  test_db.run(main, database.Migrations.steps[..8], inserts: [rows_before_shares], () => {
+    expect readdress(1, "BO RAY", "8 Pine Rd").text_at("name") == "Bo  Ray"
+    expect notice_lines("A") == ["A|1|1|Bo  Ray|8 Pine Rd"] and chain(1) == whole("Bo  Ray", 1)
+    expect_conflict(readdress(2, "Bo Ray", "8 Pine Rd"), "not_holder")
+    expect_conflict(readdress(3, "Ed", "8 Pine Rd"), "broken_chain")
+
+    _ = void(1, 1)
+    expect notice_lines("A") == ["A|1|1|Ann|1 Ash St"]
   })
 }
 
