@@ -1542,6 +1542,28 @@ fn change_at_random(edit rng: random.Rng, plot: Int, edit deeds: List<ModelDeed>
   }
 }
 
+// The model has no record of a change of address. It rewrites the deeds that are in the chain.
+fn readdress_at_random(edit rng: random.Rng, plot: Int, edit deeds: List<ModelDeed>) {
+  model = model_chain(deeds)
+  person: Size = rng.below(people.size)
+  address = "{rng.below(1000)} Pine Rd"
+  reply = readdress(plot, people[person][rng.below(2)], address)
+  if person == the_town {
+    expect reply.status() == 400
+  } else if model.broken_at is not none {
+    expect_conflict(reply, "broken_chain")
+  } else if model.standing[person].share.top == 0 {
+    expect_conflict(reply, "not_holder")
+  } else {
+    expect reply.status() == 200 and reply.text_at("name") == model.standing[person].name
+    for edit deed in deeds {
+      for edit grantee in deed.grantees {
+        if not deed.is_void and grantee.person == person { grantee.address = address }
+      }
+    }
+  }
+}
+
 data Listed is json.Json { holder: Text?, owners: List<ShownOwner>? }
 
 fn expect_like_model(plot: Int, section: Str, deeds: [ModelDeed], person: Size) {
@@ -1564,7 +1586,7 @@ fn expect_like_model(plot: Int, section: Str, deeds: [ModelDeed], person: Size) 
 
 test "the chain, the search and the notice agree with the model after each change" {
   set_time_limit(120s)
-  in_shares = each(false, true)
+  (in_shares, with_moves) = (each(false, true), each(false, true))
   with_server(() => {
     var rng = random.new(1)
     for round in 0..15 {
@@ -1574,6 +1596,10 @@ test "the chain, the search and the notice agree with the model after each chang
       for step in 0..12 {
         change_at_random(edit rng, plot, edit deeds, in_shares)
         expect_like_model(plot, section, deeds, step % people.size)
+        if with_moves {
+          readdress_at_random(edit rng, plot, edit deeds)
+          expect_like_model(plot, section, deeds, step % people.size)
+        }
       }
     }
   })
