@@ -1,5 +1,5 @@
 #!/usr/bin/env python3
-"""Runs two copies of the built program on one database, with racing sales and the largest inputs."""
+"""Runs two copies of the built program on one database, with racing writes and the largest inputs."""
 import csv
 import io
 import json
@@ -91,6 +91,31 @@ def racing_sales_of_a_third_have_three_winners():
         ]
 
 
+def addresses_in(section):
+    sheet = expect(200, call("/holders.csv?" + urllib.parse.urlencode({"section": section})))
+    return {line["holder"]: line["address"] for line in csv.DictReader(io.StringIO(sheet))}
+
+
+def racing_changes_of_address_are_all_kept():
+    moves = {f"Heir {n}": f"{n} Elm St" for n in range(20)}
+    for number in range(10):
+        plot = add_plot(f"Moves {number}", 1, 5)
+        sale = deed("Town", None, grantees=[{"name": name} for name in moves])
+        expect(201, call(f"/plots/{plot}/transfers", sale))
+
+        writes = [("address", {"name": name, "address": moves[name]}, 200) for name in moves]
+        writes.insert(2 * number, ("transfers", deed("Heir 0", "Heir 1", share="1/40"), 201))
+
+        def send(i):
+            route, body, status = writes[i]
+            expect(status, call(f"/plots/{plot}/{route}", body, server=i % 2))
+
+        with ThreadPoolExecutor(len(writes)) as pool:
+            list(pool.map(send, range(len(writes))))
+        assert addresses_in(f"Moves {number}") == moves
+        assert expect(200, call(f"/plots/{plot}/chain"))["owners"][1]["share"] == "3/40"
+
+
 @contextmanager
 def slow_searches():
     """Locks the table of plots, so that each search that gets a connection has to wait."""
@@ -152,6 +177,10 @@ def the_fullest_plot_still_works():
     [line] = csv.DictReader(io.StringIO(sheet))
     assert (line["holder"], line["address"]) == (holder, address)
 
+    new_address = "\U0001f3e1" * 500
+    expect(200, call(f"/plots/{plot}/address", {"name": holder, "address": new_address}))
+    assert addresses_in(section) == {holder: new_address}
+
     assert expect(200, call(f"/plots/{plot}/deeds/100/void", {}))["chain"]["deed"] == 101
 
 
@@ -196,6 +225,20 @@ def the_most_divided_plot_still_works():
     assert expect(200, call(f"/plots?{query}", token=None))["items"][0]["owners"] == owners
     lines = csv.DictReader(io.StringIO(expect(200, call("/holders.csv?section=divided"))))
     assert [line["holder"] for line in lines] == sorted(shares)[1:]
+
+    # Every owner changes their address, and all but the first do that by SQL.
+    first, new_address = owners[1]["name"], "\U0001f3e1" * 500
+    fill = f"""
+        insert into address_change (plot_id, name_key, address, last_deed)
+        select plot_id, name_key, '{new_address}', {MAX_DEEDS} from owner
+        where plot_id = {plot} and name not in ('Town', '{first}');
+        update owner set address = '{new_address}'
+        where plot_id = {plot} and name not in ('Town', '{first}')
+        """
+    subprocess.run(["psql", "-qX", os.environ["DATABASE_URL"], "-c", fill], check=True)
+    expect(200, call(f"/plots/{plot}/address", {"name": first, "address": new_address}))
+    assert addresses_in("divided") == dict.fromkeys(sorted(shares)[1:], new_address)
+    assert expect(200, call(f"/plots/{plot}/chain")) == verdict
 
     assert expect(200, call(f"/plots/{plot}/deeds/100/void", {}))["chain"]["deed"] == 101
 
@@ -249,6 +292,7 @@ try:
     wait_until_up(1)
     racing_sales_have_one_winner()
     racing_sales_of_a_third_have_three_winners()
+    racing_changes_of_address_are_all_kept()
     slow_searches_hold_only_four_connections()
     no_visitor_takes_every_turn()
     a_reading_room_can_share_one_address()
