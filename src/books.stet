@@ -32,6 +32,11 @@ pub type Book {
       and every at, entry in old @entries { @entries[at].deed == entry.deed }
   }
 
+  // Nor does it drop a change of address.
+  claim every method {
+    every key, _ in old @moves { @moves.has(key) }
+  }
+
 pub fn Book.new(take entries: List<Entry>, take moves: Map<Text, Move> = Map()) -> Book {
   Book { entries, moves }
 }
@@ -88,9 +93,29 @@ pub fn Book.verify(self) -> Verdict { chains.verify(@chain()) }
 // The latest address that a deed gave each of `title`'s owners, by their key. Conveying a whole
 // share clears it. `title` is the one that this book's chain leaves.
 pub fn Book.addresses(self, title: Title) -> Map<Text, Address> {
+  claim every key: Text {
+    result.get(key) == address_after(@entries, @chain(), title, key, @moves.get(key))
+  }
+
   var addresses = Map<Text, Address>()
-  for at, link in @chain() {
-    for grantee in chains.grantees_of(@entries[link.number - 1].deed) {
+  chain = @chain()
+  for at, link in chain {
+    invariant every key: Text {
+      addresses.get(key) == address_after(@entries, chain[..at], title, key, @moves.get(key))
+    }
+
+    grantees = chains.grantees_of(@entries[link.number - 1].deed)
+    for done, grantee in grantees {
+      invariant every key: Text {
+        given = address_in(grantees[..done], link.number, key, @moves.get(key))
+        addresses.get(key)
+          == if given is not none and title.has_owned_since(key, at) {
+            given
+          } else {
+            address_after(@entries, chain[..at], title, key, @moves.get(key))
+          }
+      }
+
       key = names.key(grantee.name)
       address = address_given(grantee, link.number, @moves.get(key)) else continue
       if title.has_owned_since(key, at) { addresses[key] = address }
@@ -100,13 +125,87 @@ pub fn Book.addresses(self, title: Title) -> Map<Text, Address> {
   addresses
 }
 
+// Someone's address after `chain`. It's given no move but their own, so no other can have a
+// bearing.
+pub spec fn address_after(
+  entries: [Entry],
+  chain: [Link],
+  title: Title,
+  key: Str,
+  move: Move?,
+) -> Address? {
+  last = try chain.last()
+  entry = try entries.get(last.number - 1)
+  given = address_in(chains.grantees_of(entry.deed), last.number, key, move)
+  if given is not none and title.has_owned_since(key, chain.size - 1) { return given }
+  address_after(entries, chain[..chain.size - 1], title, key, move)
+}
+
+spec fn address_in(grantees: [Grantee], number: Int, key: Str, move: Move?) -> Address? {
+  last = try grantees.last()
+  if names.key(last.name) == key {
+    if move is some(moved) and number <= moved.last_deed { return moved.address }
+    if last.address is not none { return last.address }
+  }
+
+  address_in(grantees[..grantees.size - 1], number, key, move)
+}
+
+// A move that covers every deed gives its address to anyone who has owned since a deed to them.
+pub proof fn move_is_latest(entries: [Entry], chain: [Link], title: Title, key: Str, move: Move) {
+  require move.last_deed == entries.size and every link in chain { is_entered(link, entries) }
+  require chains.owns_by_deed(title, chain, key)
+
+  claim address_after(entries, chain, title, key, move) == some(move.address)
+
+  if chain.last() is some(last) {
+    move_is_given(chains.grantees_of(entries[last.number - 1].deed), last.number, key, move)
+    if not last.terms.is_to(key) {
+      move_is_latest(entries, chain[..chain.size - 1], title, key, move)
+    }
+  }
+}
+
+proof fn move_is_given(grantees: [Grantee], number: Int, key: Str, move: Move) {
+  require number <= move.last_deed
+
+  claim address_in(grantees, number, key, move)
+    == if grantees.any(one => names.key(one.name) == key) { some(move.address) } else { none }
+
+  if grantees.size > 0 {
+    move_is_given(grantees[..grantees.size - 1], number, key, move)
+  }
+}
+
 // The address that the deed with this number counts as giving a grantee, after any move of theirs.
 fn address_given(grantee: Grantee, number: Int, latest: Move?) -> Address? {
   if latest is some(move) and number <= move.last_deed { move.address } else { grantee.address }
 }
 
+pub spec fn is_owner(chain: [Link], name: Str) -> Bool {
+  chains.is_whole(chain) and chains.units_of(chain, names.key(name)) > 0
+}
+
+// Whether this is `before` with a new address for one person on every deed so far, and nothing
+// else.
+pub spec fn Book.is_readdressed(self, before: Book, key: Str, address: Str) -> Bool {
+  identical(@entries, before.entries)
+    and @moves.get(key) is some(move)
+    and move.address == address
+    and move.last_deed == @entries.size
+    and every other: Text { other == key or @moves.get(other) == before.moves.get(other) }
+}
+
 // Gives a current owner a new address. Returns their name, as the notice spells it.
 pub fn Book.change_address(edit self, name: Str, address: Address) -> Text {
+  claim succeeds == is_owner((old self).chain(), name)
+  claim if succeeds {
+    @is_readdressed(old self, names.key(name), address)
+      and chains.is_spelled(@chain(), names.key(name), result)
+  }
+
+  claim if fails { identical(self, old self) }
+
   :whole(title) = chains.walk(@chain()) else fail Refusal.broken_chain
   key = names.key(name)
   if not title.keys().has(key) { fail Refusal.not_owner }
@@ -122,6 +221,7 @@ pub fn Book.enter(edit self, deed: NewDeed, today: Date) -> Int {
   }
 
   claim if fails { identical(self, old self) }
+  claim identical(@moves, old @moves)
 
   if deed.date > today { fail Refusal.future_date }
   if @entries.size >= max_deeds { fail Refusal.book_is_full }
@@ -135,6 +235,8 @@ pub fn Book.void(edit self, number: Int) {
   claim every at, entry in old @entries {
     @entries[at].is_void == (entry.is_void or at + 1 == number)
   }
+
+  claim identical(@moves, old @moves)
 
   if not (1 <= number <= @entries.size) { fail Refusal.no_such_deed }
   @entries[number - 1].is_void = true
@@ -158,6 +260,7 @@ pub fn Book.transfer(edit self, deed: NewDeed, today: Date) -> Int {
   }
 
   claim if fails { identical(self, old self) }
+  claim identical(@moves, old @moves)
 
   // The buyers get a good title, and the plot's shares change by this deed alone.
   claim if succeeds {

@@ -142,6 +142,17 @@ pub spec fn is_title_after(title: Title, chain: [Link]) -> Bool {
     }
 }
 
+// Whether someone has been an owner without a gap since one of the chain's deeds to them.
+pub spec fn owns_by_deed(title: Title, chain: [Link], key: Str) -> Bool {
+  title.since(key) is some(at) and 0 <= at < chain.size and chain[at].terms.is_to(key)
+}
+
+spec fn all_own_by_deed(title: Title, chain: [Link]) -> Bool {
+  every key: Text {
+    title.since(key) is none or key == names.key(titles.town) or owns_by_deed(title, chain, key)
+  }
+}
+
 // Whether each of the deed's grantors is an owner after `chain`, and owns at least any share given.
 pub spec fn can_follow(chain: [Link], terms: Terms) -> Bool {
   every grantor in terms.grantors {
@@ -268,11 +279,13 @@ pub type Outcome = whole(Title) | broken(Break)
 pub fn walk(chain: [Link]) -> Outcome {
   claim (result is :whole(_)) == is_whole(chain)
   claim if result is :whole(title) { is_title_after(title, chain) }
+  claim if result is :whole(title) { all_own_by_deed(title, chain) }
   claim if result is :broken(found) { is_first_break(found, chain) }
 
   var title = Title.of_town()
   for at, link in chain {
     invariant is_title_after(title, chain[..at]) and holds_before(chain, at)
+    invariant all_own_by_deed(title, chain[..at])
 
     if title.first_fault(link.terms) is some(Fault { grantor, owned }) {
       return :broken(Break { deed: link.number, grantor, expected_grantor: title.holder(), owned })

@@ -50,6 +50,7 @@ fn enter_deed(clerk: Clerk, edit tx: Tx, id: Id<Plots>, sent: DeedFields) -> Cre
   today = latest_date_on_earth()
   (number, saved) = records.change_book(clerk, edit tx, id.value, book => {
     claim if succeeds { book.entries == (old book).entries + [Entry { deed }] }
+    claim identical(book.moves, (old book).moves)
 
     book.enter(deed, today)
   })
@@ -75,6 +76,8 @@ fn transfer(clerk: Clerk, edit tx: Tx, id: Id<Plots>, sent: DeedFields) -> Creat
         and book.entries == (old book).entries + [Entry { deed }]
     }
 
+    claim identical(book.moves, (old book).moves)
+
     book.transfer(deed, today)
   })
 
@@ -92,6 +95,8 @@ fn void_deed(clerk: Clerk, edit tx: Tx, id: Id<Plots>, number: Int) -> Receipt {
       book.entries[at].is_void == (entry.is_void or at + 1 == number)
     }
 
+    claim identical(book.moves, (old book).moves)
+
     book.void(number)
   })
 
@@ -107,7 +112,21 @@ data NewAddress is Json { name: NotTown, address: StorableAddress }
 data ChangedAddress is Json { plot_id: Id<Plots>, name: Text, address: Text }
 
 fn change_address(clerk: Clerk, edit tx: Tx, id: Id<Plots>, sent: NewAddress) -> ChangedAddress {
+  claim before records.change_book(_, _, plot_id, _) { plot_id == id.value }
+  claim records.change_book.calls.size <= 1
+  claim if succeeds {
+    any Book.change_address(_, owner, address) returned spelled {
+      owner == sent.name and address == sent.address and spelled == result.name
+    }
+  }
+
   (name, _) = records.change_book(clerk, edit tx, id.value, book => {
+    // It's for a current owner, and changes their address and nothing else.
+    claim if succeeds {
+      books.is_owner((old book).chain(), sent.name)
+        and book.is_readdressed(old book, names.key(sent.name), sent.address)
+    }
+
     book.change_address(sent.name, sent.address)
   })
 

@@ -7,6 +7,7 @@ import server/db_group
 import ./access { Clerk }
 import ./books { Book, Entry, Move, Refusal }
 import ./chains { Address, Holding, Link, Outcome }
+import ./names
 import ./titles { Owner, Title }
 
 // The plot's row keeps the verdict on its chain, so that a search needn't walk any chains. All
@@ -51,8 +52,14 @@ spec fn owner_name(outcome: Outcome, key: Str) -> Text? {
   if outcome is :whole(title) { title.spelling(key) } else { none }
 }
 
+spec fn owner_address(outcome: Outcome, book: Book, key: Str) -> Address? {
+  :whole(title) = outcome else return none
+  books.address_after(book.entries, book.chain(), title, key, book.moves.get(key))
+}
+
 fn addressees(outcome: Outcome, book: Book) -> Map<Text, Addressee> {
   claim every key: Text { result.get(key)?.name == owner_name(outcome, key) }
+  claim every key, owner in result { owner.address == owner_address(outcome, book, key) }
 
   var found = Map<Text, Addressee>()
   :whole(title) = outcome else return found
@@ -102,6 +109,10 @@ fn PlotRows.of(book: Book) -> PlotRows {
     result.owners.get(key)?.name == owner_name(chains.walk(book.chain()), key)
   }
 
+  claim every key, owner in result.owners {
+    owner.address == owner_address(chains.walk(book.chain()), book, key)
+  }
+
   var deeds = Map<Int, Entry>()
   for at, entry in book.entries {
     invariant every number, _ in deeds { 1 <= number <= at }
@@ -128,6 +139,45 @@ pub proof fn plot_row_keeps_secrets(a: Book, b: Book) {
   }
 
   books.secrets_dont_order_chain(a.entries, b.entries, a.chain(), b.chain())
+}
+
+// Of all that's saved for a search or a notice, one person's change of address alters nothing but
+// their own address.
+pub proof fn others_keep_their_notices(before: Book, after: Book, key: Str, address: Str) {
+  require after.is_readdressed(before, key, address)
+
+  claim if PlotRows.of(before) returns was and PlotRows.of(after) returns now {
+    now.plot == was.plot
+      and now.owners.get(key)?.name == was.owners.get(key)?.name
+      and every other: Text {
+        other == key or now.owners.get(other) == was.owners.get(other)
+      }
+  }
+
+  books.secrets_dont_order_chain(before.entries, after.entries, before.chain(), after.chain())
+}
+
+// After a change of address for an owner other than the town, their notice goes to that address.
+pub proof fn notice_follows_move(before: Book, after: Book, name: Str, address: Str) {
+  spec key = names.key(name)
+
+  require after.is_readdressed(before, key, address) and books.is_owner(after.chain(), name)
+  require key != names.key(titles.town)
+
+  claim if chains.walk(after.chain()) returns _ and PlotRows.of(after) returns now {
+    now.owners.get(key) is some(owner) and owner.address is some(saved) and saved == address
+  }
+
+  if chains.walk(after.chain()) returns outcome
+      and outcome is :whole(title)
+      and after.moves.get(key) is some(move) {
+    books.move_is_latest(after.entries, after.chain(), title, key, move)
+    prove owner_address(outcome, after, key) == some(move.address)
+    prove if PlotRows.of(after) returns now { now.owners.has(key) }
+    prove if PlotRows.of(after) returns now {
+      now.owners[key].address == owner_address(outcome, after, key)
+    }
+  }
 }
 
 fn PlotRows.book(self) -> Book { Book(@deeds.values(), @moves) }

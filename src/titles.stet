@@ -25,6 +25,10 @@ pub spec fn Terms.is_from(self, key: Str) -> Bool {
   @grantors.any(grantor => names.key(grantor) == key)
 }
 
+pub spec fn Terms.is_to(self, key: Str) -> Bool {
+  @grantees.any(grantee => names.key(grantee.name) == key)
+}
+
 pub spec fn parts_for(grantees: [Portion], key: Str) -> Int {
   claim result >= 0
 
@@ -69,6 +73,8 @@ spec fn units_in(stakes: Map<Text, Stake>, key: Str) -> Int {
 }
 
 pub spec fn Title.spelling(self, key: Str) -> Text? { @stakes.get(key)?.name }
+
+pub spec fn Title.since(self, key: Str) -> Int? { @stakes.get(key)?.since }
 
 pub spec fn Title.is_spelled(self, key: Str, name: Str) -> Bool {
   @spelling(key) is some(spelled) and spelled == name
@@ -144,6 +150,7 @@ pub fn Title.convey(edit self, terms: Terms, at: Int) {
   }
 
   claim every key, stake in @stakes { is_respelled(old @stakes, terms.grantees, key, stake.name) }
+  claim dates_newcomers(old @stakes, @stakes, terms.grantees, at)
 
   var conveyed = Integer.from_int(0)
   if terms.share is some(share) {
@@ -177,8 +184,23 @@ spec fn are_sound(stakes: Map<Text, Stake>) -> Bool {
   every key, stake in stakes { stake.units.value() > 0 and key == names.key(stake.name) }
 }
 
-spec fn keeps_names(before: Map<Text, Stake>, after: Map<Text, Stake>) -> Bool {
-  every key, stake in after { before.get(key) is some(was) and was.name == stake.name }
+spec fn keeps_owners(before: Map<Text, Stake>, after: Map<Text, Stake>) -> Bool {
+  every key, stake in after {
+    before.get(key) is some(was) and was.name == stake.name and was.since == stake.since
+  }
+}
+
+// Whether each owner has the `since` that they had, or is one of these grantees and has `at`.
+spec fn dates_newcomers(
+  before: Map<Text, Stake>,
+  after: Map<Text, Stake>,
+  grantees: [Portion],
+  at: Int,
+) -> Bool {
+  every key, stake in after {
+    (before.get(key) is some(was) and was.since == stake.since)
+      or (stake.since == at and grantees.any(grantee => names.key(grantee.name) == key))
+  }
 }
 
 // Whether `name` is how these grantees spell someone, or else how they were spelled before.
@@ -197,7 +219,7 @@ fn subdivide(edit whole: Integer, edit stakes: Map<Text, Stake>, pieces: Int) {
   claim whole.value() == (old whole).value() * pieces
     and total(stakes) == total(old stakes) * pieces
   claim every key: Text { units_in(stakes, key) == units_in(old stakes, key) * pieces }
-  claim are_sound(stakes) and keeps_names(old stakes, stakes)
+  claim are_sound(stakes) and keeps_owners(old stakes, stakes)
 
   if pieces == 1 { return }
   whole = whole.mul_int(pieces)
@@ -226,7 +248,7 @@ fn take_units(edit stakes: Map<Text, Stake>, grantor: Str, units: Integer) {
       == units_in(old stakes, other) - if other == names.key(grantor) { units.value() } else { 0 }
   }
 
-  claim are_sound(stakes) and keeps_names(old stakes, stakes)
+  claim are_sound(stakes) and keeps_owners(old stakes, stakes)
 
   key = names.key(grantor)
   edit stake = stakes.get(key) else panic("the grantor is an owner")
@@ -249,7 +271,7 @@ fn take_all(edit stakes: Map<Text, Stake>, grantors: Names) -> Integer {
       }
   }
 
-  claim are_sound(stakes) and keeps_names(old stakes, stakes)
+  claim are_sound(stakes) and keeps_owners(old stakes, stakes)
 
   var taken = Integer.from_int(0)
   for at, grantor in grantors {
@@ -264,7 +286,7 @@ fn take_all(edit stakes: Map<Text, Stake>, grantors: Names) -> Integer {
         }
     }
 
-    invariant are_sound(stakes) and keeps_names(old stakes, stakes)
+    invariant are_sound(stakes) and keeps_owners(old stakes, stakes)
 
     stake = stakes.swap_remove(names.key(grantor)) else panic("each grantor is an owner")
     taken = taken.add(stake.units)
@@ -284,6 +306,7 @@ fn give_parts(edit stakes: Map<Text, Stake>, grantees: [Portion], part: Integer,
 
   claim are_sound(stakes)
   claim every key, stake in stakes { is_respelled(old stakes, grantees, key, stake.name) }
+  claim dates_newcomers(old stakes, stakes, grantees, at)
 
   for done, grantee in grantees {
     invariant total(stakes)
@@ -296,6 +319,8 @@ fn give_parts(edit stakes: Map<Text, Stake>, grantees: [Portion], part: Integer,
     invariant every other, stake in stakes {
       is_respelled(old stakes, grantees[..done], other, stake.name)
     }
+
+    invariant dates_newcomers(old stakes, stakes, grantees[..done], at)
 
     key = names.key(grantee.name)
     units = part.mul_int(grantee.parts)
