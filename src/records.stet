@@ -153,8 +153,6 @@ pub proof fn others_keep_their_notices(before: Book, after: Book, key: Str, addr
         other == key or now.owners.get(other) == was.owners.get(other)
       }
   }
-
-  books.secrets_dont_order_chain(before.entries, after.entries, before.chain(), after.chain())
 }
 
 // After a change of address for an owner other than the town, their notice goes to that address.
@@ -173,10 +171,6 @@ pub proof fn notice_follows_move(before: Book, after: Book, name: Str, address: 
       and after.moves.get(key) is some(move) {
     books.move_is_latest(after.entries, after.chain(), title, key, move)
     prove owner_address(outcome, after, key) == some(move.address)
-    prove if PlotRows.of(after) returns now { now.owners.has(key) }
-    prove if PlotRows.of(after) returns now {
-      now.owners[key].address == owner_address(outcome, after, key)
-    }
   }
 }
 

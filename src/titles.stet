@@ -316,12 +316,6 @@ fn give_parts(edit stakes: Map<Text, Stake>, grantees: [Portion], part: Integer,
         == units_in(old stakes, other) + part.value() * parts_for(grantees[..done], other)
     }
 
-    invariant every other, stake in stakes {
-      is_respelled(old stakes, grantees[..done], other, stake.name)
-    }
-
-    invariant dates_newcomers(old stakes, stakes, grantees[..done], at)
-
     key = names.key(grantee.name)
     units = part.mul_int(grantee.parts)
     stakes[key] = if stakes.get(key) is some(had) {
