@@ -14,8 +14,9 @@ visitors count as one address, and share its two turns at the search.
     export CLERK_TOKEN=$(openssl rand -hex 16)
     DATABASE_URL=postgres://localhost/deeds tmp/main &
 
-To upgrade from a build without shares, stop every copy of it first, since it would change deeds
-without saving their owners. It won't start again on the upgraded database.
+To upgrade from a build without shares or without changes of address, stop every copy of it first,
+since it would change deeds without saving their owners, or put an old address back on the notice.
+It won't start again on the upgraded database.
 
 Add a plot, enter the town's original sale, and record a transfer:
 
@@ -33,7 +34,11 @@ Leave it to two heirs, one of whom sells a sixth of the plot:
     clerk 127.0.0.1:8080/plots/1/transfers --json \
       '{"grantor": "Cy Ray", "share": "1/6", "grantee": "Di Fox", "date": "2026-12-02", "price": 150}'
 
-Verify its chain, export the section's holders, and search as a visitor:
+Put an owner's address right:
+
+    clerk 127.0.0.1:8080/plots/1/address --json '{"name": "cy ray", "address": "8 Pine Rd"}'
+
+Verify the chain, export the section's holders, and search as a visitor:
 
     clerk 127.0.0.1:8080/plots/1/chain
     clerk '127.0.0.1:8080/holders.csv?section=old+north'
@@ -47,6 +52,7 @@ Verify its chain, export the section's holders, and search as a visitor:
 | `POST /plots/:id/deeds` | Clerk | Enters an old deed as it was found, even if it breaks the chain. Only deeds of the same day have to be entered in order |
 | `POST /plots/:id/transfers` | Clerk | Enters a new deed, or refuses it with 409 and the `code` `not_holder`, `share_too_large`, `broken_chain` or `before_last_deed` |
 | `POST /plots/:id/deeds/:number/void` | Clerk | Takes a mistaken deed out of the chain. It stays on record |
+| `POST /plots/:id/address` | Clerk | Gives the owner with this `name` a new `address` on this plot's notice, and replies with `plot_id`, `name` and `address`, or refuses with 409 `broken_chain` or `not_holder`. The deeds stay as they were entered |
 | `GET /plots/:id/deeds` | Clerk | Lists the plot's deeds in order, with the void ones |
 | `GET /plots/:id/chain` | Clerk | Gives `{"status": "whole", "holder", "deed"}`, or the first broken link as `{"status": "broken", "deed", "grantor", "expected_grantor"}`, with what the grantor `owned` if they conveyed more |
 | `GET /holders.csv?section=…` | Clerk | Exports a line for each of the section's current owners, with their address |
@@ -90,19 +96,28 @@ These are proved of a plot's deeds once they're loaded:
   what it conveys, it's dated from the last deed up to today, and the plot has room for another deed.
   A refusal changes nothing. Working out today's date is only tested.
 - After a transfer, the chain is still whole, and is the old one with that deed at its end.
+- A change of address whose fields are valid is accepted exactly when the chain is whole and the name
+  is an owner's, however many deeds the plot has. A refusal changes nothing.
 
 These are proved of the handlers, up to the rows that they hand over to be saved:
 - The handler for transfers only gives a receipt if the grantors own what's conveyed by the loaded
   deeds, and it adds that deed and nothing else. Entering a deed adds just that deed, and voiding
   marks just the one that's named. That a fair request gets through, and a refusal's code, are only
   tested.
+- The handler for a change of address only replies if that's an owner by the loaded deeds. It records
+  the address that was sent, for that owner, and alters no deed and nobody else's change of address.
+  The owner is then saved with the new address. The plot's own row, with its shares, and its other
+  owners' names and addresses come out as they did before. Refusing the town is only tested.
+- Entering, transferring and voiding leave every change of address as it was. Which deeds a change
+  still covers after those is only tested.
 - The handler that verifies a chain returns the verdict on the deeds that it read.
 - Every change saves the owners that the chain leaves, with its last deed's number, or nobody if
   the chain is broken. That goes for any change that's added later too.
 - No change removes, alters or renumbers a deed, or undoes its voiding, if the plot's rows agreed
   with each other when they were loaded.
 - What a change saves in the plot's own row and as its owners' names, which is all that the public
-  searches, is the same whatever the prices and addresses are on its deeds, void or not.
+  searches, is the same whatever the prices and addresses are on its deeds, void or not, and whatever
+  addresses have been changed.
 - Every route needs the clerk's role, but for the search and the health check, which write nothing.
   That only the clerk's token gives that role is only tested.
 
@@ -110,8 +125,9 @@ The compiler checks that only adding a plot and the proved change write to the t
 search reaches neither the deeds nor any column of a plot or an owner that isn't listed as public.
 
 These are checked on every write:
-- The owners that are saved are the ones that the saved deeds give. A new plot's owner, the town, and
-  the owners that the upgrade fills in aren't covered by this or by the proofs, and are only tested.
+- The owners that are saved are the ones that the saved deeds and changes of address give. A new
+  plot's owner, the town, and the owners that the upgrade fills in aren't covered by this or by the
+  proofs, and are only tested.
 - The database refuses to delete a deed, or to change one except by voiding it. That's tested for
   each column.
 
@@ -121,16 +137,20 @@ These are only tested:
 - That a new name with an invisible character is refused, and so is a list, a share or a number of
   parts that's outside its limits. Reading a share's two numbers from its text.
 - That a share is in lowest terms, how several names are joined as a holder, and which address an
-  owner has. Those are compared with a plain model, along with verdicts, searches and the notice.
+  owner has after a deed or a void. Those are compared with a plain model, along with verdicts,
+  searches and the notice.
 - Loading, locking and saving the right plot's deeds, in order of their numbers, and writing replies.
 - That sales at the same moment never sell more than the seller has, even across two copies of the
   service.
+- That a change of address leaves other plots alone, outlasts a restart, and isn't lost when other
+  changes and a deed arrive at the same moment, even across two copies. The order of its refusals.
 - That the public is sent the same bytes, refusals included, whatever the price and the address are on
   a latest, earlier, void or broken deed, or if it has no address, and whatever the heirs' addresses
-  are. How long a reply takes isn't tested.
+  are, and whether or not an address was changed. How long a reply takes isn't tested.
 - The results of a search and the lines of the export, and their order.
 - That one address's slow searches don't shut another address out.
 - That the service won't start without a token of 16 bytes or more.
 
 The script in test/ needs `python3` and `psql`. It includes a plot with nearly 4,000 owners, about as
-many as 200 deeds can make. A change to that takes about 4 seconds and 400 MB.
+many as 200 deeds can make. A change to that takes up to about 4 seconds and 400 MB, or 500 MB once
+every owner's address has been changed.

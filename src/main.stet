@@ -14,7 +14,7 @@ import ./plots
 import ./records
 import ./search
 
-// A plot's deeds and its owners are only written by `change_book`, whose rules are proved.
+// A plot's deeds, owners and addresses are only written by `change_book`, whose rules are proved.
 claim never uses Db.write except [records.change_book, plots.add_plot]
 
 fn add_routes(edit router: http.Router<Text>) {
