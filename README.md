@@ -86,12 +86,14 @@ These are proved of a plot's deeds once they're loaded:
 - A chain has every deed that isn't void, once, in order of date and then of entry.
 - A chain is called whole exactly when each grantor of each deed is an owner at that point, and owns
   at least any share given. Otherwise the first deed for which that's false is reported, with its
-  first grantor at fault and what they owned. Without shares or lists, that's exactly when the first
-  grantor is the town and every later one is the previous grantee, and the last grantee owns it all.
-- The owners' shares add up to exactly one plot, and nobody's is ever negative. A deed takes what it
-  conveys from its grantors alone, and gives it to its grantees alone, in proportion to their parts.
+  first grantor at fault and what they owned.
+- A chain without shares or lists is whole exactly when its first grantor is the town and every later
+  one is the previous grantee. The last grantee then owns the whole plot.
+- While a chain is whole, the owners' shares add up to exactly one plot, and nobody's is negative. A
+  deed takes what it conveys from its grantors alone, and gives it to its grantees alone, in proportion
+  to their parts.
 - A verdict's `owners` are everyone who has a share, once each and in order of name. Each is spelled
-  as on their latest deed, and has a fraction that equals their share.
+  as on the latest deed to them, and has a fraction that equals their share.
 - A transfer whose fields are valid is accepted exactly when the chain is whole, its grantors own
   what it conveys, it's dated from the last deed up to today, and the plot has room for another deed.
   A refusal changes nothing. Working out today's date is only tested.
@@ -99,41 +101,39 @@ These are proved of a plot's deeds once they're loaded:
 - A change of address whose fields are valid is accepted exactly when the chain is whole and the name
   is an owner's, however many deeds the plot has. A refusal changes nothing.
 
-These are proved of the handlers, up to the rows that they hand over to be saved:
-- The handler for transfers only gives a receipt if the grantors own what's conveyed by the loaded
-  deeds, and it adds that deed and nothing else. Entering a deed adds just that deed, and voiding
-  marks just the one that's named. That a fair request gets through, and a refusal's code, are only
-  tested.
-- The handler for a change of address only replies if that's an owner by the loaded deeds. It records
-  the address that was sent, for that owner, and alters no deed and nobody else's change of address.
-  The owner is then saved with the new address. The plot's own row, with its shares, and its other
-  owners' names and addresses come out as they did before. Refusing the town is only tested.
-- Entering, transferring and voiding leave every change of address as it was. Which deeds a change
-  still covers after those is only tested.
-- The handler that verifies a chain returns the verdict on the deeds that it read.
-- Every change saves the owners that the chain leaves, with its last deed's number, or nobody if
-  the chain is broken. That goes for any change that's added later too.
-- No change removes, alters or renumbers a deed, or undoes its voiding, if the plot's rows agreed
-  with each other when they were loaded.
-- What a change saves in the plot's own row and as its owners' names, which is all that the public
-  searches, is the same whatever the prices and addresses are on its deeds, void or not, and whatever
-  addresses have been changed.
+These are proved of the routes, up to the rows that they hand over to be saved. Where a rule says that
+something stays as it was, it assumes that the plot's stored owners matched its stored deeds and changes
+of address.
+- A transfer only succeeds if its grantors own what it conveys, and it adds that deed and nothing else.
+  Entering a deed adds just that deed, and voiding marks just the one that's named.
+- A change of address only succeeds for a current owner, who is then saved with the address that was
+  sent. The plot's deeds, names and shares, and its other owners' addresses, stay as they were.
+- No deed or void erases the record of a change of address. But either can alter which address the
+  notice uses, as NOTES.md describes, and that's only tested.
+- Verifying a chain gives the verdict on the deeds that were read.
+- Every deed, void and change of address saves the owners that the chain leaves and its last deed's
+  number, or no owners if the chain is broken.
+- None of those writes removes, alters or renumbers a deed, or undoes its voiding.
+- Nothing that they save for the public's search depends on any price or address, even a void deed's.
 - Every route needs the clerk's role, but for the search and the health check, which write nothing.
   That only the clerk's token gives that role is only tested.
 
-The compiler checks that only adding a plot and the proved change write to the tables, and that a
-search reaches neither the deeds nor any column of a plot or an owner that isn't listed as public.
+The compiler checks that the tables are only written by adding a plot and by those proved writes. It
+also checks that a search can't reach the deeds, or any column that isn't listed as public.
 
 These are checked on every write:
-- The owners that are saved are the ones that the saved deeds and changes of address give. A new
-  plot's owner, the town, and the owners that the upgrade fills in aren't covered by this or by the
-  proofs, and are only tested.
+- The saved owners and their addresses are the ones that the saved deeds and changes of address give.
+  Two cases are neither checked nor proved, and are only tested: that the town owns a new plot, and the
+  owners that an upgrade fills in.
 - The database refuses to delete a deed, or to change one except by voiding it. That's tested for
   each column.
 
 These are only tested:
+- That each route lets a fair request through, and gives a refusal the right code. That a change of
+  address for the town is refused. The verdict in the reply to a deed or a void, and the list of deeds.
 - That two names are the same if they differ in case or extra spaces, and in nothing more. That's
-  compared with a plain version for every Unicode character. NOTES.md has an exception for Turkish.
+  compared with a plain version for every Unicode character. Case is by Unicode's rules, so "Weiß" is
+  "Weiss". NOTES.md has an exception for Turkish.
 - That a new name with an invisible character is refused, and so is a list, a share or a number of
   parts that's outside its limits. Reading a share's two numbers from its text.
 - That a share is in lowest terms, how several names are joined as a holder, and which address an
