@@ -45,3 +45,53 @@ Each of these was seen, and follows the written rules, but could hurt someone. T
 - A page of 18 plots, each with 4,000 owners whose names have 200 characters, gets 500 for using too
   much CPU time. A smaller `limit` works.
 - Of 20 changes of address at once on a plot of about that size, two got 503, and all took 25 seconds.
+
+## 2027-01-07, at bae587f
+No bug was found. This review looked where the one above didn't, and that one's six questions stand.
+
+### What was tried
+All of it was on the built program, with Postgres.
+- 728 exports, and 59 searches read to their last page, of a section of 3,000 plots during 9,000 writes.
+  Each export showed one moment, and no search skipped or repeated a plot.
+- An upgrade from the build with shares but no changes of address, by three copies at once. Its 150
+  plots answered as before, all 298 addresses could be changed, and the old build wouldn't start again.
+- A backup by `pg_dump`, restored to another database and written to. A database with another date
+  style, time zone and client encoding. A new token.
+- 60 transfers, of which 20 lost the database's reply to their commit. Those got a 503 that says to
+  check, and each deed was entered once. A database that went away and came back.
+- 40 copies of one transfer at once under one key, and 40 callers adding the same plot. Each was done once.
+- 700 strangers at once with slow searches and guessed tokens, and searches that hang up. The clerk and
+  another visitor were still answered in under 0.1 seconds.
+- Other methods and spellings of the clerk's paths, bodies that aren't JSON or UTF-8, blank search
+  fields, damaged `after` values, and filters that are very long or deep, or name the search's own joins.
+- Line breaks, quotes and formulas in the notice. Names that grow when their case is folded, parts of
+  Greek and Korean names, and `%` and `_` in a search. Dates back to the year 1.
+
+### For the owner to decide
+Each of these was seen, and could hurt someone. The worst is first.
+1. **Correcting a deed can give half a plot to someone who sold it, and the chain is still "whole".**
+   Ann and Bo each own half. On one day Ann transfers to Bo, and then Bo to Cy, who holds it all. Ann's
+   deed has the wrong price, so the clerk voids it and enters it again. It now comes last in its day, so
+   Bo and Cy each own half. Bo gets a notice, and his sale to Di is accepted. With one owner, the same
+   correction breaks the chain. The cure is to void that day's later deeds and enter them again too,
+   and nothing tells the clerk so. Should a corrected deed keep its place?
+2. **A deed for a share that's entered twice conveys twice.** Ann owns a plot, and her deed of "1/2" to
+   Bo is sent twice without an `Idempotency-Key`. Both get 201, Bo holds the whole plot, and Ann leaves
+   the notice. Should the clerk be warned of a deed that's the same as one in the chain?
+3. **A plot whose old deeds aren't entered yet looks unsold.** The public sees the holder "Town", and a
+   transfer from the town is accepted. Entering its sale of 1920 then breaks the chain. Should a plot
+   with no deeds be shown as not yet checked?
+4. **A few characters that may show as nothing are still accepted in a name.** "Ann Lee" followed by
+   U+2800, the blank Braille pattern, gets 201, and Ann Lee then gets `not_holder`. So it is with
+   U+FFFC, U+FFF9, and a joiner after "José". A name of just U+2800 is accepted too. NOTES.md allows
+   the joiner, but could be read to rule out the rest. The tests take "invisible" to mean Unicode's
+   default-ignorable characters, which those aren't. Should they be refused?
+5. **The notice puts a `'` before some sections.** "01", "1-2" and "3/4" are exported as `'01`, `'1-2`
+   and `'3/4`, so that a spreadsheet won't change them. A mail merge would print it, and neither
+   README.md nor NOTES.md says so. Is that wanted?
+6. **`/healthz` says "ok" while the database is down,** though searches, verdicts and exports get 503.
+   And with a `CLERK_TOKEN` that ends in a line break, the service starts, but the clerk gets 401.
+   Should either be reported?
+
+### Limits that no real cemetery would reach
+- On a plot with 200 deeds, a void is accepted and may break the chain, and the deed can't be entered again.
