@@ -1334,6 +1334,50 @@ test "an address can be changed on a plot that was stored before there were shar
   })
 }
 
+// ## Correcting a deed
+
+fn post_dated(plot: Int, route: Str, parties: Str, date: Str, price: Str = "0") -> Reply {
+  clerk()
+    .post("/plots/{plot}/{route}", `{"date":` + "{json.quote(date)},\"price\":{price},{parties}}")
+}
+
+const town_to_ann_and_bo: Str = `"grantor":"Town","grantees":[{"name":"Ann Lee"},{"name":"Bo Ray"}]`
+
+test "a deed can't be voided until the later ones of its day are" {
+  with_server(() => {
+    plot = add_plot("Slips", 1, 1)
+    ann_sells = `"grantor":"Ann Lee","grantee":"Bo Ray"`
+    bo_sells = `"grantor":"Bo Ray","grantee":"Cy Fox"`
+    _ = post_dated(plot, "transfers", town_to_ann_and_bo, "1950-01-01")
+    _ = post_dated(plot, "transfers", ann_sells, "2020-01-01", price: "5")
+    _ = post_dated(plot, "transfers", bo_sells, "2020-01-01")
+
+    refusal = void(plot, 2)
+    expect_conflict(refusal, "later_deed_same_day")
+    expect refusal.text_at("error")
+      .ends_with("void those first, last to first, and enter them again in order")
+    expect chain(plot) == whole("Cy Fox", 3)
+
+    expect void(plot, 3).status() == 200 and void(plot, 2).status() == 200
+    _ = post_dated(plot, "transfers", ann_sells, "2020-01-01", price: "50")
+    _ = post_dated(plot, "transfers", bo_sells, "2020-01-01")
+    expect chain(plot) == whole("Cy Fox", 5)
+    expect void(plot, 2).status() == 200 and void(plot, 1).status() == 200
+  })
+}
+
+test "a later deed of the same day stops a void on a broken chain too" {
+  with_server(() => {
+    plot = add_plot("Slips", 1, 2)
+    _ = post_dated(plot, "deeds", town_to_ann_and_bo, "1950-01-01")
+    _ = enter(plot, "Anne Lee", "Bo Ray", "1960-01-01")
+    broken = enter(plot, "Bo Ray", "Cy Fox", "1960-01-01")
+    expect broken.text_at("chain.status") == "broken" and broken.int_at("chain.deed") == 2
+    expect_conflict(void(plot, 2), "later_deed_same_day")
+    expect chain(plot) == broken.json_at("chain")
+  })
+}
+
 // ## Everything together, against a model that's written from SPEC.md and NOTES.md
 
 // Each row has the spellings of one person. They're in order of name, so the town is the last.
