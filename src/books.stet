@@ -293,6 +293,24 @@ proof fn latest_deed_ends_chain(entries: [Entry], deed: Deed, before: [Link], af
   }
 }
 
+// ## Correcting a deed
+
+// Only claims use this, since they can't make a call that edits its argument.
+fn corrected(take book: Book, number: Int, deed: NewDeed, today: Date) -> Book {
+  book.void(number)
+  _ = book.enter(deed, today)
+  book
+}
+
+// Voiding a deed and entering it again, with any price and addresses, never changes who owns what.
+pub proof fn correction_keeps_shares(book: Book, number: Int, deed: NewDeed, today: Date) {
+  require is_entered(Link.of(number, deed), book.entries)
+
+  claim if corrected(book, number, deed, today) returns after {
+    chains.have_same_owners(book.chain(), after.chain())
+  }
+}
+
 // ## Prices and addresses have no bearing on a chain
 
 // Whether two books are the same but for their deeds' prices and addresses.

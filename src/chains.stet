@@ -166,6 +166,13 @@ pub spec fn holds_before(chain: [Link], end: Int) -> Bool {
 
 pub spec fn is_whole(chain: [Link]) -> Bool { holds_before(chain, chain.size) }
 
+// Whether two chains are both whole or both broken, and leave everyone with the same share.
+pub spec fn have_same_owners(a: [Link], b: [Link]) -> Bool {
+  is_whole(a) == is_whole(b)
+    and plot_units(a) == plot_units(b)
+    and every key: Text { units_of(a, key) == units_of(b, key) }
+}
+
 // Whether this reports a link that doesn't hold, where every earlier one does.
 spec fn is_first_break(found: Break, chain: [Link]) -> Bool {
   any at in 0..chain.size {

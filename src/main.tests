@@ -1608,6 +1608,27 @@ fn readdress_at_random(edit rng: random.Rng, plot: Int, edit deeds: List<ModelDe
   }
 }
 
+// The same people, typed in another order and spelling, and with no addresses.
+fn retyped_parties(edit rng: random.Rng, take parties: List<Party>) -> List<Party> {
+  rng.shuffle(edit parties)
+  parties.map(party => Party {
+    person: party.person,
+    name: people[party.person][rng.below(2)],
+    parts: if party.parts == 1 { none } else { party.parts else 1 },
+  })
+}
+
+// The same deed, as the clerk might type it another time.
+fn retyped(edit rng: random.Rng, deed: ModelDeed) -> ModelDeed {
+  ModelDeed {
+    ..deed,
+    grantors: retyped_parties(edit rng, deed.grantors),
+    share: deed.share.map(share => Fraction { top: 2 * share.top, bottom: 2 * share.bottom }),
+    grantees: retyped_parties(edit rng, deed.grantees),
+    is_void: false,
+  }
+}
+
 data Listed is json.Json { holder: Text?, owners: List<ShownOwner>? }
 
 fn expect_like_model(plot: Int, section: Str, deeds: [ModelDeed], person: Size) {
@@ -1644,6 +1665,35 @@ test "the chain, the search and the notice agree with the model after each chang
           readdress_at_random(edit rng, plot, edit deeds)
           expect_like_model(plot, section, deeds, step % people.size)
         }
+      }
+    }
+  })
+}
+
+// Who owns what, however their names are spelled.
+fn shares_in(plot: Int) -> Text {
+  verdict = json.decode<ModelVerdict>(chain(plot))
+  owners = verdict.owners else [ShownOwner { name: verdict.holder else "nobody", share: "1/1" }]
+  owners.map(owner => "{names.key(owner.name)} {owner.share}").join(", ")
+}
+
+test "trying to correct any deed of any plot leaves everyone's share as it was" {
+  with_server(() => {
+    var rng = random.new(2)
+    for round in 0..15 {
+      plot = add_plot("Section {round}")
+      var deeds = List<ModelDeed>()
+      for _ in 0..12 {
+        change_at_random(edit rng, plot, edit deeds, in_shares: true)
+      }
+
+      before = shares_in(plot)
+      for at, deed in deeds {
+        if not deed.is_void and void(plot, at + 1).status() == 200 {
+          expect clerk().post("/plots/{plot}/deeds", retyped(edit rng, deed).body()).status() == 201
+        }
+
+        expect shares_in(plot) == before
       }
     }
   })
