@@ -18,6 +18,8 @@ None.
    owns another. It changes nobody's share.
 8. An accepted change of address isn't lost when the service restarts, or when another change or a
    deed for that plot arrives at the same moment.
+9. Voiding a deed, and then entering it again with the same date, people and shares, never changes who
+   owns what.
 
 ## Other rules
 - The town is entered as `Town`, whatever the paper says. It begins with the whole plot, so a chain
@@ -50,8 +52,9 @@ None.
 - A section, a grantee or an entered deed's grantor gets 400 if it has an invisible character, other
   than a joiner or a variation selector after a character outside ASCII, as in a Persian or Japanese
   name. Those count, as accents do. A name that's already stored with one still works if it's pasted.
-- Voiding can't be undone, and voiding twice does no harm. Any deed can be voided, which may break
-  the chain or return the plot to its previous holder.
+- Voiding can't be undone, and voiding twice does no harm. It may break the chain or return the plot to
+  its previous holder. A deed can't be voided while a later one of the same day is in the chain, even a
+  broken chain (409 `later_deed_same_day`).
 - The notice has a line for each owner but the town, in order of row, number and name. An owner's
   address is the latest that a deed gave them, or a blank. Conveying their whole share clears it,
   before that deed's grantees are added. A section with no plots gets 404.

@@ -49,6 +49,7 @@ pub type Refusal =
   | share_too_large
   | before_last_deed
   | no_such_deed
+  | later_deed_same_day
   | not_owner
 
 // The order of a chain: by date, and deeds of one day in the order that they were entered.
@@ -229,16 +230,33 @@ pub fn Book.enter(edit self, deed: NewDeed, today: Date) -> Int {
   @entries.size
 }
 
+// Whether the deed with this number is in the chain, and so is a later one of its day.
+spec fn is_followed_that_day(entries: [Entry], number: Int) -> Bool {
+  entries.get(number - 1) is some(entry) and not entry.is_void and any at in number..entries.size {
+    not entries[at].is_void and entries[at].deed.date == entry.deed.date
+  }
+}
+
+// A deed that's entered again comes last in its day, so only a day's last deed can leave the chain.
 pub fn Book.void(edit self, number: Int) {
-  claim succeeds == (1 <= number <= (old @entries).size)
+  claim succeeds
+    == (1 <= number <= (old @entries).size and not is_followed_that_day(old @entries, number))
+
   claim @entries.size == (old @entries).size
-  claim every at, entry in old @entries {
-    @entries[at].is_void == (entry.is_void or at + 1 == number)
+  claim if succeeds {
+    every at, entry in old @entries { @entries[at].is_void == (entry.is_void or at + 1 == number) }
   }
 
+  claim if fails { identical(self, old self) }
   claim identical(@moves, old @moves)
 
   if not (1 <= number <= @entries.size) { fail Refusal.no_such_deed }
+  entry = @entries[number - 1]
+  if entry.is_void { return }
+  if @entries[number..].any(later => not later.is_void and later.deed.date == entry.deed.date) {
+    fail Refusal.later_deed_same_day
+  }
+
   @entries[number - 1].is_void = true
 }
 
@@ -309,6 +327,35 @@ pub proof fn correction_keeps_shares(book: Book, number: Int, deed: NewDeed, tod
   claim if corrected(book, number, deed, today) returns after {
     chains.have_same_owners(book.chain(), after.chain())
   }
+
+  if corrected(book, number, deed, today) returns after {
+    correction_keeps_place(book.entries, after.entries, number, book.chain(), after.chain())
+    chains.only_terms_count(book.chain(), after.chain())
+  }
+}
+
+// A deed that was the last of its day gets a new number, and the same place in the chain.
+proof fn correction_keeps_place(
+  was: [Entry],
+  now: [Entry],
+  number: Int,
+  before: [Link],
+  after: [Link],
+) {
+  require is_chain_of(before, was), is_chain_of(after, now)
+  require 1 <= number <= was.size and now.size == was.size + 1 and now.size <= max_deeds
+  require not is_followed_that_day(was, number)
+  require every at, entry in was {
+    now[at].deed == entry.deed and now[at].is_void == (entry.is_void or at + 1 == number)
+  }
+
+  require not now[was.size].is_void and is_entered(Link.of(number, now[was.size].deed), was)
+
+  claim chains.have_same_terms(before, after)
+
+  spec moved =
+    before.map(link => if link.number == number { Link { ..link, number: now.size } } else { link })
+  same_members_sorted(after, moved, comes_before)
 }
 
 // ## Prices and addresses have no bearing on a chain

@@ -214,6 +214,19 @@ pub proof fn others_keep_their_shares(chain: [Link], link: Link, key: Str) {
   prove (chain + [link])[..chain.size] == chain
 }
 
+pub spec fn have_same_terms(a: [Link], b: [Link]) -> Bool {
+  a.size == b.size and every at, link in a { link.terms == b[at].terms }
+}
+
+// Nobody's share depends on the numbers or the dates of a chain's deeds, once they're in order.
+pub proof fn only_terms_count(a: [Link], b: [Link]) {
+  require have_same_terms(a, b)
+
+  claim have_same_owners(a, b)
+
+  if a.size > 0 { only_terms_count(a[..a.size - 1], b[..b.size - 1]) }
+}
+
 // ## A chain without shares
 
 spec fn is_plain(terms: Terms) -> Bool {

@@ -92,7 +92,7 @@ fn void_deed(clerk: Clerk, edit tx: Tx, id: Id<Plots>, number: Int) -> Receipt {
   (_, saved) = records.change_book(clerk, edit tx, id.value, book => {
     claim book.entries.size == (old book).entries.size
     claim every at, entry in (old book).entries {
-      book.entries[at].is_void == (entry.is_void or at + 1 == number)
+      book.entries[at].is_void == (entry.is_void or (succeeds and at + 1 == number))
     }
 
     claim identical(book.moves, (old book).moves)

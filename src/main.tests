@@ -1062,7 +1062,7 @@ test "the database refuses to alter a deed's lists or its share" {
     }
 
     expect test_db.rows("select * from deed order by number") == before
-    for number in 2..=4 { expect void(plot, number).status() == 200 }
+    for number in reverse 2..=4 { expect void(plot, number).status() == 200 }
   })
 }
 
@@ -1563,6 +1563,24 @@ fn model_refusal(deeds: [ModelDeed], deed: ModelDeed) -> Str? {
   if is_latest { none } else { "before_last_deed" }
 }
 
+// Voids a deed. If later ones of its day are in the way, it does as the refusal says.
+fn void_in_both(plot: Int, edit deeds: List<ModelDeed>, number: Int) {
+  deed = deeds.get(number - 1) else {
+    expect void(plot, number).status() == 404
+    return
+  }
+
+  for later in reverse number..deeds.size {
+    if deed.is_void or deeds[later].is_void or deeds[later].year != deed.year { continue }
+    expect_conflict(void(plot, number), "later_deed_same_day")
+    expect void(plot, later + 1).status() == 200
+    deeds[later].is_void = true
+  }
+
+  expect void(plot, number).status() == 200
+  deeds[number - 1].is_void = true
+}
+
 // Makes one random change to both the plot and its model.
 fn change_at_random(edit rng: random.Rng, plot: Int, edit deeds: List<ModelDeed>, in_shares: Bool) {
   model = model_chain(deeds)
@@ -1572,11 +1590,7 @@ fn change_at_random(edit rng: random.Rng, plot: Int, edit deeds: List<ModelDeed>
       expect clerk().post("/plots/{plot}/deeds", deed.body()).status() == 201
       deeds.push(deed)
     }
-    1 => {
-      number = model.broken_at else (1 + rng.below(deeds.size + 1))
-      expect void(plot, number).status() == if number <= deeds.size { 200 } else { 404 }
-      if number <= deeds.size { deeds[number - 1].is_void = true }
-    }
+    1 => void_in_both(plot, edit deeds, model.broken_at else (1 + rng.below(deeds.size + 1)))
     else => {
       reply = clerk().post("/plots/{plot}/transfers", deed.body())
       if model_refusal(deeds, deed) is some(code) { return expect_conflict(reply, code) }

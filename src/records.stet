@@ -255,6 +255,10 @@ fn error_for(refusal: Refusal) -> error.Error {
     :share_too_large => error.conflict("the grantor owns less than that", code: "share_too_large")
     :before_last_deed => error.conflict("the plot has a later deed", code: "before_last_deed")
     :no_such_deed => error.not_found("the plot has no such deed")
+    :later_deed_same_day => error.conflict(
+      "the chain has later deeds of that day: void those first, last to first, and enter them again in order",
+      code: "later_deed_same_day",
+    )
     :not_owner => error.conflict("that isn't one of the plot's current owners", code: "not_holder")
   }
 }

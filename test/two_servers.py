@@ -158,16 +158,22 @@ def long_name(n):
     return "".join(chr(0x20000 + (n + i * i * 7919) % 40000) for i in range(200))
 
 
+def day_of(n):
+    """The date of a full plot's nth deed, from 0. Deed 100 is its day's last, so it can be voided."""
+    return "1950-06-01" if n < 100 else "1950-06-02"
+
+
 def the_fullest_plot_still_works():
     section, address = long_name(-1), "\U0001f3e0" * 500
     plot = add_plot(section, 2**63 - 1, 2**63 - 1)
     holder = "Town"
     for n in range(MAX_DEEDS):
-        sale = deed(holder, long_name(n), price=999_999_999_999.99, address=address)
+        sale = deed(holder, long_name(n), date=day_of(n), price=999_999_999_999.99, address=address)
         expect(201, call(f"/plots/{plot}/transfers", sale))
         holder = long_name(n)
 
-    refusal = expect(409, call(f"/plots/{plot}/transfers", deed(holder, "One more")))
+    one_more = deed(holder, "One more", date=day_of(MAX_DEEDS))
+    refusal = expect(409, call(f"/plots/{plot}/transfers", one_more))
     assert refusal["code"] == "too_many_deeds"
     assert len(expect(200, call(f"/plots/{plot}/deeds"))["items"]) == MAX_DEEDS
 
@@ -208,7 +214,7 @@ def the_most_divided_plot_still_works():
             side = {"grantor": heirs(n - 1)[0]["name"]}
             conveyed = shares.pop(side["grantor"])
         shares.update({heir["name"]: conveyed * heir["parts"] / 1999 for heir in heirs(n)})
-        deeds.append({**side, "grantees": heirs(n), "date": "1950-06-01", "price": 25})
+        deeds.append({**side, "grantees": heirs(n), "date": day_of(n), "price": 25})
 
     # Each request walks the whole chain, so all but the last two deeds are entered by SQL.
     rows = [{**one, "plot_id": plot, "number": n + 1, "is_void": False} for n, one in enumerate(deeds)]
