@@ -1378,6 +1378,55 @@ test "a later deed of the same day stops a void on a broken chain too" {
   })
 }
 
+// ## A deed that's sent twice
+
+const town_to_ann: Str = `"grantor":"Town","grantee":"Ann Lee"`
+
+test "of ten copies of a deed at the same moment, one is accepted" {
+  with_server(() => {
+    plot = add_plot("Slips", 1, 3)
+    _ = post_dated(plot, "transfers", town_to_ann, "1950-01-01")
+    sale = `"grantor":"Ann Lee","share":"1/4","grantee":"Bo Ray"`
+    replies = tasks.map_index(10, _ => post_dated(plot, "transfers", sale, "2020-01-01", "100"))
+    expect replies.count(reply => reply.status() == 201) == 1
+    for reply in replies {
+      if reply.status() != 201 { expect_conflict(reply, "duplicate_deed") }
+    }
+
+    again = `"grantor":"ann  LEE","share":"2/8","grantee":"BO RAY","address":"3 Elm St"`
+    expect_conflict(post_dated(plot, "deeds", again, "2020-01-01", "100.00"), "duplicate_deed")
+    expect owners_of(plot) == owners_json([("Ann Lee", "3/4"), ("Bo Ray", "1/4")])
+
+    // Another price makes it another deed, and a void deed is in nobody's way.
+    for number in [3, 4] {
+      expect post_dated(plot, "transfers", sale, "2020-01-01", "101").int_at("deed") == number
+      expect owners_of(plot) == owners_json([("Ann Lee", "1/2"), ("Bo Ray", "1/2")])
+      expect void(plot, number).status() == 200
+    }
+  })
+}
+
+test "a deed is only refused as a duplicate after its key and the other refusals" {
+  with_server(() => {
+    plot = add_plot("Slips", 1, 4)
+    _ = post_dated(plot, "transfers", town_to_ann, "1950-01-01")
+    (client, path) = (clerk().with_header("idempotency-key", "k"), "/plots/{plot}/transfers")
+    split = `{"grantor":"Ann Lee","grantees":[{"name":"Ann Lee"},{"name":"Bo Ray"}],"date":"2020-01-01","price":0}`
+    (first, repeat) = (client.post(path, split), client.post(path, split))
+    expect first.status() == 201 and repeat.status() == 201 and repeat.body == first.body
+
+    again = `"grantor":"Ann Lee","grantees":[{"name":"Bo Ray","parts":1},{"name":"Ann Lee"}]`
+    expect_conflict(post_dated(plot, "transfers", again, "2020-01-01"), "duplicate_deed")
+
+    bo_sells = `"grantor":"Bo Ray","grantee":"Cy Fox"`
+    expect post_dated(plot, "transfers", bo_sells, "2021-01-01").status() == 201
+    expect_conflict(post_dated(plot, "transfers", bo_sells, "2021-01-01"), "not_holder")
+    expect_conflict(post_dated(plot, "deeds", bo_sells, "2021-01-01"), "duplicate_deed")
+    expect_conflict(clerk().post(path, split), "before_last_deed")
+    expect deed_count(plot) == 3
+  })
+}
+
 // ## Everything together, against a model that's written from SPEC.md and NOTES.md
 
 // Each row has the spellings of one person. They're in order of name, so the town is the last.
