@@ -32,6 +32,13 @@ pub type Book {
       and every at, entry in old @entries { @entries[at].deed == entry.deed }
   }
 
+  // Nor does it add a deed while the same one is in the chain.
+  claim every method {
+    every at in (old @entries).size..@entries.size {
+      not is_in_chain(@entries[at].deed, @entries[..at])
+    }
+  }
+
   // Nor does it drop a change of address.
   claim every method {
     every key, _ in old @moves { @moves.has(key) }
@@ -39,6 +46,10 @@ pub type Book {
 
 pub fn Book.new(take entries: List<Entry>, take moves: Map<Text, Move> = Map()) -> Book {
   Book { entries, moves }
+}
+
+fn is_in_chain(deed: Deed, entries: [Entry]) -> Bool {
+  entries.any(entry => not entry.is_void and chains.is_same_deed(entry.deed, deed))
 }
 
 pub type Refusal =

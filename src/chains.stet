@@ -72,6 +72,21 @@ pub fn terms_of(deed: Deed) -> Terms {
   }
 }
 
+// Whether these are one deed, typed twice. Addresses don't count, nor does the order of a list.
+pub fn is_same_deed(a: Deed, b: Deed) -> Bool {
+  a.date == b.date
+    and a.price == b.price
+    and shares.are_same(a.share, b.share)
+    and grantor_keys(a) == grantor_keys(b)
+    and grantee_parts(a) == grantee_parts(b)
+}
+
+fn grantor_keys(deed: Deed) -> Set<Text> { Set.of(grantors_of(deed).map(name => names.key(name))) }
+
+fn grantee_parts(deed: Deed) -> Map<Text, Parts> {
+  Map.of(terms_of(deed).grantees, one => (names.key(one.name), one.parts))
+}
+
 // A plot's deeds are numbered as they're entered, which needn't be their order in its chain.
 pub data Link { number: Int, date: Date, terms: Terms }
 

@@ -1463,6 +1463,7 @@ data ModelDeed {
   share: Fraction?,
   grantees: List<Party>,
   year: Int,
+  price: Int = 25,
   is_void: Bool = false,
 }
 
@@ -1554,7 +1555,7 @@ fn ModelChain.verdict(self, deeds: [ModelDeed]) -> ModelVerdict {
 data SentGrantee is json.Json { name: Text, parts: Int?, address: Text? }
 
 fn ModelDeed.body(self) -> Text {
-  var body = json.object().put("date", "{@year}-06-01").put("price", 25)
+  var body = json.object().put("date", "{@year}-06-01").put("price", @price)
   body = match @grantors {
     [one] => body.put("grantor", one.name).put("share", @share.map(share => share.shown()))
     else => body.put("grantors", @grantors.map(grantor => grantor.name))
@@ -1596,6 +1597,61 @@ fn random_deed(edit rng: random.Rng, model: ModelChain, in_shares: Bool) -> Mode
   }
 }
 
+// The same people, typed in another order and spelling, and with no addresses.
+fn retyped_parties(edit rng: random.Rng, take parties: List<Party>) -> List<Party> {
+  rng.shuffle(edit parties)
+  parties.map(party => Party {
+    person: party.person,
+    name: people[party.person][rng.below(2)],
+    parts: if party.parts == 1 { none } else { party.parts else 1 },
+  })
+}
+
+// The same deed, as the clerk might type it another time.
+fn retyped(edit rng: random.Rng, deed: ModelDeed) -> ModelDeed {
+  ModelDeed {
+    ..deed,
+    grantors: retyped_parties(edit rng, deed.grantors),
+    share: deed.share.map(share => Fraction { top: 2 * share.top, bottom: 2 * share.bottom }),
+    grantees: retyped_parties(edit rng, deed.grantees),
+    is_void: false,
+  }
+}
+
+// A copy of a deed, which half of the time differs from it in one thing.
+fn nearly_a_copy(edit rng: random.Rng, original: ModelDeed) -> ModelDeed {
+  var deed = retyped(edit rng, original)
+  match rng.below(14) {
+    0 => deed.year = if deed.year == 1953 { 1952 } else { deed.year + 1 }
+    1 => deed.price += 1
+    2 => deed.share = if deed.share is none and deed.grantors.size == 1 {
+      fraction(1, 1)
+    } else {
+      none
+    }
+    3 => deed.share = deed.share.map(share => Fraction { ..share, bottom: share.bottom + 1 })
+    4 => deed.grantors = some_of(edit rng, [0, 1, 2, 3], deed.grantors.size)
+    5 => deed.grantees = some_of(edit rng, [0, 1, 2, 3], deed.grantees.size)
+    6 => deed.grantees[0].parts = 3
+    else => {}
+  }
+
+  deed
+}
+
+// All that tells a deed from another. A lone grantee's parts are never sent.
+fn ModelDeed.identity(self) -> Text {
+  grantors = @grantors.map(one => one.person).sorted()
+  grantees =
+    @grantees.map(one => (one.person, if @grantees.size == 1 { 1 } else { one.parts else 1 }))
+  share = @share.map(given => fraction(given.top, given.bottom).shown()) else "all"
+  "{@year} {@price} {grantors} {grantees.sorted()} {share}"
+}
+
+fn is_duplicate(deeds: [ModelDeed], deed: ModelDeed) -> Bool {
+  deeds.any(other => not other.is_void and other.identity() == deed.identity())
+}
+
 // The code that a transfer is refused with, if it is.
 fn model_refusal(deeds: [ModelDeed], deed: ModelDeed) -> Str? {
   model = model_chain(deeds)
@@ -1608,8 +1664,22 @@ fn model_refusal(deeds: [ModelDeed], deed: ModelDeed) -> Str? {
     }
   }
 
-  is_latest = deeds.all(other => other.is_void or other.year <= deed.year)
-  if is_latest { none } else { "before_last_deed" }
+  if deeds.any(other => not other.is_void and other.year > deed.year) { return "before_last_deed" }
+  if is_duplicate(deeds, deed) { "duplicate_deed" } else { none }
+}
+
+fn enter_in_both(plot: Int, edit deeds: List<ModelDeed>, deed: ModelDeed) {
+  reply = clerk().post("/plots/{plot}/deeds", deed.body())
+  if is_duplicate(deeds, deed) { return expect_conflict(reply, "duplicate_deed") }
+  expect reply.status() == 201
+  deeds.push(deed)
+}
+
+fn transfer_in_both(plot: Int, edit deeds: List<ModelDeed>, deed: ModelDeed) {
+  reply = clerk().post("/plots/{plot}/transfers", deed.body())
+  if model_refusal(deeds, deed) is some(code) { return expect_conflict(reply, code) }
+  expect reply.status() == 201
+  deeds.push(deed)
 }
 
 // Voids a deed. If later ones of its day are in the way, it does as the refusal says.
@@ -1635,17 +1705,9 @@ fn change_at_random(edit rng: random.Rng, plot: Int, edit deeds: List<ModelDeed>
   model = model_chain(deeds)
   deed = random_deed(edit rng, model, in_shares)
   match rng.below(4) {
-    0 => {
-      expect clerk().post("/plots/{plot}/deeds", deed.body()).status() == 201
-      deeds.push(deed)
-    }
+    0 => enter_in_both(plot, edit deeds, deed)
     1 => void_in_both(plot, edit deeds, model.broken_at else (1 + rng.below(deeds.size + 1)))
-    else => {
-      reply = clerk().post("/plots/{plot}/transfers", deed.body())
-      if model_refusal(deeds, deed) is some(code) { return expect_conflict(reply, code) }
-      expect reply.status() == 201
-      deeds.push(deed)
-    }
+    else => transfer_in_both(plot, edit deeds, deed)
   }
 }
 
@@ -1668,27 +1730,6 @@ fn readdress_at_random(edit rng: random.Rng, plot: Int, edit deeds: List<ModelDe
         if not deed.is_void and grantee.person == person { grantee.address = address }
       }
     }
-  }
-}
-
-// The same people, typed in another order and spelling, and with no addresses.
-fn retyped_parties(edit rng: random.Rng, take parties: List<Party>) -> List<Party> {
-  rng.shuffle(edit parties)
-  parties.map(party => Party {
-    person: party.person,
-    name: people[party.person][rng.below(2)],
-    parts: if party.parts == 1 { none } else { party.parts else 1 },
-  })
-}
-
-// The same deed, as the clerk might type it another time.
-fn retyped(edit rng: random.Rng, deed: ModelDeed) -> ModelDeed {
-  ModelDeed {
-    ..deed,
-    grantors: retyped_parties(edit rng, deed.grantors),
-    share: deed.share.map(share => Fraction { top: 2 * share.top, bottom: 2 * share.bottom }),
-    grantees: retyped_parties(edit rng, deed.grantees),
-    is_void: false,
   }
 }
 
@@ -1758,6 +1799,28 @@ test "trying to correct any deed of any plot leaves everyone's share as it was" 
 
         expect shares_in(plot) == before
       }
+    }
+  })
+}
+
+test "any deed that's sent again is refused, and any that differs in one thing isn't" {
+  with_server(() => {
+    var rng = random.new(3)
+    for round in 0..15 {
+      section = "Section {round}"
+      plot = add_plot(section)
+      var deeds = List<ModelDeed>()
+      for _ in 0..12 {
+        change_at_random(edit rng, plot, edit deeds, in_shares: true)
+        again = nearly_a_copy(edit rng, rng.choice(deeds.last_items(2)) else continue)
+        if rng.below(2) == 0 {
+          enter_in_both(plot, edit deeds, again)
+        } else {
+          transfer_in_both(plot, edit deeds, again)
+        }
+      }
+
+      expect_like_model(plot, section, deeds, round % people.size)
     }
   })
 }

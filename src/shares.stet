@@ -20,6 +20,12 @@ pub Share is FromText {
   }
 }
 
+// Whether two deeds give the same share, however it's written, or neither gives one.
+pub fn are_same(a: Share?, b: Share?) -> Bool {
+  if a is some(x) and b is some(y) { return x.top * y.bottom == y.top * x.bottom }
+  a is none and b is none
+}
+
 // Whether `text` is a fraction that equals `top / bottom`.
 pub spec fn is_written(text: Str, top: Int, bottom: Int) -> Bool {
   any a: Nat {
