@@ -20,6 +20,7 @@ None.
    deed for that plot arrives at the same moment.
 9. Voiding a deed, and then entering it again with the same date, people and shares, never changes who
    owns what.
+10. No deed is accepted while the same one is in the chain, even if both arrive at once.
 
 ## Other rules
 - The town is entered as `Town`, whatever the paper says. It begins with the whole plot, so a chain
@@ -32,6 +33,10 @@ None.
   notice, until the clerk mends the chain.
 - Any deed can be entered as an old one, however recent it is. Deeds of the same day go in the order
   that they were entered.
+- Two deeds are the same if they have the same date, price, grantors, grantees, parts and share. Names
+  match as usual and in any order, parts left out are 1, "2/4" is "1/2", and addresses don't count.
+  Parts of 2 and 2 aren't 1 and 1, and "1/1" isn't a share left out. 409 `duplicate_deed` comes after
+  every other refusal.
 - People are known only by name, so two with the same name are one owner. Accents and punctuation
   count, and ignoring case doesn't cover the Turkish ı and İ: "YILDIZ" isn't "Yıldız". What's typed
   as one name stays one name, even "Ann Lee and Bo Lee" or "Ann Lee; Bo Lee".

@@ -49,8 +49,8 @@ Verify the chain, export the section's holders, and search as a visitor:
 | Route | Who | What it does |
 |-|-|-|
 | `POST /plots` | Clerk | Adds a plot, with its `section`, `row` and `number` |
-| `POST /plots/:id/deeds` | Clerk | Enters an old deed as it was found, even if it breaks the chain. Only deeds of the same day have to be entered in order |
-| `POST /plots/:id/transfers` | Clerk | Enters a new deed, or refuses it with 409 and the `code` `not_holder`, `share_too_large`, `broken_chain` or `before_last_deed` |
+| `POST /plots/:id/deeds` | Clerk | Enters an old deed as it was found, even if it breaks the chain. Only deeds of the same day have to be entered in order. One that's already in the chain gets 409 `duplicate_deed` |
+| `POST /plots/:id/transfers` | Clerk | Enters a new deed, or refuses it with 409 and the `code` `not_holder`, `share_too_large`, `broken_chain`, `before_last_deed` or `duplicate_deed` |
 | `POST /plots/:id/deeds/:number/void` | Clerk | Takes a mistaken deed out of the chain. It stays on record. While later deeds of the same day are in the chain, it's refused with 409 `later_deed_same_day`: void those first, last to first, and enter them again in order |
 | `POST /plots/:id/address` | Clerk | Gives the owner with this `name` a new `address` on this plot's notice, and replies with `plot_id`, `name` and `address`, or refuses with 409 `broken_chain` or `not_holder`. The deeds stay as they were entered |
 | `GET /plots/:id/deeds` | Clerk | Lists the plot's deeds in order, with the void ones |

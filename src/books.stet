@@ -59,6 +59,7 @@ pub type Refusal =
   | not_holder
   | share_too_large
   | before_last_deed
+  | duplicate_deed
   | no_such_deed
   | later_deed_same_day
   | not_owner
@@ -227,7 +228,10 @@ pub fn Book.change_address(edit self, name: Str, address: Address) -> Text {
 
 // Enters a deed as it was found, even if that breaks the chain. Returns its number.
 pub fn Book.enter(edit self, deed: NewDeed, today: Date) -> Int {
-  claim succeeds == (deed.date <= today and (old @entries).size < max_deeds)
+  claim succeeds
+    == (deed.date <= today
+      and (old @entries).size < max_deeds
+      and not is_in_chain(deed, old @entries))
   claim if succeeds {
     @entries == old @entries + [Entry { deed }] and result == @entries.size
   }
@@ -237,6 +241,7 @@ pub fn Book.enter(edit self, deed: NewDeed, today: Date) -> Int {
 
   if deed.date > today { fail Refusal.future_date }
   if @entries.size >= max_deeds { fail Refusal.book_is_full }
+  if is_in_chain(deed, @entries) { fail Refusal.duplicate_deed }
   @entries.push(Entry { deed })
   @entries.size
 }
@@ -282,7 +287,8 @@ pub fn Book.transfer(edit self, deed: NewDeed, today: Date) -> Int {
     == (is_from_owners((old self).chain(), deed)
       and (old self).chain().all(link => link.date <= deed.date)
       and deed.date <= today
-      and (old @entries).size < max_deeds)
+      and (old @entries).size < max_deeds
+      and not is_in_chain(deed, old @entries))
 
   claim if succeeds {
     @entries == old @entries + [Entry { deed }] and result == @entries.size

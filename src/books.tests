@@ -1,4 +1,4 @@
-import ./chains { DeedFields }
+import ./chains { DeedFields, Usd }
 import ./shares { Share }
 
 fn date(text: Str) -> Date { Date.parse(text) else panic("that's a date") }
@@ -36,7 +36,8 @@ test "a deed can't be dated after today" {
 
 test "a full book takes no more deeds" {
   again = deed("Town", "Town", "1900-01-01")
-  var book = book_of(List.filled(max_deeds - 1, again))
+  var book =
+    book_of(List.filled_by(max_deeds - 1, n => DeedFields { ..again, price: Usd(100 + n) }))
   expect book.enter(again, today()) == max_deeds
   expect book.enter(again, today()) fails :book_is_full
 }
@@ -135,7 +136,7 @@ test "a deed that's entered after a change only outranks it from later in the ch
   _ = book.change_address("Ann", "8 Pine Rd")
 
   (on, expected) = each(("1949-12-31", "8 Pine Rd"), ("1950-01-01", "1 Oak St"))
-  _ = book.enter(DeedFields { ..half, date: date(on), address: "1 Oak St" }, today())
+  _ = book.enter(DeedFields { ..half, date: date(on), price: 30, address: "1 Oak St" }, today())
   expect address_of(book, "Ann") == expected
 }
 

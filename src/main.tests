@@ -823,7 +823,10 @@ test "shares stay exact through fifty divisions" {
     plot = plot_held_by("Hal Poe", "Heirs", number: 3)
     split =
       `"grantor":"Hal Poe","grantees":[{"name":"Hal Poe","parts":1},{"name":"Ida Poe","parts":2}]`
-    for _ in 0..50 { expect convey(plot, split).status() == 201 }
+    for n in 0..50 {
+      expect post_deed(plot, "transfers", split, price: "{n}").status() == 201
+    }
+
     expect owners_of(plot) == owners_json([
       ("Hal Poe", "1/717897987691852588770249"),
       ("Ida Poe", "717897987691852588770248/717897987691852588770249"),

@@ -254,6 +254,7 @@ fn error_for(refusal: Refusal) -> error.Error {
     :not_holder => error.conflict("the grantor isn't the plot's current holder", code: "not_holder")
     :share_too_large => error.conflict("the grantor owns less than that", code: "share_too_large")
     :before_last_deed => error.conflict("the plot has a later deed", code: "before_last_deed")
+    :duplicate_deed => error.conflict("that deed is already in the chain", code: "duplicate_deed")
     :no_such_deed => error.not_found("the plot has no such deed")
     :later_deed_same_day => error.conflict(
       "the chain has later deeds of that day: void those first, last to first, and enter them again in order",

@@ -91,6 +91,21 @@ def racing_sales_of_a_third_have_three_winners():
         ]
 
 
+def racing_copies_of_a_deed_have_one_winner():
+    for number in range(10):
+        plot = add_plot("Copies", 1, number)
+
+        def send(i):
+            route = "transfers" if i % 4 < 2 else "deeds"
+            return call(f"/plots/{plot}/{route}", deed("Town", "Buyer", share="1/4"), server=i % 2)
+
+        with ThreadPoolExecutor(10) as pool:
+            replies = list(pool.map(send, range(10)))
+        refusals = [body["code"] for status, body in replies if status == 409]
+        assert refusals == ["duplicate_deed"] * 9, replies
+        assert expect(200, call(f"/plots/{plot}/chain"))["owners"][0] == {"name": "Buyer", "share": "1/4"}
+
+
 def addresses_in(section):
     sheet = expect(200, call("/holders.csv?" + urllib.parse.urlencode({"section": section})))
     return {line["holder"]: line["address"] for line in csv.DictReader(io.StringIO(sheet))}
@@ -221,6 +236,7 @@ def the_most_divided_plot_still_works():
     fill = f"insert into deed select * from json_populate_recordset(null::deed, '{json.dumps(rows[:-2])}')"
     subprocess.run(["psql", "-qX", "-v", "ON_ERROR_STOP=1", os.environ["DATABASE_URL"]], input=fill, text=True, check=True)
     expect(201, call(f"/plots/{plot}/deeds", deeds[-2]))
+    assert expect(409, call(f"/plots/{plot}/deeds", deeds[-2]))["code"] == "duplicate_deed"
     verdict = expect(201, call(f"/plots/{plot}/transfers", deeds[-1]))["chain"]
 
     owners = [{"name": name, "share": str(shares[name])} for name in sorted(shares)]
@@ -298,6 +314,7 @@ try:
     wait_until_up(1)
     racing_sales_have_one_winner()
     racing_sales_of_a_third_have_three_winners()
+    racing_copies_of_a_deed_have_one_winner()
     racing_changes_of_address_are_all_kept()
     slow_searches_hold_only_four_connections()
     no_visitor_takes_every_turn()
