@@ -1430,6 +1430,37 @@ test "a deed is only refused as a duplicate after its key and the other refusals
   })
 }
 
+// ## Keeping an owner's address
+
+fn expect_ann_at(address: Str) {
+  expect notice_lines("Slips")[0].ends_with("|Ann Lee|{address}")
+}
+
+test "a change of address outlasts old deeds that are entered after it" {
+  with_server(() => {
+    plot = add_plot("Slips", 1, 5)
+    sale = `"grantor":"Town","grantees":[{"name":"Ann Lee","address":"1 Oak St"},{"name":"Bo Ray"}]`
+    _ = post_dated(plot, "deeds", sale, "1950-01-01")
+    _ = readdress(plot, "Ann Lee", "2 New St")
+
+    expect void(plot, 1).status() == 200
+    expect post_dated(plot, "deeds", sale, "1950-01-01").status() == 201
+    expect_ann_at("2 New St")
+
+    kill()
+    start([])
+    expect_ann_at("2 New St")
+
+    to_ann = `"grantor":"Bo Ray","grantee":"Ann Lee","address":"1 Oak St"`
+    expect post_dated(plot, "deeds", to_ann, "1960-01-01").status() == 201
+    expect_ann_at("2 New St")
+
+    expect void(plot, 3).status() == 200
+    expect post_dated(plot, "transfers", to_ann, "1960-01-01").status() == 201
+    expect_ann_at("2 New St")
+  })
+}
+
 // ## Everything together, against a model that's written from SPEC.md and NOTES.md
 
 // Each row has the spellings of one person. They're in order of name, so the town is the last.
