@@ -1473,6 +1473,9 @@ const people: List<List<Text>> = [
 
 const the_town = 3
 
+// The dates of the model's deeds. The last one ends in the last time zone at noon UTC on March 1.
+const days: List<Text> = ["1950-06-01", "1951-06-01", "2027-02-27", "2027-02-28"]
+
 // Each owner's share is a fraction of its own here, where the program has one unit for them all.
 data Fraction { top: Int, bottom: Int }
 
@@ -1496,7 +1499,7 @@ data ModelDeed {
   grantors: List<Party>,
   share: Fraction?,
   grantees: List<Party>,
-  year: Int,
+  day: Size,
   price: Int = 25,
   is_void: Bool = false,
 }
@@ -1540,9 +1543,9 @@ fn ModelChain.convey(edit self, deed: ModelDeed) {
 fn model_chain(deeds: [ModelDeed]) -> ModelChain {
   var model = ModelChain { standing: people.map(spellings => ModelOwner { name: spellings[0] }) }
   model.standing[the_town].share = fraction(1, 1)
-  for year in 1950..1954 {
+  for day in 0..days.size {
     for at, deed in deeds {
-      if deed.is_void or deed.year != year { continue }
+      if deed.is_void or deed.day != day { continue }
       if model.at_fault(deed) is not none { return ModelChain { ..model, broken_at: at + 1 } }
       model.convey(deed)
       model.last = at + 1
@@ -1589,7 +1592,7 @@ fn ModelChain.verdict(self, deeds: [ModelDeed]) -> ModelVerdict {
 data SentGrantee is json.Json { name: Text, parts: Int?, address: Text? }
 
 fn ModelDeed.body(self) -> Text {
-  var body = json.object().put("date", "{@year}-06-01").put("price", @price)
+  var body = json.object().put("date", days[@day]).put("price", @price)
   body = match @grantors {
     [one] => body.put("grantor", one.name).put("share", @share.map(share => share.shown()))
     else => body.put("grantors", @grantors.map(grantor => grantor.name))
@@ -1627,7 +1630,7 @@ fn random_deed(edit rng: random.Rng, model: ModelChain, in_shares: Bool) -> Mode
     grantors,
     share: if has_share { Fraction { top: 1 + rng.below(2), bottom } } else { none },
     grantees: some_of(edit rng, everyone, most),
-    year: if in_shares and rng.below(3) > 0 { 1953 } else { 1950 + rng.below(4) },
+    day: if in_shares and rng.below(3) > 0 { 3 } else { rng.below(4) },
   }
 }
 
@@ -1656,7 +1659,7 @@ fn retyped(edit rng: random.Rng, deed: ModelDeed) -> ModelDeed {
 fn nearly_a_copy(edit rng: random.Rng, original: ModelDeed) -> ModelDeed {
   var deed = retyped(edit rng, original)
   match rng.below(14) {
-    0 => deed.year = if deed.year == 1953 { 1952 } else { deed.year + 1 }
+    0 => deed.day = if deed.day == 3 { 2 } else { deed.day + 1 }
     1 => deed.price += 1
     2 => deed.share = if deed.share is none and deed.grantors.size == 1 {
       fraction(1, 1)
@@ -1679,7 +1682,7 @@ fn ModelDeed.identity(self) -> Text {
   grantees =
     @grantees.map(one => (one.person, if @grantees.size == 1 { 1 } else { one.parts else 1 }))
   share = @share.map(given => fraction(given.top, given.bottom).shown()) else "all"
-  "{@year} {@price} {grantors} {grantees.sorted()} {share}"
+  "{@day} {@price} {grantors} {grantees.sorted()} {share}"
 }
 
 fn is_duplicate(deeds: [ModelDeed], deed: ModelDeed) -> Bool {
@@ -1698,7 +1701,7 @@ fn model_refusal(deeds: [ModelDeed], deed: ModelDeed) -> Str? {
     }
   }
 
-  if deeds.any(other => not other.is_void and other.year > deed.year) { return "before_last_deed" }
+  if deeds.any(other => not other.is_void and other.day > deed.day) { return "before_last_deed" }
   if is_duplicate(deeds, deed) { "duplicate_deed" } else { none }
 }
 
@@ -1724,7 +1727,7 @@ fn void_in_both(plot: Int, edit deeds: List<ModelDeed>, number: Int) {
   }
 
   for later in reverse number..deeds.size {
-    if deed.is_void or deeds[later].is_void or deeds[later].year != deed.year { continue }
+    if deed.is_void or deeds[later].is_void or deeds[later].day != deed.day { continue }
     expect_conflict(void(plot, number), "later_deed_same_day")
     expect void(plot, later + 1).status() == 200
     deeds[later].is_void = true
@@ -1745,8 +1748,13 @@ fn change_at_random(edit rng: random.Rng, plot: Int, edit deeds: List<ModelDeed>
   }
 }
 
-// The model has no record of a change of address. It rewrites the deeds that are in the chain.
-fn readdress_at_random(edit rng: random.Rng, plot: Int, edit deeds: List<ModelDeed>) {
+// A change of address rewrites the model's deeds that are in the chain, and is noted in `changed`.
+fn readdress_at_random(
+  edit rng: random.Rng,
+  plot: Int,
+  edit deeds: List<ModelDeed>,
+  edit changed: Map<Size, Text>,
+) {
   model = model_chain(deeds)
   person: Size = rng.below(people.size)
   address = "{rng.below(1000)} Pine Rd"
@@ -1759,10 +1767,21 @@ fn readdress_at_random(edit rng: random.Rng, plot: Int, edit deeds: List<ModelDe
     expect_conflict(reply, "not_holder")
   } else {
     expect reply.status() == 200 and reply.text_at("name") == model.standing[person].name
+    changed[person] = address
     for edit deed in deeds {
       for edit grantee in deed.grantees {
         if not deed.is_void and grantee.person == person { grantee.address = address }
       }
+    }
+  }
+}
+
+// A deed of a day that has ended has its grantees' changed addresses, whenever it was entered.
+fn readdress_past_deeds(edit deeds: List<ModelDeed>, changed: Map<Size, Text>, days_ended: Int) {
+  for edit deed in deeds {
+    if deed.day >= days_ended { continue }
+    for edit grantee in deed.grantees {
+      grantee.address = changed.get(grantee.person) else grantee.address
     }
   }
 }
@@ -1789,18 +1808,21 @@ fn expect_like_model(plot: Int, section: Str, deeds: [ModelDeed], person: Size) 
 
 test "the chain, the search and the notice agree with the model after each change" {
   set_time_limit(120s)
-  (in_shares, with_moves) = (each(false, true), each(false, true))
+  in_shares = each(false, true)
+  (with_moves, is_past_noon) = each((false, false), (true, false), (true, true))
   with_server(() => {
+    if is_past_noon { wait(3h) }
     var rng = random.new(1)
     for round in 0..15 {
       section = "Section {round}"
       plot = add_plot(section)
-      var deeds = List<ModelDeed>()
+      var deeds = List<ModelDeed>(), changed = Map<Size, Text>()
       for step in 0..12 {
         change_at_random(edit rng, plot, edit deeds, in_shares)
+        readdress_past_deeds(edit deeds, changed, days_ended: if is_past_noon { 4 } else { 3 })
         expect_like_model(plot, section, deeds, step % people.size)
         if with_moves {
-          readdress_at_random(edit rng, plot, edit deeds)
+          readdress_at_random(edit rng, plot, edit deeds, edit changed)
           expect_like_model(plot, section, deeds, step % people.size)
         }
       }
