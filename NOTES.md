@@ -21,6 +21,8 @@ None.
 9. Voiding a deed, and then entering it again with the same date, people and shares, never changes who
    owns what.
 10. No deed is accepted while the same one is in the chain, even if both arrive at once.
+11. A change of address is never undone by a deed whose day had already ended, unless the change was
+    stored before the service kept that day.
 
 ## Other rules
 - The town is entered as `Town`, whatever the paper says. It begins with the whole plot, so a chain
@@ -64,9 +66,11 @@ None.
   address is the latest that a deed gave them, or a blank. Conveying their whole share clears it,
   before that deed's grantees are added. A section with no plots gets 404.
 - After a change of address, the notice is addressed as if every deed to that owner that was then in
-  the plot's chain had given the new address, even one that gave none. So a second change replaces the
-  first, and a deed that's entered afterward gives its own address or none, even if it's a voided one
-  entered again. The list of deeds still shows each address as it was entered.
+  the plot's chain had given the new address, even one that gave none. The same goes for a deed to them
+  that's entered afterward, by either route, if its date had ended in every time zone when the change was
+  made. A date ends there at noon UTC on the next day. Any other deed gives its own address or none, and
+  a second change replaces the first. The list of deeds still shows each address as it was entered.
+- A change that was stored before the service kept its day covers no deed that's entered afterward.
 - A change of address is refused, in this order, for a missing or invalid field or the name Town
   (400), an unknown plot (404), a broken chain (409 `broken_chain`) and anyone who isn't a current
   owner (409 `not_holder`). Its name is matched as a transfer's grantor is. There's no limit on

@@ -13,11 +13,15 @@ pub const max_deeds = 200
 pub data Entry { deed: Deed, is_void: Bool = false }
 pub Entry is Row
 
-// A change of address. It stands in for the address on each deed to that person, up to the number
-// `last_deed`. Voiding can't be undone, so any of those that's in the chain was in it at the
-// change.
-pub data Move { address: Address, last_deed: Int }
+// A change of address. It stands in for the address on each deed to that person up to the number
+// `last_deed`, and on any later one that's dated up to `ended_day`, which is the latest day that
+// had ended everywhere. A change that was stored before that day was kept has none.
+pub data Move { address: Address, last_deed: Int, ended_day: Date? }
 pub Move is Row
+
+fn Move.covers(self, link: Link) -> Bool {
+  link.number <= @last_deed or (@ended_day is some(day) and link.date <= day)
+}
 
 // Deeds are numbered from 1, by their place in `entries`. `moves` has each person's latest change
 // of address, by their name's key. It's kept after they sell, since a void can make them an owner
@@ -120,7 +124,7 @@ pub fn Book.addresses(self, title: Title) -> Map<Text, Address> {
     grantees = chains.grantees_of(@entries[link.number - 1].deed)
     for done, grantee in grantees {
       invariant every key: Text {
-        given = address_in(grantees[..done], link.number, key, @moves.get(key))
+        given = address_in(grantees[..done], link, key, @moves.get(key))
         addresses.get(key)
           == if given is not none and title.has_owned_since(key, at) {
             given
@@ -130,7 +134,7 @@ pub fn Book.addresses(self, title: Title) -> Map<Text, Address> {
       }
 
       key = names.key(grantee.name)
-      address = address_given(grantee, link.number, @moves.get(key)) else continue
+      address = address_given(grantee, link, @moves.get(key)) else continue
       if title.has_owned_since(key, at) { addresses[key] = address }
     }
   }
@@ -149,71 +153,78 @@ pub spec fn address_after(
 ) -> Address? {
   last = try chain.last()
   entry = try entries.get(last.number - 1)
-  given = address_in(chains.grantees_of(entry.deed), last.number, key, move)
+  given = address_in(chains.grantees_of(entry.deed), last, key, move)
   if given is not none and title.has_owned_since(key, chain.size - 1) { return given }
   address_after(entries, chain[..chain.size - 1], title, key, move)
 }
 
-spec fn address_in(grantees: [Grantee], number: Int, key: Str, move: Move?) -> Address? {
+spec fn address_in(grantees: [Grantee], link: Link, key: Str, move: Move?) -> Address? {
   last = try grantees.last()
   if names.key(last.name) == key {
-    if move is some(moved) and number <= moved.last_deed { return moved.address }
+    if move is some(moved) and moved.covers(link) { return moved.address }
     if last.address is not none { return last.address }
   }
 
-  address_in(grantees[..grantees.size - 1], number, key, move)
+  address_in(grantees[..grantees.size - 1], link, key, move)
 }
 
 // A move that covers every deed gives its address to anyone who has owned since a deed to them.
 pub proof fn move_is_latest(entries: [Entry], chain: [Link], title: Title, key: Str, move: Move) {
-  require move.last_deed == entries.size and every link in chain { is_entered(link, entries) }
+  require every link in chain { is_entered(link, entries) and move.covers(link) }
   require chains.owns_by_deed(title, chain, key)
 
   claim address_after(entries, chain, title, key, move) == some(move.address)
 
   if chain.last() is some(last) {
-    move_is_given(chains.grantees_of(entries[last.number - 1].deed), last.number, key, move)
+    move_is_given(chains.grantees_of(entries[last.number - 1].deed), last, key, move)
     if not last.terms.is_to(key) {
       move_is_latest(entries, chain[..chain.size - 1], title, key, move)
     }
   }
 }
 
-proof fn move_is_given(grantees: [Grantee], number: Int, key: Str, move: Move) {
-  require number <= move.last_deed
+proof fn move_is_given(grantees: [Grantee], link: Link, key: Str, move: Move) {
+  require move.covers(link)
 
-  claim address_in(grantees, number, key, move)
+  claim address_in(grantees, link, key, move)
     == if grantees.any(one => names.key(one.name) == key) { some(move.address) } else { none }
 
   if grantees.size > 0 {
-    move_is_given(grantees[..grantees.size - 1], number, key, move)
+    move_is_given(grantees[..grantees.size - 1], link, key, move)
   }
 }
 
-// The address that the deed with this number counts as giving a grantee, after any move of theirs.
-fn address_given(grantee: Grantee, number: Int, latest: Move?) -> Address? {
-  if latest is some(move) and number <= move.last_deed { move.address } else { grantee.address }
+// The address that a deed counts as giving a grantee, after any move of theirs.
+fn address_given(grantee: Grantee, link: Link, latest: Move?) -> Address? {
+  if latest is some(move) and move.covers(link) { move.address } else { grantee.address }
 }
 
 pub spec fn is_owner(chain: [Link], name: Str) -> Bool {
   chains.is_whole(chain) and chains.units_of(chain, names.key(name)) > 0
 }
 
-// Whether this is `before` with a new address for one person on every deed so far, and nothing
-// else.
-pub spec fn Book.is_readdressed(self, before: Book, key: Str, address: Str) -> Bool {
+// Whether this is `before` with a new address for one person, on every deed so far and on any
+// that's dated up to `ended_day`, and nothing else.
+pub spec fn Book.is_readdressed(
+  self,
+  before: Book,
+  key: Str,
+  address: Str,
+  ended_day: Date,
+) -> Bool {
   identical(@entries, before.entries)
     and @moves.get(key) is some(move)
     and move.address == address
     and move.last_deed == @entries.size
+    and move.ended_day == some(ended_day)
     and every other: Text { other == key or @moves.get(other) == before.moves.get(other) }
 }
 
 // Gives a current owner a new address. Returns their name, as the notice spells it.
-pub fn Book.change_address(edit self, name: Str, address: Address) -> Text {
+pub fn Book.change_address(edit self, name: Str, address: Address, ended_day: Date) -> Text {
   claim succeeds == is_owner((old self).chain(), name)
   claim if succeeds {
-    @is_readdressed(old self, names.key(name), address)
+    @is_readdressed(old self, names.key(name), address, ended_day)
       and chains.is_spelled(@chain(), names.key(name), result)
   }
 
@@ -222,7 +233,7 @@ pub fn Book.change_address(edit self, name: Str, address: Address) -> Text {
   :whole(title) = chains.walk(@chain()) else fail Refusal.broken_chain
   key = names.key(name)
   if not title.keys().has(key) { fail Refusal.not_owner }
-  @moves[key] = Move { address, last_deed: @entries.size }
+  @moves[key] = Move { address, last_deed: @entries.size, ended_day }
   title.name_of(key)
 }
 

@@ -5,6 +5,8 @@ fn date(text: Str) -> Date { Date.parse(text) else panic("that's a date") }
 
 fn today() -> Date { date("2027-03-01") }
 
+fn ended_day() -> Date { date("2027-02-27") }
+
 fn deed(grantor: Str, grantee: Str, on: Str) -> Deed {
   DeedFields { grantor, grantee, date: date(on), price: 25, address: none }
 }
@@ -103,7 +105,7 @@ test "a change of address replaces a deed's address, a blank or an earlier chang
   ])
   entries = book.entries
   for address in ["8 Pine Rd", "9 Pine Rd"] {
-    expect book.change_address(" ann  LEE", address) == "Ann Lee"
+    expect book.change_address(" ann  LEE", address, ended_day()) == "Ann Lee"
     expect address_of(book, "Ann Lee") == address and book.entries == entries
   }
 }
@@ -111,9 +113,9 @@ test "a change of address replaces a deed's address, a blank or an earlier chang
 test "only a current owner on a whole chain can be given an address" {
   var book = sold_to_ann()
   _ = book.transfer(deed("Ann Lee", "Bo", "1950-01-01"), today())
-  expect book.change_address(each("Ann Lee", "Cy", "B"), "8 Pine Rd") fails :not_owner
+  expect book.change_address(each("Ann Lee", "Cy", "B"), "8 Pine Rd", ended_day()) fails :not_owner
   book.void(1)
-  expect book.change_address(each("Bo", "Cy"), "8 Pine Rd") fails :broken_chain
+  expect book.change_address(each("Bo", "Cy"), "8 Pine Rd", ended_day()) fails :broken_chain
   expect book.moves.is_empty()
 }
 
@@ -123,7 +125,7 @@ test "a change reaches an owner's deeds from before they sold and bought back" {
     deed_at("Ann", "Bo", "1910-01-01", "2 Oak St"),
     deed("Bo", "Ann", "1920-01-01"),
   ])
-  _ = book.change_address("Ann", "8 Pine Rd")
+  _ = book.change_address("Ann", "8 Pine Rd", ended_day())
   book.void(3)
   expect address_of(book, "Bo") == "2 Oak St"
   book.void(2)
@@ -131,11 +133,11 @@ test "a change reaches an owner's deeds from before they sold and bought back" {
 }
 
 test "a deed that's entered after a change only outranks it from later in the chain" {
-  half = DeedFields { ..deed("Town", "Ann", "1950-01-01"), share: Share.read("1/2") }
+  half = DeedFields { ..deed("Town", "Ann", "2027-03-01"), share: Share.read("1/2") }
   var book = book_of([half])
-  _ = book.change_address("Ann", "8 Pine Rd")
+  _ = book.change_address("Ann", "8 Pine Rd", ended_day())
 
-  (on, expected) = each(("1949-12-31", "8 Pine Rd"), ("1950-01-01", "1 Oak St"))
+  (on, expected) = each(("2027-02-28", "8 Pine Rd"), ("2027-03-01", "1 Oak St"))
   _ = book.enter(DeedFields { ..half, date: date(on), price: 30, address: "1 Oak St" }, today())
   expect address_of(book, "Ann") == expected
 }
@@ -145,6 +147,6 @@ test "a full book still takes changes of address" {
     [deed("Town", "Ann", "1900-01-01")]
       + List.filled(max_deeds - 1, deed("Ann", "Ann", "1900-01-01"))
   )
-  _ = book.change_address("Ann", "8 Pine Rd")
+  _ = book.change_address("Ann", "8 Pine Rd", ended_day())
   expect address_of(book, "Ann") == "8 Pine Rd"
 }

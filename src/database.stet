@@ -113,5 +113,8 @@ pub Migrations is db.Schema {
           primary key (plot_id, name_key))
         """,
     ).block_rollback(),
+    // An older build would let an old deed undo a change of address, so it mustn't start again.
+    db.step("date_address_changes", "alter table address_change add ended_day date")
+      .block_rollback(),
   ]
 }

@@ -115,19 +115,20 @@ fn change_address(clerk: Clerk, edit tx: Tx, id: Id<Plots>, sent: NewAddress) ->
   claim before records.change_book(_, _, plot_id, _) { plot_id == id.value }
   claim records.change_book.calls.size <= 1
   claim if succeeds {
-    any Book.change_address(_, owner, address) returned spelled {
+    any Book.change_address(_, owner, address, _) returned spelled {
       owner == sent.name and address == sent.address and spelled == result.name
     }
   }
 
+  ended_day = latest_date_ended_on_earth()
   (name, _) = records.change_book(clerk, edit tx, id.value, book => {
     // It's for a current owner, and changes their address and nothing else.
     claim if succeeds {
       books.is_owner((old book).chain(), sent.name)
-        and book.is_readdressed(old book, names.key(sent.name), sent.address)
+        and book.is_readdressed(old book, names.key(sent.name), sent.address, ended_day)
     }
 
-    book.change_address(sent.name, sent.address)
+    book.change_address(sent.name, sent.address, ended_day)
   })
 
   ChangedAddress { plot_id: id, name, address: sent.address }
@@ -183,3 +184,6 @@ fn check_grantees(deed: Deed) -> NewDeed {
 
 // The server doesn't know the town's time zone, and mustn't refuse a deed that was signed today.
 fn latest_date_on_earth() -> Date { time.date(Clock.now() + 14h) }
+
+// The last time zone is 12 hours behind UTC, and this is its yesterday.
+fn latest_date_ended_on_earth() -> Date { time.date(Clock.now() - 12h - 24h) }

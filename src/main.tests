@@ -725,6 +725,10 @@ fn post_deed(plot: Int, route: Str, parties: Str, price: Str = "25") -> Reply {
 
 fn convey(plot: Int, parties: Str) -> Reply { post_deed(plot, "transfers", parties) }
 
+fn convey_today(plot: Int, parties: Str) -> Reply {
+  post_dated(plot, "transfers", parties, "2027-03-01")
+}
+
 fn deed_count(plot: Int) -> Int { clerk().get("/plots/{plot}/deeds").int_at("items.size") }
 
 data ShownOwner is json.Json { name: Text, share: Text }
@@ -1178,21 +1182,24 @@ test "a change covers each deed that an heir has, and a later deed can give a ne
   with_server(() => {
     plot = plot_of_rays()
     _ = readdress(plot, "Cy Ray", "5 Elm St")
-    _ = convey(plot, `"grantor":"Di Ray","grantee":"Cy Ray"`)
+    _ = convey_today(plot, `"grantor":"Di Ray","grantee":"Cy Ray"`)
     expect notice_lines("Moves") == rays_with_cy_at("5 Elm St")[..2]
 
     _ = readdress(plot, "Cy Ray", "6 Elm St")
     _ = void(plot, 2)
     expect notice_lines("Moves") == rays_with_cy_at("6 Elm St")
 
-    _ = convey(plot, `"grantor":"Bo Ray","share":"1/6","grantee":"Cy Ray","address":"7 Elm St"`)
+    _ = convey_today(
+      plot,
+      `"grantor":"Bo Ray","share":"1/6","grantee":"Cy Ray","address":"7 Elm St"`,
+    )
     expect notice_lines("Moves") == rays_with_cy_at("7 Elm St")
     _ = void(plot, 3)
     expect notice_lines("Moves") == rays_with_cy_at("6 Elm St")
   })
 }
 
-test "a changed address outlasts a break in the chain, but not the voiding of the owner's deed" {
+test "a changed address outlasts a break in the chain, and a correction of the owner's deed" {
   with_server(() => {
     plot = plot_held_by("Flo Orr", "Moves", 1, 4)
     to_hal = `"grantor":"Gus Orr","grantee":"Hal Orr","address":"3 Ash St"`
@@ -1212,7 +1219,7 @@ test "a changed address outlasts a break in the chain, but not the voiding of th
 
     _ = void(plot, 2)
     _ = post_deed(plot, "deeds", to_hal)
-    expect notice_lines("Moves") == ["Moves|1|4|Hal Orr|3 Ash St"]
+    expect notice_lines("Moves") == ["Moves|1|4|Hal Orr|4 Ash St"]
   })
 }
 
@@ -1458,6 +1465,56 @@ test "a change of address outlasts old deeds that are entered after it" {
     expect void(plot, 3).status() == 200
     expect post_dated(plot, "transfers", to_ann, "1960-01-01").status() == 201
     expect_ann_at("2 New St")
+  })
+}
+
+test "a change covers a day's deeds only if that day had ended everywhere when it was made" {
+  with_server(() => {
+    plot = plot_held_by("Ann Lee", "Slips")
+    to_ann = `"grantor":"Ann Lee","share":"1/2","grantee":"Ann Lee","address":"1 Oak St"`
+
+    // February 28 last ends at noon UTC on March 1.
+    wait(2h + 58m)
+    _ = readdress(plot, "Ann Lee", "2 New St")
+    wait(2m)
+    expect post_dated(plot, "transfers", to_ann, "2027-02-27").status() == 201
+    expect_ann_at("2 New St")
+    expect post_dated(plot, "transfers", to_ann, "2027-02-28").status() == 201
+    expect_ann_at("1 Oak St")
+
+    _ = readdress(plot, "Ann Lee", "3 New St")
+    expect post_dated(plot, "transfers", to_ann, "2027-02-28", price: "1").status() == 201
+    expect_ann_at("3 New St")
+    expect convey_today(plot, to_ann).status() == 201
+    expect_ann_at("1 Oak St")
+  })
+}
+
+// Runs a scene on rows that were stored by the last build whose changes of address had no day.
+fn with_undated_rows(rows: Sql, scene: fn()) {
+  test_db.run(main, database.Migrations.steps[..14], inserts: [rows], scene)
+}
+
+const rows_with_a_change: Sql = """
+  insert into plot (section, section_key, row, number, holder, holder_key)
+    values ('Slips', 'slips', 1, 1, 'Ann Lee', 'ann lee');
+  insert into deed (plot_id, number, grantor, grantee, date, price, address)
+    values (1, 1, 'Town', 'Ann Lee', '1900-01-01', 25, '1 Oak St');
+  update plot set holder_deed = 1;
+  insert into owner values (1, 'ann lee', 'Ann Lee', '2 New St');
+  insert into address_change values (1, 'ann lee', '2 New St', 1)
+  """
+
+test "a change that was stored without its day only covers the deeds that it found" {
+  with_undated_rows(rows_with_a_change, () => {
+    expect_ann_at("2 New St")
+    sale = `"grantor":"Town","grantee":"Ann Lee","address":"1 Oak St"`
+    expect void(1, 1).status() == 200 and convey(1, sale).status() == 201
+    expect_ann_at("1 Oak St")
+
+    _ = readdress(1, "Ann Lee", "3 New St")
+    expect void(1, 2).status() == 200 and convey(1, sale).status() == 201
+    expect_ann_at("3 New St")
   })
 }
 

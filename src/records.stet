@@ -2,6 +2,7 @@
 import error
 import json
 import sql { Row }
+import time { Date }
 import server/db { Tx }
 import server/db_group
 import ./access { Clerk }
@@ -143,8 +144,14 @@ pub proof fn plot_row_keeps_secrets(a: Book, b: Book) {
 
 // Of all that's saved for a search or a notice, one person's change of address alters nothing but
 // their own address.
-pub proof fn others_keep_their_notices(before: Book, after: Book, key: Str, address: Str) {
-  require after.is_readdressed(before, key, address)
+pub proof fn others_keep_their_notices(
+  before: Book,
+  after: Book,
+  key: Str,
+  address: Str,
+  ended_day: Date,
+) {
+  require after.is_readdressed(before, key, address, ended_day)
 
   claim if PlotRows.of(before) returns was and PlotRows.of(after) returns now {
     now.plot == was.plot
@@ -155,22 +162,34 @@ pub proof fn others_keep_their_notices(before: Book, after: Book, key: Str, addr
   }
 }
 
-// After a change of address for an owner other than the town, their notice goes to that address.
-pub proof fn notice_follows_move(before: Book, after: Book, name: Str, address: Str) {
+// After a change of address for an owner other than the town, their notice goes to that address. It
+// still does in any `later` book that they own a share in, whatever was voided, so long as the
+// deeds that were entered since are of days that had ended.
+pub proof fn notice_follows_move(
+  before: Book,
+  after: Book,
+  later: Book,
+  name: Str,
+  address: Str,
+  ended_day: Date,
+) {
   spec key = names.key(name)
 
-  require after.is_readdressed(before, key, address) and books.is_owner(after.chain(), name)
-  require key != names.key(titles.town)
+  require after.is_readdressed(before, key, address, ended_day) and key != names.key(titles.town)
+  require later.moves.get(key) == after.moves.get(key) and books.is_owner(later.chain(), name)
+  require every at in after.entries.size..later.entries.size {
+    later.entries[at].is_void or later.entries[at].deed.date <= ended_day
+  }
 
-  claim if chains.walk(after.chain()) returns _ and PlotRows.of(after) returns now {
+  claim if chains.walk(later.chain()) returns _ and PlotRows.of(later) returns now {
     now.owners.get(key) is some(owner) and owner.address is some(saved) and saved == address
   }
 
-  if chains.walk(after.chain()) returns outcome
+  if chains.walk(later.chain()) returns outcome
       and outcome is :whole(title)
-      and after.moves.get(key) is some(move) {
-    books.move_is_latest(after.entries, after.chain(), title, key, move)
-    prove owner_address(outcome, after, key) == some(move.address)
+      and later.moves.get(key) is some(move) {
+    books.move_is_latest(later.entries, later.chain(), title, key, move)
+    prove owner_address(outcome, later, key) == some(move.address)
   }
 }
 
