@@ -1443,7 +1443,7 @@ fn expect_ann_at(address: Str) {
   expect notice_lines("Slips")[0].ends_with("|Ann Lee|{address}")
 }
 
-test "a change of address outlasts old deeds that are entered after it" {
+test "a change of address outlasts old deeds that are entered after it, and a deed to herself" {
   with_server(() => {
     plot = add_plot("Slips", 1, 5)
     sale = `"grantor":"Town","grantees":[{"name":"Ann Lee","address":"1 Oak St"},{"name":"Bo Ray"}]`
@@ -1465,6 +1465,27 @@ test "a change of address outlasts old deeds that are entered after it" {
     expect void(plot, 3).status() == 200
     expect post_dated(plot, "transfers", to_ann, "1960-01-01").status() == 201
     expect_ann_at("2 New St")
+
+    split = `"grantor":"Ann Lee","grantees":[{"name":"Ann Lee"},{"name":"Cy Fox"}]`
+    expect convey_today(plot, split).status() == 201
+    expect_ann_at("2 New St")
+
+    _ = convey_today(plot, `"grantor":"Cy Fox","grantee":"Ann Lee","address":"5 Elm St"`)
+    expect_ann_at("5 Elm St")
+  })
+}
+
+test "an owner keeps her address through a deed to herself, but not through a sale" {
+  with_server(() => {
+    plot = add_plot("Slips", 1, 6)
+    _ = convey(plot, town_to_ann + `,"address":"1 Oak St"`)
+    split = `"grantor":"Ann Lee","grantees":[{"name":"Ann Lee"},{"name":"Bo Ray"}]`
+    _ = post_dated(plot, "transfers", split, "2020-01-01")
+    expect notice_lines("Slips") == ["Slips|1|6|Ann Lee|1 Oak St", "Slips|1|6|Bo Ray|"]
+
+    _ = transfer(plot, "Ann Lee", "Bo Ray", "2021-01-01")
+    _ = transfer(plot, "Bo Ray", "Ann Lee", "2022-01-01")
+    expect notice_lines("Slips") == ["Slips|1|6|Ann Lee|"]
   })
 }
 
