@@ -107,32 +107,19 @@ pub fn Book.chain(self) -> List<Link> {
 
 pub fn Book.verify(self) -> Verdict { chains.verify(@chain()) }
 
-// The latest address that a deed gave each of `title`'s owners, by their key. Conveying a whole
-// share clears it. `title` is the one that this book's chain leaves.
+// The address of each owner who has one, by their key. `title` is the one that this book's chain
+// leaves.
 pub fn Book.addresses(self, title: Title) -> Map<Text, Address> {
+  proved require chains.is_title_after(title, @chain())
+
   claim every key: Text {
-    result.get(key) == address_after(@entries, @chain(), title, key, @moves.get(key))
+    result.get(key) == address_after(@entries, @chain(), key, @moves.get(key))
   }
 
   var addresses = Map<Text, Address>()
   chain = @chain()
   for at, link in chain {
-    invariant every key: Text {
-      addresses.get(key) == address_after(@entries, chain[..at], title, key, @moves.get(key))
-    }
-
-    grantees = chains.grantees_of(@entries[link.number - 1].deed)
-    for done, grantee in grantees {
-      invariant every key: Text {
-        given = address_in(grantees[..done], link, key, @moves.get(key))
-        addresses.get(key)
-          == if given is not none and title.has_owned_since(key, at) {
-            given
-          } else {
-            address_after(@entries, chain[..at], title, key, @moves.get(key))
-          }
-      }
-
+    for grantee in chains.grantees_of(@entries[link.number - 1].deed) {
       key = names.key(grantee.name)
       address = address_given(grantee, link, @moves.get(key)) else continue
       if title.has_owned_since(key, at) { addresses[key] = address }
@@ -142,20 +129,15 @@ pub fn Book.addresses(self, title: Title) -> Map<Text, Address> {
   addresses
 }
 
-// Someone's address after `chain`. It's given no move but their own, so no other can have a
-// bearing.
-pub spec fn address_after(
-  entries: [Entry],
-  chain: [Link],
-  title: Title,
-  key: Str,
-  move: Move?,
-) -> Address? {
+// Someone's address after `chain`. Whoever owns a share after a deed has the address that it gives
+// them, or else keeps the one that they had. Nobody else has one. This is given no move but their
+// own, so no other can have a bearing.
+pub spec fn address_after(entries: [Entry], chain: [Link], key: Str, move: Move?) -> Address? {
+  if chains.units_of(chain, key) <= 0 { return none }
   last = try chain.last()
   entry = try entries.get(last.number - 1)
-  given = address_in(chains.grantees_of(entry.deed), last, key, move)
-  if given is not none and title.has_owned_since(key, chain.size - 1) { return given }
-  address_after(entries, chain[..chain.size - 1], title, key, move)
+  address_in(chains.grantees_of(entry.deed), last, key, move)
+    else address_after(entries, chain[..chain.size - 1], key, move)
 }
 
 spec fn address_in(grantees: [Grantee], link: Link, key: Str, move: Move?) -> Address? {
@@ -168,18 +150,16 @@ spec fn address_in(grantees: [Grantee], link: Link, key: Str, move: Move?) -> Ad
   address_in(grantees[..grantees.size - 1], link, key, move)
 }
 
-// A move that covers every deed gives its address to anyone who has owned since a deed to them.
-pub proof fn move_is_latest(entries: [Entry], chain: [Link], title: Title, key: Str, move: Move) {
+// A move that covers every deed gives its address to any owner but the town.
+pub proof fn move_is_latest(entries: [Entry], chain: [Link], key: Str, move: Move) {
   require every link in chain { is_entered(link, entries) and move.covers(link) }
-  require chains.owns_by_deed(title, chain, key)
+  require chains.units_of(chain, key) > 0 and key != names.key(titles.town)
 
-  claim address_after(entries, chain, title, key, move) == some(move.address)
+  claim address_after(entries, chain, key, move) == some(move.address)
 
   if chain.last() is some(last) {
     move_is_given(chains.grantees_of(entries[last.number - 1].deed), last, key, move)
-    if not last.terms.is_to(key) {
-      move_is_latest(entries, chain[..chain.size - 1], title, key, move)
-    }
+    if not last.terms.is_to(key) { move_is_latest(entries, chain[..chain.size - 1], key, move) }
   }
 }
 

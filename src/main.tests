@@ -1605,7 +1605,6 @@ fn ModelChain.convey(edit self, deed: ModelDeed) {
     given = deed.share else owner.share
     conveyed = conveyed.plus(given)
     owner.share = owner.share.minus(given)
-    if owner.share.top == 0 { owner.address = "" }
   }
 
   all_parts = deed.grantees.sum(grantee => grantee.parts else 1)
@@ -1615,6 +1614,10 @@ fn ModelChain.convey(edit self, deed: ModelDeed) {
     owner.share = owner.share.plus(portion)
     owner.name = grantee.name
     if grantee.address is some(address) { owner.address = address }
+  }
+
+  for edit owner in @standing {
+    if owner.share.top == 0 { owner.address = "" }
   }
 }
 

@@ -53,14 +53,15 @@ spec fn owner_name(outcome: Outcome, key: Str) -> Text? {
   if outcome is :whole(title) { title.spelling(key) } else { none }
 }
 
-spec fn owner_address(outcome: Outcome, book: Book, key: Str) -> Address? {
-  :whole(title) = outcome else return none
-  books.address_after(book.entries, book.chain(), title, key, book.moves.get(key))
+spec fn owner_address(book: Book, key: Str) -> Address? {
+  books.address_after(book.entries, book.chain(), key, book.moves.get(key))
 }
 
 fn addressees(outcome: Outcome, book: Book) -> Map<Text, Addressee> {
+  proved require if outcome is :whole(title) { chains.is_title_after(title, book.chain()) }
+
   claim every key: Text { result.get(key)?.name == owner_name(outcome, key) }
-  claim every key, owner in result { owner.address == owner_address(outcome, book, key) }
+  claim every key, owner in result { owner.address == owner_address(book, key) }
 
   var found = Map<Text, Addressee>()
   :whole(title) = outcome else return found
@@ -110,9 +111,7 @@ fn PlotRows.of(book: Book) -> PlotRows {
     result.owners.get(key)?.name == owner_name(chains.walk(book.chain()), key)
   }
 
-  claim every key, owner in result.owners {
-    owner.address == owner_address(chains.walk(book.chain()), book, key)
-  }
+  claim every key, owner in result.owners { owner.address == owner_address(book, key) }
 
   var deeds = Map<Int, Entry>()
   for at, entry in book.entries {
@@ -181,15 +180,12 @@ pub proof fn notice_follows_move(
     later.entries[at].is_void or later.entries[at].deed.date <= ended_day
   }
 
-  claim if chains.walk(later.chain()) returns _ and PlotRows.of(later) returns now {
+  claim if PlotRows.of(later) returns now {
     now.owners.get(key) is some(owner) and owner.address is some(saved) and saved == address
   }
 
-  if chains.walk(later.chain()) returns outcome
-      and outcome is :whole(title)
-      and later.moves.get(key) is some(move) {
-    books.move_is_latest(later.entries, later.chain(), title, key, move)
-    prove owner_address(outcome, later, key) == some(move.address)
+  if later.moves.get(key) is some(move) {
+    books.move_is_latest(later.entries, later.chain(), key, move)
   }
 }
 
