@@ -63,8 +63,9 @@ None.
   its previous holder. A deed can't be voided while a later one of the same day is in the chain, even a
   broken chain (409 `later_deed_same_day`).
 - The notice has a line for each owner but the town, in order of row, number and name. An owner's
-  address is the latest that a deed gave them, or a blank. Conveying their whole share clears it,
-  before that deed's grantees are added. A section with no plots gets 404.
+  address is the latest that a deed gave them, or a blank. Anyone who owns a share both before and
+  after a deed keeps their address, changed or not, unless it gives them another. A deed that leaves
+  them with nothing clears it. A section with no plots gets 404.
 - After a change of address, the notice is addressed as if every deed to that owner that was then in
   the plot's chain had given the new address, even one that gave none. The same goes for a deed to them
   that's entered afterward, by either route, if its date had ended in every time zone when the change was

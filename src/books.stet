@@ -119,10 +119,31 @@ pub fn Book.addresses(self, title: Title) -> Map<Text, Address> {
   var addresses = Map<Text, Address>()
   chain = @chain()
   for at, link in chain {
-    for grantee in chains.grantees_of(@entries[link.number - 1].deed) {
+    invariant every key: Text {
+      addresses.get(key) == address_before(@entries, chain, at, key, @moves.get(key))
+    }
+
+    grantees = chains.grantees_of(@entries[link.number - 1].deed)
+    for done, grantee in grantees {
+      invariant every key: Text {
+        given = address_in(grantees[..done], link, key, @moves.get(key))
+        addresses.get(key)
+          == if given is not none and title.has_owned_since(key, at) {
+            given
+          } else {
+            address_before(@entries, chain, at, key, @moves.get(key))
+          }
+      }
+
       key = names.key(grantee.name)
       address = address_given(grantee, link, @moves.get(key)) else continue
       if title.has_owned_since(key, at) { addresses[key] = address }
+    }
+
+    prove every key: Text {
+      addresses.get(key) == address_before(@entries, chain, at + 1, key, @moves.get(key))
+    } by {
+      address_step(@entries, chain, at, key, @moves.get(key))
     }
   }
 
@@ -148,6 +169,34 @@ spec fn address_in(grantees: [Grantee], link: Link, key: Str, move: Move?) -> Ad
   }
 
   address_in(grantees[..grantees.size - 1], link, key, move)
+}
+
+// Someone's address before the deed at position `at`, if they've been an owner from then on.
+spec fn address_before(
+  entries: [Entry],
+  chain: [Link],
+  at: Int,
+  key: Str,
+  move: Move?,
+) -> Address? {
+  since = try chains.owner_since(chain, key)
+  if since < at <= chain.size { address_after(entries, chain[..at], key, move) } else { none }
+}
+
+proof fn address_step(entries: [Entry], chain: [Link], at: Int, key: Str, move: Move?) {
+  require 0 <= at < chain.size and is_entered(chain[at], entries)
+
+  spec given =
+    address_in(chains.grantees_of(entries[chain[at].number - 1].deed), chain[at], key, move)
+  claim address_before(entries, chain, at + 1, key, move)
+    == if given is not none and chains.owner_since(chain, key) is some(since) and since <= at {
+      given
+    } else {
+      address_before(entries, chain, at, key, move)
+    }
+
+  chains.owner_since_is_steady(chain, key, at + 1)
+  prove chain[..at + 1][..at] == chain[..at]
 }
 
 // A move that covers every deed gives its address to any owner but the town.

@@ -147,25 +147,39 @@ pub spec fn is_spelled(chain: [Link], key: Str, name: Str) -> Bool {
   is_spelled(chain[..chain.size - 1], key, name)
 }
 
+// The position of the deed after which an owner has always had a share, or 0 if they had one
+// before.
+pub spec fn owner_since(chain: [Link], key: Str) -> Int? {
+  claim if result is some(at) { 0 <= at < max(chain.size, 1) }
+
+  if units_of(chain, key) <= 0 { return none }
+  if chain.is_empty() { return 0 }
+  owner_since(chain[..chain.size - 1], key) else (chain.size - 1)
+}
+
+// That position was the same after each deed since.
+pub proof fn owner_since_is_steady(chain: [Link], key: Str, end: Int) {
+  require 0 <= end <= chain.size
+
+  claim if owner_since(chain, key) is some(at) and at < end {
+    owner_since(chain[..end], key) == some(at)
+  }
+
+  if end < chain.size {
+    owner_since_is_steady(chain[..chain.size - 1], key, end)
+    prove chain[..chain.size - 1][..end] == chain[..end]
+  }
+}
+
 pub spec fn is_title_after(title: Title, chain: [Link]) -> Bool {
   title.plot_units() == plot_units(chain)
     and every key: Text { title.units_of(key) == units_of(chain, key) }
+    and every key: Text { title.since(key) == owner_since(chain, key) }
     and every key: Text {
       every name: Text {
         not title.is_spelled(key, name) or is_spelled(chain, key, name)
       }
     }
-}
-
-// Whether someone has been an owner without a gap since one of the chain's deeds to them.
-pub spec fn owns_by_deed(title: Title, chain: [Link], key: Str) -> Bool {
-  title.since(key) is some(at) and 0 <= at < chain.size and chain[at].terms.is_to(key)
-}
-
-spec fn all_own_by_deed(title: Title, chain: [Link]) -> Bool {
-  every key: Text {
-    title.since(key) is none or key == names.key(titles.town) or owns_by_deed(title, chain, key)
-  }
 }
 
 // Whether each of the deed's grantors is an owner after `chain`, and owns at least any share given.
@@ -314,13 +328,11 @@ pub type Outcome = whole(Title) | broken(Break)
 pub fn walk(chain: [Link]) -> Outcome {
   claim (result is :whole(_)) == is_whole(chain)
   claim if result is :whole(title) { is_title_after(title, chain) }
-  claim if result is :whole(title) { all_own_by_deed(title, chain) }
   claim if result is :broken(found) { is_first_break(found, chain) }
 
   var title = Title.of_town()
   for at, link in chain {
     invariant is_title_after(title, chain[..at]) and holds_before(chain, at)
-    invariant all_own_by_deed(title, chain[..at])
 
     if title.first_fault(link.terms) is some(Fault { grantor, owned }) {
       return :broken(Break { deed: link.number, grantor, expected_grantor: title.holder(), owned })
@@ -328,6 +340,8 @@ pub fn walk(chain: [Link]) -> Outcome {
 
     title.convey(link.terms, at)
     prove chain[..at + 1][..at] == chain[..at]
+    prove every key: Text { title.units_of(key) == units_of(chain[..at + 1], key) }
+    prove every key: Text { title.since(key) == owner_since(chain[..at + 1], key) }
   }
 
   :whole(title)

@@ -931,13 +931,13 @@ test "the list of deeds shows each as it was entered" {
   })
 }
 
-test "an owner keeps their latest address until they convey their whole share" {
+test "an owner keeps their latest address for as long as they own a share" {
   with_server(() => {
     plot = marsh_plot()
     _ = convey(plot, `"grantor":"Cy Marsh","grantee":"Ann Marsh","address":"3 Elm St"`)
     _ = convey(plot, `"grantor":"Ann Marsh","share":"1/4","grantee":"Ann Marsh"`)
     _ = convey(plot, `"grantor":"Bo Marsh","share":"1/4","grantee":"Bo Marsh"`)
-    expect notice_lines("Heirs") == ["Heirs|1|1|Ann Marsh|3 Elm St", "Heirs|1|1|Bo Marsh|"]
+    expect notice_lines("Heirs") == ["Heirs|1|1|Ann Marsh|3 Elm St", "Heirs|1|1|Bo Marsh|2 Oak St"]
 
     // The last deed has no address, but its grantee was already an owner.
     expect transfer(plot, "Bo Marsh", "Ann Marsh").json_at("chain") == whole("Ann Marsh", 6)

@@ -53,16 +53,17 @@ pub spec fn Terms.units_after(self, key: Str, owned: Int, grantors_owned: Int, w
     + @conveyed(grantors_owned, whole) * parts_for(@grantees, key)
 }
 
-// `since` is the position in the chain from which they've been an owner without a gap.
-data Stake { name: Text, units: Integer, since: Int }
+data Stake { name: Text, units: Integer }
 
 // The plot is cut into `whole` equal units, and each owner has some, under their name's key. A deed
-// cuts the units finer if it needs to, so nothing is ever rounded.
-pub type Title { whole: Integer, stakes: Map<Text, Stake> }
+// cuts the units finer if it needs to, so nothing is ever rounded. `arrivals` has the position in
+// the chain at which each person last became an owner, even if they've sold since.
+pub type Title { whole: Integer, stakes: Map<Text, Stake>, arrivals: Map<Text, Int> }
   // The owners' shares add up to exactly one plot.
   claim total(@stakes) == @whole.value()
   claim @whole.value() > 0
   claim are_sound(@stakes)
+  claim every key, _ in @stakes { @arrivals.has(key) }
 
 pub spec fn Title.plot_units(self) -> Int { @whole.value() }
 
@@ -74,7 +75,9 @@ spec fn units_in(stakes: Map<Text, Stake>, key: Str) -> Int {
 
 pub spec fn Title.spelling(self, key: Str) -> Text? { @stakes.get(key)?.name }
 
-pub spec fn Title.since(self, key: Str) -> Int? { @stakes.get(key)?.since }
+pub spec fn Title.since(self, key: Str) -> Int? {
+  if @stakes.has(key) { @arrivals.get(key) } else { none }
+}
 
 pub spec fn Title.is_spelled(self, key: Str, name: Str) -> Bool {
   @spelling(key) is some(spelled) and spelled == name
@@ -88,8 +91,8 @@ pub fn Title.of_town() -> Title {
 
   one = Integer.from_int(1)
   var stakes = Map<Text, Stake>()
-  stakes[names.key(town)] = Stake { name: town, units: one, since: 0 }
-  Title { whole: one, stakes }
+  stakes[names.key(town)] = Stake { name: town, units: one }
+  Title { whole: one, stakes, arrivals: Map.of_pairs([(names.key(town), 0)]) }
 }
 
 // Whether someone with `owned` of a plot's `whole` units may be a grantor of this share.
@@ -150,7 +153,12 @@ pub fn Title.convey(edit self, terms: Terms, at: Int) {
   }
 
   claim every key, stake in @stakes { is_respelled(old @stakes, terms.grantees, key, stake.name) }
-  claim dates_newcomers(old @stakes, @stakes, terms.grantees, at)
+  claim every key: Text {
+    @since(key) == if @units_of(key) > 0 { some((old self).since(key) else at) } else { none }
+  }
+
+  // This comes first, since a grantee who is also a grantor may own nothing partway through.
+  note_arrivals(edit @arrivals, @stakes, terms.grantees, at)
 
   var conveyed = Integer.from_int(0)
   if terms.share is some(share) {
@@ -171,7 +179,7 @@ pub fn Title.convey(edit self, terms: Terms, at: Int) {
   parts = terms.grantees.sum(grantee => grantee.parts)
   prove parts == terms.total_parts()
   subdivide(edit @whole, edit @stakes, parts)
-  give_parts(edit @stakes, terms.grantees, conveyed, at)
+  give_parts(edit @stakes, terms.grantees, conveyed)
   prove every key: Text {
     units_in(@stakes, key)
       == units_in(kept, key) * parts + conveyed.value() * parts_for(terms.grantees, key)
@@ -184,23 +192,8 @@ spec fn are_sound(stakes: Map<Text, Stake>) -> Bool {
   every key, stake in stakes { stake.units.value() > 0 and key == names.key(stake.name) }
 }
 
-spec fn keeps_owners(before: Map<Text, Stake>, after: Map<Text, Stake>) -> Bool {
-  every key, stake in after {
-    before.get(key) is some(was) and was.name == stake.name and was.since == stake.since
-  }
-}
-
-// Whether each owner has the `since` that they had, or is one of these grantees and has `at`.
-spec fn dates_newcomers(
-  before: Map<Text, Stake>,
-  after: Map<Text, Stake>,
-  grantees: [Portion],
-  at: Int,
-) -> Bool {
-  every key, stake in after {
-    (before.get(key) is some(was) and was.since == stake.since)
-      or (stake.since == at and grantees.any(grantee => names.key(grantee.name) == key))
-  }
+spec fn keeps_names(before: Map<Text, Stake>, after: Map<Text, Stake>) -> Bool {
+  every key, stake in after { before.get(key) is some(was) and was.name == stake.name }
 }
 
 // Whether `name` is how these grantees spell someone, or else how they were spelled before.
@@ -212,6 +205,24 @@ spec fn is_respelled(before: Map<Text, Stake>, grantees: [Portion], key: Str, na
   before.get(key) is some(was) and was.name == name
 }
 
+// Has each grantee who isn't yet an owner arrive at position `at`.
+fn note_arrivals(
+  edit arrivals: Map<Text, Int>,
+  stakes: Map<Text, Stake>,
+  grantees: [Portion],
+  at: Int,
+) {
+  claim every key: Text {
+    is_new = not stakes.has(key) and grantees.any(grantee => names.key(grantee.name) == key)
+    arrivals.get(key) == if is_new { some(at) } else { (old arrivals).get(key) }
+  }
+
+  for grantee in grantees {
+    key = names.key(grantee.name)
+    if not stakes.has(key) { arrivals[key] = at }
+  }
+}
+
 // Cuts each unit into `pieces`, which changes nobody's share.
 fn subdivide(edit whole: Integer, edit stakes: Map<Text, Stake>, pieces: Int) {
   proved require pieces >= 1 and are_sound(stakes)
@@ -219,7 +230,7 @@ fn subdivide(edit whole: Integer, edit stakes: Map<Text, Stake>, pieces: Int) {
   claim whole.value() == (old whole).value() * pieces
     and total(stakes) == total(old stakes) * pieces
   claim every key: Text { units_in(stakes, key) == units_in(old stakes, key) * pieces }
-  claim are_sound(stakes) and keeps_owners(old stakes, stakes)
+  claim are_sound(stakes) and keeps_names(old stakes, stakes)
 
   if pieces == 1 { return }
   whole = whole.mul_int(pieces)
@@ -248,7 +259,7 @@ fn take_units(edit stakes: Map<Text, Stake>, grantor: Str, units: Integer) {
       == units_in(old stakes, other) - if other == names.key(grantor) { units.value() } else { 0 }
   }
 
-  claim are_sound(stakes) and keeps_owners(old stakes, stakes)
+  claim are_sound(stakes) and keeps_names(old stakes, stakes)
 
   key = names.key(grantor)
   edit stake = stakes.get(key) else panic("the grantor is an owner")
@@ -271,7 +282,7 @@ fn take_all(edit stakes: Map<Text, Stake>, grantors: Names) -> Integer {
       }
   }
 
-  claim are_sound(stakes) and keeps_owners(old stakes, stakes)
+  claim are_sound(stakes) and keeps_names(old stakes, stakes)
 
   var taken = Integer.from_int(0)
   for at, grantor in grantors {
@@ -286,7 +297,7 @@ fn take_all(edit stakes: Map<Text, Stake>, grantors: Names) -> Integer {
         }
     }
 
-    invariant are_sound(stakes) and keeps_owners(old stakes, stakes)
+    invariant are_sound(stakes) and keeps_names(old stakes, stakes)
 
     stake = stakes.swap_remove(names.key(grantor)) else panic("each grantor is an owner")
     taken = taken.add(stake.units)
@@ -296,7 +307,7 @@ fn take_all(edit stakes: Map<Text, Stake>, grantors: Names) -> Integer {
 }
 
 // Gives each grantee `part` units for each of their parts.
-fn give_parts(edit stakes: Map<Text, Stake>, grantees: [Portion], part: Integer, at: Int) {
+fn give_parts(edit stakes: Map<Text, Stake>, grantees: [Portion], part: Integer) {
   proved require are_sound(stakes) and part.value() > 0
 
   claim total(stakes) == total(old stakes) + part.value() * grantees.sum(grantee => grantee.parts)
@@ -306,7 +317,6 @@ fn give_parts(edit stakes: Map<Text, Stake>, grantees: [Portion], part: Integer,
 
   claim are_sound(stakes)
   claim every key, stake in stakes { is_respelled(old stakes, grantees, key, stake.name) }
-  claim dates_newcomers(old stakes, stakes, grantees, at)
 
   for done, grantee in grantees {
     invariant total(stakes)
@@ -319,9 +329,9 @@ fn give_parts(edit stakes: Map<Text, Stake>, grantees: [Portion], part: Integer,
     key = names.key(grantee.name)
     units = part.mul_int(grantee.parts)
     stakes[key] = if stakes.get(key) is some(had) {
-      Stake { name: grantee.name, units: had.units.add(units), since: had.since }
+      Stake { name: grantee.name, units: had.units.add(units) }
     } else {
-      Stake { name: grantee.name, units, since: at }
+      Stake { name: grantee.name, units }
     }
   }
 }
@@ -344,9 +354,11 @@ pub fn Title.keys(self) -> List<Text> {
 
 pub fn Title.name_of(self, key: Str) -> Text { @stakes[key].name }
 
-// Whether this is an owner who hasn't conveyed their whole share since the deed at position `at`.
+// Whether someone owned a share after the deed at position `at`, and after each one since.
 pub fn Title.has_owned_since(self, key: Str, at: Int) -> Bool {
-  @stakes.get(key) is some(stake) and stake.since <= at
+  claim result == (@since(key) is some(since) and since <= at)
+
+  @stakes.has(key) and @arrivals[key] <= at
 }
 
 // The owners' names, as one text.
