@@ -72,6 +72,8 @@ None.
   made. A date ends there at noon UTC on the next day. Any other deed gives its own address or none, and
   a second change replaces the first. The list of deeds still shows each address as it was entered.
 - A change that was stored before the service kept its day covers no deed that's entered afterward.
+- An upgrade fills in a line that an older build blanked over a deed from an owner to herself. It changes
+  no other address, and nobody's share.
 - A change of address is refused, in this order, for a missing or invalid field or the name Town
   (400), an unknown plot (404), a broken chain (409 `broken_chain`) and anyone who isn't a current
   owner (409 `not_holder`). Its name is matched as a transfer's grantor is. There's no limit on

@@ -72,3 +72,15 @@ pub fn public_owners() -> sql.Rows<PublicOwner> { Owners.readable() }
 pub fn owners(clerk: Clerk) -> sql.Writable<Owners, sql.Everyone> {
   Owners.whole().for_staff(clerk)
 }
+
+pub type StalePlots {}
+
+StalePlots is tables.Unowned {
+  name = "stale_plot"
+  Public = StalePlot
+}
+
+pub data StalePlot is sql.Row { plot_id: Int }
+
+// The plots whose owners have to be worked out again at startup, when there's no clerk.
+pub fn stale_plots() -> sql.Rows<StalePlot> { StalePlots.readable() }

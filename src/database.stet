@@ -116,5 +116,19 @@ pub Migrations is db.Schema {
     // An older build would let an old deed undo a change of address, so it mustn't start again.
     db.step("date_address_changes", "alter table address_change add ended_day date")
       .block_rollback(),
+    // An older build blanked the address of an owner who conveyed all of their share to themselves.
+    // SQL can't walk a chain, so this lists the plots where that's possible, for `refresh_stale`.
+    db.step(
+      "create_stale_plot",
+      """
+        create table stale_plot (plot_id bigint primary key references plot);
+        insert into stale_plot
+          select plot_id from owner where address is null
+          intersect select plot_id from deed where number = 2
+          intersect (
+            select plot_id from deed where address is not null or grantees is not null
+            union select plot_id from address_change)
+        """,
+    ).block_rollback(),
   ]
 }

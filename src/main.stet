@@ -14,8 +14,9 @@ import ./plots
 import ./records
 import ./search
 
-// A plot's deeds, owners and addresses are only written by `change_book`, whose rules are proved.
-claim never uses Db.write except [records.change_book, plots.add_plot]
+// A plot's deeds, owners and addresses are only written by `change_book` and `refresh_stale`, whose
+// rules are proved.
+claim never uses Db.write except [records.change_book, records.refresh_stale, plots.add_plot]
 
 fn add_routes(edit router: http.Router<Text>) {
   // The public can only search, and ask whether the service is up.
@@ -46,6 +47,7 @@ fn main() {
 
   var opened = db.open_from_settings(db.all_serializable())
   opened.migrate<database.Migrations>()
+  with Db = opened { records.refresh_stale() }
 
   cores.each(config.core_count(port), _ => {
     with Db = opened {

@@ -1539,6 +1539,36 @@ test "a change that was stored without its day only covers the deeds that it fou
   })
 }
 
+// Ann's deed to herself and Bo blanked her line, and the same deed was then entered a second time.
+const rows_with_a_blank_line: Sql = """
+  insert into plot (section, section_key, row, number, holder, holder_key, owners) values
+    ('Slips', 'slips', 1, 1, 'Ann Lee; Bo Ray', 'ann lee',
+      json_build_array(json_build_object('name', 'Ann Lee', 'share', '1/4'),
+        json_build_object('name', 'Bo Ray', 'share', '3/4')));
+  insert into deed (plot_id, number, grantor, grantee, date, price, address)
+    values (1, 1, 'Town', 'Ann Lee', '1900-01-01', 25, '1 Oak St');
+  insert into deed (plot_id, number, grantor, grantees, date, price)
+    select 1, number, 'Ann Lee',
+      json_build_array(json_build_object('name', 'Ann Lee'), json_build_object('name', 'Bo Ray')),
+      '1950-01-01', 25
+    from generate_series(2, 3) number;
+  update plot set holder_deed = 3;
+  insert into owner values (1, 'ann lee', 'Ann Lee', null), (1, 'bo ray', 'Bo Ray', null)
+  """
+
+test "an upgrade fills in a blanked line, and leaves a stored duplicate in the chain" {
+  with_undated_rows(rows_with_a_blank_line, () => {
+    expect notice_lines("Slips") == ["Slips|1|1|Ann Lee|1 Oak St", "Slips|1|1|Bo Ray|"]
+    expect owners_of(1) == owners_json([("Ann Lee", "1/4"), ("Bo Ray", "3/4")])
+    expect test_db.rows("select * from stale_plot").is_empty()
+
+    expect transfer(1, "Bo Ray", "Cy Fox").status() == 201 and void(1, 4).status() == 200
+    expect void(1, 3).json_at("chain.owners")
+      == owners_json([("Ann Lee", "1/2"), ("Bo Ray", "1/2")])
+    expect_ann_at("1 Oak St")
+  })
+}
+
 // ## Everything together, against a model that's written from SPEC.md and NOTES.md
 
 // Each row has the spellings of one person. They're in order of name, so the town is the last.

@@ -80,12 +80,16 @@ spec fn are_owners_after(owners: Map<Text, Addressee>, chain: [Link]) -> Bool {
   } and every key, owner in owners { chains.is_spelled(chain, key, owner.name) }
 }
 
+// A migration's mark on a plot whose owners have to be worked out again. Saving them removes it.
+data StaleMark is Row {}
+
 // A plot's row, its deeds' rows by number, and its owners and changes of address by names' keys.
 data PlotRows {
   plot: Holder,
   deeds: Map<Int, Entry>,
   owners: Map<Text, Addressee>,
   moves: Map<Text, Move>,
+  stale: StaleMark? = none,
 }
 
 fn PlotRows.tables(edit self, edit tables: db_group.Tables) {
@@ -93,6 +97,7 @@ fn PlotRows.tables(edit self, edit tables: db_group.Tables) {
   tables.rows("deed (plot_id, number)", edit @deeds)
   tables.rows_by_text("owner (plot_id, name_key)", edit @owners)
   tables.rows_by_text("address_change (plot_id, name_key)", edit @moves)
+  tables.row("stale_plot (plot_id)", edit @stale)
 }
 
 // Whether these rows are the book's deeds, each under its number, and the owners that they give.
@@ -259,6 +264,31 @@ pub fn change_book<T: Owned>(
   }
 
   (answer, saved.book())
+}
+
+// Saves each stale plot's owners again, from its book as it is. This runs before the service
+// starts, or else the first change to such a plot would alter notices that it has nothing to do
+// with.
+pub fn refresh_stale() {
+  for id in db.all<Int>("select plot_id from {access.stale_plots()}") {
+    db.transaction(tx => refresh(edit tx, id))
+  }
+}
+
+fn refresh(edit tx: Tx, plot_id: Int) {
+  key = db_group.key(["{plot_id}"])
+  _ = db_group.update(
+    edit tx,
+    key,
+    PlotRows.of(Book([])),
+    PlotRows.tables,
+    PlotRows.agree,
+    rows => {
+      claim if succeeds { identical(rows.book(), (old rows).book()) }
+
+      rows.apply(_ => ())
+    },
+  )
 }
 
 fn error_for(refusal: Refusal) -> error.Error {
