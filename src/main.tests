@@ -264,7 +264,7 @@ test "no route puts an invisible character on record in a name" {
 
 test "a stored name that has an invisible character still gets its notice, and can sell" {
   with_server(() => {
-    (section, holder) = ("\u{feff}A", "Ann\u{200b}")
+    (section, holder) = each(("\u{feff}A", "Ann\u{200b}"), ("A\u{2800}", "Ann\u{fffc}"))
     run_sql("""
       insert into plot (section, section_key, row, number, holder, holder_key, holder_deed)
       values ({section}, {names.key(section)}, 1, 1, {holder}, {names.key(holder)}, null)
@@ -1566,6 +1566,36 @@ test "an upgrade fills in a blanked line, and leaves a stored duplicate in the c
     expect void(1, 3).json_at("chain.owners")
       == owners_json([("Ann Lee", "1/2"), ("Bo Ray", "1/2")])
     expect_ann_at("1 Oak St")
+  })
+}
+
+// ## Text that shows as nothing
+
+test "a blank Braille pattern, an annotation mark or an object's stand-in can't hide in a name" {
+  with_server(() => {
+    plot = plot_held_by("Ann Lee", "Slips")
+    for name in [
+      "Ann Lee\u{2800}",
+      "Ann Lee\u{fff9}",
+      "Ann Lee\u{fffa}",
+      "Ann Lee\u{fffb}",
+      "Ann Lee\u{fffc}",
+      "\u{2800}",
+    ] {
+      expect_invisible(post_plot(clerk(), name, 1, 1), "section")
+      expect_invisible(enter(plot, name, "Bo Ray", "2000-01-01"), "grantor")
+      listed =
+        `"grantor":"Ann Lee","grantees":[{"name":"Bo Ray"},{"name":` + json.quote(name) + "}]"
+      for route in ["deeds", "transfers"] {
+        expect_invisible(
+          post_deed(plot, route, `"grantor":"Ann Lee","grantee":` + json.quote(name)),
+          "grantee",
+        )
+        expect_invisible(post_deed(plot, route, listed), "grantees")
+      }
+    }
+
+    expect found([]) == [plot] and deed_count(plot) == 1
   })
 }
 
