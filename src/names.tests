@@ -73,14 +73,30 @@ test "a name is one line that isn't blank or too long" {
     and not is_name("a".repeat(201))
 }
 
+// This starts from Unicode's categories, and not from the code's list. A format character shows as
+// nothing unless it's one of the signs that span a number, or it lays out hieroglyphs. Two symbols
+// are blank too.
+fn shows_as_nothing(char: Char) -> Bool {
+  spans_a_number = char is '\u{600}'..='\u{605}' | '\u{6dd}' | '\u{70f}' | '\u{890}' | '\u{891}'
+    | '\u{8e2}' | '\u{110bd}' | '\u{110cd}'
+  if unicode.category(char) is :format {
+    return not spans_a_number and unicode.script(char) is not :egyptian_hieroglyphs
+  }
+
+  unicode.is_default_ignorable(char) or char is '\u{2800}' | '\u{fffc}'
+}
+
 test "no invisible character can be a name, or hide in or around a plain one" {
   set_time_limit(120s)
   for code in 0..=0x10ffff {
     char = Char.of(u32(code)) else continue
-    is_visible = not unicode.is_default_ignorable(char)
+    is_visible = not shows_as_nothing(char)
     for name in ["{char}", "{char}Bo", "B{char}o", "Bo{char}", "山田\u{3000}{char}太郎"] {
-      expect is_legible(name) == is_visible
+      expect (code, is_legible(name)) == (code, is_visible)
     }
+
+    // Nor can one pass for the letter that a joiner needs before it.
+    if not is_visible { expect not is_legible("Bo{char}\u{200d}") }
   }
 }
 
