@@ -78,6 +78,11 @@ chains are broken. A page has up to 100 plots, or `limit`. Pass its `next` as `a
 A filter's `=`, `in`, `contains` and `starts_with` match given text against any one owner, and its
 `!=` against all of them. Sorting and other comparisons use the first owner's name.
 
+## Limits
+- The characters that count as invisible are Unicode's default-ignorable ones, such as a zero-width
+  space or a soft hyphen, and also U+2800 and U+FFF9 to U+FFFC. A new name or section can't have one,
+  except for a joiner or a variation selector after a character outside ASCII.
+
 ## What's proved, and what's tested
 The proofs stop at three places. They take the comparison of two names as given, they can't see what
 a SQL statement does, and they don't know which handler a path leads to. Those are only tested.

@@ -17,7 +17,7 @@ fn is_name(text: Str) -> Bool {
 pub fn is_legible(name: Str) -> Bool {
   var last_seen = ' '
   for char in name.chars {
-    if not unicode.is_default_ignorable(char) {
+    if not is_invisible(char) {
       last_seen = char
     } else if not shapes_letters(char) or last_seen.is_space() or Int(last_seen) < 128 {
       return false
@@ -25,6 +25,12 @@ pub fn is_legible(name: Str) -> Bool {
   }
 
   true
+}
+
+// Unicode's own list leaves out the blank Braille pattern, the annotation marks and the stand-in
+// for an object.
+fn is_invisible(char: Char) -> Bool {
+  unicode.is_default_ignorable(char) or char is '\u{2800}' | '\u{fff9}'..='\u{fffc}'
 }
 
 // The joiners of Persian and Indic spelling, and the variation selectors of Mongolian and Japanese.
