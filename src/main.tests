@@ -1599,6 +1599,64 @@ test "a blank Braille pattern, an annotation mark or an object's stand-in can't 
   })
 }
 
+fn expect_bad_field(reply: Reply, field: Str) {
+  expect reply.status() == 400 and reply.text_at("field") == field
+}
+
+test "an address that shows as nothing is refused as an empty one is" {
+  with_server(() => {
+    plot = add_plot("Slips", 1, 3)
+    _ = convey(plot, town_to_ann + `,"address":"1 Oak St"`)
+    for blank in ["", " ", "\t\r\n", "\u{a0}", "\u{200b}", "\u{2800}", "\u{1} \u{200d}\u{fffc}"] {
+      expect_bad_field(readdress(plot, "Ann Lee", blank), "address")
+      at_blank = `"address":` + json.quote(blank)
+      for route in ["deeds", "transfers"] {
+        for (to, field) in [
+          (`"grantee":"Bo Ray",` + at_blank, "address"),
+          (
+            `"grantees":[{"name":"Bo Ray",` + at_blank + `},{"name":"Cy Fox"}]`,
+            "grantees[0].address",
+          ),
+          (
+            `"grantees":[{"name":"Bo Ray"},{"name":"Cy Fox",` + at_blank + "}]",
+            "grantees[1].address",
+          ),
+        ] {
+          expect_bad_field(post_deed(plot, route, `"grantor":"Ann Lee",` + to), field)
+        }
+      }
+    }
+
+    expect deed_count(plot) == 1
+    expect_ann_at("1 Oak St")
+    expect readdress(plot, "Ann Lee", "2 Elm St\nApt 3").status() == 200
+    expect_ann_at("2 Elm St\nApt 3")
+  })
+}
+
+const rows_with_blanks: Sql = """
+  insert into plot (section, section_key, row, number, holder, holder_key)
+    values ('Slips', 'slips', 1, 1, 'Ann Lee', 'ann lee');
+  insert into deed (plot_id, number, grantor, grantees, date, price)
+    values (1, 1, 'Town', json_build_array(json_build_object('name', 'Ann Lee'),
+      json_build_object('name', 'Bo Ray', 'address', ' ')), '1900-01-01', 25);
+  insert into deed (plot_id, number, grantor, grantee, date, price, address)
+    values (1, 2, 'Bo Ray', 'Ann Lee', '1910-01-01', 25, '  ');
+  update plot set holder_deed = 2;
+  insert into owner values (1, 'ann lee', 'Ann Lee', '   ');
+  insert into address_change values (1, 'ann lee', '   ', 2)
+  """
+
+test "a plot that was stored with blank addresses still works" {
+  with_undated_rows(rows_with_blanks, () => {
+    expect deed_count(1) == 2 and void(1, 2).status() == 200
+    expect notice_lines("Slips") == ["Slips|1|1|Ann Lee|   ", "Slips|1|1|Bo Ray| "]
+    expect readdress(1, "Ann Lee", "2 New St").status() == 200
+    expect transfer(1, "Bo Ray", "Ann Lee").status() == 201
+    expect_ann_at("2 New St")
+  })
+}
+
 // ## Everything together, against a model that's written from SPEC.md and NOTES.md
 
 // Each row has the spellings of one person. They're in order of name, so the town is the last.
