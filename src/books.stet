@@ -2,7 +2,7 @@
 // address, and the ways to change it.
 import sql { Row }
 import time { Date }
-import ./chains { Address, Deed, Grantee, Link, NewDeed, Verdict }
+import ./chains { Address, Deed, Grantee, Link, NewAddress, NewDeed, Verdict }
 import ./names
 import ./titles { Title }
 
@@ -250,7 +250,7 @@ pub spec fn Book.is_readdressed(
 }
 
 // Gives a current owner a new address. Returns their name, as the notice spells it.
-pub fn Book.change_address(edit self, name: Str, address: Address, ended_day: Date) -> Text {
+pub fn Book.change_address(edit self, name: Str, address: NewAddress, ended_day: Date) -> Text {
   claim succeeds == is_owner((old self).chain(), name)
   claim if succeeds {
     @is_readdressed(old self, names.key(name), address, ended_day)

@@ -11,6 +11,9 @@ pub type Price = Usd where 0 <= it < 1_000_000_000_000
 pub type DeedDate = Date where it.year >= 1
 pub type Address = Text where 1 <= it.char_count() <= 500
 
+// `Address` doesn't ask for this, since it also has to fit the addresses that are already stored.
+pub type NewAddress = Address where not names.is_blank(it), "is blank"
+
 pub data Grantee is Json { name: Name, address: Address? = none, parts: Parts? = none }
 
 pub type Grantors = Names where 2 <= it.size <= 20, "must have 2 to 20 names"
@@ -41,8 +44,11 @@ pub type Deed = DeedFields
     it.grantors is none or it.share is none,
     it.grantees is none or it.address is none
 
-// A plot only goes to names that the clerk can type again. Its grantors may be older names.
-pub type NewDeed = Deed where grantees_of(it).all(grantee => names.is_legible(grantee.name))
+// A plot only goes to names that the clerk can type again, and never to a blank address. Its
+// grantors may be older names.
+pub type NewDeed = Deed
+  where grantees_of(it).all(grantee => names.is_legible(grantee.name)),
+    grantees_of(it).all(grantee => not (grantee.address is some(given) and names.is_blank(given)))
 
 pub fn grantors_of(deed: Deed) -> Names {
   if deed.grantor is some(name) { return [name] }

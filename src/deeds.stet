@@ -108,10 +108,10 @@ type NotTown = Name where not names.are_same(it, titles.town), "is the town, whi
 // The database refuses a NUL too, but only after the plot and its owner have been looked for.
 type StorableAddress = Address where not it.contains("\u{0}"), "has a NUL character"
 
-data NewAddress is Json { name: NotTown, address: StorableAddress }
+data AddressChange is Json { name: NotTown, address: StorableAddress }
 data ChangedAddress is Json { plot_id: Id<Plots>, name: Text, address: Text }
 
-fn change_address(clerk: Clerk, edit tx: Tx, id: Id<Plots>, sent: NewAddress) -> ChangedAddress {
+fn change_address(clerk: Clerk, edit tx: Tx, id: Id<Plots>, sent: AddressChange) -> ChangedAddress {
   claim before records.change_book(_, _, plot_id, _) { plot_id == id.value }
   claim records.change_book.calls.size <= 1
   claim if succeeds {

@@ -27,6 +27,13 @@ pub fn is_legible(name: Str) -> Bool {
   true
 }
 
+// Whether a text has nothing but white space, control characters and invisible characters.
+pub fn is_blank(text: Str) -> Bool {
+  text.chars.all(
+    char => char.is_space() or unicode.category(char) is :control or is_invisible(char)
+  )
+}
+
 // Unicode's own list leaves out the blank Braille pattern, the annotation marks and the stand-in
 // for an object.
 fn is_invisible(char: Char) -> Bool {

@@ -100,6 +100,18 @@ test "no invisible character can be a name, or hide in or around a plain one" {
   }
 }
 
+test "a text is blank exactly if none of its characters leaves a mark" {
+  set_time_limit(120s)
+  for code in 0..=0x10ffff {
+    char = Char.of(u32(code)) else continue
+    leaves_no_mark = shows_as_nothing(char)
+      or code is 0..=0x1f | 0x7f..=0x9f
+      or unicode.category(char) is :space_separator | :line_separator | :paragraph_separator
+    expect is_blank("{char}") == leaves_no_mark and is_blank(" {char}\u{200d}\n") == leaves_no_mark
+    expect not is_blank("{char}7{char}")
+  }
+}
+
 test "a name in another script keeps the marks that spell it, and no others" {
   expect is_legible(
     each("علی\u{200c}رضا", "ශ්\u{200d}රී", "辻\u{e0100} 太郎", "神\u{fe00}田", "ᠭ\u{180b}\u{180e}ᠠ")
