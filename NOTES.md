@@ -56,6 +56,8 @@ None.
   over 1 MiB, which takes a plot with hundreds of owners.
 - A name has up to 200 characters on one line, and an address up to 500. A plot takes 200 deeds,
   counting void ones (409 `too_many_deeds`).
+- An address may have several lines. One with nothing but white space, control characters and invisible
+  characters gets 400 with its `field`. One that's already stored like that stays as it is.
 - A section, a grantee or an entered deed's grantor gets 400 if it has an invisible character, other
   than a joiner or a variation selector after a character outside ASCII, as in a Persian or Japanese
   name. Those count, as accents do. A name that's already stored with one still works if it's pasted.

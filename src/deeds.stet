@@ -9,7 +9,7 @@ import server/row_ids { Id }
 import server/verbs { Verbs }
 import ./access { Clerk, Plots }
 import ./books { Book, Entry }
-import ./chains { Address, Deed, DeedFields, NewDeed, Verdict }
+import ./chains { Deed, DeedFields, NewAddress, NewDeed, Verdict }
 import ./names { Name }
 import ./records
 import ./titles
@@ -46,7 +46,7 @@ fn enter_deed(clerk: Clerk, edit tx: Tx, id: Id<Plots>, sent: DeedFields) -> Cre
     any Book.enter(_, entered, _) returned _ { entered == sent }
   }
 
-  deed = check_grantees(check_grantors(check_sides(sent)))
+  deed = check_grantees(check_addresses(check_grantors(check_sides(sent))))
   today = latest_date_on_earth()
   (number, saved) = records.change_book(clerk, edit tx, id.value, book => {
     claim if succeeds { book.entries == (old book).entries + [Entry { deed }] }
@@ -67,7 +67,7 @@ fn transfer(clerk: Clerk, edit tx: Tx, id: Id<Plots>, sent: DeedFields) -> Creat
     any Book.transfer(_, sale, _) returned number { sale == sent and number == result.value.deed }
   }
 
-  deed = check_grantees(check_sides(sent))
+  deed = check_grantees(check_addresses(check_sides(sent)))
   today = latest_date_on_earth()
   (number, saved) = records.change_book(clerk, edit tx, id.value, book => {
     // It's from owners of what it conveys, and adds this deed and nothing else.
@@ -105,8 +105,8 @@ fn void_deed(clerk: Clerk, edit tx: Tx, id: Id<Plots>, number: Int) -> Receipt {
 
 type NotTown = Name where not names.are_same(it, titles.town), "is the town, which gets no notice"
 
-// The database refuses a NUL too, but only after the plot and its owner have been looked for.
-type StorableAddress = Address where not it.contains("\u{0}"), "has a NUL character"
+// The database refuses a NUL too, but only after every other refusal.
+type StorableAddress = NewAddress where not it.contains("\u{0}"), "has a NUL character"
 
 data AddressChange is Json { name: NotTown, address: StorableAddress }
 data ChangedAddress is Json { plot_id: Id<Plots>, name: Text, address: Text }
@@ -173,6 +173,18 @@ fn check_grantors(deed: Deed) -> Deed {
   field = if deed.grantors is none { "grantor" } else { "grantors" }
   is_legible = chains.grantors_of(deed).all(name => names.is_legible(name))
   error.check_field(field, if is_legible { deed } else { none }, "has an invisible character")
+}
+
+fn check_addresses(deed: Deed) -> Deed {
+  claim if succeeds { result == deed }
+
+  for at, grantee in chains.grantees_of(deed) {
+    field: Text = if deed.grantees is none { "address" } else { "grantees[{at}].address" }
+    address = error.check_field(field, NewAddress.of(grantee.address else continue), "is blank")
+    _ = error.check_field(field, StorableAddress.of(address), "has a NUL character")
+  }
+
+  deed
 }
 
 fn check_grantees(deed: Deed) -> NewDeed {

@@ -1433,6 +1433,8 @@ test "a deed is only refused as a duplicate after its key and the other refusals
     expect_conflict(post_dated(plot, "transfers", bo_sells, "2021-01-01"), "not_holder")
     expect_conflict(post_dated(plot, "deeds", bo_sells, "2021-01-01"), "duplicate_deed")
     expect_conflict(clerk().post(path, split), "before_last_deed")
+    expect post_dated(plot, "deeds", bo_sells + `,"address":"9 Yew\u0000St"`, "2021-01-01").status()
+      == 400
     expect deed_count(plot) == 3
   })
 }
