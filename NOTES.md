@@ -1,7 +1,10 @@
 # Notes
 
 ## Open questions
-None.
+- Should a change of address outlast a sale that's only found later? Ann's address is changed, and a deed
+  dated today then gives her a further share, with no address. If the clerk then finds that she sold all
+  that she had in 1990, her line goes blank, since today's deed made her an owner anew. Rule 11 could be
+  read to forbid that. Another change puts it right.
 
 ## Rules that must always hold
 1. Nobody but a plot's current owners can transfer it, and an owner isn't turned away over case or

@@ -14,9 +14,10 @@ visitors count as one address, and share its two turns at the search.
     export CLERK_TOKEN=$(openssl rand -hex 16)
     DATABASE_URL=postgres://localhost/deeds tmp/main &
 
-To upgrade from a build without shares or without changes of address, stop every copy of it first,
-since it would change deeds without saving their owners, or put an old address back on the notice.
-It won't start again on the upgraded database.
+To upgrade from an older build, stop every copy of it first, since it could change deeds without saving
+their owners, or put an old address back on the notice. It won't start again on the upgraded database.
+The first start takes longer, since it fills in any line of the notice that went blank when its owner
+transferred to herself.
 
 Add a plot, enter the town's original sale, and record a transfer:
 
@@ -79,9 +80,15 @@ A filter's `=`, `in`, `contains` and `starts_with` match given text against any 
 `!=` against all of them. Sorting and other comparisons use the first owner's name.
 
 ## Limits
+- Two true deeds can't both be entered if they have the same date, price, grantors, grantees, parts and
+  share. Where such a pair is already stored, one that's voided can't be entered again.
+- A deed that's dated before a change of address needs another change to give a newer address. That goes
+  for any deed whose day had ended in every time zone when the change was made.
 - The characters that count as invisible are Unicode's default-ignorable ones, such as a zero-width
   space or a soft hyphen, and also U+2800 and U+FFF9 to U+FFFC. A new name or section can't have one,
   except for a joiner or a variation selector after a character outside ASCII.
+- The notice puts `'` before a section such as "01", so that a spreadsheet won't change it. A mail merge
+  may print that.
 
 ## What's proved, and what's tested
 The proofs stop at three places. They take the comparison of two names as given, they can't see what
@@ -100,9 +107,17 @@ These are proved of a plot's deeds once they're loaded:
 - A verdict's `owners` are everyone who has a share, once each and in order of name. Each is spelled
   as on the latest deed to them, and has a fraction that equals their share.
 - A transfer whose fields are valid is accepted exactly when the chain is whole, its grantors own
-  what it conveys, it's dated from the last deed up to today, and the plot has room for another deed.
-  A refusal changes nothing. Working out today's date is only tested.
+  what it conveys, it's dated from the last deed up to today, the plot has room for another deed, and
+  the same one isn't in the chain. A refusal changes nothing. Working out today's date is only tested.
 - After a transfer, the chain is still whole, and is the old one with that deed at its end.
+- No deed is added while the same one is in the chain. Which deeds are the same is only tested.
+- A deed can be voided exactly when it's void already, or no later deed of its day is in the chain. A
+  refusal changes nothing.
+- If a deed is voided, and then accepted again with any price and addresses, everyone has the share that
+  they had, and the chain is as whole or broken as it was. That's proved where the date, names, parts and
+  share are typed as before. Another spelling or order is only tested.
+- Whoever owns a share after a deed has the address that it gives them, or else the one that they had
+  before it. Someone who owned nothing before it had none.
 - A change of address whose fields are valid is accepted exactly when the chain is whole and the name
   is an owner's, however many deeds the plot has. A refusal changes nothing.
 
@@ -113,8 +128,9 @@ of address.
   Entering a deed adds just that deed, and voiding marks just the one that's named.
 - A change of address only succeeds for a current owner, who is then saved with the address that was
   sent. The plot's deeds, names and shares, and its other owners' addresses, stay as they were.
-- No deed or void erases the record of a change of address. But either can alter which address the
-  notice uses, as NOTES.md describes, and that's only tested.
+- No deed or void erases the record of a change of address. Whenever that owner has a share, they're saved
+  with the changed address, so long as each deed that was entered since is void, or of a day that had
+  ended. Working out which days had ended is only tested. Changes stored by an older build are left out.
 - Verifying a chain gives the verdict on the deeds that were read.
 - Every deed, void and change of address saves the owners that the chain leaves and its last deed's
   number, or no owners if the chain is broken.
@@ -123,13 +139,14 @@ of address.
 - Every route needs the clerk's role, but for the search and the health check, which write nothing.
   That only the clerk's token gives that role is only tested.
 
-The compiler checks that the tables are only written by adding a plot and by those proved writes. It
+The compiler checks that the tables are only written by adding a plot, by those proved writes, and by an
+upgrade's filling in of blank lines, which is proved to leave deeds and changes of address as they were. It
 also checks that a search can't reach the deeds, or any column that isn't listed as public.
 
 These are checked on every write:
 - The saved owners and their addresses are the ones that the saved deeds and changes of address give.
   Two cases are neither checked nor proved, and are only tested: that the town owns a new plot, and the
-  owners that an upgrade fills in.
+  owners that an upgrade fills in or leaves alone.
 - The database refuses to delete a deed, or to change one except by voiding it. That's tested for
   each column.
 
@@ -139,14 +156,14 @@ These are only tested:
 - That two names are the same if they differ in case or extra spaces, and in nothing more. That's
   compared with a plain version for every Unicode character. Case is by Unicode's rules, so "Weiß" is
   "Weiss". NOTES.md has an exception for Turkish.
-- That a new name with an invisible character is refused, and so is a list, a share or a number of
-  parts that's outside its limits. Reading a share's two numbers from its text.
-- That a share is in lowest terms, how several names are joined as a holder, and which address an
-  owner has after a deed or a void. Those are compared with a plain model, along with verdicts,
+- That a new name with an invisible character is refused, and so is a blank address, or a list, a share or
+  a number of parts that's outside its limits. Reading a share's two numbers from its text.
+- That a share is in lowest terms, how several names are joined as a holder, and that a deed of a day that
+  hadn't ended can replace a changed address. Those are compared with a plain model, along with verdicts,
   searches and the notice.
 - Loading, locking and saving the right plot's deeds, in order of their numbers, and writing replies.
-- That sales at the same moment never sell more than the seller has, even across two copies of the
-  service.
+- That sales at the same moment never sell more than the seller has, and that of several copies of a deed
+  only one is accepted, even across two copies of the service.
 - That a change of address leaves other plots alone, outlasts a restart, and isn't lost when other
   changes and a deed arrive at the same moment, even across two copies. The order of its refusals.
 - That the public is sent the same bytes, refusals included, whatever the price and the address are on

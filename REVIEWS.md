@@ -1,4 +1,6 @@
 # Reviews
+The owner has settled the questions of the two reviews of 2027-01-07. NOTES.md and README.md have the
+rules as they are now.
 
 ## 2027-01-07, at 9e768ff
 No bug was found.

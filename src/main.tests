@@ -662,6 +662,13 @@ test "nor can a section or an address" {
   })
 }
 
+test "a section that a spreadsheet would change is marked as text" {
+  with_server(() => {
+    _ = plot_held_by("Ann", "01")
+    expect notice_lines("01") == ["'01|1|1|Ann|"]
+  })
+}
+
 test "a notice and a search leave out sections with similar names" {
   with_server(() => {
     sections = ["Old North", "Old North Annex", "Old-North", "North"]
