@@ -195,8 +195,8 @@ proof fn address_step(entries: [Entry], chain: [Link], at: Int, key: Str, move: 
       address_before(entries, chain, at, key, move)
     }
 
+  // From `since` on they had a share after every deed, so none of those cleared their address.
   chains.owner_since_is_steady(chain, key, at + 1)
-  prove chain[..at + 1][..at] == chain[..at]
 }
 
 // A move that covers every deed gives its address to any owner but the town.

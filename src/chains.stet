@@ -171,10 +171,7 @@ pub proof fn owner_since_is_steady(chain: [Link], key: Str, end: Int) {
     owner_since(chain[..end], key) == some(at)
   }
 
-  if end < chain.size {
-    owner_since_is_steady(chain[..chain.size - 1], key, end)
-    prove chain[..chain.size - 1][..end] == chain[..end]
-  }
+  if end < chain.size { owner_since_is_steady(chain[..chain.size - 1], key, end) }
 }
 
 pub spec fn is_title_after(title: Title, chain: [Link]) -> Bool {
