@@ -116,8 +116,8 @@ These are proved of a plot's deeds once they're loaded:
 - If a deed is voided, and then accepted again with any price and addresses, everyone has the share that
   they had, and the chain is as whole or broken as it was. That's proved where the date, names, parts and
   share are typed as before. Another spelling or order is only tested.
-- Whoever owns a share after a deed has the address that it gives them, or else the one that they had
-  before it. Someone who owned nothing before it had none.
+- Whoever owns a share after a deed has the address that it gives them, or that a change puts in its
+  place. Otherwise they keep the one that they had before it, which is none if they owned nothing.
 - A change of address whose fields are valid is accepted exactly when the chain is whole and the name
   is an owner's, however many deeds the plot has. A refusal changes nothing.
 
@@ -128,9 +128,10 @@ of address.
   Entering a deed adds just that deed, and voiding marks just the one that's named.
 - A change of address only succeeds for a current owner, who is then saved with the address that was
   sent. The plot's deeds, names and shares, and its other owners' addresses, stay as they were.
-- No deed or void erases the record of a change of address. Whenever that owner has a share, they're saved
-  with the changed address, so long as each deed that was entered since is void, or of a day that had
-  ended. Working out which days had ended is only tested. Changes stored by an older build are left out.
+- No deed or void erases the record of a change of address. Until their next change, that owner is saved
+  with that address whenever they have a share, so long as each deed that was entered since is void, or
+  of a day that had ended. Working out which days had ended is only tested. This leaves out changes that
+  an older build stored.
 - Verifying a chain gives the verdict on the deeds that were read.
 - Every deed, void and change of address saves the owners that the chain leaves and its last deed's
   number, or no owners if the chain is broken.
