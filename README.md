@@ -5,6 +5,10 @@ the first broken link in its chain of title, and refuses a transfer from anyone 
 holder, who may be several owners with shares. Anyone can search the plots, but only the clerk sees
 prices and addresses.
 
+A plot with no deeds shows as the town's. A plot whose chain is broken has no holder, and can't be
+transferred until the clerk mends it. The notice leaves such plots out without saying so, and the filter
+`holder = null` lists them.
+
 ## Running it
 It needs Postgres 14 or later, and makes its own tables. `HOST` and `PORT` default to 127.0.0.1 and
 8080. The clerk's token has at least 16 bytes. Behind a proxy, set `STET_BEHIND_PROXY=https`, or all
