@@ -112,31 +112,41 @@ fn add_plot(section: Str = "A", row: Int = 1, number: Int = 1) -> Int {
   post_plot(clerk(), section, row, number).int_at("id")
 }
 
-fn deed_json(grantor: Str, grantee: Str, date: Str) -> Text {
-  json.object()
-    .put("grantor", grantor)
-    .put("grantee", grantee)
-    .put("date", date)
-    .put("price", 25)
-    .finish()
+const today: Str = "2027-03-01"
+
+// The JSON of a deed from one person to another. Its date and its price have no defaults, since
+// they decide whether it's a duplicate, and whether its address replaces a changed one.
+fn deed(
+  grantor: Str,
+  grantee: Str,
+  date: Str,
+  price: Int,
+  share: Str? = none,
+  address: Str? = none,
+) -> Text {
+  var body = json.object().put("grantor", grantor).put("grantee", grantee)
+  if share is some(given) { body = body.put("share", given) }
+  if address is some(given) { body = body.put("address", given) }
+  body.put("date", date).put("price", price).finish()
 }
 
-fn enter(plot: Int, grantor: Str, grantee: Str, date: Str) -> Reply {
-  clerk().post("/plots/{plot}/deeds", deed_json(grantor, grantee, date))
-}
+// Enters an old deed.
+fn enter(plot: Int, body: Str) -> Reply { clerk().post("/plots/{plot}/deeds", body) }
+
+fn transfer(plot: Int, body: Str) -> Reply { clerk().post("/plots/{plot}/transfers", body) }
 
 fn chain(plot: Int) -> Text { clerk().get("/plots/{plot}/chain").body }
 
 test "a gap in a chain is reported until its deed is found" {
   with_server(() => {
     (plot, neighbor) = (add_plot(), add_plot(number: 2))
-    expect enter(plot, "Town", "Ann Lee", "1890-05-01").body
+    expect enter(plot, deed("Town", "Ann Lee", "1890-05-01", price: 25)).body
       == `{"plot_id":1,"deed":1,"chain":{"status":"whole","holder":"Ann Lee","deed":1}}`
-    expect enter(plot, "Bo Lee", "Cy Ray", "1950-05-01").status() == 201
+    expect enter(plot, deed("Bo Lee", "Cy Ray", "1950-05-01", price: 25)).status() == 201
     expect chain(plot)
       == `{"status":"broken","deed":2,"grantor":"Bo Lee","expected_grantor":"Ann Lee"}`
 
-    expect enter(plot, "ANN  LEE", "Bo Lee", "1921-05-01").int_at("deed") == 3
+    expect enter(plot, deed("ANN  LEE", "Bo Lee", "1921-05-01", price: 25)).int_at("deed") == 3
     expect chain(plot) == `{"status":"whole","holder":"Cy Ray","deed":2}`
     expect chain(neighbor) == `{"status":"whole","holder":"Town"}`
   })
@@ -145,22 +155,23 @@ test "a gap in a chain is reported until its deed is found" {
 test "a deed needs a plot, names, a date that has come and a price in cents" {
   with_server(() => {
     plot = add_plot()
-    expect enter(plot + 1, "Town", "Ann", "1890-05-01").status() == 404
+    expect enter(plot + 1, deed("Town", "Ann", "1890-05-01", price: 25)).status() == 404
     expect clerk().get("/plots/{plot + 1}/chain").status() == 404
-    expect enter(plot, "Town", " ", "1890-05-01").text_at("field") == "grantee"
+    expect enter(plot, deed("Town", " ", "1890-05-01", price: 25)).text_at("field") == "grantee"
     for date in ["1890-02-30", "0000-01-01", "May 1890"] {
-      expect enter(plot, "Town", "Ann", date).text_at("field") == "date"
+      expect enter(plot, deed("Town", "Ann", date, price: 25)).text_at("field") == "date"
     }
 
     for price in ["-0.01", "1.005", "1000000000000", "null"] {
-      body = deed_json("Town", "Ann", "1890-05-01").replace("25", price)
-      expect clerk().post("/plots/{plot}/deeds", body).text_at("field") == "price"
+      body = deed("Town", "Ann", "1890-05-01", price: 25).replace("25", price)
+      expect enter(plot, body).text_at("field") == "price"
     }
 
     // March 2 first begins at 10:00 UTC on March 1.
-    expect enter(plot, "Town", "Ann", "2027-03-02").text_at("code") == "future_date"
+    tomorrows = deed("Town", "Ann", "2027-03-02", price: 25)
+    expect enter(plot, tomorrows).text_at("code") == "future_date"
     wait(1h)
-    expect enter(plot, "Town", "Ann", "2027-03-02").int_at("deed") == 1
+    expect enter(plot, tomorrows).int_at("deed") == 1
   })
 }
 
@@ -168,22 +179,21 @@ test "an address has 1 to 500 characters that the database can store" {
   with_server(() => {
     plot = plot_held_by("Ann")
     for address in ["", "é".repeat(501), "9 Yew\u{0}St"] {
-      expect sell_to_bo(plot, 100, address).status() == 400
+      sale = deed("Ann", "Bo", "2000-01-01", price: 100, address: address)
+      expect transfer(plot, sale).status() == 400
     }
 
-    expect sell_to_bo(plot, 100, "é".repeat(500)).int_at("deed") == 2
+    longest = deed("Ann", "Bo", "2000-01-01", price: 100, address: "é".repeat(500))
+    expect transfer(plot, longest).int_at("deed") == 2
   })
 }
 
 // ## Transfers
 
-fn transfer(plot: Int, grantor: Str, grantee: Str, date: Str = "2027-03-01") -> Reply {
-  clerk().post("/plots/{plot}/transfers", deed_json(grantor, grantee, date))
-}
-
+// Adds a plot that the town sold on 1900-01-01, for 25 and with no address.
 fn plot_held_by(holder: Str, section: Str = "A", row: Int = 1, number: Int = 1) -> Int {
   plot = add_plot(section, row, number)
-  expect enter(plot, "Town", holder, "1900-01-01").status() == 201
+  expect enter(plot, deed("Town", holder, "1900-01-01", price: 25)).status() == 201
   plot
 }
 
@@ -198,16 +208,19 @@ fn expect_conflict(reply: Reply, code: Str) {
 test "a transfer is accepted only from the current holder" {
   with_server(() => {
     plot = plot_held_by("Ann Lee")
-    expect_conflict(transfer(plot, "Bo", "Cy"), "not_holder")
-    expect_conflict(transfer(plot, "Ann Lee", "Bo", "1899-01-01"), "before_last_deed")
-    expect transfer(plot + 1, "Town", "Bo").status() == 404
+    expect_conflict(transfer(plot, deed("Bo", "Cy", today, price: 25)), "not_holder")
+    expect_conflict(
+      transfer(plot, deed("Ann Lee", "Bo", "1899-01-01", price: 25)),
+      "before_last_deed",
+    )
+    expect transfer(plot + 1, deed("Town", "Bo", today, price: 25)).status() == 404
 
-    expect transfer(plot, " ann  LEE", "Bo").status() == 201
-    expect_conflict(transfer(plot, "Ann Lee", "Cy"), "not_holder")
+    expect transfer(plot, deed(" ann  LEE", "Bo", today, price: 25)).status() == 201
+    expect_conflict(transfer(plot, deed("Ann Lee", "Cy", today, price: 25)), "not_holder")
     expect chain(plot) == whole("Bo", 2)
 
-    _ = enter(plot, "Di", "Ed", "2027-03-01")
-    expect_conflict(transfer(plot, "Ed", "Flo"), "broken_chain")
+    _ = enter(plot, deed("Di", "Ed", today, price: 25))
+    expect_conflict(transfer(plot, deed("Ed", "Flo", today, price: 25)), "broken_chain")
   })
 }
 
@@ -215,10 +228,10 @@ test "someone with nearly the holder's name can't sell the plot" {
   with_server(() => {
     plot = plot_held_by("Zoë Lee-Ray")
     for seller in ["Zoë Lee Ray", "Zoe Lee-Ray", "Zoë Lee-Ray Jr", "Zoë Lee"] {
-      expect_conflict(transfer(plot, seller, "Bo"), "not_holder")
+      expect_conflict(transfer(plot, deed(seller, "Bo", today, price: 25)), "not_holder")
     }
 
-    expect transfer(plot, "ZOË LEE-RAY", "Bo").status() == 201
+    expect transfer(plot, deed("ZOË LEE-RAY", "Bo", today, price: 25)).status() == 201
   })
 }
 
@@ -230,7 +243,7 @@ test "a plot can't go to a name that looks blank, or that hides a character" {
   with_server(() => {
     plot = plot_held_by("Ann")
     for buyer in ["\u{200b}", "Bo Ray\u{200b}"] {
-      expect_invisible(transfer(plot, "Ann", buyer), "grantee")
+      expect_invisible(transfer(plot, deed("Ann", buyer, today, price: 25)), "grantee")
     }
 
     expect chain(plot) == whole("Ann", 1)
@@ -251,10 +264,10 @@ test "no route puts an invisible character on record in a name" {
     ] {
       for name in ["{hidden}", "{hidden}Ann", "An{hidden}n", "Ann{hidden}"] {
         expect_invisible(post_plot(clerk(), name, 1, 1), "section")
-        expect_invisible(enter(plot, name, "Bo", "2000-01-01"), "grantor")
-        expect_invisible(enter(plot, "Ann", name, "2000-01-01"), "grantee")
-        expect_invisible(transfer(plot, "Ann", name), "grantee")
-        expect_conflict(transfer(plot, name, "Bo"), "not_holder")
+        expect_invisible(enter(plot, deed(name, "Bo", "2000-01-01", price: 25)), "grantor")
+        expect_invisible(enter(plot, deed("Ann", name, "2000-01-01", price: 25)), "grantee")
+        expect_invisible(transfer(plot, deed("Ann", name, today, price: 25)), "grantee")
+        expect_conflict(transfer(plot, deed(name, "Bo", today, price: 25)), "not_holder")
       }
     }
 
@@ -278,14 +291,14 @@ test "a stored name that has an invisible character still gets its notice, and c
 
     expect chain(1) == whole(holder, 1) and notice_lines(section) == ["{section}|1|1|{holder}|"]
     expect readdress(1, holder, "8 Pine Rd").text_at("name") == holder
-    expect transfer(1, holder, "علی\u{200c}رضا").status() == 201
+    expect transfer(1, deed(holder, "علی\u{200c}رضا", today, price: 25)).status() == 201
   })
 }
 
 test "of several sales of one plot at the same moment, one is accepted" {
   with_server(() => {
     plot = plot_held_by("Ann")
-    replies = tasks.map_index(4, i => transfer(plot, "Ann", "Buyer {i}"))
+    replies = tasks.map_index(4, i => transfer(plot, deed("Ann", "Buyer {i}", today, price: 25)))
     winner = replies.find_where(reply => reply.status() == 201) else panic("no sale was accepted")
     for i, reply in replies {
       if i != winner { expect_conflict(reply, "not_holder") }
@@ -299,7 +312,7 @@ test "old deeds that are entered at the same moment are all kept" {
   with_server(() => {
     plot = plot_held_by("Heir 0")
     numbers = tasks.map_index(4, i => {
-      enter(plot, "Heir {i}", "Heir {i + 1}", "195{i}-01-01").int_at("deed")
+      enter(plot, deed("Heir {i}", "Heir {i + 1}", "195{i}-01-01", price: 25)).int_at("deed")
     })
 
     expect numbers.sorted() == [2, 3, 4, 5]
@@ -311,7 +324,7 @@ test "a transfer that's sent again after a lost reply is entered once, and outla
   with_server(() => {
     path = "/plots/{plot_held_by("Ann")}/transfers"
     (client, sale) =
-      (clerk().with_header("idempotency-key", "k"), deed_json("Ann", "Bo", "2027-03-01"))
+      (clerk().with_header("idempotency-key", "k"), deed("Ann", "Bo", today, price: 25))
     _ = simulate(only: [:lost_reply], () => client.post(path, sale))
     expect client.post(path, sale).status() == 201
 
@@ -330,11 +343,12 @@ test "a misspelled deed is voided and entered again, and both stay on record" {
     plot = plot_held_by("Ann Lea")
     sale =
       `{"grantor":"Ann Lee","grantee":"Bo","date":"1950-05-01","price":120.50,"address":"9 Elm St"}`
-    expect clerk().post("/plots/{plot}/deeds", sale).text_at("chain.status") == "broken"
+    expect enter(plot, sale).text_at("chain.status") == "broken"
 
     expect void(plot, 1).text_at("chain.expected_grantor") == "Town"
     expect void(plot, 1).status() == 200 and void(plot, 3).status() == 404
-    expect enter(plot, "Town", "Ann Lee", "1900-01-01").json_at("chain") == whole("Bo", 2)
+    expect enter(plot, deed("Town", "Ann Lee", "1900-01-01", price: 25)).json_at("chain")
+      == whole("Bo", 2)
 
     deeds = clerk().get("/plots/{plot}/deeds")
     expect deeds.int_at("items.size") == 3
@@ -352,7 +366,7 @@ test "the database refuses to delete a deed, alter it or undo its voiding" {
   with_server(() => {
     // The chain ends up broken, so that no plot's row refers to a deed and protects it that way.
     (plot, _) = (plot_held_by("Ann"), add_plot(number: 2))
-    _ = sell_to_bo(plot, 100, "9 Yew St")
+    _ = transfer(plot, deed("Ann", "Bo", "2000-01-01", price: 100, address: "9 Yew St"))
     _ = void(plot, 1)
     before = test_db.rows("select * from deed order by number")
 
@@ -389,8 +403,8 @@ test "the database refuses to delete a deed, alter it or undo its voiding" {
 test "deeds keep their numbers, whatever order the database has their rows in" {
   with_server(() => {
     plot = plot_held_by("Ann")
-    _ = transfer(plot, "Ann", "Bo")
-    _ = transfer(plot, "Bo", "Cy")
+    _ = transfer(plot, deed("Ann", "Bo", today, price: 25))
+    _ = transfer(plot, deed("Bo", "Cy", today, price: 25))
     deeds = clerk().get("/plots/{plot}/deeds").body
 
     // Once Postgres knows that the table is small, it reads the rows as they're stored.
@@ -410,7 +424,8 @@ test "only the clerk reads or changes a plot's deeds" {
     for client in [anonymous(), impostor()] {
       for path in ["deeds", "chain"] { expect client.get("/plots/{plot}/{path}").status() == 401 }
       for path in ["deeds", "transfers", "deeds/1/void"] {
-        expect client.post("/plots/{plot}/{path}", deed_json("Ann", "Bo", "2000-01-01")).status()
+        expect client.post("/plots/{plot}/{path}", deed("Ann", "Bo", "2000-01-01", price: 25))
+            .status()
           == 401
       }
     }
@@ -438,7 +453,10 @@ fn fill_cemetery() {
   _ = plot_held_by("bo lee", "old north", 2, 1)
   _ = plot_held_by("Cy Ray", "East", 2, 1)
   _ = add_plot("Old North", 2, 2)
-  _ = enter(plot_held_by("Ann Lee", "Old North", 3, 1), "Di", "Ed Lee", "1950-01-01")
+  _ = enter(
+    plot_held_by("Ann Lee", "Old North", 3, 1),
+    deed("Di", "Ed Lee", "1950-01-01", price: 25),
+  )
 }
 
 test "anyone can search by section, row and holder, without minding case or spaces" {
@@ -521,7 +539,7 @@ test "a search has at most 50 comparisons and sort keys, with three for its ties
 test "a search follows the holder through a transfer and its voiding" {
   with_server(() => {
     plot = plot_held_by("Ann")
-    _ = transfer(plot, "Ann", "Bo")
+    _ = transfer(plot, deed("Ann", "Bo", today, price: 25))
     expect found([("holder", "bo")]) == [plot] and found([("holder", "ann")]).is_empty()
     _ = void(plot, 2)
     expect found([("holder", "ann")]) == [plot] and found([("holder", "bo")]).is_empty()
@@ -542,12 +560,6 @@ test "a search can't filter or sort on a hidden field" {
   })
 }
 
-fn sell_to_bo(plot: Int, price: Int, address: Str?) -> Reply {
-  parties = json.object().put("grantor", "Ann").put("grantee", "Bo")
-  sale = parties.put("date", "2000-01-01").put("price", price).put("address", address)
-  clerk().post("/plots/{plot}/transfers", sale.finish())
-}
-
 // What becomes of the deed that has the secret.
 type Fate = stays_latest | is_followed | is_voided | breaks_chain
 
@@ -561,18 +573,21 @@ test "the public is sent the same bytes whatever the price and the address are" 
 
   two_worlds.run(with_server, worlds => {
     (plot, neighbor) = (plot_held_by("Ann"), plot_held_by("Ann", number: 2))
-    _ = sell_to_bo(neighbor, 500, "5 Main Street")
+    _ = transfer(neighbor, deed("Ann", "Bo", "2000-01-01", price: 500, address: "5 Main Street"))
     sale = worlds.secretly_either(
       owner: clerk(),
       outsiders: [anonymous(), impostor()],
-      () => sell_to_bo(plot, 100, "1 Ash Street"),
-      () => sell_to_bo(plot, other_price, other_address),
+      () => transfer(plot, deed("Ann", "Bo", "2000-01-01", price: 100, address: "1 Ash Street")),
+      () => transfer(
+        plot,
+        deed("Ann", "Bo", "2000-01-01", price: other_price, address: other_address),
+      ),
     )
     expect sale.status() == 201
 
     match fate {
       :stays_latest => {}
-      :is_followed => expect transfer(plot, "Bo", "Cy").status() == 201
+      :is_followed => expect transfer(plot, deed("Bo", "Cy", today, price: 25)).status() == 201
       :is_voided => expect void(plot, 2).text_at("chain.holder") == "Ann"
       :breaks_chain => expect void(plot, 1).int_at("chain.deed") == 2
     }
@@ -595,7 +610,10 @@ test "the public is sent the same bytes whatever the price and the address are" 
 
 test "every route but the search and the health check turns the public away" {
   with_server(() => {
-    _ = sell_to_bo(plot_held_by("Ann"), 100, "1 Ash Street")
+    _ = transfer(
+      plot_held_by("Ann"),
+      deed("Ann", "Bo", "2000-01-01", price: 100, address: "1 Ash Street"),
+    )
     var open_routes = List<Text>()
     for (method, pattern) in served_routes() {
       for path in fill_in_path(pattern, ["1"]) {
@@ -626,8 +644,11 @@ test "the notice lists a section's current holders, and nobody else" {
   with_server(() => {
     fill_cemetery()
     resold = plot_held_by("Ann", "Old North", 4, 1)
-    _ = sell_to_bo(resold, 100, "9 Yew St, \"The Pines\"\nElmwood")
-    _ = transfer(plot_held_by("Flo", "Old North", 5, 1), "Flo", "TOWN")
+    _ = transfer(
+      resold,
+      deed("Ann", "Bo", "2000-01-01", price: 100, address: "9 Yew St, \"The Pines\"\nElmwood"),
+    )
+    _ = transfer(plot_held_by("Flo", "Old North", 5, 1), deed("Flo", "TOWN", today, price: 25))
     expect notice_lines("OLD  NORTH") == [
       "old north|2|1|bo lee|",
       "Old North|4|1|Bo|9 Yew St, \"The Pines\"\nElmwood",
@@ -635,7 +656,7 @@ test "the notice lists a section's current holders, and nobody else" {
     ]
 
     // A new holder's notice doesn't go to the last one's address.
-    _ = transfer(resold, "Bo", "Gus")
+    _ = transfer(resold, deed("Bo", "Gus", today, price: 25))
     expect notice_lines("Old North")[1] == "Old North|4|1|Gus|"
   })
 }
@@ -657,7 +678,10 @@ test "a holder's name can't run as a formula" {
 
 test "nor can a section or an address" {
   with_server(() => {
-    _ = sell_to_bo(plot_held_by("Ann", "=A"), 100, "=1+1")
+    _ = transfer(
+      plot_held_by("Ann", "=A"),
+      deed("Ann", "Bo", "2000-01-01", price: 100, address: "=1+1"),
+    )
     expect notice_lines("=A") == ["'=A|1|1|Bo|'=1+1"]
   })
 }
@@ -683,11 +707,11 @@ test "a notice and a search leave out sections with similar names" {
 test "the notice goes to the address on the holder's deed, and not on the last one entered" {
   with_server(() => {
     plot = plot_held_by("Ann")
-    _ = sell_to_bo(plot, 100, "1 Ash St")
+    _ = transfer(plot, deed("Ann", "Bo", "2000-01-01", price: 100, address: "1 Ash St"))
     _ = void(plot, 2)
-    _ = sell_to_bo(plot, 100, "9 Yew St")
+    _ = transfer(plot, deed("Ann", "Bo", "2000-01-01", price: 100, address: "9 Yew St"))
     _ = void(plot, 1)
-    _ = enter(plot, "Town", "Ann", "1901-01-01")
+    _ = enter(plot, deed("Town", "Ann", "1901-01-01", price: 25))
     expect notice_lines("A") == ["A|1|1|Bo|9 Yew St"]
   })
 }
@@ -695,9 +719,13 @@ test "the notice goes to the address on the holder's deed, and not on the last o
 test "if a deed is voided while its grantee sells, the search and the notice follow the chain" {
   with_server(() => {
     plot = plot_held_by("Ann")
-    _ = transfer(plot, "Ann", "Bo", "2000-01-01")
+    _ = transfer(plot, deed("Ann", "Bo", "2000-01-01", price: 25))
     replies = simulate(only: [], () => {
-      tasks.map_index(2, i => if i == 0 { void(plot, 2) } else { transfer(plot, "Bo", "Cy") })
+      tasks.map_index(2, i => if i == 0 {
+        void(plot, 2)
+      } else {
+        transfer(plot, deed("Bo", "Cy", today, price: 25))
+      })
     })
 
     expect replies[0].status() == 200
@@ -792,7 +820,7 @@ test "the town can own a share, all the owners can sell together, and a void bri
   with_server(() => {
     plot = marsh_plot()
     _ = convey(plot, ann_to_bo)
-    expect transfer(plot, "Cy Marsh", "Town", "1950-01-01").text_at("chain.holder")
+    expect transfer(plot, deed("Cy Marsh", "Town", "1950-01-01", price: 25)).text_at("chain.holder")
       == "Ann Marsh; BO MARSH; Town"
     lines: List<Text> = ["Heirs|1|1|Ann Marsh|1 Oak St", "Heirs|1|1|BO MARSH|2 Oak St"]
     expect notice_lines("Heirs") == lines
@@ -816,7 +844,7 @@ test "an old deed that conveys too much is a broken link until it's mended" {
     expect search([]).body
       == `{"items":[{"id":1,"section":"Heirs","row":1,"number":2,"holder":null}]}`
     expect notice_lines("Heirs").is_empty()
-    expect_conflict(transfer(plot, "Flo Roe", "Di"), "broken_chain")
+    expect_conflict(transfer(plot, deed("Flo Roe", "Di", today, price: 25)), "broken_chain")
 
     _ = void(plot, 3)
     mended = post_deed(plot, "deeds", `"grantor":"Ed Roe","grantee":"Gus Roe","share":"1/3"`)
@@ -947,7 +975,8 @@ test "an owner keeps their latest address for as long as they own a share" {
     expect notice_lines("Heirs") == ["Heirs|1|1|Ann Marsh|3 Elm St", "Heirs|1|1|Bo Marsh|2 Oak St"]
 
     // The last deed has no address, but its grantee was already an owner.
-    expect transfer(plot, "Bo Marsh", "Ann Marsh").json_at("chain") == whole("Ann Marsh", 6)
+    expect transfer(plot, deed("Bo Marsh", "Ann Marsh", today, price: 25)).json_at("chain")
+      == whole("Ann Marsh", 6)
     expect notice_lines("Heirs") == ["Heirs|1|1|Ann Marsh|3 Elm St"]
   })
 }
@@ -973,7 +1002,7 @@ test "a visitor finds a shared plot once, by any one of its owners" {
 fn fill_heirs_section() {
   _ = marsh_plot()
   _ = plot_held_by("Ann Marsh; Al Marsh", "Heirs", number: 2)
-  _ = enter(add_plot("Heirs", number: 3), "Di", "Bo Marsh", "1950-01-01")
+  _ = enter(add_plot("Heirs", number: 3), deed("Di", "Bo Marsh", "1950-01-01", price: 25))
   _ = add_plot("Heirs", number: 4)
 }
 
@@ -1104,9 +1133,10 @@ test "plots that were stored before there were shares answer as they did" {
     expect found([("filter", `holder = "town"`)]) == [2, 4]
     expect found([("filter", "holder = null")]) == [3]
 
-    expect transfer(1, "bo ray", "Flo").status() == 201
-      and transfer(2, "Town", "Gus").status() == 201
-    expect void(3, 1).status() == 200 and transfer(3, "Town", "Hal").status() == 201
+    expect transfer(1, deed("bo ray", "Flo", today, price: 25)).status() == 201
+      and transfer(2, deed("Town", "Gus", today, price: 25)).status() == 201
+    expect void(3, 1).status() == 200
+      and transfer(3, deed("Town", "Hal", today, price: 25)).status() == 201
     expect notice_lines("A") == ["A|1|1|Flo|", "A|1|2|Gus|", "A|1|3|Hal|"]
   })
 }
@@ -1155,9 +1185,9 @@ test "selling clears a changed address, and voiding the sale brings it back" {
   with_server(() => {
     plot = plot_of_ann_lee(1)
     for address in ["8 Pine Rd", "9 Pine Rd"] { _ = readdress(plot, "Ann Lee", address) }
-    _ = transfer(plot, "Ann Lee", "Ed Fox")
+    _ = transfer(plot, deed("Ann Lee", "Ed Fox", today, price: 25))
     expect_conflict(readdress(plot, "Ann Lee", "10 Pine Rd"), "not_holder")
-    _ = transfer(plot, "Ed Fox", "Ann Lee")
+    _ = transfer(plot, deed("Ed Fox", "Ann Lee", today, price: 25))
     expect notice_lines("Moves") == ["Moves|1|1|Ann Lee|"]
 
     for number in [3, 2] { _ = void(plot, number) }
@@ -1215,13 +1245,13 @@ test "a changed address outlasts a break in the chain, and a correction of the o
       expect_conflict(readdress(plot, name, "4 Ash St"), "broken_chain")
     }
 
-    _ = enter(plot, "Flo Orr", "Gus Orr", "1920-01-01")
+    _ = enter(plot, deed("Flo Orr", "Gus Orr", "1920-01-01", price: 25))
     expect notice_lines("Moves") == ["Moves|1|4|Hal Orr|3 Ash St"]
     expect readdress(plot, "Hal Orr", "4 Ash St").status() == 200
     expect notice_lines("Moves") == ["Moves|1|4|Hal Orr|4 Ash St"]
 
     expect void(plot, 3).text_at("chain.status") == "broken"
-    _ = enter(plot, "Flo Orr", "Gus Orr", "1920-01-01")
+    _ = enter(plot, deed("Flo Orr", "Gus Orr", "1920-01-01", price: 25))
     expect notice_lines("Moves") == ["Moves|1|4|Hal Orr|4 Ash St"]
 
     _ = void(plot, 2)
@@ -1233,7 +1263,7 @@ test "a changed address outlasts a break in the chain, and a correction of the o
 test "a change of address is refused for its fields first, then its plot, then its owner" {
   with_server(() => {
     (plot, broken, unknown) = (plot_of_ann_lee(2), add_plot(), 99)
-    _ = enter(broken, "Di", "Ann Lee", "1950-01-01")
+    _ = enter(broken, deed("Di", "Ann Lee", "1950-01-01", price: 25))
     var bad: List<Text> = [
       `{"address":"8 Pine Rd"}`,
       `{"name":"Ann Lee"}`,
@@ -1287,7 +1317,7 @@ test "a change that races its owner's sale is either refused, or kept for when t
         if i == 0 {
           readdress(plot, "Ann Lee", "8 Pine Rd")
         } else {
-          transfer(plot, "Ann Lee", "Ed")
+          transfer(plot, deed("Ann Lee", "Ed", today, price: 25))
         }
       })
     })
@@ -1387,8 +1417,8 @@ test "a later deed of the same day stops a void on a broken chain too" {
   with_server(() => {
     plot = add_plot("Slips", 1, 2)
     _ = post_dated(plot, "deeds", town_to_ann_and_bo, "1950-01-01")
-    _ = enter(plot, "Anne Lee", "Bo Ray", "1960-01-01")
-    broken = enter(plot, "Bo Ray", "Cy Fox", "1960-01-01")
+    _ = enter(plot, deed("Anne Lee", "Bo Ray", "1960-01-01", price: 25))
+    broken = enter(plot, deed("Bo Ray", "Cy Fox", "1960-01-01", price: 25))
     expect broken.text_at("chain.status") == "broken" and broken.int_at("chain.deed") == 2
     expect_conflict(void(plot, 2), "later_deed_same_day")
     expect chain(plot) == broken.json_at("chain")
@@ -1492,8 +1522,8 @@ test "an owner keeps her address through a deed to herself, but not through a sa
     _ = post_dated(plot, "transfers", split, "2020-01-01")
     expect notice_lines("Slips") == ["Slips|1|6|Ann Lee|1 Oak St", "Slips|1|6|Bo Ray|"]
 
-    _ = transfer(plot, "Ann Lee", "Bo Ray", "2021-01-01")
-    _ = transfer(plot, "Bo Ray", "Ann Lee", "2022-01-01")
+    _ = transfer(plot, deed("Ann Lee", "Bo Ray", "2021-01-01", price: 25))
+    _ = transfer(plot, deed("Bo Ray", "Ann Lee", "2022-01-01", price: 25))
     expect notice_lines("Slips") == ["Slips|1|6|Ann Lee|"]
   })
 }
@@ -1571,7 +1601,8 @@ test "an upgrade fills in a blanked line, and leaves a stored duplicate in the c
     expect owners_of(1) == owners_json([("Ann Lee", "1/4"), ("Bo Ray", "3/4")])
     expect test_db.rows("select * from stale_plot").is_empty()
 
-    expect transfer(1, "Bo Ray", "Cy Fox").status() == 201 and void(1, 4).status() == 200
+    expect transfer(1, deed("Bo Ray", "Cy Fox", today, price: 25)).status() == 201
+      and void(1, 4).status() == 200
     expect void(1, 3).json_at("chain.owners")
       == owners_json([("Ann Lee", "1/2"), ("Bo Ray", "1/2")])
     expect_ann_at("1 Oak St")
@@ -1592,7 +1623,7 @@ test "a blank Braille pattern, an annotation mark or an object's stand-in can't 
       "\u{2800}",
     ] {
       expect_invisible(post_plot(clerk(), name, 1, 1), "section")
-      expect_invisible(enter(plot, name, "Bo Ray", "2000-01-01"), "grantor")
+      expect_invisible(enter(plot, deed(name, "Bo Ray", "2000-01-01", price: 25)), "grantor")
       listed =
         `"grantor":"Ann Lee","grantees":[{"name":"Bo Ray"},{"name":` + json.quote(name) + "}]"
       for route in ["deeds", "transfers"] {
@@ -1661,7 +1692,7 @@ test "a plot that was stored with blank addresses still works" {
     expect deed_count(1) == 2 and void(1, 2).status() == 200
     expect notice_lines("Slips") == ["Slips|1|1|Ann Lee|   ", "Slips|1|1|Bo Ray| "]
     expect readdress(1, "Ann Lee", "2 New St").status() == 200
-    expect transfer(1, "Bo Ray", "Ann Lee").status() == 201
+    expect transfer(1, deed("Bo Ray", "Ann Lee", today, price: 25)).status() == 201
     expect_ann_at("2 New St")
   })
 }
@@ -1914,14 +1945,14 @@ fn model_refusal(deeds: [ModelDeed], deed: ModelDeed) -> Str? {
 }
 
 fn enter_in_both(plot: Int, edit deeds: List<ModelDeed>, deed: ModelDeed) {
-  reply = clerk().post("/plots/{plot}/deeds", deed.body())
+  reply = enter(plot, deed.body())
   if is_duplicate(deeds, deed) { return expect_conflict(reply, "duplicate_deed") }
   expect reply.status() == 201
   deeds.push(deed)
 }
 
 fn transfer_in_both(plot: Int, edit deeds: List<ModelDeed>, deed: ModelDeed) {
-  reply = clerk().post("/plots/{plot}/transfers", deed.body())
+  reply = transfer(plot, deed.body())
   if model_refusal(deeds, deed) is some(code) { return expect_conflict(reply, code) }
   expect reply.status() == 201
   deeds.push(deed)
@@ -2058,7 +2089,7 @@ test "trying to correct any deed of any plot leaves everyone's share as it was" 
       before = shares_in(plot)
       for at, deed in deeds {
         if not deed.is_void and void(plot, at + 1).status() == 200 {
-          expect clerk().post("/plots/{plot}/deeds", retyped(edit rng, deed).body()).status() == 201
+          expect enter(plot, retyped(edit rng, deed).body()).status() == 201
         }
 
         expect shares_in(plot) == before
