@@ -130,10 +130,20 @@ fn deed(
   body.put("date", date).put("price", price).finish()
 }
 
+// The JSON of any other deed. `parties` is all of its members but the date and the price.
+fn deed_of(parties: Str, date: Str, price: Int) -> Text {
+  "\{\"date\":\"{date}\",\"price\":{price},{parties}}"
+}
+
 // Enters an old deed.
 fn enter(plot: Int, body: Str) -> Reply { clerk().post("/plots/{plot}/deeds", body) }
 
 fn transfer(plot: Int, body: Str) -> Reply { clerk().post("/plots/{plot}/transfers", body) }
+
+// Sends a deed by both routes, to see that each refuses it.
+fn enter_and_transfer(plot: Int, body: Str) -> List<Reply> {
+  [enter(plot, body), transfer(plot, body)]
+}
 
 fn chain(plot: Int) -> Text { clerk().get("/plots/{plot}/chain").body }
 
@@ -753,17 +763,6 @@ test "only the clerk exports a section, and it has to exist" {
 
 // ## Shares
 
-// `parties` is the deed's JSON members, but for its date and price.
-fn post_deed(plot: Int, route: Str, parties: Str, price: Str = "25") -> Reply {
-  clerk().post("/plots/{plot}/{route}", `{"date":"1950-01-01","price":` + "{price},{parties}}")
-}
-
-fn convey(plot: Int, parties: Str) -> Reply { post_deed(plot, "transfers", parties) }
-
-fn convey_today(plot: Int, parties: Str) -> Reply {
-  post_dated(plot, "transfers", parties, "2027-03-01")
-}
-
 fn deed_count(plot: Int) -> Int { clerk().get("/plots/{plot}/deeds").int_at("items.size") }
 
 data ShownOwner is json.Json { name: Text, share: Text }
@@ -780,7 +779,7 @@ const all_to_di: Str = `"grantors":["Town","Bo Marsh","Ann Marsh"],"grantee":"Di
 
 fn marsh_plot() -> Int {
   plot = plot_held_by("Silas Marsh", "Heirs")
-  expect post_deed(plot, "deeds", to_marsh_heirs).status() == 201
+  expect enter(plot, deed_of(to_marsh_heirs, "1950-01-01", price: 25)).status() == 201
   plot
 }
 
@@ -796,21 +795,20 @@ test "a plot that's left to three heirs is theirs in shares, and each gets the n
 test "an heir can sell her part and no more, and nobody else can sell any" {
   with_server(() => {
     plot = marsh_plot()
-    expect_conflict(
-      convey(plot, `"grantor":"Bo Marsh","share":"1/3","grantee":"Di"`),
-      "share_too_large",
-    )
+    too_much = deed("Bo Marsh", "Di", "1950-01-01", price: 25, share: "1/3")
+    expect_conflict(transfer(plot, too_much), "share_too_large")
     for seller in [
       `"grantor":"Silas Marsh"`,
       `"grantor":"Silas Marsh","share":"1/3"`,
       `"grantors":["Ann Marsh","Silas Marsh"]`,
       `"grantor":"Ann Marsh; Bo Marsh; Cy Marsh"`,
     ] {
-      expect_conflict(convey(plot, seller + `,"grantee":"Di"`), "not_holder")
+      sale = deed_of(seller + `,"grantee":"Di"`, "1950-01-01", price: 25)
+      expect_conflict(transfer(plot, sale), "not_holder")
     }
 
     expect deed_count(plot) == 2
-    expect convey(plot, ann_to_bo).json_at("chain.owners")
+    expect transfer(plot, deed_of(ann_to_bo, "1950-01-01", price: 25)).json_at("chain.owners")
       == owners_json([("Ann Marsh", "1/3"), ("BO MARSH", "5/12"), ("Cy Marsh", "1/4")])
     expect notice_lines("Heirs")[1] == "Heirs|1|1|BO MARSH|2 Oak St"
   })
@@ -819,13 +817,14 @@ test "an heir can sell her part and no more, and nobody else can sell any" {
 test "the town can own a share, all the owners can sell together, and a void brings them back" {
   with_server(() => {
     plot = marsh_plot()
-    _ = convey(plot, ann_to_bo)
+    _ = transfer(plot, deed_of(ann_to_bo, "1950-01-01", price: 25))
     expect transfer(plot, deed("Cy Marsh", "Town", "1950-01-01", price: 25)).text_at("chain.holder")
       == "Ann Marsh; BO MARSH; Town"
     lines: List<Text> = ["Heirs|1|1|Ann Marsh|1 Oak St", "Heirs|1|1|BO MARSH|2 Oak St"]
     expect notice_lines("Heirs") == lines
 
-    expect convey(plot, all_to_di).status() == 201 and chain(plot) == whole("Di Fox", 5)
+    expect transfer(plot, deed_of(all_to_di, "1950-01-01", price: 25)).status() == 201
+    expect chain(plot) == whole("Di Fox", 5)
     expect notice_lines("Heirs") == ["Heirs|1|1|Di Fox|"]
 
     expect void(plot, 5).json_at("chain.owners")
@@ -837,8 +836,8 @@ test "the town can own a share, all the owners can sell together, and a void bri
 test "an old deed that conveys too much is a broken link until it's mended" {
   with_server(() => {
     plot = plot_held_by("Ed Roe", "Heirs", number: 2)
-    _ = post_deed(plot, "deeds", `"grantor":"Ed Roe","grantee":"Flo Roe","share":"2/3"`)
-    _ = post_deed(plot, "deeds", `"grantor":"Ed Roe","grantee":"Gus Roe","share":"1/2"`)
+    _ = enter(plot, deed("Ed Roe", "Flo Roe", "1950-01-01", price: 25, share: "2/3"))
+    _ = enter(plot, deed("Ed Roe", "Gus Roe", "1950-01-01", price: 25, share: "1/2"))
     expect chain(plot)
       == `{"status":"broken","deed":3,"grantor":"Ed Roe","expected_grantor":"Ed Roe; Flo Roe","owned":"1/3"}`
     expect search([]).body
@@ -847,11 +846,12 @@ test "an old deed that conveys too much is a broken link until it's mended" {
     expect_conflict(transfer(plot, deed("Flo Roe", "Di", today, price: 25)), "broken_chain")
 
     _ = void(plot, 3)
-    mended = post_deed(plot, "deeds", `"grantor":"Ed Roe","grantee":"Gus Roe","share":"1/3"`)
+    mended = enter(plot, deed("Ed Roe", "Gus Roe", "1950-01-01", price: 25, share: "1/3"))
     expect mended.text_at("chain.holder") == "Flo Roe; Gus Roe"
     expect owners_of(plot) == owners_json([("Flo Roe", "2/3"), ("Gus Roe", "1/3")])
 
-    _ = post_deed(plot, "deeds", `"grantors":["Gus Roe","ED ROE","Al"],"grantee":"Di"`)
+    three_to_di = `"grantors":["Gus Roe","ED ROE","Al"],"grantee":"Di"`
+    _ = enter(plot, deed_of(three_to_di, "1950-01-01", price: 25))
     expect chain(plot)
       == `{"status":"broken","deed":5,"grantor":"ED ROE","expected_grantor":"Flo Roe; Gus Roe"}`
   })
@@ -863,7 +863,7 @@ test "shares stay exact through fifty divisions" {
     split =
       `"grantor":"Hal Poe","grantees":[{"name":"Hal Poe","parts":1},{"name":"Ida Poe","parts":2}]`
     for n in 0..50 {
-      expect post_deed(plot, "transfers", split, price: "{n}").status() == 201
+      expect transfer(plot, deed_of(split, "1950-01-01", price: n)).status() == 201
     }
 
     expect owners_of(plot) == owners_json([
@@ -877,7 +877,7 @@ test "of ten sales of a third at the same moment, three are accepted" {
   with_server(() => {
     plot = plot_held_by("Jo Orr", "Heirs", number: 4)
     replies = tasks.map_index(10, i => {
-      convey(plot, `"grantor":"Jo Orr","share":"1/3","grantee":` + json.quote("Buyer {i}"))
+      transfer(plot, deed("Jo Orr", "Buyer {i}", "1950-01-01", price: 25, share: "1/3"))
     })
 
     var buyers = List<ShownOwner>()
@@ -936,18 +936,23 @@ test "a deed outside the limits for lists, parts and shares enters nothing" {
     }
 
     for parties in bad {
-      for route in ["deeds", "transfers"] { expect post_deed(plot, route, parties).status() == 400 }
+      for reply in enter_and_transfer(plot, deed_of(parties, "1950-01-01", price: 25)) {
+        expect reply.status() == 400
+      }
     }
 
-    hidden = `"grantors":["Ann","Bo\u200b"],"grantee":"Cy"`
-    expect_invisible(post_deed(plot, "deeds", hidden), "grantors")
-    expect_conflict(convey(plot, hidden), "not_holder")
-    expect convey(plot, `"grantee":"Bo"`).text_at("error") == "grantor: is needed"
-    expect convey(plot, `"grantor":"Ann"`).text_at("error") == "grantee: is needed"
+    hidden = deed_of(`"grantors":["Ann","Bo\u200b"],"grantee":"Cy"`, "1950-01-01", price: 25)
+    expect_invisible(enter(plot, hidden), "grantors")
+    expect_conflict(transfer(plot, hidden), "not_holder")
+    for (side, missing) in [(`"grantee":"Bo"`, "grantor"), (`"grantor":"Ann"`, "grantee")] {
+      one_sided = deed_of(side, "1950-01-01", price: 25)
+      expect transfer(plot, one_sided).text_at("error") == "{missing}: is needed"
+    }
+
     expect deed_count(plot) == 1
-    expect convey(plot, `"grantor":"Ann","share":"1/10000","grantees":` + heirs_json(20))
-        .text_at("chain.owners.20.share")
-      == "1/200000"
+    at_the_limits = `"grantor":"Ann","share":"1/10000","grantees":` + heirs_json(20)
+    receipt = transfer(plot, deed_of(at_the_limits, "1950-01-01", price: 25))
+    expect receipt.text_at("chain.owners.20.share") == "1/200000"
   })
 }
 
@@ -955,7 +960,10 @@ test "the list of deeds shows each as it was entered" {
   with_server(() => {
     plot = marsh_plot()
     odd = `"grantors":["NULL"," a,\"b\" {c}\\"],"grantees":[{"name":"Bo","parts":1},{"name":"Al","parts":100}]`
-    for parties in [ann_to_bo, all_to_di, odd] { _ = post_deed(plot, "deeds", parties) }
+    for parties in [ann_to_bo, all_to_di, odd] {
+      _ = enter(plot, deed_of(parties, "1950-01-01", price: 25))
+    }
+
     deeds = clerk().get("/plots/{plot}/deeds")
     for at, parties in [to_marsh_heirs, ann_to_bo, all_to_di, odd] {
       expect deeds.json_at("items.{at + 1}")
@@ -969,9 +977,9 @@ test "the list of deeds shows each as it was entered" {
 test "an owner keeps their latest address for as long as they own a share" {
   with_server(() => {
     plot = marsh_plot()
-    _ = convey(plot, `"grantor":"Cy Marsh","grantee":"Ann Marsh","address":"3 Elm St"`)
-    _ = convey(plot, `"grantor":"Ann Marsh","share":"1/4","grantee":"Ann Marsh"`)
-    _ = convey(plot, `"grantor":"Bo Marsh","share":"1/4","grantee":"Bo Marsh"`)
+    _ = transfer(plot, deed("Cy Marsh", "Ann Marsh", "1950-01-01", price: 25, address: "3 Elm St"))
+    _ = transfer(plot, deed("Ann Marsh", "Ann Marsh", "1950-01-01", price: 25, share: "1/4"))
+    _ = transfer(plot, deed("Bo Marsh", "Bo Marsh", "1950-01-01", price: 25, share: "1/4"))
     expect notice_lines("Heirs") == ["Heirs|1|1|Ann Marsh|3 Elm St", "Heirs|1|1|Bo Marsh|2 Oak St"]
 
     // The last deed has no address, but its grantee was already an owner.
@@ -983,7 +991,7 @@ test "an owner keeps their latest address for as long as they own a share" {
 
 test "a visitor finds a shared plot once, by any one of its owners" {
   with_server(() => {
-    _ = convey(marsh_plot(), ann_to_bo)
+    _ = transfer(marsh_plot(), deed_of(ann_to_bo, "1950-01-01", price: 25))
     for query in [
       ("holder", "marsh"),
       ("filter", `holder = "cy marsh"`),
@@ -1069,10 +1077,11 @@ test "the public is sent the same bytes whatever the heirs' addresses and the pr
     _ = worlds.secretly_either(
       owner: clerk(),
       outsiders: [anonymous(), impostor()],
-      () => convey(plot, to_marsh_heirs),
-      () => post_deed(plot, "transfers", other_heirs, price: "900"),
+      () => transfer(plot, deed_of(to_marsh_heirs, "1950-01-01", price: 25)),
+      () => transfer(plot, deed_of(other_heirs, "1950-01-01", price: 900)),
     )
-    expect convey(plot, ann_to_bo).int_at("chain.owners.size") == 3
+    receipt = transfer(plot, deed_of(ann_to_bo, "1950-01-01", price: 25))
+    expect receipt.int_at("chain.owners.size") == 3
 
     try_readdress_as_outsiders(plot, "Cy Marsh")
     worlds.also_get([
@@ -1089,7 +1098,10 @@ test "the public is sent the same bytes whatever the heirs' addresses and the pr
 test "the database refuses to alter a deed's lists or its share" {
   with_server(() => {
     plot = marsh_plot()
-    for parties in [ann_to_bo, all_to_di] { _ = post_deed(plot, "deeds", parties) }
+    for parties in [ann_to_bo, all_to_di] {
+      _ = enter(plot, deed_of(parties, "1950-01-01", price: 25))
+    }
+
     before = test_db.rows("select * from deed order by number")
     changes: List<(Int, sql.Fragment<Change>)> = [
       (2, "grantees = grantees - 0"),
@@ -1159,7 +1171,8 @@ fn try_readdress_as_outsiders(plot: Int, name: Str) {
 
 fn plot_of_ann_lee(number: Int) -> Int {
   plot = add_plot("Moves", 1, number)
-  expect convey(plot, `"grantor":"Town","grantee":"Ann Lee","address":"1 Oak St"`).status() == 201
+  sale = deed("Town", "Ann Lee", "1950-01-01", price: 25, address: "1 Oak St")
+  expect transfer(plot, sale).status() == 201
   plot
 }
 
@@ -1198,7 +1211,7 @@ test "selling clears a changed address, and voiding the sale brings it back" {
 fn plot_of_rays() -> Int {
   plot = add_plot("Moves", 1, 3)
   heirs = `"grantor":"Town","grantees":[{"name":"Bo Ray","address":"2 Oak St"},{"name":"Cy Ray"},{"name":"Di Ray","address":"4 Oak St"}]`
-  expect convey(plot, heirs).status() == 201
+  expect transfer(plot, deed_of(heirs, "1950-01-01", price: 25)).status() == 201
   plot
 }
 
@@ -1219,17 +1232,14 @@ test "a change covers each deed that an heir has, and a later deed can give a ne
   with_server(() => {
     plot = plot_of_rays()
     _ = readdress(plot, "Cy Ray", "5 Elm St")
-    _ = convey_today(plot, `"grantor":"Di Ray","grantee":"Cy Ray"`)
+    _ = transfer(plot, deed("Di Ray", "Cy Ray", today, price: 0))
     expect notice_lines("Moves") == rays_with_cy_at("5 Elm St")[..2]
 
     _ = readdress(plot, "Cy Ray", "6 Elm St")
     _ = void(plot, 2)
     expect notice_lines("Moves") == rays_with_cy_at("6 Elm St")
 
-    _ = convey_today(
-      plot,
-      `"grantor":"Bo Ray","share":"1/6","grantee":"Cy Ray","address":"7 Elm St"`,
-    )
+    _ = transfer(plot, deed("Bo Ray", "Cy Ray", today, price: 0, share: "1/6", address: "7 Elm St"))
     expect notice_lines("Moves") == rays_with_cy_at("7 Elm St")
     _ = void(plot, 3)
     expect notice_lines("Moves") == rays_with_cy_at("6 Elm St")
@@ -1239,8 +1249,8 @@ test "a change covers each deed that an heir has, and a later deed can give a ne
 test "a changed address outlasts a break in the chain, and a correction of the owner's deed" {
   with_server(() => {
     plot = plot_held_by("Flo Orr", "Moves", 1, 4)
-    to_hal = `"grantor":"Gus Orr","grantee":"Hal Orr","address":"3 Ash St"`
-    _ = post_deed(plot, "deeds", to_hal)
+    to_hal = deed("Gus Orr", "Hal Orr", "1950-01-01", price: 25, address: "3 Ash St")
+    _ = enter(plot, to_hal)
     for name in ["Hal Orr", "Nobody"] {
       expect_conflict(readdress(plot, name, "4 Ash St"), "broken_chain")
     }
@@ -1255,7 +1265,7 @@ test "a changed address outlasts a break in the chain, and a correction of the o
     expect notice_lines("Moves") == ["Moves|1|4|Hal Orr|4 Ash St"]
 
     _ = void(plot, 2)
-    _ = post_deed(plot, "deeds", to_hal)
+    _ = enter(plot, to_hal)
     expect notice_lines("Moves") == ["Moves|1|4|Hal Orr|4 Ash St"]
   })
 }
@@ -1295,10 +1305,11 @@ test "a change of address is refused for its fields first, then its plot, then i
 test "twenty changes of address and a transfer at the same moment are all kept" {
   with_server(() => {
     plot = add_plot("Moves", 1, 5)
-    _ = convey(plot, `"grantor":"Town","grantees":` + heirs_json(20))
+    to_heirs = `"grantor":"Town","grantees":` + heirs_json(20)
+    _ = transfer(plot, deed_of(to_heirs, "1950-01-01", price: 25))
     statuses = tasks.map_index(21, n => {
       if n < 20 { return readdress(plot, "Heir {n}", "{n} Elm St").status() }
-      convey(plot, `"grantor":"Heir 0","share":"1/40","grantee":"Heir 1"`).status()
+      transfer(plot, deed("Heir 0", "Heir 1", "1950-01-01", price: 25, share: "1/40")).status()
     })
 
     expect statuses == List.filled(20, 200) + [201]
@@ -1353,7 +1364,7 @@ test "the public is sent the same bytes whether or not an address was changed" {
   set_time_limit(120s)
   two_worlds.run(with_server, worlds => {
     plot = marsh_plot()
-    _ = convey(plot, ann_to_bo)
+    _ = transfer(plot, deed_of(ann_to_bo, "1950-01-01", price: 25))
     _ = worlds.secretly(
       owner: clerk(),
       outsiders: [anonymous(), impostor()],
@@ -1383,21 +1394,15 @@ test "an address can be changed on a plot that was stored before there were shar
 
 // ## Correcting a deed
 
-fn post_dated(plot: Int, route: Str, parties: Str, date: Str, price: Str = "0") -> Reply {
-  clerk()
-    .post("/plots/{plot}/{route}", `{"date":` + "{json.quote(date)},\"price\":{price},{parties}}")
-}
-
 const town_to_ann_and_bo: Str = `"grantor":"Town","grantees":[{"name":"Ann Lee"},{"name":"Bo Ray"}]`
 
 test "a deed can't be voided until the later ones of its day are" {
   with_server(() => {
     plot = add_plot("Slips", 1, 1)
-    ann_sells = `"grantor":"Ann Lee","grantee":"Bo Ray"`
-    bo_sells = `"grantor":"Bo Ray","grantee":"Cy Fox"`
-    _ = post_dated(plot, "transfers", town_to_ann_and_bo, "1950-01-01")
-    _ = post_dated(plot, "transfers", ann_sells, "2020-01-01", price: "5")
-    _ = post_dated(plot, "transfers", bo_sells, "2020-01-01")
+    bo_sells = deed("Bo Ray", "Cy Fox", "2020-01-01", price: 0)
+    _ = transfer(plot, deed_of(town_to_ann_and_bo, "1950-01-01", price: 0))
+    _ = transfer(plot, deed("Ann Lee", "Bo Ray", "2020-01-01", price: 5))
+    _ = transfer(plot, bo_sells)
 
     refusal = void(plot, 2)
     expect_conflict(refusal, "later_deed_same_day")
@@ -1406,8 +1411,8 @@ test "a deed can't be voided until the later ones of its day are" {
     expect chain(plot) == whole("Cy Fox", 3)
 
     expect void(plot, 3).status() == 200 and void(plot, 2).status() == 200
-    _ = post_dated(plot, "transfers", ann_sells, "2020-01-01", price: "50")
-    _ = post_dated(plot, "transfers", bo_sells, "2020-01-01")
+    _ = transfer(plot, deed("Ann Lee", "Bo Ray", "2020-01-01", price: 50))
+    _ = transfer(plot, bo_sells)
     expect chain(plot) == whole("Cy Fox", 5)
     expect void(plot, 2).status() == 200 and void(plot, 1).status() == 200
   })
@@ -1416,7 +1421,7 @@ test "a deed can't be voided until the later ones of its day are" {
 test "a later deed of the same day stops a void on a broken chain too" {
   with_server(() => {
     plot = add_plot("Slips", 1, 2)
-    _ = post_dated(plot, "deeds", town_to_ann_and_bo, "1950-01-01")
+    _ = enter(plot, deed_of(town_to_ann_and_bo, "1950-01-01", price: 0))
     _ = enter(plot, deed("Anne Lee", "Bo Ray", "1960-01-01", price: 25))
     broken = enter(plot, deed("Bo Ray", "Cy Fox", "1960-01-01", price: 25))
     expect broken.text_at("chain.status") == "broken" and broken.int_at("chain.deed") == 2
@@ -1427,26 +1432,25 @@ test "a later deed of the same day stops a void on a broken chain too" {
 
 // ## A deed that's sent twice
 
-const town_to_ann: Str = `"grantor":"Town","grantee":"Ann Lee"`
-
 test "of ten copies of a deed at the same moment, one is accepted" {
   with_server(() => {
     plot = add_plot("Slips", 1, 3)
-    _ = post_dated(plot, "transfers", town_to_ann, "1950-01-01")
-    sale = `"grantor":"Ann Lee","share":"1/4","grantee":"Bo Ray"`
-    replies = tasks.map_index(10, _ => post_dated(plot, "transfers", sale, "2020-01-01", "100"))
+    _ = transfer(plot, deed("Town", "Ann Lee", "1950-01-01", price: 0))
+    sale = deed("Ann Lee", "Bo Ray", "2020-01-01", price: 100, share: "1/4")
+    replies = tasks.map_index(10, _ => transfer(plot, sale))
     expect replies.count(reply => reply.status() == 201) == 1
     for reply in replies {
       if reply.status() != 201 { expect_conflict(reply, "duplicate_deed") }
     }
 
-    again = `"grantor":"ann  LEE","share":"2/8","grantee":"BO RAY","address":"3 Elm St"`
-    expect_conflict(post_dated(plot, "deeds", again, "2020-01-01", "100.00"), "duplicate_deed")
+    again = `{"grantor":"ann  LEE","share":"2/8","grantee":"BO RAY","address":"3 Elm St","date":"2020-01-01","price":100.00}`
+    expect_conflict(enter(plot, again), "duplicate_deed")
     expect owners_of(plot) == owners_json([("Ann Lee", "3/4"), ("Bo Ray", "1/4")])
 
     // Another price makes it another deed, and a void deed is in nobody's way.
+    dearer = deed("Ann Lee", "Bo Ray", "2020-01-01", price: 101, share: "1/4")
     for number in [3, 4] {
-      expect post_dated(plot, "transfers", sale, "2020-01-01", "101").int_at("deed") == number
+      expect transfer(plot, dearer).int_at("deed") == number
       expect owners_of(plot) == owners_json([("Ann Lee", "1/2"), ("Bo Ray", "1/2")])
       expect void(plot, number).status() == 200
     }
@@ -1456,22 +1460,22 @@ test "of ten copies of a deed at the same moment, one is accepted" {
 test "a deed is only refused as a duplicate after its key and the other refusals" {
   with_server(() => {
     plot = add_plot("Slips", 1, 4)
-    _ = post_dated(plot, "transfers", town_to_ann, "1950-01-01")
+    _ = transfer(plot, deed("Town", "Ann Lee", "1950-01-01", price: 0))
     (client, path) = (clerk().with_header("idempotency-key", "k"), "/plots/{plot}/transfers")
     split = `{"grantor":"Ann Lee","grantees":[{"name":"Ann Lee"},{"name":"Bo Ray"}],"date":"2020-01-01","price":0}`
     (first, repeat) = (client.post(path, split), client.post(path, split))
     expect first.status() == 201 and repeat.status() == 201 and repeat.body == first.body
 
     again = `"grantor":"Ann Lee","grantees":[{"name":"Bo Ray","parts":1},{"name":"Ann Lee"}]`
-    expect_conflict(post_dated(plot, "transfers", again, "2020-01-01"), "duplicate_deed")
+    expect_conflict(transfer(plot, deed_of(again, "2020-01-01", price: 0)), "duplicate_deed")
 
-    bo_sells = `"grantor":"Bo Ray","grantee":"Cy Fox"`
-    expect post_dated(plot, "transfers", bo_sells, "2021-01-01").status() == 201
-    expect_conflict(post_dated(plot, "transfers", bo_sells, "2021-01-01"), "not_holder")
-    expect_conflict(post_dated(plot, "deeds", bo_sells, "2021-01-01"), "duplicate_deed")
-    expect_conflict(clerk().post(path, split), "before_last_deed")
-    expect post_dated(plot, "deeds", bo_sells + `,"address":"9 Yew\u0000St"`, "2021-01-01").status()
-      == 400
+    bo_sells = deed("Bo Ray", "Cy Fox", "2021-01-01", price: 0)
+    expect transfer(plot, bo_sells).status() == 201
+    expect_conflict(transfer(plot, bo_sells), "not_holder")
+    expect_conflict(enter(plot, bo_sells), "duplicate_deed")
+    expect_conflict(transfer(plot, split), "before_last_deed")
+    with_nul = deed("Bo Ray", "Cy Fox", "2021-01-01", price: 0, address: "9 Yew\u{0}St")
+    expect enter(plot, with_nul).status() == 400
     expect deed_count(plot) == 3
   })
 }
@@ -1486,30 +1490,30 @@ test "a change of address outlasts old deeds that are entered after it, and a de
   with_server(() => {
     plot = add_plot("Slips", 1, 5)
     sale = `"grantor":"Town","grantees":[{"name":"Ann Lee","address":"1 Oak St"},{"name":"Bo Ray"}]`
-    _ = post_dated(plot, "deeds", sale, "1950-01-01")
+    _ = enter(plot, deed_of(sale, "1950-01-01", price: 0))
     _ = readdress(plot, "Ann Lee", "2 New St")
 
     expect void(plot, 1).status() == 200
-    expect post_dated(plot, "deeds", sale, "1950-01-01").status() == 201
+    expect enter(plot, deed_of(sale, "1950-01-01", price: 0)).status() == 201
     expect_ann_at("2 New St")
 
     kill()
     start([])
     expect_ann_at("2 New St")
 
-    to_ann = `"grantor":"Bo Ray","grantee":"Ann Lee","address":"1 Oak St"`
-    expect post_dated(plot, "deeds", to_ann, "1960-01-01").status() == 201
+    to_ann = deed("Bo Ray", "Ann Lee", "1960-01-01", price: 0, address: "1 Oak St")
+    expect enter(plot, to_ann).status() == 201
     expect_ann_at("2 New St")
 
     expect void(plot, 3).status() == 200
-    expect post_dated(plot, "transfers", to_ann, "1960-01-01").status() == 201
+    expect transfer(plot, to_ann).status() == 201
     expect_ann_at("2 New St")
 
     split = `"grantor":"Ann Lee","grantees":[{"name":"Ann Lee"},{"name":"Cy Fox"}]`
-    expect convey_today(plot, split).status() == 201
+    expect transfer(plot, deed_of(split, today, price: 0)).status() == 201
     expect_ann_at("2 New St")
 
-    _ = convey_today(plot, `"grantor":"Cy Fox","grantee":"Ann Lee","address":"5 Elm St"`)
+    _ = transfer(plot, deed("Cy Fox", "Ann Lee", today, price: 0, address: "5 Elm St"))
     expect_ann_at("5 Elm St")
   })
 }
@@ -1517,9 +1521,9 @@ test "a change of address outlasts old deeds that are entered after it, and a de
 test "an owner keeps her address through a deed to herself, but not through a sale" {
   with_server(() => {
     plot = add_plot("Slips", 1, 6)
-    _ = convey(plot, town_to_ann + `,"address":"1 Oak St"`)
+    _ = transfer(plot, deed("Town", "Ann Lee", "1950-01-01", price: 25, address: "1 Oak St"))
     split = `"grantor":"Ann Lee","grantees":[{"name":"Ann Lee"},{"name":"Bo Ray"}]`
-    _ = post_dated(plot, "transfers", split, "2020-01-01")
+    _ = transfer(plot, deed_of(split, "2020-01-01", price: 0))
     expect notice_lines("Slips") == ["Slips|1|6|Ann Lee|1 Oak St", "Slips|1|6|Bo Ray|"]
 
     _ = transfer(plot, deed("Ann Lee", "Bo Ray", "2021-01-01", price: 25))
@@ -1537,15 +1541,15 @@ test "a change covers a day's deeds only if that day had ended everywhere when i
     wait(2h + 58m)
     _ = readdress(plot, "Ann Lee", "2 New St")
     wait(2m)
-    expect post_dated(plot, "transfers", to_ann, "2027-02-27").status() == 201
+    expect transfer(plot, deed_of(to_ann, "2027-02-27", price: 0)).status() == 201
     expect_ann_at("2 New St")
-    expect post_dated(plot, "transfers", to_ann, "2027-02-28").status() == 201
+    expect transfer(plot, deed_of(to_ann, "2027-02-28", price: 0)).status() == 201
     expect_ann_at("1 Oak St")
 
     _ = readdress(plot, "Ann Lee", "3 New St")
-    expect post_dated(plot, "transfers", to_ann, "2027-02-28", price: "1").status() == 201
+    expect transfer(plot, deed_of(to_ann, "2027-02-28", price: 1)).status() == 201
     expect_ann_at("3 New St")
-    expect convey_today(plot, to_ann).status() == 201
+    expect transfer(plot, deed_of(to_ann, today, price: 0)).status() == 201
     expect_ann_at("1 Oak St")
   })
 }
@@ -1568,12 +1572,12 @@ const rows_with_a_change: Sql = """
 test "a change that was stored without its day only covers the deeds that it found" {
   with_undated_rows(rows_with_a_change, () => {
     expect_ann_at("2 New St")
-    sale = `"grantor":"Town","grantee":"Ann Lee","address":"1 Oak St"`
-    expect void(1, 1).status() == 200 and convey(1, sale).status() == 201
+    sale = deed("Town", "Ann Lee", "1950-01-01", price: 25, address: "1 Oak St")
+    expect void(1, 1).status() == 200 and transfer(1, sale).status() == 201
     expect_ann_at("1 Oak St")
 
     _ = readdress(1, "Ann Lee", "3 New St")
-    expect void(1, 2).status() == 200 and convey(1, sale).status() == 201
+    expect void(1, 2).status() == 200 and transfer(1, sale).status() == 201
     expect_ann_at("3 New St")
   })
 }
@@ -1626,12 +1630,11 @@ test "a blank Braille pattern, an annotation mark or an object's stand-in can't 
       expect_invisible(enter(plot, deed(name, "Bo Ray", "2000-01-01", price: 25)), "grantor")
       listed =
         `"grantor":"Ann Lee","grantees":[{"name":"Bo Ray"},{"name":` + json.quote(name) + "}]"
-      for route in ["deeds", "transfers"] {
-        expect_invisible(
-          post_deed(plot, route, `"grantor":"Ann Lee","grantee":` + json.quote(name)),
-          "grantee",
-        )
-        expect_invisible(post_deed(plot, route, listed), "grantees")
+      for (body, field) in [
+        (deed("Ann Lee", name, "1950-01-01", price: 25), "grantee"),
+        (deed_of(listed, "1950-01-01", price: 25), "grantees"),
+      ] {
+        for reply in enter_and_transfer(plot, body) { expect_invisible(reply, field) }
       }
     }
 
@@ -1646,24 +1649,17 @@ fn expect_bad_field(reply: Reply, field: Str) {
 test "an address that shows as nothing is refused as an empty one is" {
   with_server(() => {
     plot = add_plot("Slips", 1, 3)
-    _ = convey(plot, town_to_ann + `,"address":"1 Oak St"`)
+    _ = transfer(plot, deed("Town", "Ann Lee", "1950-01-01", price: 25, address: "1 Oak St"))
     for blank in ["", " ", "\t\r\n", "\u{a0}", "\u{200b}", "\u{2800}", "\u{1} \u{200d}\u{fffc}"] {
       expect_bad_field(readdress(plot, "Ann Lee", blank), "address")
       at_blank = `"address":` + json.quote(blank)
-      for route in ["deeds", "transfers"] {
-        for (to, field) in [
-          (`"grantee":"Bo Ray",` + at_blank, "address"),
-          (
-            `"grantees":[{"name":"Bo Ray",` + at_blank + `},{"name":"Cy Fox"}]`,
-            "grantees[0].address",
-          ),
-          (
-            `"grantees":[{"name":"Bo Ray"},{"name":"Cy Fox",` + at_blank + "}]",
-            "grantees[1].address",
-          ),
-        ] {
-          expect_bad_field(post_deed(plot, route, `"grantor":"Ann Lee",` + to), field)
-        }
+      for (to, field) in [
+        (`"grantee":"Bo",` + at_blank, "address"),
+        (`"grantees":[{"name":"Bo",` + at_blank + `},{"name":"Cy"}]`, "grantees[0].address"),
+        (`"grantees":[{"name":"Bo"},{"name":"Cy",` + at_blank + "}]", "grantees[1].address"),
+      ] {
+        body = deed_of(`"grantor":"Ann Lee",` + to, "1950-01-01", price: 25)
+        for reply in enter_and_transfer(plot, body) { expect_bad_field(reply, field) }
       }
     }
 
