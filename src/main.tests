@@ -1,6 +1,5 @@
 // These tests run the real server beside an empty database, on a simulated network and clock. The
 // clock starts on 2027-03-01, just after 09:00 UTC.
-import csv
 import json
 import keys { FakeKeys }
 import random
@@ -8,15 +7,25 @@ import sql
 import tasks
 import server/db { Schema }
 import server/scenarios {
-  Reply, TestClient, anonymous, as_user, checkpoint, fill_in_path, kill, served_routes, start, wait,
+  anonymous, as_user, checkpoint, fill_in_path, kill, served_routes, start, wait,
 }
 import server/test_db
 import server/two_worlds
 import ./names
+import ./scenes/helpers {
+  ShownOwner, add_plot, address_json, address_on_notice, chain, change_address, clerk, deed,
+  deed_count, deed_of, enter, enter_and_transfer, expect_bad_field, expect_conflict,
+  expect_invisible, expect_outsiders_cant_change_address, found, heirs_json, ids_in, impostor,
+  notice_lines, owners_json, owners_of, post_plot, run_sql, search, today, transfer, void, whole,
+}
+import ./scenes/sample_plots {
+  add_plots_out_of_order, all_to_di, ann_to_bo, fill_cemetery, marsh_plot, plot_held_by,
+  to_marsh_heirs, town_to_ann_and_bo,
+}
 
 with scenarios
 
-const clerk_token: Str = "the clerk's token for tests"
+pub const clerk_token: Str = "the clerk's token for tests"
 
 // The test database accepts any client, so its password is empty.
 with Keys, KeyChecks =
@@ -24,19 +33,15 @@ with Keys, KeyChecks =
 
 fn with_server(scene: fn()) { test_db.run(main, database.Migrations.steps, scene) }
 
-fn clerk() -> TestClient {
-  as_user("clerk").with_header("authorization", "Bearer {clerk_token}")
+// The builds whose databases are upgraded in tests, and how many of the migrations each had.
+table OlderBuild           | migrations: Int {
+  before_shares            | 8
+  before_changes_had_a_day | 14
 }
 
-fn impostor() -> TestClient {
-  as_user("impostor").with_header("authorization", "Bearer a guess")
-}
-
-// Sends a statement straight to the scene's database, as another program could.
-fn run_sql(statement: sql.Statement) {
-  with db.Pool = db.new_pool(), db.Db = test_db.of_scene() {
-    db.transaction(tx => tx.execute(statement))
-  }
+// Runs a scene on `rows` that an older build stored.
+fn with_upgrade(build: OlderBuild, rows: Sql, scene: fn()) {
+  test_db.run(main, database.Migrations.steps[..build.migrations], inserts: [rows], scene)
 }
 
 // ## The clerk's token
@@ -75,11 +80,6 @@ test "a token of 16 bytes lets in the clerk, and nobody who only comes close" {
 
 // ## Plots
 
-fn post_plot(client: TestClient, section: Str, row: Int, number: Int) -> Reply {
-  body = json.object().put("section", section).put("row", row).put("number", number).finish()
-  client.post("/plots", body)
-}
-
 test "a plot is on record once, however its section is spelled" {
   with_server(() => {
     added = post_plot(clerk(), "Old North", 2, 7)
@@ -107,45 +107,6 @@ test "only the clerk adds a plot" {
 }
 
 // ## Deeds
-
-fn add_plot(section: Str = "A", row: Int = 1, number: Int = 1) -> Int {
-  post_plot(clerk(), section, row, number).int_at("id")
-}
-
-const today: Str = "2027-03-01"
-
-// The JSON of a deed from one person to another. Its date and its price have no defaults, since
-// they decide whether it's a duplicate, and whether its address replaces a changed one.
-fn deed(
-  grantor: Str,
-  grantee: Str,
-  date: Str,
-  price: Int,
-  share: Str? = none,
-  address: Str? = none,
-) -> Text {
-  var body = json.object().put("grantor", grantor).put("grantee", grantee)
-  if share is some(given) { body = body.put("share", given) }
-  if address is some(given) { body = body.put("address", given) }
-  body.put("date", date).put("price", price).finish()
-}
-
-// The JSON of any other deed. `parties` is all of its members but the date and the price.
-fn deed_of(parties: Str, date: Str, price: Int) -> Text {
-  "\{\"date\":\"{date}\",\"price\":{price},{parties}}"
-}
-
-// Enters an old deed.
-fn enter(plot: Int, body: Str) -> Reply { clerk().post("/plots/{plot}/deeds", body) }
-
-fn transfer(plot: Int, body: Str) -> Reply { clerk().post("/plots/{plot}/transfers", body) }
-
-// Sends a deed by both routes, to see that each refuses it.
-fn enter_and_transfer(plot: Int, body: Str) -> List<Reply> {
-  [enter(plot, body), transfer(plot, body)]
-}
-
-fn chain(plot: Int) -> Text { clerk().get("/plots/{plot}/chain").body }
 
 test "a gap in a chain is reported until its deed is found" {
   with_server(() => {
@@ -200,29 +161,12 @@ test "an address has 1 to 500 characters that the database can store" {
 
 // ## Transfers
 
-// Adds a plot that the town sold on 1900-01-01, for 25 and with no address.
-fn plot_held_by(holder: Str, section: Str = "A", row: Int = 1, number: Int = 1) -> Int {
-  plot = add_plot(section, row, number)
-  expect enter(plot, deed("Town", holder, "1900-01-01", price: 25)).status() == 201
-  plot
-}
-
-fn whole(holder: Str, deed: Int) -> Text {
-  json.object().put("status", "whole").put("holder", holder).put("deed", deed).finish()
-}
-
-fn expect_conflict(reply: Reply, code: Str) {
-  expect reply.status() == 409 and reply.text_at("code") == code
-}
-
 test "a transfer is accepted only from the current holder" {
   with_server(() => {
     plot = plot_held_by("Ann Lee")
     expect_conflict(transfer(plot, deed("Bo", "Cy", today, price: 25)), "not_holder")
-    expect_conflict(
-      transfer(plot, deed("Ann Lee", "Bo", "1899-01-01", price: 25)),
-      "before_last_deed",
-    )
+    too_early = deed("Ann Lee", "Bo", "1899-01-01", price: 25)
+    expect_conflict(transfer(plot, too_early), "before_last_deed")
     expect transfer(plot + 1, deed("Town", "Bo", today, price: 25)).status() == 404
 
     expect transfer(plot, deed(" ann  LEE", "Bo", today, price: 25)).status() == 201
@@ -243,10 +187,6 @@ test "someone with nearly the holder's name can't sell the plot" {
 
     expect transfer(plot, deed("ZOË LEE-RAY", "Bo", today, price: 25)).status() == 201
   })
-}
-
-fn expect_invisible(reply: Reply, field: Str) {
-  expect reply.status() == 400 and reply.text_at("error") == "{field}: has an invisible character"
 }
 
 test "a plot can't go to a name that looks blank, or that hides a character" {
@@ -300,7 +240,7 @@ test "a stored name that has an invisible character still gets its notice, and c
     run_sql("insert into owner (plot_id, name_key, name) values (1, {names.key(holder)}, {holder})")
 
     expect chain(1) == whole(holder, 1) and notice_lines(section) == ["{section}|1|1|{holder}|"]
-    expect readdress(1, holder, "8 Pine Rd").text_at("name") == holder
+    expect change_address(1, holder, "8 Pine Rd").text_at("name") == holder
     expect transfer(1, deed(holder, "علی\u{200c}رضا", today, price: 25)).status() == 201
   })
 }
@@ -346,8 +286,6 @@ test "a transfer that's sent again after a lost reply is entered once, and outla
 
 // ## Mistakes
 
-fn void(plot: Int, deed: Int) -> Reply { clerk().post("/plots/{plot}/deeds/{deed}/void", "") }
-
 test "a misspelled deed is voided and entered again, and both stay on record" {
   with_server(() => {
     plot = plot_held_by("Ann Lea")
@@ -370,7 +308,7 @@ test "a misspelled deed is voided and entered again, and both stay on record" {
   })
 }
 
-type Change {}
+type ColumnChange {}
 
 test "the database refuses to delete a deed, alter it or undo its voiding" {
   with_server(() => {
@@ -382,7 +320,7 @@ test "the database refuses to delete a deed, alter it or undo its voiding" {
 
     // Each statement voids its deeds too, so it's only the other column that can get it refused.
     for number in [1, 2] {
-      changes: List<sql.Fragment<Change>> = [
+      changes: List<sql.Fragment<ColumnChange>> = [
         "plot_id = 2",
         "number = 3",
         "grantor = upper(grantor)",
@@ -430,13 +368,11 @@ test "deeds keep their numbers, whatever order the database has their rows in" {
 
 test "only the clerk reads or changes a plot's deeds" {
   with_server(() => {
-    plot = plot_held_by("Ann")
+    (plot, sale) = (plot_held_by("Ann"), deed("Ann", "Bo", "2000-01-01", price: 25))
     for client in [anonymous(), impostor()] {
       for path in ["deeds", "chain"] { expect client.get("/plots/{plot}/{path}").status() == 401 }
       for path in ["deeds", "transfers", "deeds/1/void"] {
-        expect client.post("/plots/{plot}/{path}", deed("Ann", "Bo", "2000-01-01", price: 25))
-            .status()
-          == 401
+        expect client.post("/plots/{plot}/{path}", sale).status() == 401
       }
     }
 
@@ -445,29 +381,6 @@ test "only the clerk reads or changes a plot's deeds" {
 }
 
 // ## The public's search
-
-fn search(parameters: [(Str, Str)]) -> Reply {
-  query = parameters.map(((name, value)) => "{name}={value.percent_encode()}").join("&")
-  anonymous().get("/plots?{query}")
-}
-
-fn ids_in(page: Reply) -> List<Int> {
-  List.filled_by(page.int_at("items.size"), at => page.int_at("items.{at}.id"))
-}
-
-fn found(parameters: [(Str, Str)]) -> List<Int> { ids_in(search(parameters)) }
-
-// Plot 4 was never sold, and plot 5's chain is broken.
-fn fill_cemetery() {
-  _ = plot_held_by("Zoë  Lee", "Old North", 10, 1)
-  _ = plot_held_by("bo lee", "old north", 2, 1)
-  _ = plot_held_by("Cy Ray", "East", 2, 1)
-  _ = add_plot("Old North", 2, 2)
-  _ = enter(
-    plot_held_by("Ann Lee", "Old North", 3, 1),
-    deed("Di", "Ed Lee", "1950-01-01", price: 25),
-  )
-}
 
 test "anyone can search by section, row and holder, without minding case or spaces" {
   with_server(() => {
@@ -503,17 +416,6 @@ test "a search is sorted as asked, across its pages" {
     expect found_page_by_page("holder") == [2, 3, 4, 1, 5]
     expect found_page_by_page("-row,-section") == [1, 5, 2, 4, 3]
   })
-}
-
-// In order of place, these are plots 4, 3, 5, 2, 1 and 6. Sorting by id, by a section's spelling or
-// by a number's digits gives another order.
-fn add_plots_out_of_order() {
-  _ = plot_held_by("Ann", "East", 10, 1)
-  _ = plot_held_by("ann", "EAST", 2, 10)
-  _ = plot_held_by("ANN", "east", 2, 3)
-  _ = plot_held_by("Ann", "east", 2, 2)
-  _ = plot_held_by("ann", "East", 2, 9)
-  _ = plot_held_by("ANN", "North", 1, 1)
 }
 
 test "a search's ties are in order of section, row and number" {
@@ -602,7 +504,7 @@ test "the public is sent the same bytes whatever the price and the address are" 
       :breaks_chain => expect void(plot, 1).int_at("chain.deed") == 2
     }
 
-    try_readdress_as_outsiders(plot, "Bo")
+    expect_outsiders_cant_change_address(plot, "Bo")
     worlds.also_get([
       "/plots?sort=price",
       "/plots?sort=address",
@@ -640,15 +542,6 @@ test "every route but the search and the health check turns the public away" {
 }
 
 // ## The annual notice
-
-data NoticeLine is csv.Csv { section: Text, row: Int, number: Int, holder: Text, address: Text }
-
-fn notice_lines(section: Str) -> List<Text> {
-  sheet = clerk().get("/holders.csv?section={section.percent_encode()}")
-  expect sheet.status() == 200 and sheet.header("content-type") == "text/csv; charset=utf-8"
-  csv.decode<NoticeLine>(sheet.body, ',')
-    .map(line => "{line.section}|{line.row}|{line.number}|{line.holder}|{line.address}")
-}
 
 test "the notice lists a section's current holders, and nobody else" {
   with_server(() => {
@@ -763,26 +656,6 @@ test "only the clerk exports a section, and it has to exist" {
 
 // ## Shares
 
-fn deed_count(plot: Int) -> Int { clerk().get("/plots/{plot}/deeds").int_at("items.size") }
-
-data ShownOwner is json.Json { name: Text, share: Text }
-
-fn owners_json(owners: [(Str, Str)]) -> Text {
-  json.encode(owners.map(((name, share)) => ShownOwner { name, share }))
-}
-
-fn owners_of(plot: Int) -> Text { clerk().get("/plots/{plot}/chain").json_at("owners") }
-
-const to_marsh_heirs: Str = `"grantor":"Silas Marsh","grantees":[{"name":"Cy Marsh"},{"name":"Ann Marsh","address":"1 Oak St","parts":2},{"name":"Bo Marsh","address":"2 Oak St"}]`
-const ann_to_bo: Str = `"grantor":"ann  MARSH","share":"2/12","grantee":"BO MARSH"`
-const all_to_di: Str = `"grantors":["Town","Bo Marsh","Ann Marsh"],"grantee":"Di Fox"`
-
-fn marsh_plot() -> Int {
-  plot = plot_held_by("Silas Marsh", "Heirs")
-  expect enter(plot, deed_of(to_marsh_heirs, "1950-01-01", price: 25)).status() == 201
-  plot
-}
-
 test "a plot that's left to three heirs is theirs in shares, and each gets the notice" {
   with_server(() => {
     expect chain(marsh_plot())
@@ -891,10 +764,6 @@ test "of ten sales of a third at the same moment, three are accepted" {
 
     expect buyers.size == 3 and owners_of(plot) == json.encode(buyers)
   })
-}
-
-fn heirs_json(count: Int) -> Text {
-  "[{List.filled_by(count, n => json.object().put("name", "Heir {n}").finish()).join(",")}]"
 }
 
 test "a deed outside the limits for lists, parts and shares enters nothing" {
@@ -1083,7 +952,7 @@ test "the public is sent the same bytes whatever the heirs' addresses and the pr
     receipt = transfer(plot, deed_of(ann_to_bo, "1950-01-01", price: 25))
     expect receipt.int_at("chain.owners.size") == 3
 
-    try_readdress_as_outsiders(plot, "Cy Marsh")
+    expect_outsiders_cant_change_address(plot, "Cy Marsh")
     worlds.also_get([
       "/plots?holder=marsh",
       "/plots?holder=oak",
@@ -1103,7 +972,7 @@ test "the database refuses to alter a deed's lists or its share" {
     }
 
     before = test_db.rows("select * from deed order by number")
-    changes: List<(Int, sql.Fragment<Change>)> = [
+    changes: List<(Int, sql.Fragment<ColumnChange>)> = [
       (2, "grantees = grantees - 0"),
       (2, "grantees = null, grantee = 'Cy Marsh'"),
       (2, "share = '1/2'"),
@@ -1138,7 +1007,7 @@ const rows_before_shares: Sql = """
   """
 
 test "plots that were stored before there were shares answer as they did" {
-  test_db.run(main, database.Migrations.steps[..8], inserts: [rows_before_shares], () => {
+  with_upgrade(:before_shares, rows_before_shares, () => {
     expect chain(1) == whole("Bo  Ray", 1) and notice_lines("A") == ["A|1|1|Bo  Ray|9 Yew St"]
     expect search([("holder", "ray")]).body
       == `{"items":[{"id":1,"section":"A","row":1,"number":1,"holder":"Bo  Ray"}]}`
@@ -1155,22 +1024,8 @@ test "plots that were stored before there were shares answer as they did" {
 
 // ## Changes of address
 
-fn address_json(name: Str, address: Str) -> Text {
-  json.object().put("name", name).put("address", address).finish()
-}
-
-fn readdress(plot: Int, name: Str, address: Str) -> Reply {
-  clerk().post("/plots/{plot}/address", address_json(name, address))
-}
-
-fn try_readdress_as_outsiders(plot: Int, name: Str) {
-  for client in [anonymous(), impostor()] {
-    expect client.post("/plots/{plot}/address", address_json(name, "9 Yew St")).status() == 401
-  }
-}
-
 fn plot_of_ann_lee(number: Int) -> Int {
-  plot = add_plot("Moves", 1, number)
+  plot = add_plot(number: number)
   sale = deed("Town", "Ann Lee", "1950-01-01", price: 25, address: "1 Oak St")
   expect transfer(plot, sale).status() == 201
   plot
@@ -1180,16 +1035,16 @@ test "a change of address moves the notice for one plot, and outlasts a kill" {
   with_server(() => {
     (plot, _) = (plot_of_ann_lee(1), plot_of_ann_lee(2))
     (deeds, plots) = (clerk().get("/plots/{plot}/deeds").body, search([]).body)
-    changed = readdress(plot, "ann  LEE", "8 Pine Rd")
+    changed = change_address(plot, "ann  LEE", "8 Pine Rd")
     expect changed.status() == 200
     expect changed.body == `{"plot_id":1,"name":"Ann Lee","address":"8 Pine Rd"}`
-    expect readdress(plot, "Ann Lee", "9 Pine Rd").status() == 200
-    lines: List<Text> = ["Moves|1|1|Ann Lee|9 Pine Rd", "Moves|1|2|Ann Lee|1 Oak St"]
-    expect notice_lines("Moves") == lines
+    expect change_address(plot, "Ann Lee", "9 Pine Rd").status() == 200
+    lines: List<Text> = ["A|1|1|Ann Lee|9 Pine Rd", "A|1|2|Ann Lee|1 Oak St"]
+    expect notice_lines("A") == lines
 
     kill()
     start([])
-    expect notice_lines("Moves") == lines and chain(plot) == whole("Ann Lee", 1)
+    expect notice_lines("A") == lines and chain(plot) == whole("Ann Lee", 1)
     expect clerk().get("/plots/{plot}/deeds").body == deeds and search([]).body == plots
   })
 }
@@ -1197,33 +1052,33 @@ test "a change of address moves the notice for one plot, and outlasts a kill" {
 test "selling clears a changed address, and voiding the sale brings it back" {
   with_server(() => {
     plot = plot_of_ann_lee(1)
-    for address in ["8 Pine Rd", "9 Pine Rd"] { _ = readdress(plot, "Ann Lee", address) }
+    for address in ["8 Pine Rd", "9 Pine Rd"] { _ = change_address(plot, "Ann Lee", address) }
     _ = transfer(plot, deed("Ann Lee", "Ed Fox", today, price: 25))
-    expect_conflict(readdress(plot, "Ann Lee", "10 Pine Rd"), "not_holder")
+    expect_conflict(change_address(plot, "Ann Lee", "10 Pine Rd"), "not_holder")
     _ = transfer(plot, deed("Ed Fox", "Ann Lee", today, price: 25))
-    expect notice_lines("Moves") == ["Moves|1|1|Ann Lee|"]
+    expect notice_lines("A") == ["A|1|1|Ann Lee|"]
 
     for number in [3, 2] { _ = void(plot, number) }
-    expect notice_lines("Moves") == ["Moves|1|1|Ann Lee|9 Pine Rd"]
+    expect notice_lines("A") == ["A|1|1|Ann Lee|9 Pine Rd"]
   })
 }
 
 fn plot_of_rays() -> Int {
-  plot = add_plot("Moves", 1, 3)
+  plot = add_plot()
   heirs = `"grantor":"Town","grantees":[{"name":"Bo Ray","address":"2 Oak St"},{"name":"Cy Ray"},{"name":"Di Ray","address":"4 Oak St"}]`
   expect transfer(plot, deed_of(heirs, "1950-01-01", price: 25)).status() == 201
   plot
 }
 
 fn rays_with_cy_at(address: Str) -> List<Text> {
-  ["Moves|1|3|Bo Ray|2 Oak St", "Moves|1|3|Cy Ray|{address}", "Moves|1|3|Di Ray|4 Oak St"]
+  ["A|1|1|Bo Ray|2 Oak St", "A|1|1|Cy Ray|{address}", "A|1|1|Di Ray|4 Oak St"]
 }
 
 test "a change for one heir leaves the others' addresses and everyone's share" {
   with_server(() => {
     plot = plot_of_rays()
-    expect readdress(plot, "Cy Ray", "5 Elm St").status() == 200
-    expect notice_lines("Moves") == rays_with_cy_at("5 Elm St")
+    expect change_address(plot, "Cy Ray", "5 Elm St").status() == 200
+    expect notice_lines("A") == rays_with_cy_at("5 Elm St")
     expect owners_of(plot) == owners_json([("Bo Ray", "1/3"), ("Cy Ray", "1/3"), ("Di Ray", "1/3")])
   })
 }
@@ -1231,48 +1086,48 @@ test "a change for one heir leaves the others' addresses and everyone's share" {
 test "a change covers each deed that an heir has, and a later deed can give a newer address" {
   with_server(() => {
     plot = plot_of_rays()
-    _ = readdress(plot, "Cy Ray", "5 Elm St")
+    _ = change_address(plot, "Cy Ray", "5 Elm St")
     _ = transfer(plot, deed("Di Ray", "Cy Ray", today, price: 0))
-    expect notice_lines("Moves") == rays_with_cy_at("5 Elm St")[..2]
+    expect notice_lines("A") == rays_with_cy_at("5 Elm St")[..2]
 
-    _ = readdress(plot, "Cy Ray", "6 Elm St")
+    _ = change_address(plot, "Cy Ray", "6 Elm St")
     _ = void(plot, 2)
-    expect notice_lines("Moves") == rays_with_cy_at("6 Elm St")
+    expect notice_lines("A") == rays_with_cy_at("6 Elm St")
 
     _ = transfer(plot, deed("Bo Ray", "Cy Ray", today, price: 0, share: "1/6", address: "7 Elm St"))
-    expect notice_lines("Moves") == rays_with_cy_at("7 Elm St")
+    expect notice_lines("A") == rays_with_cy_at("7 Elm St")
     _ = void(plot, 3)
-    expect notice_lines("Moves") == rays_with_cy_at("6 Elm St")
+    expect notice_lines("A") == rays_with_cy_at("6 Elm St")
   })
 }
 
 test "a changed address outlasts a break in the chain, and a correction of the owner's deed" {
   with_server(() => {
-    plot = plot_held_by("Flo Orr", "Moves", 1, 4)
+    plot = plot_held_by("Flo Orr")
     to_hal = deed("Gus Orr", "Hal Orr", "1950-01-01", price: 25, address: "3 Ash St")
     _ = enter(plot, to_hal)
     for name in ["Hal Orr", "Nobody"] {
-      expect_conflict(readdress(plot, name, "4 Ash St"), "broken_chain")
+      expect_conflict(change_address(plot, name, "4 Ash St"), "broken_chain")
     }
 
     _ = enter(plot, deed("Flo Orr", "Gus Orr", "1920-01-01", price: 25))
-    expect notice_lines("Moves") == ["Moves|1|4|Hal Orr|3 Ash St"]
-    expect readdress(plot, "Hal Orr", "4 Ash St").status() == 200
-    expect notice_lines("Moves") == ["Moves|1|4|Hal Orr|4 Ash St"]
+    expect notice_lines("A") == ["A|1|1|Hal Orr|3 Ash St"]
+    expect change_address(plot, "Hal Orr", "4 Ash St").status() == 200
+    expect notice_lines("A") == ["A|1|1|Hal Orr|4 Ash St"]
 
     expect void(plot, 3).text_at("chain.status") == "broken"
     _ = enter(plot, deed("Flo Orr", "Gus Orr", "1920-01-01", price: 25))
-    expect notice_lines("Moves") == ["Moves|1|4|Hal Orr|4 Ash St"]
+    expect notice_lines("A") == ["A|1|1|Hal Orr|4 Ash St"]
 
     _ = void(plot, 2)
     _ = enter(plot, to_hal)
-    expect notice_lines("Moves") == ["Moves|1|4|Hal Orr|4 Ash St"]
+    expect notice_lines("A") == ["A|1|1|Hal Orr|4 Ash St"]
   })
 }
 
 test "a change of address is refused for its fields first, then its plot, then its owner" {
   with_server(() => {
-    (plot, broken, unknown) = (plot_of_ann_lee(2), add_plot(), 99)
+    (plot, broken, unknown) = (plot_of_ann_lee(2), add_plot(number: 1), 99)
     _ = enter(broken, deed("Di", "Ann Lee", "1950-01-01", price: 25))
     var bad: List<Text> = [
       `{"address":"8 Pine Rd"}`,
@@ -1290,31 +1145,34 @@ test "a change of address is refused for its fields first, then its plot, then i
       }
     }
 
-    expect readdress(unknown, "Ann Lee", "8 Pine Rd").status() == 404
+    expect change_address(unknown, "Ann Lee", "8 Pine Rd").status() == 404
     for name in ["Bo Ray", "Ann", "Ann Lee\u{200b}"] {
-      expect_conflict(readdress(plot, name, "8 Pine Rd"), "not_holder")
+      expect_conflict(change_address(plot, name, "8 Pine Rd"), "not_holder")
     }
 
-    try_readdress_as_outsiders(plot, "Ann Lee")
-    expect notice_lines("Moves") == ["Moves|1|2|Ann Lee|1 Oak St"]
+    expect_outsiders_cant_change_address(plot, "Ann Lee")
+    expect notice_lines("A") == ["A|1|2|Ann Lee|1 Oak St"]
     expect test_db.rows("select * from address_change").is_empty()
-    expect readdress(plot, "Ann Lee", "é".repeat(500)).status() == 200
+    expect change_address(plot, "Ann Lee", "é".repeat(500)).status() == 200
   })
 }
 
 test "twenty changes of address and a transfer at the same moment are all kept" {
   with_server(() => {
-    plot = add_plot("Moves", 1, 5)
+    plot = add_plot()
     to_heirs = `"grantor":"Town","grantees":` + heirs_json(20)
     _ = transfer(plot, deed_of(to_heirs, "1950-01-01", price: 25))
     statuses = tasks.map_index(21, n => {
-      if n < 20 { return readdress(plot, "Heir {n}", "{n} Elm St").status() }
+      if n < 20 {
+        return change_address(plot, "Heir {n}", "{n} Elm St").status()
+      }
+
       transfer(plot, deed("Heir 0", "Heir 1", "1950-01-01", price: 25, share: "1/40")).status()
     })
 
     expect statuses == List.filled(20, 200) + [201]
-    expect notice_lines("Moves").sorted()
-      == List.filled_by(20, n => "Moves|1|5|Heir {n}|{n} Elm St").sorted()
+    expect notice_lines("A").sorted()
+      == List.filled_by(20, n => "A|1|1|Heir {n}|{n} Elm St").sorted()
     expect owners_of(plot)
       .starts_with(`[{"name":"Heir 0","share":"1/40"},{"name":"Heir 1","share":"3/40"},`)
   })
@@ -1326,20 +1184,20 @@ test "a change that races its owner's sale is either refused, or kept for when t
     replies = simulate(only: [], () => {
       tasks.map_index(2, i => {
         if i == 0 {
-          readdress(plot, "Ann Lee", "8 Pine Rd")
+          change_address(plot, "Ann Lee", "8 Pine Rd")
         } else {
           transfer(plot, deed("Ann Lee", "Ed", today, price: 25))
         }
       })
     })
 
-    expect replies[1].status() == 201 and notice_lines("Moves") == ["Moves|1|1|Ed|"]
+    expect replies[1].status() == 201 and notice_lines("A") == ["A|1|1|Ed|"]
     _ = void(plot, 2)
     if replies[0].status() == 200 {
-      expect notice_lines("Moves") == ["Moves|1|1|Ann Lee|8 Pine Rd"]
+      expect notice_lines("A") == ["A|1|1|Ann Lee|8 Pine Rd"]
     } else {
       expect_conflict(replies[0], "not_holder")
-      expect notice_lines("Moves") == ["Moves|1|1|Ann Lee|1 Oak St"]
+      expect notice_lines("A") == ["A|1|1|Ann Lee|1 Oak St"]
     }
   })
 }
@@ -1351,12 +1209,12 @@ test "a change that's sent again with its key gets its first reply, and doesn't 
     change = address_json("Ann Lee", "8 Pine Rd")
     _ = simulate(only: [:lost_reply], () => client.post(path, change))
     first = client.post(path, change)
-    expect first.status() == 200 and notice_lines("Moves") == ["Moves|1|1|Ann Lee|8 Pine Rd"]
+    expect first.status() == 200 and notice_lines("A") == ["A|1|1|Ann Lee|8 Pine Rd"]
 
-    _ = readdress(plot, "Ann Lee", "9 Pine Rd")
+    _ = change_address(plot, "Ann Lee", "9 Pine Rd")
     expect client.post(path, change).body == first.body
     expect_conflict(client.post(path, address_json("Ann Lee", "10 Pine Rd")), "key_reused")
-    expect notice_lines("Moves") == ["Moves|1|1|Ann Lee|9 Pine Rd"]
+    expect notice_lines("A") == ["A|1|1|Ann Lee|9 Pine Rd"]
   })
 }
 
@@ -1368,9 +1226,9 @@ test "the public is sent the same bytes whether or not an address was changed" {
     _ = worlds.secretly(
       owner: clerk(),
       outsiders: [anonymous(), impostor()],
-      () => readdress(plot, "Cy Marsh", "9 Yew St"),
+      () => change_address(plot, "Cy Marsh", "9 Yew St"),
     )
-    try_readdress_as_outsiders(plot, "Cy Marsh")
+    expect_outsiders_cant_change_address(plot, "Cy Marsh")
     worlds.also_get([
       "/plots?holder=marsh",
       "/plots?holder=yew",
@@ -1381,11 +1239,11 @@ test "the public is sent the same bytes whether or not an address was changed" {
 }
 
 test "an address can be changed on a plot that was stored before there were shares" {
-  test_db.run(main, database.Migrations.steps[..8], inserts: [rows_before_shares], () => {
-    expect readdress(1, "BO RAY", "8 Pine Rd").text_at("name") == "Bo  Ray"
+  with_upgrade(:before_shares, rows_before_shares, () => {
+    expect change_address(1, "BO RAY", "8 Pine Rd").text_at("name") == "Bo  Ray"
     expect notice_lines("A") == ["A|1|1|Bo  Ray|8 Pine Rd"] and chain(1) == whole("Bo  Ray", 1)
-    expect_conflict(readdress(2, "Bo Ray", "8 Pine Rd"), "not_holder")
-    expect_conflict(readdress(3, "Ed", "8 Pine Rd"), "broken_chain")
+    expect_conflict(change_address(2, "Bo Ray", "8 Pine Rd"), "not_holder")
+    expect_conflict(change_address(3, "Ed", "8 Pine Rd"), "broken_chain")
 
     _ = void(1, 1)
     expect notice_lines("A") == ["A|1|1|Ann|1 Ash St"]
@@ -1394,11 +1252,9 @@ test "an address can be changed on a plot that was stored before there were shar
 
 // ## Correcting a deed
 
-const town_to_ann_and_bo: Str = `"grantor":"Town","grantees":[{"name":"Ann Lee"},{"name":"Bo Ray"}]`
-
 test "a deed can't be voided until the later ones of its day are" {
   with_server(() => {
-    plot = add_plot("Slips", 1, 1)
+    plot = add_plot()
     bo_sells = deed("Bo Ray", "Cy Fox", "2020-01-01", price: 0)
     _ = transfer(plot, deed_of(town_to_ann_and_bo, "1950-01-01", price: 0))
     _ = transfer(plot, deed("Ann Lee", "Bo Ray", "2020-01-01", price: 5))
@@ -1420,7 +1276,7 @@ test "a deed can't be voided until the later ones of its day are" {
 
 test "a later deed of the same day stops a void on a broken chain too" {
   with_server(() => {
-    plot = add_plot("Slips", 1, 2)
+    plot = add_plot()
     _ = enter(plot, deed_of(town_to_ann_and_bo, "1950-01-01", price: 0))
     _ = enter(plot, deed("Anne Lee", "Bo Ray", "1960-01-01", price: 25))
     broken = enter(plot, deed("Bo Ray", "Cy Fox", "1960-01-01", price: 25))
@@ -1434,7 +1290,7 @@ test "a later deed of the same day stops a void on a broken chain too" {
 
 test "of ten copies of a deed at the same moment, one is accepted" {
   with_server(() => {
-    plot = add_plot("Slips", 1, 3)
+    plot = add_plot()
     _ = transfer(plot, deed("Town", "Ann Lee", "1950-01-01", price: 0))
     sale = deed("Ann Lee", "Bo Ray", "2020-01-01", price: 100, share: "1/4")
     replies = tasks.map_index(10, _ => transfer(plot, sale))
@@ -1459,7 +1315,7 @@ test "of ten copies of a deed at the same moment, one is accepted" {
 
 test "a deed is only refused as a duplicate after its key and the other refusals" {
   with_server(() => {
-    plot = add_plot("Slips", 1, 4)
+    plot = add_plot()
     _ = transfer(plot, deed("Town", "Ann Lee", "1950-01-01", price: 0))
     (client, path) = (clerk().with_header("idempotency-key", "k"), "/plots/{plot}/transfers")
     split = `{"grantor":"Ann Lee","grantees":[{"name":"Ann Lee"},{"name":"Bo Ray"}],"date":"2020-01-01","price":0}`
@@ -1482,86 +1338,77 @@ test "a deed is only refused as a duplicate after its key and the other refusals
 
 // ## Keeping an owner's address
 
-fn expect_ann_at(address: Str) {
-  expect notice_lines("Slips")[0].ends_with("|Ann Lee|{address}")
-}
-
 test "a change of address outlasts old deeds that are entered after it, and a deed to herself" {
   with_server(() => {
-    plot = add_plot("Slips", 1, 5)
+    plot = add_plot()
     sale = `"grantor":"Town","grantees":[{"name":"Ann Lee","address":"1 Oak St"},{"name":"Bo Ray"}]`
     _ = enter(plot, deed_of(sale, "1950-01-01", price: 0))
-    _ = readdress(plot, "Ann Lee", "2 New St")
+    _ = change_address(plot, "Ann Lee", "2 New St")
 
     expect void(plot, 1).status() == 200
     expect enter(plot, deed_of(sale, "1950-01-01", price: 0)).status() == 201
-    expect_ann_at("2 New St")
+    expect address_on_notice(plot, "Ann Lee") == "2 New St"
 
     kill()
     start([])
-    expect_ann_at("2 New St")
+    expect address_on_notice(plot, "Ann Lee") == "2 New St"
 
     to_ann = deed("Bo Ray", "Ann Lee", "1960-01-01", price: 0, address: "1 Oak St")
     expect enter(plot, to_ann).status() == 201
-    expect_ann_at("2 New St")
+    expect address_on_notice(plot, "Ann Lee") == "2 New St"
 
     expect void(plot, 3).status() == 200
     expect transfer(plot, to_ann).status() == 201
-    expect_ann_at("2 New St")
+    expect address_on_notice(plot, "Ann Lee") == "2 New St"
 
     split = `"grantor":"Ann Lee","grantees":[{"name":"Ann Lee"},{"name":"Cy Fox"}]`
     expect transfer(plot, deed_of(split, today, price: 0)).status() == 201
-    expect_ann_at("2 New St")
+    expect address_on_notice(plot, "Ann Lee") == "2 New St"
 
     _ = transfer(plot, deed("Cy Fox", "Ann Lee", today, price: 0, address: "5 Elm St"))
-    expect_ann_at("5 Elm St")
+    expect address_on_notice(plot, "Ann Lee") == "5 Elm St"
   })
 }
 
 test "an owner keeps her address through a deed to herself, but not through a sale" {
   with_server(() => {
-    plot = add_plot("Slips", 1, 6)
+    plot = add_plot()
     _ = transfer(plot, deed("Town", "Ann Lee", "1950-01-01", price: 25, address: "1 Oak St"))
     split = `"grantor":"Ann Lee","grantees":[{"name":"Ann Lee"},{"name":"Bo Ray"}]`
     _ = transfer(plot, deed_of(split, "2020-01-01", price: 0))
-    expect notice_lines("Slips") == ["Slips|1|6|Ann Lee|1 Oak St", "Slips|1|6|Bo Ray|"]
+    expect notice_lines("A") == ["A|1|1|Ann Lee|1 Oak St", "A|1|1|Bo Ray|"]
 
     _ = transfer(plot, deed("Ann Lee", "Bo Ray", "2021-01-01", price: 25))
     _ = transfer(plot, deed("Bo Ray", "Ann Lee", "2022-01-01", price: 25))
-    expect notice_lines("Slips") == ["Slips|1|6|Ann Lee|"]
+    expect notice_lines("A") == ["A|1|1|Ann Lee|"]
   })
 }
 
 test "a change covers a day's deeds only if that day had ended everywhere when it was made" {
   with_server(() => {
-    plot = plot_held_by("Ann Lee", "Slips")
+    plot = plot_held_by("Ann Lee")
     to_ann = `"grantor":"Ann Lee","share":"1/2","grantee":"Ann Lee","address":"1 Oak St"`
 
     // February 28 last ends at noon UTC on March 1.
     wait(2h + 58m)
-    _ = readdress(plot, "Ann Lee", "2 New St")
+    _ = change_address(plot, "Ann Lee", "2 New St")
     wait(2m)
     expect transfer(plot, deed_of(to_ann, "2027-02-27", price: 0)).status() == 201
-    expect_ann_at("2 New St")
+    expect address_on_notice(plot, "Ann Lee") == "2 New St"
     expect transfer(plot, deed_of(to_ann, "2027-02-28", price: 0)).status() == 201
-    expect_ann_at("1 Oak St")
+    expect address_on_notice(plot, "Ann Lee") == "1 Oak St"
 
-    _ = readdress(plot, "Ann Lee", "3 New St")
+    _ = change_address(plot, "Ann Lee", "3 New St")
     expect transfer(plot, deed_of(to_ann, "2027-02-28", price: 1)).status() == 201
-    expect_ann_at("3 New St")
+    expect address_on_notice(plot, "Ann Lee") == "3 New St"
     expect transfer(plot, deed_of(to_ann, today, price: 0)).status() == 201
-    expect_ann_at("1 Oak St")
+    expect address_on_notice(plot, "Ann Lee") == "1 Oak St"
   })
-}
-
-// Runs a scene on rows that were stored by the last build whose changes of address had no day.
-fn with_undated_rows(rows: Sql, scene: fn()) {
-  test_db.run(main, database.Migrations.steps[..14], inserts: [rows], scene)
 }
 
 const rows_with_a_change: Sql = """
   insert into plot (section, section_key, row, number, holder, holder_key)
-    values ('Slips', 'slips', 1, 1, 'Ann Lee', 'ann lee');
+    values ('A', 'a', 1, 1, 'Ann Lee', 'ann lee');
   insert into deed (plot_id, number, grantor, grantee, date, price, address)
     values (1, 1, 'Town', 'Ann Lee', '1900-01-01', 25, '1 Oak St');
   update plot set holder_deed = 1;
@@ -1570,22 +1417,22 @@ const rows_with_a_change: Sql = """
   """
 
 test "a change that was stored without its day only covers the deeds that it found" {
-  with_undated_rows(rows_with_a_change, () => {
-    expect_ann_at("2 New St")
+  with_upgrade(:before_changes_had_a_day, rows_with_a_change, () => {
+    expect address_on_notice(1, "Ann Lee") == "2 New St"
     sale = deed("Town", "Ann Lee", "1950-01-01", price: 25, address: "1 Oak St")
     expect void(1, 1).status() == 200 and transfer(1, sale).status() == 201
-    expect_ann_at("1 Oak St")
+    expect address_on_notice(1, "Ann Lee") == "1 Oak St"
 
-    _ = readdress(1, "Ann Lee", "3 New St")
+    _ = change_address(1, "Ann Lee", "3 New St")
     expect void(1, 2).status() == 200 and transfer(1, sale).status() == 201
-    expect_ann_at("3 New St")
+    expect address_on_notice(1, "Ann Lee") == "3 New St"
   })
 }
 
 // Ann's deed to herself and Bo blanked her line, and the same deed was then entered a second time.
 const rows_with_a_blank_line: Sql = """
   insert into plot (section, section_key, row, number, holder, holder_key, owners) values
-    ('Slips', 'slips', 1, 1, 'Ann Lee; Bo Ray', 'ann lee',
+    ('A', 'a', 1, 1, 'Ann Lee; Bo Ray', 'ann lee',
       json_build_array(json_build_object('name', 'Ann Lee', 'share', '1/4'),
         json_build_object('name', 'Bo Ray', 'share', '3/4')));
   insert into deed (plot_id, number, grantor, grantee, date, price, address)
@@ -1600,8 +1447,8 @@ const rows_with_a_blank_line: Sql = """
   """
 
 test "an upgrade fills in a blanked line, and leaves a stored duplicate in the chain" {
-  with_undated_rows(rows_with_a_blank_line, () => {
-    expect notice_lines("Slips") == ["Slips|1|1|Ann Lee|1 Oak St", "Slips|1|1|Bo Ray|"]
+  with_upgrade(:before_changes_had_a_day, rows_with_a_blank_line, () => {
+    expect notice_lines("A") == ["A|1|1|Ann Lee|1 Oak St", "A|1|1|Bo Ray|"]
     expect owners_of(1) == owners_json([("Ann Lee", "1/4"), ("Bo Ray", "3/4")])
     expect test_db.rows("select * from stale_plot").is_empty()
 
@@ -1609,7 +1456,7 @@ test "an upgrade fills in a blanked line, and leaves a stored duplicate in the c
       and void(1, 4).status() == 200
     expect void(1, 3).json_at("chain.owners")
       == owners_json([("Ann Lee", "1/2"), ("Bo Ray", "1/2")])
-    expect_ann_at("1 Oak St")
+    expect address_on_notice(1, "Ann Lee") == "1 Oak St"
   })
 }
 
@@ -1617,7 +1464,7 @@ test "an upgrade fills in a blanked line, and leaves a stored duplicate in the c
 
 test "a blank Braille pattern, an annotation mark or an object's stand-in can't hide in a name" {
   with_server(() => {
-    plot = plot_held_by("Ann Lee", "Slips")
+    plot = plot_held_by("Ann Lee")
     for name in [
       "Ann Lee\u{2800}",
       "Ann Lee\u{fff9}",
@@ -1642,16 +1489,12 @@ test "a blank Braille pattern, an annotation mark or an object's stand-in can't 
   })
 }
 
-fn expect_bad_field(reply: Reply, field: Str) {
-  expect reply.status() == 400 and reply.text_at("field") == field
-}
-
 test "an address that shows as nothing is refused as an empty one is" {
   with_server(() => {
-    plot = add_plot("Slips", 1, 3)
+    plot = add_plot()
     _ = transfer(plot, deed("Town", "Ann Lee", "1950-01-01", price: 25, address: "1 Oak St"))
     for blank in ["", " ", "\t\r\n", "\u{a0}", "\u{200b}", "\u{2800}", "\u{1} \u{200d}\u{fffc}"] {
-      expect_bad_field(readdress(plot, "Ann Lee", blank), "address")
+      expect_bad_field(change_address(plot, "Ann Lee", blank), "address")
       at_blank = `"address":` + json.quote(blank)
       for (to, field) in [
         (`"grantee":"Bo",` + at_blank, "address"),
@@ -1664,15 +1507,15 @@ test "an address that shows as nothing is refused as an empty one is" {
     }
 
     expect deed_count(plot) == 1
-    expect_ann_at("1 Oak St")
-    expect readdress(plot, "Ann Lee", "2 Elm St\nApt 3").status() == 200
-    expect_ann_at("2 Elm St\nApt 3")
+    expect address_on_notice(plot, "Ann Lee") == "1 Oak St"
+    expect change_address(plot, "Ann Lee", "2 Elm St\nApt 3").status() == 200
+    expect address_on_notice(plot, "Ann Lee") == "2 Elm St\nApt 3"
   })
 }
 
 const rows_with_blanks: Sql = """
   insert into plot (section, section_key, row, number, holder, holder_key)
-    values ('Slips', 'slips', 1, 1, 'Ann Lee', 'ann lee');
+    values ('A', 'a', 1, 1, 'Ann Lee', 'ann lee');
   insert into deed (plot_id, number, grantor, grantees, date, price)
     values (1, 1, 'Town', json_build_array(json_build_object('name', 'Ann Lee'),
       json_build_object('name', 'Bo Ray', 'address', ' ')), '1900-01-01', 25);
@@ -1684,12 +1527,12 @@ const rows_with_blanks: Sql = """
   """
 
 test "a plot that was stored with blank addresses still works" {
-  with_undated_rows(rows_with_blanks, () => {
+  with_upgrade(:before_changes_had_a_day, rows_with_blanks, () => {
     expect deed_count(1) == 2 and void(1, 2).status() == 200
-    expect notice_lines("Slips") == ["Slips|1|1|Ann Lee|   ", "Slips|1|1|Bo Ray| "]
-    expect readdress(1, "Ann Lee", "2 New St").status() == 200
+    expect notice_lines("A") == ["A|1|1|Ann Lee|   ", "A|1|1|Bo Ray| "]
+    expect change_address(1, "Ann Lee", "2 New St").status() == 200
     expect transfer(1, deed("Bo Ray", "Ann Lee", today, price: 25)).status() == 201
-    expect_ann_at("2 New St")
+    expect address_on_notice(1, "Ann Lee") == "2 New St"
   })
 }
 
@@ -1984,7 +1827,7 @@ fn change_at_random(edit rng: random.Rng, plot: Int, edit deeds: List<ModelDeed>
 }
 
 // A change of address rewrites the model's deeds that are in the chain, and is noted in `changed`.
-fn readdress_at_random(
+fn change_address_at_random(
   edit rng: random.Rng,
   plot: Int,
   edit deeds: List<ModelDeed>,
@@ -1993,7 +1836,7 @@ fn readdress_at_random(
   model = model_chain(deeds)
   person: Size = rng.below(people.size)
   address = "{rng.below(1000)} Pine Rd"
-  reply = readdress(plot, people[person][rng.below(2)], address)
+  reply = change_address(plot, people[person][rng.below(2)], address)
   if person == the_town {
     expect reply.status() == 400
   } else if model.broken_at is not none {
@@ -2012,7 +1855,7 @@ fn readdress_at_random(
 }
 
 // A deed of a day that has ended has its grantees' changed addresses, whenever it was entered.
-fn readdress_past_deeds(edit deeds: List<ModelDeed>, changed: Map<Size, Text>, days_ended: Int) {
+fn cover_past_deeds(edit deeds: List<ModelDeed>, changed: Map<Size, Text>, days_ended: Int) {
   for edit deed in deeds {
     if deed.day >= days_ended { continue }
     for edit grantee in deed.grantees {
@@ -2044,7 +1887,7 @@ fn expect_like_model(plot: Int, section: Str, deeds: [ModelDeed], person: Size) 
 test "the chain, the search and the notice agree with the model after each change" {
   set_time_limit(120s)
   in_shares = each(false, true)
-  (with_moves, is_past_noon) = each((false, false), (true, false), (true, true))
+  (with_changes, is_past_noon) = each((false, false), (true, false), (true, true))
   with_server(() => {
     if is_past_noon { wait(3h) }
     var rng = random.new(1)
@@ -2054,10 +1897,10 @@ test "the chain, the search and the notice agree with the model after each chang
       var deeds = List<ModelDeed>(), changed = Map<Size, Text>()
       for step in 0..12 {
         change_at_random(edit rng, plot, edit deeds, in_shares)
-        readdress_past_deeds(edit deeds, changed, days_ended: if is_past_noon { 4 } else { 3 })
+        cover_past_deeds(edit deeds, changed, days_ended: if is_past_noon { 4 } else { 3 })
         expect_like_model(plot, section, deeds, step % people.size)
-        if with_moves {
-          readdress_at_random(edit rng, plot, edit deeds, edit changed)
+        if with_changes {
+          change_address_at_random(edit rng, plot, edit deeds, edit changed)
           expect_like_model(plot, section, deeds, step % people.size)
         }
       }
