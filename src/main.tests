@@ -1,8 +1,5 @@
-// These tests run the real server beside an empty database, on a simulated network and clock. The
-// clock starts on 2027-03-01, just after 09:00 UTC.
+// How the server starts. The scenes for each rule are in scenes/.
 import json
-import keys { FakeKeys }
-import random
 import sql
 import tasks
 import server/db { Schema }
@@ -23,26 +20,7 @@ import ./scenes/sample_plots {
   to_marsh_heirs, town_to_ann_and_bo,
 }
 
-with scenarios
-
-pub const clerk_token: Str = "the clerk's token for tests"
-
-// The test database accepts any client, so its password is empty.
-with Keys, KeyChecks =
-  FakeKeys.with_keys([("DATABASE_URL", "".bytes), ("CLERK_TOKEN", clerk_token.bytes)])
-
-fn with_server(scene: fn()) { test_db.run(main, database.Migrations.steps, scene) }
-
-// The builds whose databases are upgraded in tests, and how many of the migrations each had.
-table OlderBuild           | migrations: Int {
-  before_shares            | 8
-  before_changes_had_a_day | 14
-}
-
-// Runs a scene on `rows` that an older build stored.
-fn with_upgrade(build: OlderBuild, rows: Sql, scene: fn()) {
-  test_db.run(main, database.Migrations.steps[..build.migrations], inserts: [rows], scene)
-}
+with main
 
 // ## The clerk's token
 
@@ -1533,428 +1511,5 @@ test "a plot that was stored with blank addresses still works" {
     expect change_address(1, "Ann Lee", "2 New St").status() == 200
     expect transfer(1, deed("Bo Ray", "Ann Lee", today, price: 25)).status() == 201
     expect address_on_notice(1, "Ann Lee") == "2 New St"
-  })
-}
-
-// ## Everything together, against a model that's written from SPEC.md and NOTES.md
-
-// Each row has the spellings of one person. They're in order of name, so the town is the last.
-const people: List<List<Text>> = [
-  ["Ann Lee", "ann  lee"],
-  ["Bo", "bO "],
-  ["cy", "Cy"],
-  ["Town", " TOWN"],
-]
-
-const the_town = 3
-
-// The dates of the model's deeds. The last one ends in the last time zone at noon UTC on March 1.
-const days: List<Text> = ["1950-06-01", "1951-06-01", "2027-02-27", "2027-02-28"]
-
-// Each owner's share is a fraction of its own here, where the program has one unit for them all.
-data Fraction { top: Int, bottom: Int }
-
-fn fraction(top: Int, bottom: Int) -> Fraction {
-  Fraction { top: top / top.gcd(bottom), bottom: bottom / top.gcd(bottom) }
-}
-
-fn Fraction.plus(self, other: Fraction) -> Fraction {
-  fraction(@top * other.bottom + other.top * @bottom, @bottom * other.bottom)
-}
-
-fn Fraction.minus(self, other: Fraction) -> Fraction {
-  @plus(Fraction { ..other, top: -other.top })
-}
-
-fn Fraction.shown(self) -> Text { "{@top}/{@bottom}" }
-
-data Party { person: Size, name: Text, parts: Int? = none, address: Text? = none }
-
-data ModelDeed {
-  grantors: List<Party>,
-  share: Fraction?,
-  grantees: List<Party>,
-  day: Size,
-  price: Int = 25,
-  is_void: Bool = false,
-}
-
-data ModelOwner { name: Text, share: Fraction = Fraction { top: 0, bottom: 1 }, address: Text = "" }
-
-// `standing` has everyone in `people`, as they were at the end of the chain or at its first break.
-data ModelChain { standing: List<ModelOwner>, last: Int? = none, broken_at: Int? = none }
-
-fn ModelChain.owners(self) -> List<ModelOwner> { @standing.filter(owner => owner.share.top > 0) }
-
-fn ModelChain.holder(self) -> Text { @owners().map(owner => owner.name).join("; ") }
-
-fn ModelChain.at_fault(self, deed: ModelDeed) -> Party? {
-  deed.grantors.first_where(grantor => {
-    owned = @standing[grantor.person].share
-    owned.top == 0 or (deed.share is some(share) and owned.minus(share).top < 0)
-  })
-}
-
-fn ModelChain.convey(edit self, deed: ModelDeed) {
-  var conveyed = fraction(0, 1)
-  for grantor in deed.grantors {
-    edit owner = @standing[grantor.person]
-    given = deed.share else owner.share
-    conveyed = conveyed.plus(given)
-    owner.share = owner.share.minus(given)
-  }
-
-  all_parts = deed.grantees.sum(grantee => grantee.parts else 1)
-  for grantee in deed.grantees {
-    edit owner = @standing[grantee.person]
-    portion = fraction(conveyed.top * (grantee.parts else 1), conveyed.bottom * all_parts)
-    owner.share = owner.share.plus(portion)
-    owner.name = grantee.name
-    if grantee.address is some(address) { owner.address = address }
-  }
-
-  for edit owner in @standing {
-    if owner.share.top == 0 { owner.address = "" }
-  }
-}
-
-fn model_chain(deeds: [ModelDeed]) -> ModelChain {
-  var model = ModelChain { standing: people.map(spellings => ModelOwner { name: spellings[0] }) }
-  model.standing[the_town].share = fraction(1, 1)
-  for day in 0..days.size {
-    for at, deed in deeds {
-      if deed.is_void or deed.day != day { continue }
-      if model.at_fault(deed) is not none { return ModelChain { ..model, broken_at: at + 1 } }
-      model.convey(deed)
-      model.last = at + 1
-    }
-  }
-
-  model
-}
-
-fn ModelChain.shown_owners(self) -> List<ShownOwner>? {
-  if @broken_at is not none or @owners().size == 1 { return none }
-  @owners().map(owner => ShownOwner { name: owner.name, share: owner.share.shown() })
-}
-
-data ModelVerdict is json.Json {
-  status: Text,
-  holder: Text? = none,
-  deed: Int?,
-  owners: List<ShownOwner>? = none,
-  grantor: Text? = none,
-  expected_grantor: Text? = none,
-  owned: Text? = none,
-}
-
-fn ModelChain.verdict(self, deeds: [ModelDeed]) -> ModelVerdict {
-  number = @broken_at else return ModelVerdict {
-    status: "whole",
-    holder: @holder(),
-    deed: @last,
-    owners: @shown_owners(),
-  }
-
-  grantor = @at_fault(deeds[number - 1]) else panic("a broken link has a grantor at fault")
-  owned = @standing[grantor.person].share
-  ModelVerdict {
-    status: "broken",
-    deed: number,
-    grantor: grantor.name,
-    expected_grantor: @holder(),
-    owned: if owned.top > 0 { owned.shown() } else { none },
-  }
-}
-
-data SentGrantee is json.Json { name: Text, parts: Int?, address: Text? }
-
-fn ModelDeed.body(self) -> Text {
-  var body = json.object().put("date", days[@day]).put("price", @price)
-  body = match @grantors {
-    [one] => body.put("grantor", one.name).put("share", @share.map(share => share.shown()))
-    else => body.put("grantors", @grantors.map(grantor => grantor.name))
-  }
-
-  if @grantees is [one] {
-    return body.put("grantee", one.name).put("address", one.address).finish()
-  }
-
-  sent =
-    @grantees.map(one => SentGrantee { name: one.name, parts: one.parts, address: one.address })
-  body.put("grantees", sent).finish()
-}
-
-// Picks up to `most` different people out of `among`.
-fn some_of(edit rng: random.Rng, take among: List<Size>, most: Int) -> List<Party> {
-  rng.shuffle(edit among)
-  among.first_items(1 + rng.below(most)).map(person => Party {
-    person,
-    name: people[person][rng.below(2)],
-    parts: if rng.below(2) == 0 { none } else { 1 + rng.below(2) },
-    address: if rng.below(2) == 0 { none } else { "{rng.below(1000)} Oak St" },
-  })
-}
-
-// Unless it's `in_shares`, the deed has none of the fields for shares.
-fn random_deed(edit rng: random.Rng, model: ModelChain, in_shares: Bool) -> ModelDeed {
-  everyone: List<Size> = [0, 1, 2, 3]
-  owners = everyone.filter(person => model.standing[person].share.top > 0)
-  most = if in_shares { 3 } else { 1 }
-  grantors = some_of(edit rng, if rng.below(4) > 0 { owners } else { everyone }, most)
-  has_share = in_shares and grantors.size == 1 and rng.below(3) > 0
-  bottom = 2 + rng.below(3)
-  ModelDeed {
-    grantors,
-    share: if has_share { Fraction { top: 1 + rng.below(2), bottom } } else { none },
-    grantees: some_of(edit rng, everyone, most),
-    day: if in_shares and rng.below(3) > 0 { 3 } else { rng.below(4) },
-  }
-}
-
-// The same people, typed in another order and spelling, and with no addresses.
-fn retyped_parties(edit rng: random.Rng, take parties: List<Party>) -> List<Party> {
-  rng.shuffle(edit parties)
-  parties.map(party => Party {
-    person: party.person,
-    name: people[party.person][rng.below(2)],
-    parts: if party.parts == 1 { none } else { party.parts else 1 },
-  })
-}
-
-// The same deed, as the clerk might type it another time.
-fn retyped(edit rng: random.Rng, deed: ModelDeed) -> ModelDeed {
-  ModelDeed {
-    ..deed,
-    grantors: retyped_parties(edit rng, deed.grantors),
-    share: deed.share.map(share => Fraction { top: 2 * share.top, bottom: 2 * share.bottom }),
-    grantees: retyped_parties(edit rng, deed.grantees),
-    is_void: false,
-  }
-}
-
-// A copy of a deed, which half of the time differs from it in one thing.
-fn nearly_a_copy(edit rng: random.Rng, original: ModelDeed) -> ModelDeed {
-  var deed = retyped(edit rng, original)
-  match rng.below(14) {
-    0 => deed.day = if deed.day == 3 { 2 } else { deed.day + 1 }
-    1 => deed.price += 1
-    2 => deed.share = if deed.share is none and deed.grantors.size == 1 {
-      fraction(1, 1)
-    } else {
-      none
-    }
-    3 => deed.share = deed.share.map(share => Fraction { ..share, bottom: share.bottom + 1 })
-    4 => deed.grantors = some_of(edit rng, [0, 1, 2, 3], deed.grantors.size)
-    5 => deed.grantees = some_of(edit rng, [0, 1, 2, 3], deed.grantees.size)
-    6 => deed.grantees[0].parts = 3
-    else => {}
-  }
-
-  deed
-}
-
-// All that tells a deed from another. A lone grantee's parts are never sent.
-fn ModelDeed.identity(self) -> Text {
-  grantors = @grantors.map(one => one.person).sorted()
-  grantees =
-    @grantees.map(one => (one.person, if @grantees.size == 1 { 1 } else { one.parts else 1 }))
-  share = @share.map(given => fraction(given.top, given.bottom).shown()) else "all"
-  "{@day} {@price} {grantors} {grantees.sorted()} {share}"
-}
-
-fn is_duplicate(deeds: [ModelDeed], deed: ModelDeed) -> Bool {
-  deeds.any(other => not other.is_void and other.identity() == deed.identity())
-}
-
-// The code that a transfer is refused with, if it is.
-fn model_refusal(deeds: [ModelDeed], deed: ModelDeed) -> Str? {
-  model = model_chain(deeds)
-  if model.broken_at is not none { return "broken_chain" }
-  if model.at_fault(deed) is some(grantor) {
-    return if model.standing[grantor.person].share.top == 0 {
-      "not_holder"
-    } else {
-      "share_too_large"
-    }
-  }
-
-  if deeds.any(other => not other.is_void and other.day > deed.day) { return "before_last_deed" }
-  if is_duplicate(deeds, deed) { "duplicate_deed" } else { none }
-}
-
-fn enter_in_both(plot: Int, edit deeds: List<ModelDeed>, deed: ModelDeed) {
-  reply = enter(plot, deed.body())
-  if is_duplicate(deeds, deed) { return expect_conflict(reply, "duplicate_deed") }
-  expect reply.status() == 201
-  deeds.push(deed)
-}
-
-fn transfer_in_both(plot: Int, edit deeds: List<ModelDeed>, deed: ModelDeed) {
-  reply = transfer(plot, deed.body())
-  if model_refusal(deeds, deed) is some(code) { return expect_conflict(reply, code) }
-  expect reply.status() == 201
-  deeds.push(deed)
-}
-
-// Voids a deed. If later ones of its day are in the way, it does as the refusal says.
-fn void_in_both(plot: Int, edit deeds: List<ModelDeed>, number: Int) {
-  deed = deeds.get(number - 1) else {
-    expect void(plot, number).status() == 404
-    return
-  }
-
-  for later in reverse number..deeds.size {
-    if deed.is_void or deeds[later].is_void or deeds[later].day != deed.day { continue }
-    expect_conflict(void(plot, number), "later_deed_same_day")
-    expect void(plot, later + 1).status() == 200
-    deeds[later].is_void = true
-  }
-
-  expect void(plot, number).status() == 200
-  deeds[number - 1].is_void = true
-}
-
-// Makes one random change to both the plot and its model.
-fn change_at_random(edit rng: random.Rng, plot: Int, edit deeds: List<ModelDeed>, in_shares: Bool) {
-  model = model_chain(deeds)
-  deed = random_deed(edit rng, model, in_shares)
-  match rng.below(4) {
-    0 => enter_in_both(plot, edit deeds, deed)
-    1 => void_in_both(plot, edit deeds, model.broken_at else (1 + rng.below(deeds.size + 1)))
-    else => transfer_in_both(plot, edit deeds, deed)
-  }
-}
-
-// A change of address rewrites the model's deeds that are in the chain, and is noted in `changed`.
-fn change_address_at_random(
-  edit rng: random.Rng,
-  plot: Int,
-  edit deeds: List<ModelDeed>,
-  edit changed: Map<Size, Text>,
-) {
-  model = model_chain(deeds)
-  person: Size = rng.below(people.size)
-  address = "{rng.below(1000)} Pine Rd"
-  reply = change_address(plot, people[person][rng.below(2)], address)
-  if person == the_town {
-    expect reply.status() == 400
-  } else if model.broken_at is not none {
-    expect_conflict(reply, "broken_chain")
-  } else if model.standing[person].share.top == 0 {
-    expect_conflict(reply, "not_holder")
-  } else {
-    expect reply.status() == 200 and reply.text_at("name") == model.standing[person].name
-    changed[person] = address
-    for edit deed in deeds {
-      for edit grantee in deed.grantees {
-        if not deed.is_void and grantee.person == person { grantee.address = address }
-      }
-    }
-  }
-}
-
-// A deed of a day that has ended has its grantees' changed addresses, whenever it was entered.
-fn cover_past_deeds(edit deeds: List<ModelDeed>, changed: Map<Size, Text>, days_ended: Int) {
-  for edit deed in deeds {
-    if deed.day >= days_ended { continue }
-    for edit grantee in deed.grantees {
-      grantee.address = changed.get(grantee.person) else grantee.address
-    }
-  }
-}
-
-data Listed is json.Json { holder: Text?, owners: List<ShownOwner>? }
-
-fn expect_like_model(plot: Int, section: Str, deeds: [ModelDeed], person: Size) {
-  model = model_chain(deeds)
-  verdict = model.verdict(deeds)
-  expect json.decode_strict<ModelVerdict>(chain(plot)) == verdict
-  expect json.decode<Listed>(search([("section", section)]).json_at("items.0"))
-    == Listed { holder: verdict.holder, owners: verdict.owners }
-
-  is_whole = model.broken_at is none
-  filter = "holder = {json.quote(people[person][1])}"
-  expect found([("section", section), ("filter", filter)]).has(plot)
-    == (is_whole and model.standing[person].share.top > 0)
-
-  expect notice_lines(section)
-    == model.standing[..the_town]
-      .filter(owner => is_whole and owner.share.top > 0)
-      .map(owner => "{section}|1|1|{owner.name}|{owner.address}")
-}
-
-test "the chain, the search and the notice agree with the model after each change" {
-  set_time_limit(120s)
-  in_shares = each(false, true)
-  (with_changes, is_past_noon) = each((false, false), (true, false), (true, true))
-  with_server(() => {
-    if is_past_noon { wait(3h) }
-    var rng = random.new(1)
-    for round in 0..15 {
-      section = "Section {round}"
-      plot = add_plot(section)
-      var deeds = List<ModelDeed>(), changed = Map<Size, Text>()
-      for step in 0..12 {
-        change_at_random(edit rng, plot, edit deeds, in_shares)
-        cover_past_deeds(edit deeds, changed, days_ended: if is_past_noon { 4 } else { 3 })
-        expect_like_model(plot, section, deeds, step % people.size)
-        if with_changes {
-          change_address_at_random(edit rng, plot, edit deeds, edit changed)
-          expect_like_model(plot, section, deeds, step % people.size)
-        }
-      }
-    }
-  })
-}
-
-// Who owns what, however their names are spelled.
-fn shares_in(plot: Int) -> Text {
-  verdict = json.decode<ModelVerdict>(chain(plot))
-  owners = verdict.owners else [ShownOwner { name: verdict.holder else "nobody", share: "1/1" }]
-  owners.map(owner => "{names.key(owner.name)} {owner.share}").join(", ")
-}
-
-test "trying to correct any deed of any plot leaves everyone's share as it was" {
-  with_server(() => {
-    var rng = random.new(2)
-    for round in 0..15 {
-      plot = add_plot("Section {round}")
-      var deeds = List<ModelDeed>()
-      for _ in 0..12 {
-        change_at_random(edit rng, plot, edit deeds, in_shares: true)
-      }
-
-      before = shares_in(plot)
-      for at, deed in deeds {
-        if not deed.is_void and void(plot, at + 1).status() == 200 {
-          expect enter(plot, retyped(edit rng, deed).body()).status() == 201
-        }
-
-        expect shares_in(plot) == before
-      }
-    }
-  })
-}
-
-test "any deed that's sent again is refused, and any that differs in one thing isn't" {
-  with_server(() => {
-    var rng = random.new(3)
-    for round in 0..15 {
-      section = "Section {round}"
-      plot = add_plot(section)
-      var deeds = List<ModelDeed>()
-      for _ in 0..12 {
-        change_at_random(edit rng, plot, edit deeds, in_shares: true)
-        again = nearly_a_copy(edit rng, rng.choice(deeds.last_items(2)) else continue)
-        if rng.below(2) == 0 {
-          enter_in_both(plot, edit deeds, again)
-        } else {
-          transfer_in_both(plot, edit deeds, again)
-        }
-      }
-
-      expect_like_model(plot, section, deeds, round % people.size)
-    }
   })
 }
