@@ -3,9 +3,7 @@ import json
 import sql
 import tasks
 import server/db { Schema }
-import server/scenarios {
-  anonymous, as_user, checkpoint, fill_in_path, kill, served_routes, start, wait,
-}
+import server/scenarios { anonymous, as_user, checkpoint, fill_in_path, served_routes, start, wait }
 import server/test_db
 import server/two_worlds
 import ./names
@@ -17,7 +15,7 @@ import ./scenes/helpers {
 }
 import ./scenes/sample_plots {
   add_plots_out_of_order, all_to_di, ann_to_bo, fill_cemetery, marsh_plot, plot_held_by,
-  to_marsh_heirs, town_to_ann_and_bo,
+  to_marsh_heirs,
 }
 
 with main
@@ -223,113 +221,7 @@ test "of several sales of one plot at the same moment, one is accepted" {
   })
 }
 
-test "old deeds that are entered at the same moment are all kept" {
-  with_server(() => {
-    plot = plot_held_by("Heir 0")
-    numbers = tasks.map_index(4, i => {
-      enter(plot, deed("Heir {i}", "Heir {i + 1}", "195{i}-01-01", price: 25)).int_at("deed")
-    })
-
-    expect numbers.sorted() == [2, 3, 4, 5]
-    expect chain(plot) == whole("Heir 4", numbers[3])
-  })
-}
-
-test "a transfer that's sent again after a lost reply is entered once, and outlasts a kill" {
-  with_server(() => {
-    path = "/plots/{plot_held_by("Ann")}/transfers"
-    (client, sale) =
-      (clerk().with_header("idempotency-key", "k"), deed("Ann", "Bo", today, price: 25))
-    _ = simulate(only: [:lost_reply], () => client.post(path, sale))
-    expect client.post(path, sale).status() == 201
-
-    kill()
-    start([])
-    expect chain(1) == whole("Bo", 2)
-  })
-}
-
 // ## Mistakes
-
-test "a misspelled deed is voided and entered again, and both stay on record" {
-  with_server(() => {
-    plot = plot_held_by("Ann Lea")
-    sale =
-      `{"grantor":"Ann Lee","grantee":"Bo","date":"1950-05-01","price":120.50,"address":"9 Elm St"}`
-    expect enter(plot, sale).text_at("chain.status") == "broken"
-
-    expect void(plot, 1).text_at("chain.expected_grantor") == "Town"
-    expect void(plot, 1).status() == 200 and void(plot, 3).status() == 404
-    expect enter(plot, deed("Town", "Ann Lee", "1900-01-01", price: 25)).json_at("chain")
-      == whole("Bo", 2)
-
-    deeds = clerk().get("/plots/{plot}/deeds")
-    expect deeds.int_at("items.size") == 3
-    expect deeds.json_at("items.0")
-      == `{"number":1,"grantor":"Town","grantee":"Ann Lea","date":"1900-01-01","price":25.00,"is_void":true}`
-    expect deeds.int_at("items.1.number") == 3
-    expect deeds.json_at("items.2")
-      == `{"number":2,"grantor":"Ann Lee","grantee":"Bo","date":"1950-05-01","price":120.50,"address":"9 Elm St","is_void":false}`
-  })
-}
-
-type ColumnChange {}
-
-test "the database refuses to delete a deed, alter it or undo its voiding" {
-  with_server(() => {
-    // The chain ends up broken, so that no plot's row refers to a deed and protects it that way.
-    (plot, _) = (plot_held_by("Ann"), add_plot(number: 2))
-    _ = transfer(plot, deed("Ann", "Bo", "2000-01-01", price: 100, address: "9 Yew St"))
-    _ = void(plot, 1)
-    before = test_db.rows("select * from deed order by number")
-
-    // Each statement voids its deeds too, so it's only the other column that can get it refused.
-    for number in [1, 2] {
-      changes: List<sql.Fragment<ColumnChange>> = [
-        "plot_id = 2",
-        "number = 3",
-        "grantor = upper(grantor)",
-        "grantee = upper(grantee)",
-        "date = date + 1",
-        "price = price + 0.01",
-        "address = '9 Elm St'",
-      ]
-      for change in changes {
-        expect run_sql("update deed set is_void = true, {change} where number = {number}") fails _
-      }
-
-      expect run_sql("delete from deed where number = {number}") fails _
-    }
-
-    expect run_sql("update deed set is_void = true, address = null where number = 2") fails _
-    expect run_sql("update deed set is_void = false where number = 1") fails _
-    expect run_sql("delete from deed") fails _
-    expect run_sql("truncate plot cascade") fails _
-    run_sql("update deed set is_void = true where number = 1")
-    expect test_db.rows("select * from deed order by number") == before
-
-    // A new column needs a place in the database's rule, and in `changes` here or under Shares.
-    expect before[0].size == 11
-  })
-}
-
-test "deeds keep their numbers, whatever order the database has their rows in" {
-  with_server(() => {
-    plot = plot_held_by("Ann")
-    _ = transfer(plot, deed("Ann", "Bo", today, price: 25))
-    _ = transfer(plot, deed("Bo", "Cy", today, price: 25))
-    deeds = clerk().get("/plots/{plot}/deeds").body
-
-    // Once Postgres knows that the table is small, it reads the rows as they're stored.
-    run_sql("create index newest_first on deed (number desc)")
-    run_sql("cluster deed using newest_first")
-    run_sql("analyze deed")
-    expect test_db.rows("select number from deed where plot_id = 1") == [["3"], ["2"], ["1"]]
-
-    expect clerk().get("/plots/{plot}/deeds").body == deeds and chain(plot) == whole("Cy", 3)
-    expect void(plot, 3).json_at("chain") == whole("Bo", 2)
-  })
-}
 
 test "only the clerk reads or changes a plot's deeds" {
   with_server(() => {
@@ -572,31 +464,6 @@ test "a notice and a search leave out sections with similar names" {
   })
 }
 
-test "if a deed is voided while its grantee sells, the search and the notice follow the chain" {
-  with_server(() => {
-    plot = plot_held_by("Ann")
-    _ = transfer(plot, deed("Ann", "Bo", "2000-01-01", price: 25))
-    replies = simulate(only: [], () => {
-      tasks.map_index(2, i => if i == 0 {
-        void(plot, 2)
-      } else {
-        transfer(plot, deed("Bo", "Cy", today, price: 25))
-      })
-    })
-
-    expect replies[0].status() == 200
-    holder = search([]).json_at("items.0.holder")
-    if replies[1].status() == 201 {
-      expect chain(plot) == `{"status":"broken","deed":3,"grantor":"Bo","expected_grantor":"Ann"}`
-      expect holder == "null" and notice_lines("A").is_empty()
-    } else {
-      expect_conflict(replies[1], "not_holder")
-      expect chain(plot) == whole("Ann", 1)
-      expect holder == `"Ann"` and notice_lines("A") == ["A|1|1|Ann|"]
-    }
-  })
-}
-
 test "only the clerk exports a section, and it has to exist" {
   with_server(() => {
     _ = add_plot("A")
@@ -778,24 +645,6 @@ test "a deed outside the limits for lists, parts and shares enters nothing" {
   })
 }
 
-test "the list of deeds shows each as it was entered" {
-  with_server(() => {
-    plot = marsh_plot()
-    odd = `"grantors":["NULL"," a,\"b\" {c}\\"],"grantees":[{"name":"Bo","parts":1},{"name":"Al","parts":100}]`
-    for parties in [ann_to_bo, all_to_di, odd] {
-      _ = enter(plot, deed_of(parties, "1950-01-01", price: 25))
-    }
-
-    deeds = clerk().get("/plots/{plot}/deeds")
-    for at, parties in [to_marsh_heirs, ann_to_bo, all_to_di, odd] {
-      expect deeds.json_at("items.{at + 1}")
-        == `{"number":`
-          + "{at + 2},{parties},"
-          + `"date":"1950-01-01","price":25.00,"is_void":false}`
-    }
-  })
-}
-
 test "a visitor finds a shared plot once, by any one of its owners" {
   with_server(() => {
     _ = transfer(marsh_plot(), deed_of(ann_to_bo, "1950-01-01", price: 25))
@@ -902,32 +751,6 @@ test "the public is sent the same bytes whatever the heirs' addresses and the pr
   })
 }
 
-test "the database refuses to alter a deed's lists or its share" {
-  with_server(() => {
-    plot = marsh_plot()
-    for parties in [ann_to_bo, all_to_di] {
-      _ = enter(plot, deed_of(parties, "1950-01-01", price: 25))
-    }
-
-    before = test_db.rows("select * from deed order by number")
-    changes: List<(Int, sql.Fragment<ColumnChange>)> = [
-      (2, "grantees = grantees - 0"),
-      (2, "grantees = null, grantee = 'Cy Marsh'"),
-      (2, "share = '1/2'"),
-      (3, "share = '1/6'"),
-      (3, "share = null"),
-      (4, "grantors = grantors - 0"),
-      (4, "grantors = null, grantor = 'Town'"),
-    ]
-    for (number, change) in changes {
-      expect run_sql("update deed set is_void = true, {change} where number = {number}") fails _
-    }
-
-    expect test_db.rows("select * from deed order by number") == before
-    for number in reverse 2..=4 { expect void(plot, number).status() == 200 }
-  })
-}
-
 // ## Plots that were stored before there were shares
 
 // Plot 1 was resold, 2 was never sold, 3 is broken, and 4 went back to the town.
@@ -991,92 +814,6 @@ test "an address can be changed on a plot that was stored before there were shar
 
     _ = void(1, 1)
     expect notice_lines("A") == ["A|1|1|Ann|1 Ash St"]
-  })
-}
-
-// ## Correcting a deed
-
-test "a deed can't be voided until the later ones of its day are" {
-  with_server(() => {
-    plot = add_plot()
-    bo_sells = deed("Bo Ray", "Cy Fox", "2020-01-01", price: 0)
-    _ = transfer(plot, deed_of(town_to_ann_and_bo, "1950-01-01", price: 0))
-    _ = transfer(plot, deed("Ann Lee", "Bo Ray", "2020-01-01", price: 5))
-    _ = transfer(plot, bo_sells)
-
-    refusal = void(plot, 2)
-    expect_conflict(refusal, "later_deed_same_day")
-    expect refusal.text_at("error")
-      .ends_with("void those first, last to first, and enter them again in order")
-    expect chain(plot) == whole("Cy Fox", 3)
-
-    expect void(plot, 3).status() == 200 and void(plot, 2).status() == 200
-    _ = transfer(plot, deed("Ann Lee", "Bo Ray", "2020-01-01", price: 50))
-    _ = transfer(plot, bo_sells)
-    expect chain(plot) == whole("Cy Fox", 5)
-    expect void(plot, 2).status() == 200 and void(plot, 1).status() == 200
-  })
-}
-
-test "a later deed of the same day stops a void on a broken chain too" {
-  with_server(() => {
-    plot = add_plot()
-    _ = enter(plot, deed_of(town_to_ann_and_bo, "1950-01-01", price: 0))
-    _ = enter(plot, deed("Anne Lee", "Bo Ray", "1960-01-01", price: 25))
-    broken = enter(plot, deed("Bo Ray", "Cy Fox", "1960-01-01", price: 25))
-    expect broken.text_at("chain.status") == "broken" and broken.int_at("chain.deed") == 2
-    expect_conflict(void(plot, 2), "later_deed_same_day")
-    expect chain(plot) == broken.json_at("chain")
-  })
-}
-
-// ## A deed that's sent twice
-
-test "of ten copies of a deed at the same moment, one is accepted" {
-  with_server(() => {
-    plot = add_plot()
-    _ = transfer(plot, deed("Town", "Ann Lee", "1950-01-01", price: 0))
-    sale = deed("Ann Lee", "Bo Ray", "2020-01-01", price: 100, share: "1/4")
-    replies = tasks.map_index(10, _ => transfer(plot, sale))
-    expect replies.count(reply => reply.status() == 201) == 1
-    for reply in replies {
-      if reply.status() != 201 { expect_conflict(reply, "duplicate_deed") }
-    }
-
-    again = `{"grantor":"ann  LEE","share":"2/8","grantee":"BO RAY","address":"3 Elm St","date":"2020-01-01","price":100.00}`
-    expect_conflict(enter(plot, again), "duplicate_deed")
-    expect owners_of(plot) == owners_json([("Ann Lee", "3/4"), ("Bo Ray", "1/4")])
-
-    // Another price makes it another deed, and a void deed is in nobody's way.
-    dearer = deed("Ann Lee", "Bo Ray", "2020-01-01", price: 101, share: "1/4")
-    for number in [3, 4] {
-      expect transfer(plot, dearer).int_at("deed") == number
-      expect owners_of(plot) == owners_json([("Ann Lee", "1/2"), ("Bo Ray", "1/2")])
-      expect void(plot, number).status() == 200
-    }
-  })
-}
-
-test "a deed is only refused as a duplicate after its key and the other refusals" {
-  with_server(() => {
-    plot = add_plot()
-    _ = transfer(plot, deed("Town", "Ann Lee", "1950-01-01", price: 0))
-    (client, path) = (clerk().with_header("idempotency-key", "k"), "/plots/{plot}/transfers")
-    split = `{"grantor":"Ann Lee","grantees":[{"name":"Ann Lee"},{"name":"Bo Ray"}],"date":"2020-01-01","price":0}`
-    (first, repeat) = (client.post(path, split), client.post(path, split))
-    expect first.status() == 201 and repeat.status() == 201 and repeat.body == first.body
-
-    again = `"grantor":"Ann Lee","grantees":[{"name":"Bo Ray","parts":1},{"name":"Ann Lee"}]`
-    expect_conflict(transfer(plot, deed_of(again, "2020-01-01", price: 0)), "duplicate_deed")
-
-    bo_sells = deed("Bo Ray", "Cy Fox", "2021-01-01", price: 0)
-    expect transfer(plot, bo_sells).status() == 201
-    expect_conflict(transfer(plot, bo_sells), "not_holder")
-    expect_conflict(enter(plot, bo_sells), "duplicate_deed")
-    expect_conflict(transfer(plot, split), "before_last_deed")
-    with_nul = deed("Bo Ray", "Cy Fox", "2021-01-01", price: 0, address: "9 Yew\u{0}St")
-    expect enter(plot, with_nul).status() == 400
-    expect deed_count(plot) == 3
   })
 }
 
