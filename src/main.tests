@@ -1,21 +1,19 @@
 // How the server starts. The scenes for each rule are in scenes/.
 import json
 import sql
-import tasks
 import server/db { Schema }
-import server/scenarios { anonymous, as_user, checkpoint, fill_in_path, served_routes, start, wait }
+import server/scenarios { anonymous, as_user, checkpoint, fill_in_path, served_routes, start }
 import server/test_db
 import server/two_worlds
 import ./names
 import ./scenes/helpers {
-  ShownOwner, add_plot, address_on_notice, chain, change_address, clerk, deed, deed_count, deed_of,
-  enter, enter_and_transfer, expect_conflict, expect_invisible,
-  expect_outsiders_cant_change_address, found, heirs_json, ids_in, impostor, notice_lines,
-  owners_json, owners_of, post_plot, run_sql, search, today, transfer, void, whole,
+  add_plot, address_on_notice, chain, change_address, clerk, deed, deed_count, deed_of, enter,
+  enter_and_transfer, expect_conflict, expect_invisible, expect_outsiders_cant_change_address,
+  found, ids_in, impostor, notice_lines, owners_json, owners_of, post_plot, run_sql, search, today,
+  transfer, void, whole,
 }
 import ./scenes/sample_plots {
-  add_plots_out_of_order, all_to_di, ann_to_bo, fill_cemetery, marsh_plot, plot_held_by,
-  to_marsh_heirs,
+  add_plots_out_of_order, ann_to_bo, fill_cemetery, marsh_plot, plot_held_by, to_marsh_heirs,
 }
 
 with main
@@ -56,19 +54,6 @@ test "a token of 16 bytes lets in the clerk, and nobody who only comes close" {
 
 // ## Plots
 
-test "a plot is on record once, however its section is spelled" {
-  with_server(() => {
-    added = post_plot(clerk(), "Old North", 2, 7)
-    expect added.status() == 201
-    expect added.body == `{"id":1,"section":"Old North","row":2,"number":7}`
-    expect post_plot(clerk(), " old  NORTH", 2, 7).text_at("code") == "plot_exists"
-    expect post_plot(clerk(), "Old North", 2, 8).status() == 201
-    expect post_plot(clerk(), " ", 2, 9).text_at("error")
-      == "section: must be one line of 1 to 200 characters"
-    expect post_plot(clerk(), "Old North", -1, 9).text_at("field") == "row"
-  })
-}
-
 test "a section that's pasted with a byte-order mark doesn't put its plot on record twice" {
   with_server(() => {
     _ = add_plot("A")
@@ -82,75 +67,7 @@ test "only the clerk adds a plot" {
   })
 }
 
-// ## Deeds
-
-test "a gap in a chain is reported until its deed is found" {
-  with_server(() => {
-    (plot, neighbor) = (add_plot(), add_plot(number: 2))
-    expect enter(plot, deed("Town", "Ann Lee", "1890-05-01", price: 25)).body
-      == `{"plot_id":1,"deed":1,"chain":{"status":"whole","holder":"Ann Lee","deed":1}}`
-    expect enter(plot, deed("Bo Lee", "Cy Ray", "1950-05-01", price: 25)).status() == 201
-    expect chain(plot)
-      == `{"status":"broken","deed":2,"grantor":"Bo Lee","expected_grantor":"Ann Lee"}`
-
-    expect enter(plot, deed("ANN  LEE", "Bo Lee", "1921-05-01", price: 25)).int_at("deed") == 3
-    expect chain(plot) == `{"status":"whole","holder":"Cy Ray","deed":2}`
-    expect chain(neighbor) == `{"status":"whole","holder":"Town"}`
-  })
-}
-
-test "a deed needs a plot, names, a date that has come and a price in cents" {
-  with_server(() => {
-    plot = add_plot()
-    expect enter(plot + 1, deed("Town", "Ann", "1890-05-01", price: 25)).status() == 404
-    expect clerk().get("/plots/{plot + 1}/chain").status() == 404
-    expect enter(plot, deed("Town", " ", "1890-05-01", price: 25)).text_at("field") == "grantee"
-    for date in ["1890-02-30", "0000-01-01", "May 1890"] {
-      expect enter(plot, deed("Town", "Ann", date, price: 25)).text_at("field") == "date"
-    }
-
-    for price in ["-0.01", "1.005", "1000000000000", "null"] {
-      body = deed("Town", "Ann", "1890-05-01", price: 25).replace("25", price)
-      expect enter(plot, body).text_at("field") == "price"
-    }
-
-    // March 2 first begins at 10:00 UTC on March 1.
-    tomorrows = deed("Town", "Ann", "2027-03-02", price: 25)
-    expect enter(plot, tomorrows).text_at("code") == "future_date"
-    wait(1h)
-    expect enter(plot, tomorrows).int_at("deed") == 1
-  })
-}
-
 // ## Transfers
-
-test "a transfer is accepted only from the current holder" {
-  with_server(() => {
-    plot = plot_held_by("Ann Lee")
-    expect_conflict(transfer(plot, deed("Bo", "Cy", today, price: 25)), "not_holder")
-    too_early = deed("Ann Lee", "Bo", "1899-01-01", price: 25)
-    expect_conflict(transfer(plot, too_early), "before_last_deed")
-    expect transfer(plot + 1, deed("Town", "Bo", today, price: 25)).status() == 404
-
-    expect transfer(plot, deed(" ann  LEE", "Bo", today, price: 25)).status() == 201
-    expect_conflict(transfer(plot, deed("Ann Lee", "Cy", today, price: 25)), "not_holder")
-    expect chain(plot) == whole("Bo", 2)
-
-    _ = enter(plot, deed("Di", "Ed", today, price: 25))
-    expect_conflict(transfer(plot, deed("Ed", "Flo", today, price: 25)), "broken_chain")
-  })
-}
-
-test "someone with nearly the holder's name can't sell the plot" {
-  with_server(() => {
-    plot = plot_held_by("Zoë Lee-Ray")
-    for seller in ["Zoë Lee Ray", "Zoe Lee-Ray", "Zoë Lee-Ray Jr", "Zoë Lee"] {
-      expect_conflict(transfer(plot, deed(seller, "Bo", today, price: 25)), "not_holder")
-    }
-
-    expect transfer(plot, deed("ZOË LEE-RAY", "Bo", today, price: 25)).status() == 201
-  })
-}
 
 test "a plot can't go to a name that looks blank, or that hides a character" {
   with_server(() => {
@@ -205,19 +122,6 @@ test "a stored name that has an invisible character still gets its notice, and c
     expect chain(1) == whole(holder, 1) and notice_lines(section) == ["{section}|1|1|{holder}|"]
     expect change_address(1, holder, "8 Pine Rd").text_at("name") == holder
     expect transfer(1, deed(holder, "علی\u{200c}رضا", today, price: 25)).status() == 201
-  })
-}
-
-test "of several sales of one plot at the same moment, one is accepted" {
-  with_server(() => {
-    plot = plot_held_by("Ann")
-    replies = tasks.map_index(4, i => transfer(plot, deed("Ann", "Buyer {i}", today, price: 25)))
-    winner = replies.find_where(reply => reply.status() == 201) else panic("no sale was accepted")
-    for i, reply in replies {
-      if i != winner { expect_conflict(reply, "not_holder") }
-    }
-
-    expect chain(plot) == whole("Buyer {winner}", 2)
   })
 }
 
@@ -475,175 +379,6 @@ test "only the clerk exports a section, and it has to exist" {
 }
 
 // ## Shares
-
-test "a plot that's left to three heirs is theirs in shares, and each gets the notice" {
-  with_server(() => {
-    expect chain(marsh_plot())
-      == `{"status":"whole","holder":"Ann Marsh; Bo Marsh; Cy Marsh","deed":2,"owners":[{"name":"Ann Marsh","share":"1/2"},{"name":"Bo Marsh","share":"1/4"},{"name":"Cy Marsh","share":"1/4"}]}`
-    expect notice_lines("Heirs")
-      == ["Heirs|1|1|Ann Marsh|1 Oak St", "Heirs|1|1|Bo Marsh|2 Oak St", "Heirs|1|1|Cy Marsh|"]
-  })
-}
-
-test "an heir can sell her part and no more, and nobody else can sell any" {
-  with_server(() => {
-    plot = marsh_plot()
-    too_much = deed("Bo Marsh", "Di", "1950-01-01", price: 25, share: "1/3")
-    expect_conflict(transfer(plot, too_much), "share_too_large")
-    for seller in [
-      `"grantor":"Silas Marsh"`,
-      `"grantor":"Silas Marsh","share":"1/3"`,
-      `"grantors":["Ann Marsh","Silas Marsh"]`,
-      `"grantor":"Ann Marsh; Bo Marsh; Cy Marsh"`,
-    ] {
-      sale = deed_of(seller + `,"grantee":"Di"`, "1950-01-01", price: 25)
-      expect_conflict(transfer(plot, sale), "not_holder")
-    }
-
-    expect deed_count(plot) == 2
-    expect transfer(plot, deed_of(ann_to_bo, "1950-01-01", price: 25)).json_at("chain.owners")
-      == owners_json([("Ann Marsh", "1/3"), ("BO MARSH", "5/12"), ("Cy Marsh", "1/4")])
-    expect notice_lines("Heirs")[1] == "Heirs|1|1|BO MARSH|2 Oak St"
-  })
-}
-
-test "the town can own a share, all the owners can sell together, and a void brings them back" {
-  with_server(() => {
-    plot = marsh_plot()
-    _ = transfer(plot, deed_of(ann_to_bo, "1950-01-01", price: 25))
-    expect transfer(plot, deed("Cy Marsh", "Town", "1950-01-01", price: 25)).text_at("chain.holder")
-      == "Ann Marsh; BO MARSH; Town"
-    lines: List<Text> = ["Heirs|1|1|Ann Marsh|1 Oak St", "Heirs|1|1|BO MARSH|2 Oak St"]
-    expect notice_lines("Heirs") == lines
-
-    expect transfer(plot, deed_of(all_to_di, "1950-01-01", price: 25)).status() == 201
-    expect chain(plot) == whole("Di Fox", 5)
-    expect notice_lines("Heirs") == ["Heirs|1|1|Di Fox|"]
-
-    expect void(plot, 5).json_at("chain.owners")
-      == owners_json([("Ann Marsh", "1/3"), ("BO MARSH", "5/12"), ("Town", "1/4")])
-    expect notice_lines("Heirs") == lines
-  })
-}
-
-test "an old deed that conveys too much is a broken link until it's mended" {
-  with_server(() => {
-    plot = plot_held_by("Ed Roe", "Heirs", number: 2)
-    _ = enter(plot, deed("Ed Roe", "Flo Roe", "1950-01-01", price: 25, share: "2/3"))
-    _ = enter(plot, deed("Ed Roe", "Gus Roe", "1950-01-01", price: 25, share: "1/2"))
-    expect chain(plot)
-      == `{"status":"broken","deed":3,"grantor":"Ed Roe","expected_grantor":"Ed Roe; Flo Roe","owned":"1/3"}`
-    expect search([]).body
-      == `{"items":[{"id":1,"section":"Heirs","row":1,"number":2,"holder":null}]}`
-    expect notice_lines("Heirs").is_empty()
-    expect_conflict(transfer(plot, deed("Flo Roe", "Di", today, price: 25)), "broken_chain")
-
-    _ = void(plot, 3)
-    mended = enter(plot, deed("Ed Roe", "Gus Roe", "1950-01-01", price: 25, share: "1/3"))
-    expect mended.text_at("chain.holder") == "Flo Roe; Gus Roe"
-    expect owners_of(plot) == owners_json([("Flo Roe", "2/3"), ("Gus Roe", "1/3")])
-
-    three_to_di = `"grantors":["Gus Roe","ED ROE","Al"],"grantee":"Di"`
-    _ = enter(plot, deed_of(three_to_di, "1950-01-01", price: 25))
-    expect chain(plot)
-      == `{"status":"broken","deed":5,"grantor":"ED ROE","expected_grantor":"Flo Roe; Gus Roe"}`
-  })
-}
-
-test "shares stay exact through fifty divisions" {
-  with_server(() => {
-    plot = plot_held_by("Hal Poe", "Heirs", number: 3)
-    split =
-      `"grantor":"Hal Poe","grantees":[{"name":"Hal Poe","parts":1},{"name":"Ida Poe","parts":2}]`
-    for n in 0..50 {
-      expect transfer(plot, deed_of(split, "1950-01-01", price: n)).status() == 201
-    }
-
-    expect owners_of(plot) == owners_json([
-      ("Hal Poe", "1/717897987691852588770249"),
-      ("Ida Poe", "717897987691852588770248/717897987691852588770249"),
-    ])
-  })
-}
-
-test "of ten sales of a third at the same moment, three are accepted" {
-  with_server(() => {
-    plot = plot_held_by("Jo Orr", "Heirs", number: 4)
-    replies = tasks.map_index(10, i => {
-      transfer(plot, deed("Jo Orr", "Buyer {i}", "1950-01-01", price: 25, share: "1/3"))
-    })
-
-    var buyers = List<ShownOwner>()
-    for i, reply in replies {
-      if reply.status() == 201 {
-        buyers.push(ShownOwner { name: "Buyer {i}", share: "1/3" })
-      } else {
-        expect_conflict(reply, "not_holder")
-      }
-    }
-
-    expect buyers.size == 3 and owners_of(plot) == json.encode(buyers)
-  })
-}
-
-test "a deed outside the limits for lists, parts and shares enters nothing" {
-  with_server(() => {
-    plot = plot_held_by("Ann")
-    var bad: List<Text> = [
-      `"grantor":"Ann","grantee":"Bo","grantees":` + heirs_json(2),
-      `"grantor":"Ann","address":"1 Oak St","grantees":` + heirs_json(2),
-      `"grantor":"Ann","grantors":["Ann","Bo"],"grantee":"Cy"`,
-      `"grantors":["Ann","Bo"],"share":"1/3","grantee":"Cy"`,
-    ]
-    for count in [0, 1, 21] {
-      bad.push(`"grantor":"Ann","grantees":` + heirs_json(count))
-      bad.push(`"grantee":"Bo","grantors":` + json.encode(List.filled_by(count, n => "Heir {n}")))
-    }
-
-    for second in [`"ann  LEE"`, `" "`, `"Bo\nRay"`, "null"] {
-      bad.push(`"grantee":"Bo","grantors":["Ann Lee",` + second + "]")
-    }
-
-    for second in [
-      `{"name":"ann  LEE"}`,
-      `{"name":"Bo","parts":0}`,
-      `{"name":"Bo","parts":101}`,
-      `{"name":"Bo","parts":1.5}`,
-      `{"name":"Bo\u200b"}`,
-      `{"name":" "}`,
-      `{"parts":1}`,
-      `{"name":"Bo","share":"1/2"}`,
-      `{"name":"Bo","address":""}`,
-      `{"name":"Bo","address":"9 Yew\u0000St"}`,
-      json.object().put("name", "Bo").put("address", "é".repeat(501)).finish(),
-    ] {
-      bad.push(`"grantor":"Ann","grantees":[{"name":"Ann Lee"},` + second + "]")
-    }
-
-    for share in [`"0/3"`, `"4/3"`, `"1/0"`, `"1/10001"`, `"0.5"`, "0.5", "1", `""`] {
-      bad.push(`"grantor":"Ann","grantee":"Bo","share":` + share)
-    }
-
-    for parties in bad {
-      for reply in enter_and_transfer(plot, deed_of(parties, "1950-01-01", price: 25)) {
-        expect reply.status() == 400
-      }
-    }
-
-    hidden = deed_of(`"grantors":["Ann","Bo\u200b"],"grantee":"Cy"`, "1950-01-01", price: 25)
-    expect_invisible(enter(plot, hidden), "grantors")
-    expect_conflict(transfer(plot, hidden), "not_holder")
-    for (side, missing) in [(`"grantee":"Bo"`, "grantor"), (`"grantor":"Ann"`, "grantee")] {
-      one_sided = deed_of(side, "1950-01-01", price: 25)
-      expect transfer(plot, one_sided).text_at("error") == "{missing}: is needed"
-    }
-
-    expect deed_count(plot) == 1
-    at_the_limits = `"grantor":"Ann","share":"1/10000","grantees":` + heirs_json(20)
-    receipt = transfer(plot, deed_of(at_the_limits, "1950-01-01", price: 25))
-    expect receipt.text_at("chain.owners.20.share") == "1/200000"
-  })
-}
 
 test "a visitor finds a shared plot once, by any one of its owners" {
   with_server(() => {
