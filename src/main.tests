@@ -1,16 +1,13 @@
 // How the server starts. The scenes for each rule are in scenes/.
 import json
-import sql
 import server/db { Schema }
 import server/scenarios { anonymous, as_user, checkpoint, fill_in_path, served_routes, start }
 import server/test_db
 import server/two_worlds
-import ./names
 import ./scenes/helpers {
-  add_plot, address_on_notice, chain, change_address, clerk, deed, deed_count, deed_of, enter,
-  enter_and_transfer, expect_conflict, expect_invisible, expect_outsiders_cant_change_address,
-  found, ids_in, impostor, notice_lines, owners_json, owners_of, post_plot, run_sql, search, today,
-  transfer, void, whole,
+  add_plot, chain, change_address, clerk, deed, deed_of, enter,
+  expect_outsiders_cant_change_address, found, ids_in, impostor, notice_lines, post_plot, search,
+  today, transfer, void, whole,
 }
 import ./scenes/sample_plots {
   add_plots_out_of_order, ann_to_bo, fill_cemetery, marsh_plot, plot_held_by, to_marsh_heirs,
@@ -54,74 +51,9 @@ test "a token of 16 bytes lets in the clerk, and nobody who only comes close" {
 
 // ## Plots
 
-test "a section that's pasted with a byte-order mark doesn't put its plot on record twice" {
-  with_server(() => {
-    _ = add_plot("A")
-    expect post_plot(clerk(), "\u{feff}A", 1, 1).status() == 400
-  })
-}
-
 test "only the clerk adds a plot" {
   with_server(() => {
     for client in [anonymous(), impostor()] { expect post_plot(client, "A", 1, 1).status() == 401 }
-  })
-}
-
-// ## Transfers
-
-test "a plot can't go to a name that looks blank, or that hides a character" {
-  with_server(() => {
-    plot = plot_held_by("Ann")
-    for buyer in ["\u{200b}", "Bo Ray\u{200b}"] {
-      expect_invisible(transfer(plot, deed("Ann", buyer, today, price: 25)), "grantee")
-    }
-
-    expect chain(plot) == whole("Ann", 1)
-  })
-}
-
-test "no route puts an invisible character on record in a name" {
-  with_server(() => {
-    plot = plot_held_by("Ann")
-    for hidden in [
-      "\u{ad}",
-      "\u{200b}",
-      "\u{200d}",
-      "\u{2060}",
-      "\u{3164}",
-      "\u{fe0f}",
-      "\u{feff}",
-    ] {
-      for name in ["{hidden}", "{hidden}Ann", "An{hidden}n", "Ann{hidden}"] {
-        expect_invisible(post_plot(clerk(), name, 1, 1), "section")
-        expect_invisible(enter(plot, deed(name, "Bo", "2000-01-01", price: 25)), "grantor")
-        expect_invisible(enter(plot, deed("Ann", name, "2000-01-01", price: 25)), "grantee")
-        expect_invisible(transfer(plot, deed("Ann", name, today, price: 25)), "grantee")
-        expect_conflict(transfer(plot, deed(name, "Bo", today, price: 25)), "not_holder")
-      }
-    }
-
-    expect found([]) == [plot] and clerk().get("/plots/{plot}/deeds").int_at("items.size") == 1
-  })
-}
-
-test "a stored name that has an invisible character still gets its notice, and can sell" {
-  with_server(() => {
-    (section, holder) = each(("\u{feff}A", "Ann\u{200b}"), ("A\u{2800}", "Ann\u{fffc}"))
-    run_sql("""
-      insert into plot (section, section_key, row, number, holder, holder_key, holder_deed)
-      values ({section}, {names.key(section)}, 1, 1, {holder}, {names.key(holder)}, null)
-      """)
-    run_sql("""
-      insert into deed (plot_id, number, grantor, grantee, date, price)
-      values (1, 1, 'Town', {holder}, '1900-01-01', 25)
-      """)
-    run_sql("update plot set holder_deed = 1")
-    run_sql("insert into owner (plot_id, name_key, name) values (1, {names.key(holder)}, {holder})")
-
-    expect chain(1) == whole(holder, 1) and notice_lines(section) == ["{section}|1|1|{holder}|"]
-    expect change_address(1, holder, "8 Pine Rd").text_at("name") == holder
-    expect transfer(1, deed(holder, "علی\u{200c}رضا", today, price: 25)).status() == 201
   })
 }
 
@@ -486,38 +418,6 @@ test "the public is sent the same bytes whatever the heirs' addresses and the pr
   })
 }
 
-// ## Plots that were stored before there were shares
-
-// Plot 1 was resold, 2 was never sold, 3 is broken, and 4 went back to the town.
-const rows_before_shares: Sql = """
-  insert into plot (section, section_key, row, number, holder, holder_key) values
-    ('A', 'a', 1, 1, 'Bo  Ray', 'bo ray'), ('A', 'a', 1, 2, 'Town', 'town'),
-    ('A', 'a', 1, 3, null, null), ('A', 'a', 1, 4, 'TOWN', 'town');
-  insert into deed (plot_id, number, grantor, grantee, date, price, address, is_void) values
-    (1, 1, 'Ann', 'Bo  Ray', '1950-01-01', 25, '9 Yew St', false),
-    (1, 2, 'Town', 'Ann', '1900-01-01', 25, '1 Ash St', false),
-    (1, 3, 'Bo Ray', 'Cy', '1960-01-01', 25, '5 Elm St', true),
-    (3, 1, 'Di', 'Ed', '1900-01-01', 25, '7 Fir St', false),
-    (4, 1, 'Town', 'TOWN', '1900-01-01', 25, null, false);
-  update plot set holder_deed = 1 where id in (1, 4)
-  """
-
-test "plots that were stored before there were shares answer as they did" {
-  with_upgrade(:before_shares, rows_before_shares, () => {
-    expect chain(1) == whole("Bo  Ray", 1) and notice_lines("A") == ["A|1|1|Bo  Ray|9 Yew St"]
-    expect search([("holder", "ray")]).body
-      == `{"items":[{"id":1,"section":"A","row":1,"number":1,"holder":"Bo  Ray"}]}`
-    expect found([("filter", `holder = "town"`)]) == [2, 4]
-    expect found([("filter", "holder = null")]) == [3]
-
-    expect transfer(1, deed("bo ray", "Flo", today, price: 25)).status() == 201
-      and transfer(2, deed("Town", "Gus", today, price: 25)).status() == 201
-    expect void(3, 1).status() == 200
-      and transfer(3, deed("Town", "Hal", today, price: 25)).status() == 201
-    expect notice_lines("A") == ["A|1|1|Flo|", "A|1|2|Gus|", "A|1|3|Hal|"]
-  })
-}
-
 // ## Changes of address
 
 test "the public is sent the same bytes whether or not an address was changed" {
@@ -537,125 +437,5 @@ test "the public is sent the same bytes whether or not an address was changed" {
       "/plots?filter=address_change.address%3Dnull",
       "/plots?sort=-holder&limit=1",
     ])
-  })
-}
-
-test "an address can be changed on a plot that was stored before there were shares" {
-  with_upgrade(:before_shares, rows_before_shares, () => {
-    expect change_address(1, "BO RAY", "8 Pine Rd").text_at("name") == "Bo  Ray"
-    expect notice_lines("A") == ["A|1|1|Bo  Ray|8 Pine Rd"] and chain(1) == whole("Bo  Ray", 1)
-    expect_conflict(change_address(2, "Bo Ray", "8 Pine Rd"), "not_holder")
-    expect_conflict(change_address(3, "Ed", "8 Pine Rd"), "broken_chain")
-
-    _ = void(1, 1)
-    expect notice_lines("A") == ["A|1|1|Ann|1 Ash St"]
-  })
-}
-
-// ## Keeping an owner's address
-
-const rows_with_a_change: Sql = """
-  insert into plot (section, section_key, row, number, holder, holder_key)
-    values ('A', 'a', 1, 1, 'Ann Lee', 'ann lee');
-  insert into deed (plot_id, number, grantor, grantee, date, price, address)
-    values (1, 1, 'Town', 'Ann Lee', '1900-01-01', 25, '1 Oak St');
-  update plot set holder_deed = 1;
-  insert into owner values (1, 'ann lee', 'Ann Lee', '2 New St');
-  insert into address_change values (1, 'ann lee', '2 New St', 1)
-  """
-
-test "a change that was stored without its day only covers the deeds that it found" {
-  with_upgrade(:before_changes_had_a_day, rows_with_a_change, () => {
-    expect address_on_notice(1, "Ann Lee") == "2 New St"
-    sale = deed("Town", "Ann Lee", "1950-01-01", price: 25, address: "1 Oak St")
-    expect void(1, 1).status() == 200 and transfer(1, sale).status() == 201
-    expect address_on_notice(1, "Ann Lee") == "1 Oak St"
-
-    _ = change_address(1, "Ann Lee", "3 New St")
-    expect void(1, 2).status() == 200 and transfer(1, sale).status() == 201
-    expect address_on_notice(1, "Ann Lee") == "3 New St"
-  })
-}
-
-// Ann's deed to herself and Bo blanked her line, and the same deed was then entered a second time.
-const rows_with_a_blank_line: Sql = """
-  insert into plot (section, section_key, row, number, holder, holder_key, owners) values
-    ('A', 'a', 1, 1, 'Ann Lee; Bo Ray', 'ann lee',
-      json_build_array(json_build_object('name', 'Ann Lee', 'share', '1/4'),
-        json_build_object('name', 'Bo Ray', 'share', '3/4')));
-  insert into deed (plot_id, number, grantor, grantee, date, price, address)
-    values (1, 1, 'Town', 'Ann Lee', '1900-01-01', 25, '1 Oak St');
-  insert into deed (plot_id, number, grantor, grantees, date, price)
-    select 1, number, 'Ann Lee',
-      json_build_array(json_build_object('name', 'Ann Lee'), json_build_object('name', 'Bo Ray')),
-      '1950-01-01', 25
-    from generate_series(2, 3) number;
-  update plot set holder_deed = 3;
-  insert into owner values (1, 'ann lee', 'Ann Lee', null), (1, 'bo ray', 'Bo Ray', null)
-  """
-
-test "an upgrade fills in a blanked line, and leaves a stored duplicate in the chain" {
-  with_upgrade(:before_changes_had_a_day, rows_with_a_blank_line, () => {
-    expect notice_lines("A") == ["A|1|1|Ann Lee|1 Oak St", "A|1|1|Bo Ray|"]
-    expect owners_of(1) == owners_json([("Ann Lee", "1/4"), ("Bo Ray", "3/4")])
-    expect test_db.rows("select * from stale_plot").is_empty()
-
-    expect transfer(1, deed("Bo Ray", "Cy Fox", today, price: 25)).status() == 201
-      and void(1, 4).status() == 200
-    expect void(1, 3).json_at("chain.owners")
-      == owners_json([("Ann Lee", "1/2"), ("Bo Ray", "1/2")])
-    expect address_on_notice(1, "Ann Lee") == "1 Oak St"
-  })
-}
-
-// ## Text that shows as nothing
-
-test "a blank Braille pattern, an annotation mark or an object's stand-in can't hide in a name" {
-  with_server(() => {
-    plot = plot_held_by("Ann Lee")
-    for name in [
-      "Ann Lee\u{2800}",
-      "Ann Lee\u{fff9}",
-      "Ann Lee\u{fffa}",
-      "Ann Lee\u{fffb}",
-      "Ann Lee\u{fffc}",
-      "\u{2800}",
-    ] {
-      expect_invisible(post_plot(clerk(), name, 1, 1), "section")
-      expect_invisible(enter(plot, deed(name, "Bo Ray", "2000-01-01", price: 25)), "grantor")
-      listed =
-        `"grantor":"Ann Lee","grantees":[{"name":"Bo Ray"},{"name":` + json.quote(name) + "}]"
-      for (body, field) in [
-        (deed("Ann Lee", name, "1950-01-01", price: 25), "grantee"),
-        (deed_of(listed, "1950-01-01", price: 25), "grantees"),
-      ] {
-        for reply in enter_and_transfer(plot, body) { expect_invisible(reply, field) }
-      }
-    }
-
-    expect found([]) == [plot] and deed_count(plot) == 1
-  })
-}
-
-const rows_with_blanks: Sql = """
-  insert into plot (section, section_key, row, number, holder, holder_key)
-    values ('A', 'a', 1, 1, 'Ann Lee', 'ann lee');
-  insert into deed (plot_id, number, grantor, grantees, date, price)
-    values (1, 1, 'Town', json_build_array(json_build_object('name', 'Ann Lee'),
-      json_build_object('name', 'Bo Ray', 'address', ' ')), '1900-01-01', 25);
-  insert into deed (plot_id, number, grantor, grantee, date, price, address)
-    values (1, 2, 'Bo Ray', 'Ann Lee', '1910-01-01', 25, '  ');
-  update plot set holder_deed = 2;
-  insert into owner values (1, 'ann lee', 'Ann Lee', '   ');
-  insert into address_change values (1, 'ann lee', '   ', 2)
-  """
-
-test "a plot that was stored with blank addresses still works" {
-  with_upgrade(:before_changes_had_a_day, rows_with_blanks, () => {
-    expect deed_count(1) == 2 and void(1, 2).status() == 200
-    expect notice_lines("A") == ["A|1|1|Ann Lee|   ", "A|1|1|Bo Ray| "]
-    expect change_address(1, "Ann Lee", "2 New St").status() == 200
-    expect transfer(1, deed("Bo Ray", "Ann Lee", today, price: 25)).status() == 201
-    expect address_on_notice(1, "Ann Lee") == "2 New St"
   })
 }

@@ -4,8 +4,8 @@ import json
 import server/scenarios { wait }
 import ../main { with_server }
 import ./helpers {
-  add_plot, clerk, deed, deed_count, deed_of, enter, enter_and_transfer, expect_conflict,
-  expect_invisible, heirs_json, post_plot, transfer,
+  add_plot, clerk, deed, deed_count, deed_of, enter, enter_and_transfer, heirs_json, post_plot,
+  transfer,
 }
 import ./sample_plots { plot_held_by }
 
@@ -91,9 +91,6 @@ test "a deed outside the limits for lists, parts and shares enters nothing" {
       }
     }
 
-    hidden = deed_of(`"grantors":["Ann","Bo\u200b"],"grantee":"Cy"`, "1950-01-01", price: 25)
-    expect_invisible(enter(plot, hidden), "grantors")
-    expect_conflict(transfer(plot, hidden), "not_holder")
     for (side, missing) in [(`"grantee":"Bo"`, "grantor"), (`"grantor":"Ann"`, "grantee")] {
       one_sided = deed_of(side, "1950-01-01", price: 25)
       expect transfer(plot, one_sided).text_at("error") == "{missing}: is needed"

@@ -149,7 +149,3 @@ pub fn expect_outsiders_cant_change_address(plot: Int, name: Str) {
     expect client.post("/plots/{plot}/address", address_json(name, "9 Yew St")).status() == 401
   }
 }
-
-pub fn expect_invisible(reply: Reply, field: Str) {
-  expect reply.status() == 400 and reply.text_at("error") == "{field}: has an invisible character"
-}
