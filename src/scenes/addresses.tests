@@ -6,11 +6,11 @@ import server/test_db
 import ../main { with_server }
 import ./helpers {
   add_plot, address_json, address_on_notice, chain, change_address, clerk, deed, deed_count,
-  deed_of, enter, enter_and_transfer, expect_bad_field, expect_conflict,
+  deed_of, enter, enter_and_transfer, expect_bad_field, expect_conflict, expect_invalid,
   expect_outsiders_cant_change_address, heirs_json, notice_lines, owners_json, owners_of, search,
   today, transfer, void, whole,
 }
-import ./sample_plots { marsh_plot, plot_held_by }
+import ./sample_plots { marsh_plot, no_such_plot, plot_held_by, plot_of_ann_and_bo }
 
 with main
 
@@ -216,6 +216,27 @@ test "selling clears a changed address, and voiding the sale brings it back" {
   })
 }
 
+test "a sale that's found late clears a changed address, until it's voided or she has another change" {
+  with_server(() => {
+    plot = add_plot()
+    sale = `"grantor":"Town","grantees":[{"name":"Ann Lee","address":"1 Oak St"},{"name":"Bo Ray"}]`
+    _ = enter(plot, deed_of(sale, "1950-01-01", price: 0))
+    _ = change_address(plot, "Ann Lee", "2 New St")
+    expect transfer(plot, deed("Bo Ray", "Ann Lee", today, price: 0)).status() == 201
+    expect notice_lines("A") == ["A|1|1|Ann Lee|2 New St"]
+
+    found_late = deed("Ann Lee", "Cy Fox", "1990-01-01", price: 0)
+    _ = enter(plot, found_late)
+    expect notice_lines("A") == ["A|1|1|Ann Lee|", "A|1|1|Cy Fox|"]
+    _ = void(plot, 3)
+    expect notice_lines("A") == ["A|1|1|Ann Lee|2 New St"]
+
+    _ = enter(plot, found_late)
+    _ = change_address(plot, "Ann Lee", "2 New St")
+    expect notice_lines("A") == ["A|1|1|Ann Lee|2 New St", "A|1|1|Cy Fox|"]
+  })
+}
+
 // ## Changes that race, or are sent again
 
 test "twenty changes of address and a transfer at the same moment are all kept" {
@@ -318,9 +339,32 @@ test "an address that shows as nothing is refused as an empty one is" {
   })
 }
 
+test "every route gives the same reason for refusing an address, before it looks for the plot" {
+  (address, reason) = each(
+    ("9 Yew\u{0}St", "has a NUL character"),
+    (" ", "is blank"),
+    ("\u{0}", "is blank"),
+    ("", "must have 1 to 500 characters"),
+  )
+  listed = `"grantor":"Ann Lee","grantees":[{"name":"Bo Ray"},{"name":"Cy Fox","address":`
+    + json.quote(address)
+    + "}]"
+  with_server(() => {
+    for plot in [plot_of_ann_and_bo(), no_such_plot] {
+      expect_invalid(change_address(plot, "Ann Lee", address), "address", reason)
+      for (body, field) in [
+        (deed("Ann Lee", "Bo Ray", today, price: 0, address: address), "address"),
+        (deed_of(listed, today, price: 0), "grantees[1].address"),
+      ] {
+        for reply in enter_and_transfer(plot, body) { expect_invalid(reply, field, reason) }
+      }
+    }
+  })
+}
+
 test "a change of address is refused for its fields first, then its plot, then its owner" {
   with_server(() => {
-    (plot, broken, unknown) = (plot_of_ann_lee(2), add_plot(number: 1), 99)
+    (plot, broken) = (plot_of_ann_lee(2), add_plot(number: 1))
     _ = enter(broken, deed("Di", "Ann Lee", "1950-01-01", price: 25))
     var bad: List<Text> = [
       `{"address":"8 Pine Rd"}`,
@@ -333,12 +377,12 @@ test "a change of address is refused for its fields first, then its plot, then i
 
     for name in [" town", " ", "Ann\nLee"] { bad.push(address_json(name, "8 Pine Rd")) }
     for body in bad {
-      for id in [plot, broken, unknown] {
+      for id in [plot, broken, no_such_plot] {
         expect (id, body, clerk().post("/plots/{id}/address", body).status()) == (id, body, 400)
       }
     }
 
-    expect change_address(unknown, "Ann Lee", "8 Pine Rd").status() == 404
+    expect change_address(no_such_plot, "Ann Lee", "8 Pine Rd").status() == 404
     for name in ["Bo Ray", "Ann", "Ann Lee\u{200b}"] {
       expect_conflict(change_address(plot, name, "8 Pine Rd"), "not_holder")
     }

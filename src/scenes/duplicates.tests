@@ -55,3 +55,25 @@ test "a deed is only refused as a duplicate after its key and the other refusals
     expect deed_count(plot) == 3
   })
 }
+
+test "a share of 1/1 isn't a share left out, and parts of 2 and 2 aren't 1 and 1" {
+  with_server(() => {
+    plot = add_plot()
+    _ = enter(plot, deed("Town", "Ann Lee", "1950-01-01", price: 0))
+    for share in [none, some("1/1")] {
+      to_herself = deed("Ann Lee", "Ann Lee", "1960-01-01", price: 0, share: share)
+      expect transfer(plot, to_herself).status() == 201
+    }
+
+    again = deed("Ann Lee", "Ann Lee", "1960-01-01", price: 0, share: "5/5")
+    expect_conflict(transfer(plot, again), "duplicate_deed")
+
+    split =
+      `"grantor":"Ann Lee","grantees":[{"name":"Ann Lee","parts":1},{"name":"Bo Ray","parts":1}]`
+    for parties in [copy split, split.replace("1", "2")] {
+      expect transfer(plot, deed_of(parties, "1970-01-01", price: 0)).status() == 201
+    }
+
+    expect owners_of(plot) == owners_json([("Ann Lee", "1/4"), ("Bo Ray", "3/4")])
+  })
+}

@@ -4,10 +4,10 @@ import json
 import server/scenarios { wait }
 import ../main { with_server }
 import ./helpers {
-  add_plot, clerk, deed, deed_count, deed_of, enter, enter_and_transfer, heirs_json, post_plot,
-  transfer,
+  add_plot, clerk, deed, deed_count, deed_of, enter, enter_and_transfer, expect_bad_field,
+  expect_invalid, heirs_json, post_plot, today, transfer,
 }
-import ./sample_plots { plot_held_by }
+import ./sample_plots { no_such_plot, plot_held_by, plot_of_ann_and_bo }
 
 with main
 
@@ -100,5 +100,25 @@ test "a deed outside the limits for lists, parts and shares enters nothing" {
     at_the_limits = `"grantor":"Ann","share":"1/10000","grantees":` + heirs_json(20)
     receipt = transfer(plot, deed_of(at_the_limits, "1950-01-01", price: 25))
     expect receipt.text_at("chain.owners.20.share") == "1/200000"
+  })
+}
+
+test "an old deed's grantor is checked first, then any deed's address, and then its grantee" {
+  with_server(() => {
+    (ann, bo) = ("Ann Lee\u{200b}", "Bo Ray\u{200b}")
+    for plot in [plot_of_ann_and_bo(), no_such_plot] {
+      all_wrong = deed(ann, bo, today, price: 0, address: " ")
+      expect_bad_field(enter(plot, all_wrong), "grantor")
+      expect_bad_field(transfer(plot, all_wrong), "address")
+
+      for reply in enter_and_transfer(plot, deed("Ann Lee", bo, today, price: 0, address: " ")) {
+        expect_invalid(reply, "address", "is blank")
+      }
+
+      only_grantee_wrong = deed("Ann Lee", bo, today, price: 0, address: "9 Yew St")
+      for reply in enter_and_transfer(plot, only_grantee_wrong) {
+        expect_bad_field(reply, "grantee")
+      }
+    }
   })
 }

@@ -144,6 +144,11 @@ pub fn expect_bad_field(reply: Reply, field: Str) {
   expect reply.status() == 400 and reply.text_at("field") == field
 }
 
+pub fn expect_invalid(reply: Reply, field: Str, reason: Str) {
+  expect reply.status() == 400
+  expect reply.body == json.object().put("error", "{field}: {reason}").put("field", field).finish()
+}
+
 pub fn expect_outsiders_cant_change_address(plot: Int, name: Str) {
   for client in [anonymous(), impostor()] {
     expect client.post("/plots/{plot}/address", address_json(name, "9 Yew St")).status() == 401

@@ -5,14 +5,14 @@ import ../main { with_server }
 import ../names
 import ./helpers {
   add_plot, chain, change_address, clerk, deed, deed_count, deed_of, enter, enter_and_transfer,
-  expect_conflict, found, notice_lines, post_plot, run_sql, today, transfer, whole,
+  expect_conflict, expect_invalid, found, notice_lines, post_plot, run_sql, today, transfer, whole,
 }
 import ./sample_plots { plot_held_by }
 
 with main
 
 fn expect_invisible(reply: Reply, field: Str) {
-  expect reply.status() == 400 and reply.text_at("error") == "{field}: has an invisible character"
+  expect_invalid(reply, field, "has an invisible character")
 }
 
 test "a section that's pasted with a byte-order mark doesn't put its plot on record twice" {

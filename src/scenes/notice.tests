@@ -1,6 +1,6 @@
 // A section's annual notice lists its current owners. Their addresses are in addresses.tests.
 import ../main { with_server }
-import ./helpers { deed, found, notice_lines, today, transfer }
+import ./helpers { add_plot, deed, enter, found, notice_lines, search, today, transfer }
 import ./sample_plots { add_plots_out_of_order, fill_cemetery, plot_held_by }
 
 with main
@@ -23,6 +23,19 @@ test "the notice lists a section's current holders, and nobody else" {
     // A new holder's notice doesn't go to the last one's address.
     _ = transfer(resold, deed("Bo", "Gus", today, price: 25))
     expect notice_lines("Old North")[1] == "Old North|4|1|Gus|"
+  })
+}
+
+test "it leaves out a broken plot, which a search can list, and one with no deeds" {
+  with_server(() => {
+    _ = plot_held_by("Cy Fox")
+    (broken, unsold) = (add_plot(number: 3), add_plot(number: 4))
+    _ = enter(broken, deed("Ann Lee", "Bo Ray", "1950-01-01", price: 0))
+    expect notice_lines("A") == ["A|1|1|Cy Fox|"]
+
+    page = search([("section", "A"), ("filter", "id in ({broken}, {unsold})")])
+    expect page.json_at("items.0.holder") == "null" and page.text_at("items.1.holder") == "Town"
+    expect found([("section", "A"), ("filter", "holder = null")]) == [broken]
   })
 }
 

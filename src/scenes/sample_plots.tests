@@ -1,5 +1,5 @@
 // Plots that scenes in several files start from.
-import ./helpers { add_plot, deed, deed_of, enter }
+import ./helpers { add_plot, deed, deed_of, enter, transfer }
 
 // Adds a plot that the town sold on 1900-01-01, for 25 and with no address.
 pub fn plot_held_by(holder: Str, section: Str = "A", row: Int = 1, number: Int = 1) -> Int {
@@ -22,6 +22,16 @@ pub fn marsh_plot() -> Int {
 
 pub const town_to_ann_and_bo: Str =
   `"grantor":"Town","grantees":[{"name":"Ann Lee"},{"name":"Bo Ray"}]`
+
+// Adds a plot of which Ann Lee has had a quarter since 1970-01-01, and Bo Ray the rest.
+pub fn plot_of_ann_and_bo() -> Int {
+  plot = plot_held_by("Ann Lee")
+  sale = deed("Ann Lee", "Bo Ray", "1970-01-01", price: 0, share: "3/4")
+  expect transfer(plot, sale).status() == 201
+  plot
+}
+
+pub const no_such_plot = 99
 
 // Plot 4 was never sold, and plot 5's chain is broken.
 pub fn fill_cemetery() {

@@ -3,10 +3,10 @@ import json
 import tasks
 import ../main { with_server }
 import ./helpers {
-  ShownOwner, chain, deed, deed_count, deed_of, enter, expect_conflict, notice_lines, owners_json,
-  owners_of, today, transfer, void, whole,
+  ShownOwner, add_plot, chain, change_address, deed, deed_count, deed_of, enter, expect_conflict,
+  notice_lines, owners_json, owners_of, today, transfer, void, whole,
 }
-import ./sample_plots { all_to_di, ann_to_bo, marsh_plot, plot_held_by }
+import ./sample_plots { all_to_di, ann_to_bo, marsh_plot, plot_held_by, plot_of_ann_and_bo }
 
 with main
 
@@ -138,5 +138,35 @@ test "of ten sales of a third at the same moment, three are accepted" {
     }
 
     expect buyers.size == 3 and owners_of(plot) == json.encode(buyers)
+  })
+}
+
+// ## Which refusal is given
+
+test "a stranger's transfer and his change of address get one code, with two messages" {
+  with_server(() => {
+    plot = plot_of_ann_and_bo()
+    sale = transfer(plot, deed("Cy Fox", "Di", today, price: 0))
+    change = change_address(plot, "Cy Fox", "9 Yew St")
+    for refusal in [sale, change] { expect_conflict(refusal, "not_holder") }
+    expect sale.text_at("error") == "the grantor isn't the plot's current holder"
+    expect change.text_at("error") == "that isn't one of the plot's current owners"
+  })
+}
+
+test "a transfer is refused for its chain, its grantor and its share before its date" {
+  with_server(() => {
+    (plot, broken) = (plot_of_ann_and_bo(), add_plot(number: 2))
+    _ = enter(broken, deed("Ann Lee", "Bo Ray", "1950-01-01", price: 0))
+    from_ann = deed("Ann Lee", "Di", "2099-01-01", price: 0)
+    expect_conflict(transfer(broken, from_ann), "broken_chain")
+    for date in ["2099-01-01", "1940-01-01"] {
+      expect_conflict(transfer(plot, deed("Cy Fox", "Di", date, price: 0)), "not_holder")
+    }
+
+    too_much = deed("Ann Lee", "Di", "2099-01-01", price: 0, share: "1/2")
+    expect_conflict(transfer(plot, too_much), "share_too_large")
+    refusal = transfer(plot, from_ann)
+    expect refusal.status() == 400 and refusal.text_at("code") == "future_date"
   })
 }
