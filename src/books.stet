@@ -16,19 +16,19 @@ pub Entry is Row
 // A change of address. It stands in for the address on each deed to that person up to the number
 // `last_deed`, and on any later one that's dated up to `ended_day`, which is the latest day that
 // had ended everywhere. A change that was stored before that day was kept has none.
-pub data Move { address: Address, last_deed: Int, ended_day: Date? }
-pub Move is Row
+pub data AddressChange { address: Address, last_deed: Int, ended_day: Date? }
+pub AddressChange is Row
 
-fn Move.covers(self, link: Link) -> Bool {
+fn AddressChange.covers(self, link: Link) -> Bool {
   link.number <= @last_deed or (@ended_day is some(day) and link.date <= day)
 }
 
-// Deeds are numbered from 1, by their place in `entries`. `moves` has each person's latest change
-// of address, by their name's key. It's kept after they sell, since a void can make them an owner
+// Deeds are numbered from 1, by their place in `entries`. `address_changes` has each person's
+// latest, by their name's key. It's kept after they sell, since a void can make them an owner
 // again.
 pub type Book {
   pub readonly entries: List<Entry> = [],
-  pub readonly moves: Map<Text, Move> = Map(),
+  pub readonly address_changes: Map<Text, AddressChange> = Map(),
 }
   // No change loses a deed, alters it or gives it another number.
   claim every method {
@@ -45,11 +45,14 @@ pub type Book {
 
   // Nor does it drop a change of address.
   claim every method {
-    every key, _ in old @moves { @moves.has(key) }
+    every key, _ in old @address_changes { @address_changes.has(key) }
   }
 
-pub fn Book.new(take entries: List<Entry>, take moves: Map<Text, Move> = Map()) -> Book {
-  Book { entries, moves }
+pub fn Book.new(
+  take entries: List<Entry>,
+  take address_changes: Map<Text, AddressChange> = Map(),
+) -> Book {
+  Book { entries, address_changes }
 }
 
 fn is_in_chain(deed: Deed, entries: [Entry]) -> Bool {
@@ -113,37 +116,37 @@ pub fn Book.addresses(self, title: Title) -> Map<Text, Address> {
   proved require chains.is_title_after(title, @chain())
 
   claim every key: Text {
-    result.get(key) == address_after(@entries, @chain(), key, @moves.get(key))
+    result.get(key) == address_after(@entries, @chain(), key, @address_changes.get(key))
   }
 
   var addresses = Map<Text, Address>()
   chain = @chain()
   for at, link in chain {
     invariant every key: Text {
-      addresses.get(key) == address_before(@entries, chain, at, key, @moves.get(key))
+      addresses.get(key) == address_before(@entries, chain, at, key, @address_changes.get(key))
     }
 
     grantees = chains.grantees_of(@entries[link.number - 1].deed)
     for done, grantee in grantees {
       invariant every key: Text {
-        given = address_in(grantees[..done], link, key, @moves.get(key))
+        given = address_in(grantees[..done], link, key, @address_changes.get(key))
         addresses.get(key)
           == if given is not none and title.has_owned_since(key, at) {
             given
           } else {
-            address_before(@entries, chain, at, key, @moves.get(key))
+            address_before(@entries, chain, at, key, @address_changes.get(key))
           }
       }
 
       key = names.key(grantee.name)
-      address = address_given(grantee, link, @moves.get(key)) else continue
+      address = address_given(grantee, link, @address_changes.get(key)) else continue
       if title.has_owned_since(key, at) { addresses[key] = address }
     }
 
     prove every key: Text {
-      addresses.get(key) == address_before(@entries, chain, at + 1, key, @moves.get(key))
+      addresses.get(key) == address_before(@entries, chain, at + 1, key, @address_changes.get(key))
     } by {
-      address_step(@entries, chain, at, key, @moves.get(key))
+      address_step(@entries, chain, at, key, @address_changes.get(key))
     }
   }
 
@@ -151,24 +154,29 @@ pub fn Book.addresses(self, title: Title) -> Map<Text, Address> {
 }
 
 // Someone's address after `chain`. Whoever owns a share after a deed has the address that it gives
-// them, or else keeps the one that they had. Nobody else has one. This is given no move but their
+// them, or else keeps the one that they had. Nobody else has one. This is given no change but their
 // own, so no other can have a bearing.
-pub spec fn address_after(entries: [Entry], chain: [Link], key: Str, move: Move?) -> Address? {
+pub spec fn address_after(
+  entries: [Entry],
+  chain: [Link],
+  key: Str,
+  change: AddressChange?,
+) -> Address? {
   if chains.units_of(chain, key) <= 0 { return none }
   last = try chain.last()
   entry = try entries.get(last.number - 1)
-  address_in(chains.grantees_of(entry.deed), last, key, move)
-    else address_after(entries, chain[..chain.size - 1], key, move)
+  address_in(chains.grantees_of(entry.deed), last, key, change)
+    else address_after(entries, chain[..chain.size - 1], key, change)
 }
 
-spec fn address_in(grantees: [Grantee], link: Link, key: Str, move: Move?) -> Address? {
+spec fn address_in(grantees: [Grantee], link: Link, key: Str, change: AddressChange?) -> Address? {
   last = try grantees.last()
   if names.key(last.name) == key {
-    if move is some(moved) and moved.covers(link) { return moved.address }
+    if change is some(latest) and latest.covers(link) { return latest.address }
     if last.address is not none { return last.address }
   }
 
-  address_in(grantees[..grantees.size - 1], link, key, move)
+  address_in(grantees[..grantees.size - 1], link, key, change)
 }
 
 // Someone's address before the deed at position `at`, if they've been an owner from then on.
@@ -177,55 +185,62 @@ spec fn address_before(
   chain: [Link],
   at: Int,
   key: Str,
-  move: Move?,
+  change: AddressChange?,
 ) -> Address? {
   since = try chains.owner_since(chain, key)
-  if since < at <= chain.size { address_after(entries, chain[..at], key, move) } else { none }
+  if since < at <= chain.size { address_after(entries, chain[..at], key, change) } else { none }
 }
 
-proof fn address_step(entries: [Entry], chain: [Link], at: Int, key: Str, move: Move?) {
+proof fn address_step(entries: [Entry], chain: [Link], at: Int, key: Str, change: AddressChange?) {
   require 0 <= at < chain.size and is_entered(chain[at], entries)
 
   spec given =
-    address_in(chains.grantees_of(entries[chain[at].number - 1].deed), chain[at], key, move)
-  claim address_before(entries, chain, at + 1, key, move)
+    address_in(chains.grantees_of(entries[chain[at].number - 1].deed), chain[at], key, change)
+  claim address_before(entries, chain, at + 1, key, change)
     == if given is not none and chains.owner_since(chain, key) is some(since) and since <= at {
       given
     } else {
-      address_before(entries, chain, at, key, move)
+      address_before(entries, chain, at, key, change)
     }
 
   // From `since` on they had a share after every deed, so none of those cleared their address.
   chains.owner_since_is_steady(chain, key, at + 1)
 }
 
-// A move that covers every deed gives its address to any owner but the town.
-pub proof fn move_is_latest(entries: [Entry], chain: [Link], key: Str, move: Move) {
-  require every link in chain { is_entered(link, entries) and move.covers(link) }
+// A change that covers every deed gives its address to any owner but the town.
+pub proof fn change_gives_address(
+  entries: [Entry],
+  chain: [Link],
+  key: Str,
+  change: AddressChange,
+) {
+  require every link in chain { is_entered(link, entries) and change.covers(link) }
   require chains.units_of(chain, key) > 0 and key != names.key(titles.town)
 
-  claim address_after(entries, chain, key, move) == some(move.address)
+  claim address_after(entries, chain, key, change) == some(change.address)
 
   if chain.last() is some(last) {
-    move_is_given(chains.grantees_of(entries[last.number - 1].deed), last, key, move)
-    if not last.terms.is_to(key) { move_is_latest(entries, chain[..chain.size - 1], key, move) }
+    change_is_on_deed(chains.grantees_of(entries[last.number - 1].deed), last, key, change)
+    if not last.terms.is_to(key) {
+      change_gives_address(entries, chain[..chain.size - 1], key, change)
+    }
   }
 }
 
-proof fn move_is_given(grantees: [Grantee], link: Link, key: Str, move: Move) {
-  require move.covers(link)
+proof fn change_is_on_deed(grantees: [Grantee], link: Link, key: Str, change: AddressChange) {
+  require change.covers(link)
 
-  claim address_in(grantees, link, key, move)
-    == if grantees.any(one => names.key(one.name) == key) { some(move.address) } else { none }
+  claim address_in(grantees, link, key, change)
+    == if grantees.any(one => names.key(one.name) == key) { some(change.address) } else { none }
 
   if grantees.size > 0 {
-    move_is_given(grantees[..grantees.size - 1], link, key, move)
+    change_is_on_deed(grantees[..grantees.size - 1], link, key, change)
   }
 }
 
-// The address that a deed counts as giving a grantee, after any move of theirs.
-fn address_given(grantee: Grantee, link: Link, latest: Move?) -> Address? {
-  if latest is some(move) and move.covers(link) { move.address } else { grantee.address }
+// The address that a deed counts as giving a grantee, after any change of theirs.
+fn address_given(grantee: Grantee, link: Link, latest: AddressChange?) -> Address? {
+  if latest is some(change) and change.covers(link) { change.address } else { grantee.address }
 }
 
 pub spec fn is_owner(chain: [Link], name: Str) -> Bool {
@@ -234,7 +249,7 @@ pub spec fn is_owner(chain: [Link], name: Str) -> Bool {
 
 // Whether this is `before` with a new address for one person, on every deed so far and on any
 // that's dated up to `ended_day`, and nothing else.
-pub spec fn Book.is_readdressed(
+pub spec fn Book.is_after_address_change(
   self,
   before: Book,
   key: Str,
@@ -242,18 +257,20 @@ pub spec fn Book.is_readdressed(
   ended_day: Date,
 ) -> Bool {
   identical(@entries, before.entries)
-    and @moves.get(key) is some(move)
-    and move.address == address
-    and move.last_deed == @entries.size
-    and move.ended_day == some(ended_day)
-    and every other: Text { other == key or @moves.get(other) == before.moves.get(other) }
+    and @address_changes.get(key) is some(change)
+    and change.address == address
+    and change.last_deed == @entries.size
+    and change.ended_day == some(ended_day)
+    and every other: Text {
+      other == key or @address_changes.get(other) == before.address_changes.get(other)
+    }
 }
 
 // Gives a current owner a new address. Returns their name, as the notice spells it.
 pub fn Book.change_address(edit self, name: Str, address: NewAddress, ended_day: Date) -> Text {
   claim succeeds == is_owner((old self).chain(), name)
   claim if succeeds {
-    @is_readdressed(old self, names.key(name), address, ended_day)
+    @is_after_address_change(old self, names.key(name), address, ended_day)
       and chains.is_spelled(@chain(), names.key(name), result)
   }
 
@@ -262,7 +279,7 @@ pub fn Book.change_address(edit self, name: Str, address: NewAddress, ended_day:
   :whole(title) = chains.walk(@chain()) else fail Refusal.broken_chain
   key = names.key(name)
   if not title.keys().has(key) { fail Refusal.not_owner }
-  @moves[key] = Move { address, last_deed: @entries.size, ended_day }
+  @address_changes[key] = AddressChange { address, last_deed: @entries.size, ended_day }
   title.name_of(key)
 }
 
@@ -277,7 +294,7 @@ pub fn Book.enter(edit self, deed: NewDeed, today: Date) -> Int {
   }
 
   claim if fails { identical(self, old self) }
-  claim identical(@moves, old @moves)
+  claim identical(@address_changes, old @address_changes)
 
   if deed.date > today { fail Refusal.future_date }
   if @entries.size >= max_deeds { fail Refusal.book_is_full }
@@ -304,7 +321,7 @@ pub fn Book.void(edit self, number: Int) {
   }
 
   claim if fails { identical(self, old self) }
-  claim identical(@moves, old @moves)
+  claim identical(@address_changes, old @address_changes)
 
   if not (1 <= number <= @entries.size) { fail Refusal.no_such_deed }
   entry = @entries[number - 1]
@@ -335,7 +352,7 @@ pub fn Book.transfer(edit self, deed: NewDeed, today: Date) -> Int {
   }
 
   claim if fails { identical(self, old self) }
-  claim identical(@moves, old @moves)
+  claim identical(@address_changes, old @address_changes)
 
   // The buyers get a good title, and the plot's shares change by this deed alone.
   claim if succeeds {
@@ -355,7 +372,7 @@ pub fn Book.transfer(edit self, deed: NewDeed, today: Date) -> Int {
   number
 }
 
-// A deed that's no older than the others lands at the end of the chain, and moves none of them.
+// A deed that's no older than the others lands at the end of the chain, and shifts none of them.
 proof fn latest_deed_ends_chain(entries: [Entry], deed: Deed, before: [Link], after: [Link]) {
   require is_chain_of(before, entries), is_chain_of(after, entries + [Entry { deed }])
   require before.all(link => link.date <= deed.date)
@@ -410,9 +427,9 @@ proof fn correction_keeps_place(
 
   claim chains.have_same_terms(before, after)
 
-  spec moved =
+  spec renumbered =
     before.map(link => if link.number == number { Link { ..link, number: now.size } } else { link })
-  same_members_sorted(after, moved, comes_before)
+  same_members_sorted(after, renumbered, comes_before)
 }
 
 // ## Prices and addresses have no bearing on a chain

@@ -116,7 +116,7 @@ test "only a current owner on a whole chain can be given an address" {
   expect book.change_address(each("Ann Lee", "Cy", "B"), "8 Pine Rd", ended_day()) fails :not_owner
   book.void(1)
   expect book.change_address(each("Bo", "Cy"), "8 Pine Rd", ended_day()) fails :broken_chain
-  expect book.moves.is_empty()
+  expect book.address_changes.is_empty()
 }
 
 test "a change reaches an owner's deeds from before they sold and bought back" {

@@ -50,7 +50,7 @@ fn enter_deed(clerk: Clerk, edit tx: Tx, id: Id<Plots>, sent: DeedFields) -> Cre
   today = latest_date_on_earth()
   (number, saved) = records.change_book(clerk, edit tx, id.value, book => {
     claim if succeeds { book.entries == (old book).entries + [Entry { deed }] }
-    claim identical(book.moves, (old book).moves)
+    claim identical(book.address_changes, (old book).address_changes)
 
     book.enter(deed, today)
   })
@@ -76,7 +76,7 @@ fn transfer(clerk: Clerk, edit tx: Tx, id: Id<Plots>, sent: DeedFields) -> Creat
         and book.entries == (old book).entries + [Entry { deed }]
     }
 
-    claim identical(book.moves, (old book).moves)
+    claim identical(book.address_changes, (old book).address_changes)
 
     book.transfer(deed, today)
   })
@@ -95,7 +95,7 @@ fn void_deed(clerk: Clerk, edit tx: Tx, id: Id<Plots>, number: Int) -> Receipt {
       book.entries[at].is_void == (entry.is_void or (succeeds and at + 1 == number))
     }
 
-    claim identical(book.moves, (old book).moves)
+    claim identical(book.address_changes, (old book).address_changes)
 
     book.void(number)
   })
@@ -108,10 +108,10 @@ type NotTown = Name where not names.are_same(it, titles.town), "is the town, whi
 // The database refuses a NUL too, but only after every other refusal.
 type StorableAddress = NewAddress where not it.contains("\u{0}"), "has a NUL character"
 
-data AddressChange is Json { name: NotTown, address: StorableAddress }
+data SentAddress is Json { name: NotTown, address: StorableAddress }
 data ChangedAddress is Json { plot_id: Id<Plots>, name: Text, address: Text }
 
-fn change_address(clerk: Clerk, edit tx: Tx, id: Id<Plots>, sent: AddressChange) -> ChangedAddress {
+fn change_address(clerk: Clerk, edit tx: Tx, id: Id<Plots>, sent: SentAddress) -> ChangedAddress {
   claim before records.change_book(_, _, plot_id, _) { plot_id == id.value }
   claim records.change_book.calls.size <= 1
   claim if succeeds {
@@ -125,7 +125,7 @@ fn change_address(clerk: Clerk, edit tx: Tx, id: Id<Plots>, sent: AddressChange)
     // It's for a current owner, and changes their address and nothing else.
     claim if succeeds {
       books.is_owner((old book).chain(), sent.name)
-        and book.is_readdressed(old book, names.key(sent.name), sent.address, ended_day)
+        and book.is_after_address_change(old book, names.key(sent.name), sent.address, ended_day)
     }
 
     book.change_address(sent.name, sent.address, ended_day)

@@ -6,7 +6,7 @@ import time { Date }
 import server/db { Tx }
 import server/db_group
 import ./access { Clerk }
-import ./books { Book, Entry, Move, Refusal }
+import ./books { AddressChange, Book, Entry, Refusal }
 import ./chains { Address, Holding, Link, Outcome }
 import ./names
 import ./titles { Owner, Title }
@@ -54,7 +54,7 @@ spec fn owner_name(outcome: Outcome, key: Str) -> Text? {
 }
 
 spec fn owner_address(book: Book, key: Str) -> Address? {
-  books.address_after(book.entries, book.chain(), key, book.moves.get(key))
+  books.address_after(book.entries, book.chain(), key, book.address_changes.get(key))
 }
 
 fn addressees(outcome: Outcome, book: Book) -> Map<Text, Addressee> {
@@ -88,7 +88,7 @@ data PlotRows {
   plot: Holder,
   deeds: Map<Int, Entry>,
   owners: Map<Text, Addressee>,
-  moves: Map<Text, Move>,
+  address_changes: Map<Text, AddressChange>,
   stale: StaleMark? = none,
 }
 
@@ -96,7 +96,7 @@ fn PlotRows.tables(edit self, edit tables: db_group.Tables) {
   tables.required_row("plot (id)", edit @plot)
   tables.rows("deed (plot_id, number)", edit @deeds)
   tables.rows_by_text("owner (plot_id, name_key)", edit @owners)
-  tables.rows_by_text("address_change (plot_id, name_key)", edit @moves)
+  tables.rows_by_text("address_change (plot_id, name_key)", edit @address_changes)
   tables.row("stale_plot (plot_id)", edit @stale)
 }
 
@@ -130,7 +130,7 @@ fn PlotRows.of(book: Book) -> PlotRows {
   chain = book.chain()
   outcome = chains.walk(chain)
   owners = addressees(outcome, book)
-  PlotRows { plot: Holder.of(outcome, chain), deeds, owners, moves: book.moves }
+  PlotRows { plot: Holder.of(outcome, chain), deeds, owners, address_changes: book.address_changes }
 }
 
 // The public searches the plot's row and its owners' names, so nothing that's saved there may
@@ -155,7 +155,7 @@ pub proof fn others_keep_their_notices(
   address: Str,
   ended_day: Date,
 ) {
-  require after.is_readdressed(before, key, address, ended_day)
+  require after.is_after_address_change(before, key, address, ended_day)
 
   claim if PlotRows.of(before) returns was and PlotRows.of(after) returns now {
     now.plot == was.plot
@@ -169,7 +169,7 @@ pub proof fn others_keep_their_notices(
 // After a change of address for an owner other than the town, their notice goes to that address. It
 // still does in any `later` book that they own a share in, whatever was voided, so long as the
 // deeds that were entered since are of days that had ended.
-pub proof fn notice_follows_move(
+pub proof fn notice_follows_address_change(
   before: Book,
   after: Book,
   later: Book,
@@ -179,8 +179,10 @@ pub proof fn notice_follows_move(
 ) {
   spec key = names.key(name)
 
-  require after.is_readdressed(before, key, address, ended_day) and key != names.key(titles.town)
-  require later.moves.get(key) == after.moves.get(key) and books.is_owner(later.chain(), name)
+  require after.is_after_address_change(before, key, address, ended_day)
+    and key != names.key(titles.town)
+  require later.address_changes.get(key) == after.address_changes.get(key)
+    and books.is_owner(later.chain(), name)
   require every at in after.entries.size..later.entries.size {
     later.entries[at].is_void or later.entries[at].deed.date <= ended_day
   }
@@ -189,12 +191,12 @@ pub proof fn notice_follows_move(
     now.owners.get(key) is some(owner) and owner.address is some(saved) and saved == address
   }
 
-  if later.moves.get(key) is some(move) {
-    books.move_is_latest(later.entries, later.chain(), key, move)
+  if later.address_changes.get(key) is some(change) {
+    books.change_gives_address(later.entries, later.chain(), key, change)
   }
 }
 
-fn PlotRows.book(self) -> Book { Book(@deeds.values(), @moves) }
+fn PlotRows.book(self) -> Book { Book(@deeds.values(), @address_changes) }
 
 fn PlotRows.agree(self) -> Bool {
   claim if result { @match_book(@book()) }
