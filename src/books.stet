@@ -2,9 +2,9 @@
 // address, and the ways to change it.
 import sql { Row }
 import time { Date }
-import ./chains { Address, Deed, Grantee, Link, NewAddress, NewDeed, Verdict }
+import ./addresses { AddressChange }
+import ./chains { Deed, Grantee, Link, NewAddress, NewDeed, Verdict }
 import ./names
-import ./titles { Title }
 
 // A whole book is loaded for each change. No real plot comes near this.
 pub const max_deeds = 200
@@ -12,16 +12,6 @@ pub const max_deeds = 200
 // A deed that was entered by mistake is marked void. It stays in the book, but leaves the chain.
 pub data Entry { deed: Deed, is_void: Bool = false }
 pub Entry is Row
-
-// A change of address. It stands in for the address on each deed to that person up to the number
-// `last_deed`, and on any later one that's dated up to `ended_day`, which is the latest day that
-// had ended everywhere. A change that was stored before that day was kept has none.
-pub data AddressChange { address: Address, last_deed: Int, ended_day: Date? }
-pub AddressChange is Row
-
-fn AddressChange.covers(self, link: Link) -> Bool {
-  link.number <= @last_deed or (@ended_day is some(day) and link.date <= day)
-}
 
 // Deeds are numbered from 1, by their place in `entries`. `address_changes` has each person's
 // latest, by their name's key. It's kept after they sell, since a void can make them an owner
@@ -109,139 +99,6 @@ pub fn Book.chain(self) -> List<Link> {
 }
 
 pub fn Book.verify(self) -> Verdict { chains.verify(@chain()) }
-
-// The address of each owner who has one, by their key. `title` is the one that this book's chain
-// leaves.
-pub fn Book.addresses(self, title: Title) -> Map<Text, Address> {
-  proved require chains.is_title_after(title, @chain())
-
-  claim every key: Text {
-    result.get(key) == address_after(@entries, @chain(), key, @address_changes.get(key))
-  }
-
-  var addresses = Map<Text, Address>()
-  chain = @chain()
-  for at, link in chain {
-    invariant every key: Text {
-      addresses.get(key) == address_before(@entries, chain, at, key, @address_changes.get(key))
-    }
-
-    grantees = chains.grantees_of(@entries[link.number - 1].deed)
-    for done, grantee in grantees {
-      invariant every key: Text {
-        given = address_in(grantees[..done], link, key, @address_changes.get(key))
-        addresses.get(key)
-          == if given is not none and title.has_owned_since(key, at) {
-            given
-          } else {
-            address_before(@entries, chain, at, key, @address_changes.get(key))
-          }
-      }
-
-      key = names.key(grantee.name)
-      address = address_given(grantee, link, @address_changes.get(key)) else continue
-      if title.has_owned_since(key, at) { addresses[key] = address }
-    }
-
-    prove every key: Text {
-      addresses.get(key) == address_before(@entries, chain, at + 1, key, @address_changes.get(key))
-    } by {
-      address_step(@entries, chain, at, key, @address_changes.get(key))
-    }
-  }
-
-  addresses
-}
-
-// Someone's address after `chain`. Whoever owns a share after a deed has the address that it gives
-// them, or else keeps the one that they had. Nobody else has one. This is given no change but their
-// own, so no other can have a bearing.
-pub spec fn address_after(
-  entries: [Entry],
-  chain: [Link],
-  key: Str,
-  change: AddressChange?,
-) -> Address? {
-  if chains.units_of(chain, key) <= 0 { return none }
-  last = try chain.last()
-  entry = try entries.get(last.number - 1)
-  address_in(chains.grantees_of(entry.deed), last, key, change)
-    else address_after(entries, chain[..chain.size - 1], key, change)
-}
-
-spec fn address_in(grantees: [Grantee], link: Link, key: Str, change: AddressChange?) -> Address? {
-  last = try grantees.last()
-  if names.key(last.name) == key {
-    if change is some(latest) and latest.covers(link) { return latest.address }
-    if last.address is not none { return last.address }
-  }
-
-  address_in(grantees[..grantees.size - 1], link, key, change)
-}
-
-// Someone's address before the deed at position `at`, if they've been an owner from then on.
-spec fn address_before(
-  entries: [Entry],
-  chain: [Link],
-  at: Int,
-  key: Str,
-  change: AddressChange?,
-) -> Address? {
-  since = try chains.owner_since(chain, key)
-  if since < at <= chain.size { address_after(entries, chain[..at], key, change) } else { none }
-}
-
-proof fn address_step(entries: [Entry], chain: [Link], at: Int, key: Str, change: AddressChange?) {
-  require 0 <= at < chain.size and is_entered(chain[at], entries)
-
-  spec given =
-    address_in(chains.grantees_of(entries[chain[at].number - 1].deed), chain[at], key, change)
-  claim address_before(entries, chain, at + 1, key, change)
-    == if given is not none and chains.owner_since(chain, key) is some(since) and since <= at {
-      given
-    } else {
-      address_before(entries, chain, at, key, change)
-    }
-
-  // From `since` on they had a share after every deed, so none of those cleared their address.
-  chains.owner_since_is_steady(chain, key, at + 1)
-}
-
-// A change that covers every deed gives its address to any owner but the town.
-pub proof fn change_gives_address(
-  entries: [Entry],
-  chain: [Link],
-  key: Str,
-  change: AddressChange,
-) {
-  require every link in chain { is_entered(link, entries) and change.covers(link) }
-  require chains.units_of(chain, key) > 0 and key != names.key(titles.town)
-
-  claim address_after(entries, chain, key, change) == some(change.address)
-
-  if chain.last() is some(last) {
-    change_is_on_deed(chains.grantees_of(entries[last.number - 1].deed), last, key, change)
-    if not last.terms.is_to(key) {
-      change_gives_address(entries, chain[..chain.size - 1], key, change)
-    }
-  }
-}
-
-proof fn change_is_on_deed(grantees: [Grantee], link: Link, key: Str, change: AddressChange) {
-  require change.covers(link)
-
-  claim address_in(grantees, link, key, change)
-    == if grantees.any(one => names.key(one.name) == key) { some(change.address) } else { none }
-
-  if grantees.size > 0 {
-    change_is_on_deed(grantees[..grantees.size - 1], link, key, change)
-  }
-}
-
-// The address that a deed counts as giving a grantee, after any change of theirs.
-fn address_given(grantee: Grantee, link: Link, latest: AddressChange?) -> Address? {
-  if latest is some(change) and change.covers(link) { change.address } else { grantee.address }
-}
 
 pub spec fn is_owner(chain: [Link], name: Str) -> Bool {
   chains.is_whole(chain) and chains.units_of(chain, names.key(name)) > 0

@@ -1,4 +1,4 @@
-import ./chains { DeedFields, Usd }
+import ./chains { Address, DeedFields, Usd }
 import ./shares { Share }
 
 fn date(text: Str) -> Date { Date.parse(text) else panic("that's a date") }
@@ -93,7 +93,7 @@ fn deed_at(grantor: Str, grantee: Str, on: Str, address: Address) -> Deed {
 
 fn address_of(book: Book, name: Str) -> Text {
   :whole(title) = chains.walk(book.chain()) else panic("the chain is whole")
-  book.addresses(title).get(names.key(name)) else ""
+  addresses.of_owners(book, title).get(names.key(name)) else ""
 }
 
 test "a change of address replaces a deed's address, a blank or an earlier change" {

@@ -154,7 +154,7 @@ pub spec fn is_spelled(chain: [Link], key: Str, name: Str) -> Bool {
 }
 
 // The position of the deed after which an owner has always had a share, or 0 if they had one
-// before.
+// before. Only the proof about addresses needs this.
 pub spec fn owner_since(chain: [Link], key: Str) -> Int? {
   claim if result is some(at) { 0 <= at < max(chain.size, 1) }
 
@@ -177,7 +177,7 @@ pub proof fn owner_since_is_steady(chain: [Link], key: Str, end: Int) {
 pub spec fn is_title_after(title: Title, chain: [Link]) -> Bool {
   title.plot_units() == plot_units(chain)
     and every key: Text { title.units_of(key) == units_of(chain, key) }
-    and every key: Text { title.since(key) == owner_since(chain, key) }
+    and every key: Text { title.owner_since(key) == owner_since(chain, key) }
     and every key: Text {
       every name: Text {
         not title.is_spelled(key, name) or is_spelled(chain, key, name)
@@ -344,7 +344,7 @@ pub fn walk(chain: [Link]) -> Outcome {
     title.convey(link.terms, at)
     prove chain[..at + 1][..at] == chain[..at]
     prove every key: Text { title.units_of(key) == units_of(chain[..at + 1], key) }
-    prove every key: Text { title.since(key) == owner_since(chain[..at + 1], key) }
+    prove every key: Text { title.owner_since(key) == owner_since(chain[..at + 1], key) }
   }
 
   :whole(title)

@@ -6,7 +6,8 @@ import time { Date }
 import server/db { Tx }
 import server/db_group
 import ./access { Clerk }
-import ./books { AddressChange, Book, Entry, Refusal }
+import ./addresses { AddressChange }
+import ./books { Book, Entry, Refusal }
 import ./chains { Address, Holding, Link, Outcome }
 import ./names
 import ./titles { Owner, Title }
@@ -54,7 +55,7 @@ spec fn owner_name(outcome: Outcome, key: Str) -> Text? {
 }
 
 spec fn owner_address(book: Book, key: Str) -> Address? {
-  books.address_after(book.entries, book.chain(), key, book.address_changes.get(key))
+  addresses.address_by_rule(book.entries, book.chain(), key, book.address_changes.get(key))
 }
 
 fn addressees(outcome: Outcome, book: Book) -> Map<Text, Addressee> {
@@ -65,9 +66,9 @@ fn addressees(outcome: Outcome, book: Book) -> Map<Text, Addressee> {
 
   var found = Map<Text, Addressee>()
   :whole(title) = outcome else return found
-  addresses = book.addresses(title)
+  by_owner = addresses.of_owners(book, title)
   for key in title.keys() {
-    found[key] = Addressee { name: title.name_of(key), address: addresses.get(key) }
+    found[key] = Addressee { name: title.name_of(key), address: by_owner.get(key) }
   }
 
   found
@@ -192,7 +193,7 @@ pub proof fn notice_follows_address_change(
   }
 
   if later.address_changes.get(key) is some(change) {
-    books.change_gives_address(later.entries, later.chain(), key, change)
+    addresses.change_gives_address(later.entries, later.chain(), key, change)
   }
 }
 

@@ -56,8 +56,8 @@ pub spec fn Terms.units_after(self, key: Str, owned: Int, grantors_owned: Int, w
 data Stake { name: Text, units: Integer }
 
 // The plot is cut into `whole` equal units, and each owner has some, under their name's key. A deed
-// cuts the units finer if it needs to, so nothing is ever rounded. `arrivals` has the position in
-// the chain at which each person last became an owner, even if they've sold since.
+// cuts the units finer if it needs to, so nothing is ever rounded. `arrivals` is only there for
+// addresses, as the end of this file explains.
 pub type Title { whole: Integer, stakes: Map<Text, Stake>, arrivals: Map<Text, Int> }
   // The owners' shares add up to exactly one plot.
   claim total(@stakes) == @whole.value()
@@ -74,10 +74,6 @@ spec fn units_in(stakes: Map<Text, Stake>, key: Str) -> Int {
 }
 
 pub spec fn Title.spelling(self, key: Str) -> Text? { @stakes.get(key)?.name }
-
-pub spec fn Title.since(self, key: Str) -> Int? {
-  if @stakes.has(key) { @arrivals.get(key) } else { none }
-}
 
 pub spec fn Title.is_spelled(self, key: Str, name: Str) -> Bool {
   @spelling(key) is some(spelled) and spelled == name
@@ -154,7 +150,8 @@ pub fn Title.convey(edit self, terms: Terms, at: Int) {
 
   claim every key, stake in @stakes { is_respelled(old @stakes, terms.grantees, key, stake.name) }
   claim every key: Text {
-    @since(key) == if @units_of(key) > 0 { some((old self).since(key) else at) } else { none }
+    @owner_since(key)
+      == if @units_of(key) > 0 { some((old self).owner_since(key) else at) } else { none }
   }
 
   // This comes first, since a grantee who is also a grantor may own nothing partway through.
@@ -203,24 +200,6 @@ spec fn is_respelled(before: Map<Text, Stake>, grantees: [Portion], key: Str, na
   }
 
   before.get(key) is some(was) and was.name == name
-}
-
-// Has each grantee who isn't yet an owner arrive at position `at`.
-fn note_arrivals(
-  edit arrivals: Map<Text, Int>,
-  stakes: Map<Text, Stake>,
-  grantees: [Portion],
-  at: Int,
-) {
-  claim every key: Text {
-    is_new = not stakes.has(key) and grantees.any(grantee => names.key(grantee.name) == key)
-    arrivals.get(key) == if is_new { some(at) } else { (old arrivals).get(key) }
-  }
-
-  for grantee in grantees {
-    key = names.key(grantee.name)
-    if not stakes.has(key) { arrivals[key] = at }
-  }
 }
 
 // Cuts each unit into `pieces`, which changes nobody's share.
@@ -354,13 +333,6 @@ pub fn Title.keys(self) -> List<Text> {
 
 pub fn Title.name_of(self, key: Str) -> Text { @stakes[key].name }
 
-// Whether someone owned a share after the deed at position `at`, and after each one since.
-pub fn Title.has_owned_since(self, key: Str, at: Int) -> Bool {
-  claim result == (@since(key) is some(since) and since <= at)
-
-  @stakes.has(key) and @arrivals[key] <= at
-}
-
 // The owners' names, as one text.
 pub fn Title.holder(self) -> Text {
   claim if @keys() is [only] { @is_spelled(only, result) }
@@ -378,4 +350,39 @@ pub fn Title.owners(self) -> List<Owner> {
   }
 
   @keys().map(key => Owner { name: @name_of(key), share: @share_of(@stakes[key]) })
+}
+
+// ## When each owner became one
+// This has no bearing on anyone's share, and is only there for `addresses.of_owners`. Selling out
+// clears an owner's address, so only the deeds since they last became one can give them theirs.
+// `arrivals` has that position in the chain for each person, even if they've sold since.
+
+// The position at which a current owner last became one.
+pub spec fn Title.owner_since(self, key: Str) -> Int? {
+  if @stakes.has(key) { @arrivals.get(key) } else { none }
+}
+
+// Whether someone owned a share after the deed at position `at`, and after each one since.
+pub fn Title.has_owned_since(self, key: Str, at: Int) -> Bool {
+  claim result == (@owner_since(key) is some(since) and since <= at)
+
+  @stakes.has(key) and @arrivals[key] <= at
+}
+
+// Has each grantee who isn't yet an owner arrive at position `at`.
+fn note_arrivals(
+  edit arrivals: Map<Text, Int>,
+  stakes: Map<Text, Stake>,
+  grantees: [Portion],
+  at: Int,
+) {
+  claim every key: Text {
+    is_new = not stakes.has(key) and grantees.any(grantee => names.key(grantee.name) == key)
+    arrivals.get(key) == if is_new { some(at) } else { (old arrivals).get(key) }
+  }
+
+  for grantee in grantees {
+    key = names.key(grantee.name)
+    if not stakes.has(key) { arrivals[key] = at }
+  }
 }
