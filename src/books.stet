@@ -1,5 +1,7 @@
 // A plot's deed book: its deeds in the order that they were entered, its owners' changes of
 // address, and the ways to change it.
+part books/correction_proofs, books/secret_proofs
+
 import sql { Row }
 import time { Date }
 import ./addresses { AddressChange }
@@ -240,82 +242,4 @@ proof fn latest_deed_ends_chain(entries: [Entry], deed: Deed, before: [Link], af
   if after.first_where(link => link.number == entries.size + 1) is some(added) {
     same_members_sorted(after, before + [added], comes_before)
   }
-}
-
-// ## Correcting a deed
-
-// Only claims use this, since they can't make a call that edits its argument.
-fn corrected(take book: Book, number: Int, deed: NewDeed, today: Date) -> Book {
-  book.void(number)
-  _ = book.enter(deed, today)
-  book
-}
-
-// Voiding a deed and entering it again, with any price and addresses, never changes who owns what.
-pub proof fn correction_keeps_shares(book: Book, number: Int, deed: NewDeed, today: Date) {
-  require is_entered(Link.of(number, deed), book.entries)
-
-  claim if corrected(book, number, deed, today) returns after {
-    chains.have_same_owners(book.chain(), after.chain())
-  }
-
-  if corrected(book, number, deed, today) returns after {
-    correction_keeps_place(book.entries, after.entries, number, book.chain(), after.chain())
-    chains.only_terms_count(book.chain(), after.chain())
-  }
-}
-
-// A deed that was the last of its day gets a new number, and the same place in the chain.
-proof fn correction_keeps_place(
-  was: [Entry],
-  now: [Entry],
-  number: Int,
-  before: [Link],
-  after: [Link],
-) {
-  require is_chain_of(before, was), is_chain_of(after, now)
-  require 1 <= number <= was.size and now.size == was.size + 1 and now.size <= max_deeds
-  require not is_followed_that_day(was, number)
-  require every at, entry in was {
-    now[at].deed == entry.deed and now[at].is_void == (entry.is_void or at + 1 == number)
-  }
-
-  require not now[was.size].is_void and is_entered(Link.of(number, now[was.size].deed), was)
-
-  claim chains.have_same_terms(before, after)
-
-  spec renumbered =
-    before.map(link => if link.number == number { Link { ..link, number: now.size } } else { link })
-  same_members_sorted(after, renumbered, comes_before)
-}
-
-// ## Prices and addresses have no bearing on a chain
-
-// Whether two books are the same but for their deeds' prices and addresses.
-pub spec fn differ_only_in_secrets(a: [Entry], b: [Entry]) -> Bool {
-  a.size == b.size and every at, entry in a {
-    entry.is_void == b[at].is_void
-      and entry.deed.grantor == b[at].deed.grantor
-      and entry.deed.grantors == b[at].deed.grantors
-      and entry.deed.share == b[at].deed.share
-      and entry.deed.grantee == b[at].deed.grantee
-      and differ_only_in_addresses(
-        entry.deed.grantees?.value else [],
-        b[at].deed.grantees?.value else [],
-      )
-      and entry.deed.date == b[at].deed.date
-  }
-}
-
-spec fn differ_only_in_addresses(a: [Grantee], b: [Grantee]) -> Bool {
-  a.size == b.size
-    and every at, grantee in a { grantee.name == b[at].name and grantee.parts == b[at].parts }
-}
-
-pub proof fn secrets_dont_order_chain(a: [Entry], b: [Entry], of_a: [Link], of_b: [Link]) {
-  require differ_only_in_secrets(a, b), is_chain_of(of_a, a), is_chain_of(of_b, b)
-
-  claim identical(of_a, of_b)
-
-  same_members_sorted(of_a, of_b, comes_before)
 }
