@@ -2,7 +2,8 @@
 import sql { Row }
 import time { Date }
 import ./books { Book, Entry }
-import ./chains { Address, Grantee, Link }
+import ./chains { Link }
+import ./deeds { Address, Grantee }
 import ./names
 import ./titles { Title }
 
@@ -33,7 +34,7 @@ pub spec fn address_by_rule(
   if chains.units_of(chain, key) <= 0 { return none }
   last = try chain.last()
   entry = try entries.get(last.number - 1)
-  given_by_rule(chains.grantees_of(entry.deed), last, key, change)
+  given_by_rule(deeds.grantees_of(entry.deed), last, key, change)
     else address_by_rule(entries, chain[..chain.size - 1], key, change)
 }
 
@@ -72,7 +73,7 @@ pub fn of_owners(book: Book, title: Title) -> Map<Text, Address> {
       found.get(key) == loop_invariant(book.entries, chain, at, key, book.address_changes.get(key))
     }
 
-    grantees = chains.grantees_of(book.entries[link.number - 1].deed)
+    grantees = deeds.grantees_of(book.entries[link.number - 1].deed)
     for done, grantee in grantees {
       invariant every key: Text {
         given = given_by_rule(grantees[..done], link, key, book.address_changes.get(key))
@@ -130,7 +131,7 @@ proof fn loop_invariant_step(
   require 0 <= at < chain.size and books.is_entered(chain[at], entries)
 
   spec given =
-    given_by_rule(chains.grantees_of(entries[chain[at].number - 1].deed), chain[at], key, change)
+    given_by_rule(deeds.grantees_of(entries[chain[at].number - 1].deed), chain[at], key, change)
   claim loop_invariant(entries, chain, at + 1, key, change)
     == if given is not none and chains.owner_since(chain, key) is some(since) and since <= at {
       given
@@ -157,7 +158,7 @@ pub proof fn change_gives_address(
   claim address_by_rule(entries, chain, key, change) == some(change.address)
 
   if chain.last() is some(last) {
-    change_is_on_deed(chains.grantees_of(entries[last.number - 1].deed), last, key, change)
+    change_is_on_deed(deeds.grantees_of(entries[last.number - 1].deed), last, key, change)
     if not last.terms.is_to(key) {
       change_gives_address(entries, chain[..chain.size - 1], key, change)
     }

@@ -5,7 +5,8 @@ part books/correction_proofs, books/secret_proofs
 import sql { Row }
 import time { Date }
 import ./addresses { AddressChange }
-import ./chains { Deed, Grantee, Link, NewAddress, NewDeed, Verdict }
+import ./chains { Link, Verdict }
+import ./deeds { Deed, Grantee, NewAddress, NewDeed }
 import ./names
 
 // A whole book is loaded for each change. No real plot comes near this.
@@ -48,7 +49,7 @@ pub fn Book.new(
 }
 
 fn is_in_chain(deed: Deed, entries: [Entry]) -> Bool {
-  entries.any(entry => not entry.is_void and chains.is_same_deed(entry.deed, deed))
+  entries.any(entry => not entry.is_void and deeds.is_same_deed(entry.deed, deed))
 }
 
 pub type Refusal =
@@ -71,7 +72,7 @@ pub spec fn comes_before(a: Link, b: Link) -> Bool {
 pub spec fn is_entered(link: Link, entries: [Entry]) -> Bool {
   entries.get(link.number - 1) is some(entry)
     and link.date == entry.deed.date
-    and link.terms == chains.terms_of(entry.deed)
+    and link.terms == deeds.terms_of(entry.deed)
     and not entry.is_void
 }
 
@@ -194,7 +195,7 @@ pub fn Book.void(edit self, number: Int) {
 
 // Whether the chain is whole, and the deed's grantors own what it conveys.
 pub spec fn is_from_owners(chain: [Link], deed: Deed) -> Bool {
-  chains.is_whole(chain) and chains.can_follow(chain, chains.terms_of(deed))
+  chains.is_whole(chain) and chains.can_follow(chain, deeds.terms_of(deed))
 }
 
 // Enters a new transfer, which has to come from current owners. Returns its deed's number.
@@ -220,7 +221,7 @@ pub fn Book.transfer(edit self, deed: NewDeed, today: Date) -> Int {
 
   chain = @chain()
   :whole(title) = chains.walk(chain) else fail Refusal.broken_chain
-  if title.first_fault(chains.terms_of(deed)) is some(fault) {
+  if title.first_fault(deeds.terms_of(deed)) is some(fault) {
     fail if fault.owned is none { Refusal.not_holder } else { Refusal.share_too_large }
   }
 

@@ -1,4 +1,4 @@
-import ./chains { Address, DeedFields, Usd }
+import ./deeds { Address, DeedFields, Usd }
 import ./shares { Share }
 
 fn date(text: Str) -> Date { Date.parse(text) else panic("that's a date") }
@@ -11,7 +11,7 @@ fn deed(grantor: Str, grantee: Str, on: Str) -> Deed {
   DeedFields { grantor, grantee, date: date(on), price: 25, address: none }
 }
 
-fn book_of(deeds: [Deed]) -> Book { Book(deeds.map(found => Entry { deed: found })) }
+fn book_of(found: [Deed]) -> Book { Book(found.map(one => Entry { deed: one })) }
 
 fn numbers_in_chain(book: Book) -> List<Int> { book.chain().map(link => link.number) }
 

@@ -1,3 +1,5 @@
+import ./deeds { DeedFields }
+
 // Makes a chain from pairs of a grantor and a grantee, with deeds numbered 10, 20 and so on.
 fn chain_of(parties: [(Str, Str)]) -> List<Link> {
   date = Date.of(1950, 6, 1) else panic("that's a date")

@@ -8,7 +8,7 @@ import server/db { Db }
 import server/http
 import ./access
 import ./database
-import ./deeds
+import ./deed_routes
 import ./notices
 import ./plots
 import ./records
@@ -26,7 +26,7 @@ fn add_routes(edit router: http.Router<Text>) {
   }
 
   plots.add_routes(edit router)
-  deeds.add_routes(edit router)
+  deed_routes.add_routes(edit router)
   search.add_routes(edit router)
   notices.add_routes(edit router)
   router.health("/healthz", () => true)

@@ -8,7 +8,8 @@ import server/db_group
 import ./access { Clerk }
 import ./addresses { AddressChange }
 import ./books { Book, Entry, Refusal }
-import ./chains { Address, Holding, Link, Outcome }
+import ./chains { Holding, Link, Outcome }
+import ./deeds { Address }
 import ./names
 import ./titles { Owner, Title }
 

@@ -1,5 +1,5 @@
 import time { Date }
-import ./chains { DeedFields }
+import ./deeds { DeedFields }
 
 fn entry(grantor: Str, grantee: Str) -> Entry {
   date = Date.of(1950, 6, 1) else panic("that's a date")
