@@ -1,4 +1,5 @@
-// Which address each of a plot's owners has, from the deeds to them and the clerk's changes.
+// Which address each of a plot's owners has, from the deeds to them and the clerk's changes. What
+// an address may be is in deeds.stet.
 import sql { Row }
 import time { Date }
 import ./books { Book, Entry }

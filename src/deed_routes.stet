@@ -1,5 +1,4 @@
 // The clerk's routes for a plot's deeds, its chain of title and its owners' addresses.
-import error
 import format
 import json { Json }
 import time { Date }
@@ -10,7 +9,7 @@ import server/verbs { Verbs }
 import ./access { Clerk, Plots }
 import ./books { Book, Entry }
 import ./chains { Verdict }
-import ./deeds { Deed, DeedFields, NewAddress, NewDeed }
+import ./deeds { DeedFields, NewAddress }
 import ./names { Name }
 import ./records
 import ./titles
@@ -47,7 +46,7 @@ fn enter_deed(clerk: Clerk, edit tx: Tx, id: Id<Plots>, sent: DeedFields) -> Cre
     any Book.enter(_, entered, _) returned _ { entered == sent }
   }
 
-  deed = check_grantees(check_addresses(check_grantors(check_sides(sent))))
+  deed = deeds.check_old_deed(sent)
   today = latest_date_on_earth()
   (number, saved) = records.change_book(clerk, edit tx, id.value, book => {
     claim if succeeds { book.entries == (old book).entries + [Entry { deed }] }
@@ -68,7 +67,7 @@ fn transfer(clerk: Clerk, edit tx: Tx, id: Id<Plots>, sent: DeedFields) -> Creat
     any Book.transfer(_, sale, _) returned number { sale == sent and number == result.value.deed }
   }
 
-  deed = check_grantees(check_addresses(check_sides(sent)))
+  deed = deeds.check_transfer(sent)
   today = latest_date_on_earth()
   (number, saved) = records.change_book(clerk, edit tx, id.value, book => {
     // It's from owners of what it conveys, and adds this deed and nothing else.
@@ -106,10 +105,7 @@ fn void_deed(clerk: Clerk, edit tx: Tx, id: Id<Plots>, number: Int) -> Receipt {
 
 type NotTown = Name where not names.are_same(it, titles.town), "is the town, which gets no notice"
 
-// The database refuses a NUL too, but only after every other refusal.
-type StorableAddress = NewAddress where not it.contains("\u{0}"), "has a NUL character"
-
-data SentAddress is Json { name: NotTown, address: StorableAddress }
+data SentAddress is Json { name: NotTown, address: NewAddress }
 data ChangedAddress is Json { plot_id: Id<Plots>, name: Text, address: Text }
 
 fn change_address(clerk: Clerk, edit tx: Tx, id: Id<Plots>, sent: SentAddress) -> ChangedAddress {
@@ -155,44 +151,6 @@ fn verify_chain(clerk: Clerk, edit tx: Tx, id: Id<Plots>) -> Verdict {
   }
 
   records.read_book(clerk, edit tx, id.value).verify()
-}
-
-fn check_sides(sent: DeedFields) -> Deed {
-  claim if succeeds { result == sent }
-
-  if sent.grantors is none { _ = error.check_field("grantor", sent.grantor, "is needed") }
-  if sent.grantees is none { _ = error.check_field("grantee", sent.grantee, "is needed") }
-  Deed.of(sent) else fail error.bad_request(
-    "grantors can't go with grantor or share, nor grantees with grantee or address"
-  )
-}
-
-// An old deed's grantors needn't be owners, so nothing else stops one from breaking a link unseen.
-fn check_grantors(deed: Deed) -> Deed {
-  claim if succeeds { result == deed }
-
-  field = if deed.grantors is none { "grantor" } else { "grantors" }
-  is_legible = deeds.grantors_of(deed).all(name => names.is_legible(name))
-  error.check_field(field, if is_legible { deed } else { none }, "has an invisible character")
-}
-
-fn check_addresses(deed: Deed) -> Deed {
-  claim if succeeds { result == deed }
-
-  for at, grantee in deeds.grantees_of(deed) {
-    field: Text = if deed.grantees is none { "address" } else { "grantees[{at}].address" }
-    address = error.check_field(field, NewAddress.of(grantee.address else continue), "is blank")
-    _ = error.check_field(field, StorableAddress.of(address), "has a NUL character")
-  }
-
-  deed
-}
-
-fn check_grantees(deed: Deed) -> NewDeed {
-  claim if succeeds { result == deed }
-
-  field = if deed.grantees is none { "grantee" } else { "grantees" }
-  error.check_field(field, NewDeed.of(deed), "has an invisible character")
 }
 
 // The server doesn't know the town's time zone, and mustn't refuse a deed that was signed today.

@@ -1,4 +1,5 @@
-// What a deed says, and when two deeds are the same.
+// What a deed says, when two deeds are the same, and what's asked of one that the clerk sends.
+import error
 import json { Json }
 import sql { Row }
 import time { Date }
@@ -10,9 +11,6 @@ pub type Usd = Decimal(2)
 pub type Price = Usd where 0 <= it < 1_000_000_000_000
 pub type DeedDate = Date where it.year >= 1
 pub type Address = Text where 1 <= it.char_count() <= 500
-
-// `Address` doesn't ask for this, since it also has to fit the addresses that are already stored.
-pub type NewAddress = Address where not names.is_blank(it), "is blank"
 
 pub data Grantee is Json { name: Name, address: Address? = none, parts: Parts? = none }
 
@@ -43,12 +41,6 @@ pub type Deed = DeedFields
     (it.grantee is none) != (it.grantees is none),
     it.grantors is none or it.share is none,
     it.grantees is none or it.address is none
-
-// A plot only goes to names that the clerk can type again, and never to a blank address. Its
-// grantors may be older names.
-pub type NewDeed = Deed
-  where grantees_of(it).all(grantee => names.is_legible(grantee.name)),
-    grantees_of(it).all(grantee => not (grantee.address is some(given) and names.is_blank(given)))
 
 pub fn grantors_of(deed: Deed) -> Names {
   if deed.grantor is some(name) { return [name] }
@@ -91,4 +83,82 @@ fn grantor_keys(deed: Deed) -> Set<Text> { Set.of(grantors_of(deed).map(name => 
 
 fn grantee_parts(deed: Deed) -> Map<Text, Parts> {
   Map.of(terms_of(deed).grantees, one => (names.key(one.name), one.parts))
+}
+
+// ## A new deed
+// `Address` and `Deed` ask for less than these, since they also have to fit what's already stored.
+
+// All that's asked of an address, on a new deed or in a change. The database refuses a NUL too, but
+// only after every other refusal.
+pub type NewAddress = Address
+  where not names.is_blank(it), "is blank", not it.contains("\u{0}"), "has a NUL character"
+
+// A plot only goes to names that the clerk can type again, and never to a bad address.
+pub type NewDeed = Deed
+  where grantees_of(it).all(grantee => names.is_legible(grantee.name)),
+    not grantees_of(it).any(has_bad_address)
+
+fn has_bad_address(grantee: Grantee) -> Bool {
+  grantee.address is some(given) and NewAddress.of(given) is none
+}
+
+// Fails with 400 for the first field that's wrong. An old deed's grantors needn't be owners, so
+// nothing but this stops an invisible character in one from breaking a link unseen.
+pub fn check_old_deed(sent: DeedFields) -> NewDeed {
+  claim if succeeds { result == sent }
+
+  deed = check_sides(sent)
+  check_legible(if deed.grantors is none { "grantor" } else { "grantors" }, grantors_of(deed))
+  check_grantees(deed)
+}
+
+// The same for a transfer. Its grantors have to be owners, and may be stored names of any kind.
+pub fn check_transfer(sent: DeedFields) -> NewDeed {
+  claim if succeeds { result == sent }
+
+  deed = check_sides(sent)
+  check_grantees(deed)
+}
+
+fn check_sides(sent: DeedFields) -> Deed {
+  claim if succeeds { result == sent }
+
+  if sent.grantors is none { _ = error.check_field("grantor", sent.grantor, "is needed") }
+  if sent.grantees is none { _ = error.check_field("grantee", sent.grantee, "is needed") }
+  Deed.of(sent) else fail error.bad_request(
+    "grantors can't go with grantor or share, nor grantees with grantee or address"
+  )
+}
+
+// Checks the grantees' addresses, and then their names.
+fn check_grantees(deed: Deed) -> NewDeed {
+  claim if succeeds { result == deed }
+
+  (grantees, is_list) = (grantees_of(deed), deed.grantees is not none)
+  for at, grantee in grantees {
+    field: Text = if is_list { "grantees[{at}].address" } else { "address" }
+    if grantee.address is some(address) { check_address(field, address) }
+  }
+
+  check_legible(if is_list { "grantees" } else { "grantee" }, grantees.map(grantee => grantee.name))
+  deed
+}
+
+fn check_legible(field: Str, people: [Name]) {
+  if not people.all(name => names.is_legible(name)) {
+    fail invalid(field, "has an invisible character")
+  }
+}
+
+fn check_address(field: Str, address: Address) {
+  if NewAddress.of(address) is not none { return }
+
+  // `of` doesn't say why. A reader does, with the message that a change of address gets.
+  _ = json.decode<NewAddress>(json.quote(address)) catch e {
+    fail invalid(field, e.reason_as_sentence())
+  }
+}
+
+fn invalid(field: Str, take reason: error.Sentence) -> error.Error {
+  error.with_field(error.new_with_cause(400, reason, :invalid), field)
 }
