@@ -8,6 +8,7 @@ import ./addresses { AddressChange }
 import ./chains { Link, Verdict }
 import ./deeds { Deed, Grantee, NewAddress, NewDeed }
 import ./names
+import ./refusals { Refusal }
 
 // A whole book is loaded for each change. No real plot comes near this.
 pub const max_deeds = 200
@@ -51,18 +52,6 @@ pub fn Book.new(
 fn is_in_chain(deed: Deed, entries: [Entry]) -> Bool {
   entries.any(entry => not entry.is_void and deeds.is_same_deed(entry.deed, deed))
 }
-
-pub type Refusal =
-  | future_date
-  | book_is_full
-  | broken_chain
-  | not_holder
-  | share_too_large
-  | before_last_deed
-  | duplicate_deed
-  | no_such_deed
-  | later_deed_same_day
-  | not_owner
 
 // The order of a chain: by date, and deeds of one day in the order that they were entered.
 pub spec fn comes_before(a: Link, b: Link) -> Bool {
@@ -138,7 +127,7 @@ pub fn Book.change_address(edit self, name: Str, address: NewAddress, ended_day:
 
   :whole(title) = chains.walk(@chain()) else fail Refusal.broken_chain
   key = names.key(name)
-  if not title.keys().has(key) { fail Refusal.not_owner }
+  if not title.keys().has(key) { fail Refusal.addressee_not_owner }
   @address_changes[key] = AddressChange { address, last_deed: @entries.size, ended_day }
   title.name_of(key)
 }
@@ -222,7 +211,7 @@ pub fn Book.transfer(edit self, deed: NewDeed, today: Date) -> Int {
   chain = @chain()
   :whole(title) = chains.walk(chain) else fail Refusal.broken_chain
   if title.first_fault(deeds.terms_of(deed)) is some(fault) {
-    fail if fault.owned is none { Refusal.not_holder } else { Refusal.share_too_large }
+    fail if fault.owned is none { Refusal.grantor_not_owner } else { Refusal.share_too_large }
   }
 
   if chain.any(link => link.date > deed.date) { fail Refusal.before_last_deed }

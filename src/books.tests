@@ -50,18 +50,18 @@ test "the holder can transfer a plot, however their name is typed, and only once
   var book = sold_to_ann()
   seller = each("Ann Lee", " ann   LEE ")
   expect book.transfer(deed(seller, "Bo", each("1900-01-01", "2027-03-01")), today()) == 2
-  expect book.transfer(deed(seller, "Cy", "2027-03-01"), today()) fails :not_holder
+  expect book.transfer(deed(seller, "Cy", "2027-03-01"), today()) fails :grantor_not_owner
 }
 
 test "nobody else can" {
   var book = sold_to_ann()
   sale = deed(each("Bo", "Town", "AnnLee", "Ann"), "Bo", "2000-01-01")
-  expect book.transfer(sale, today()) fails :not_holder
+  expect book.transfer(sale, today()) fails :grantor_not_owner
 }
 
 test "only the town can make a plot's first sale" {
   var book = Book {}
-  expect book.transfer(deed("Ann", "Bo", "2000-01-01"), today()) fails :not_holder
+  expect book.transfer(deed("Ann", "Bo", "2000-01-01"), today()) fails :grantor_not_owner
   expect book.transfer(deed("town", "Bo", "2000-01-01"), today()) == 1
 }
 
@@ -113,7 +113,11 @@ test "a change of address replaces a deed's address, a blank or an earlier chang
 test "only a current owner on a whole chain can be given an address" {
   var book = sold_to_ann()
   _ = book.transfer(deed("Ann Lee", "Bo", "1950-01-01"), today())
-  expect book.change_address(each("Ann Lee", "Cy", "B"), "8 Pine Rd", ended_day()) fails :not_owner
+  expect book.change_address(
+    each("Ann Lee", "Cy", "B"),
+    "8 Pine Rd",
+    ended_day(),
+  ) fails :addressee_not_owner
   book.void(1)
   expect book.change_address(each("Bo", "Cy"), "8 Pine Rd", ended_day()) fails :broken_chain
   expect book.address_changes.is_empty()

@@ -7,10 +7,11 @@ import server/db { Tx }
 import server/db_group
 import ./access { Clerk }
 import ./addresses { AddressChange }
-import ./books { Book, Entry, Refusal }
+import ./books { Book, Entry }
 import ./chains { Holding, Link, Outcome }
 import ./deeds { Address }
 import ./names
+import ./refusals { Refusal }
 import ./titles { Owner, Title }
 
 // The plot's row keeps the verdict on its chain, so that a search needn't walk any chains. All
@@ -264,7 +265,7 @@ pub fn change_book<T: Owned>(
       rows.apply(change)
     },
   ) catch Refusal(refusal) {
-    fail error_for(refusal)
+    fail refusal.to_error()
   }
 
   (answer, saved.book())
@@ -293,24 +294,6 @@ fn refresh(edit tx: Tx, plot_id: Int) {
       rows.apply(_ => ())
     },
   )
-}
-
-fn error_for(refusal: Refusal) -> error.Error {
-  match refusal {
-    :future_date => error.bad_request("the deed's date is in the future", code: "future_date")
-    :book_is_full => error.conflict("the plot has as many deeds as it may", code: "too_many_deeds")
-    :broken_chain => error.conflict("the plot's chain of title is broken", code: "broken_chain")
-    :not_holder => error.conflict("the grantor isn't the plot's current holder", code: "not_holder")
-    :share_too_large => error.conflict("the grantor owns less than that", code: "share_too_large")
-    :before_last_deed => error.conflict("the plot has a later deed", code: "before_last_deed")
-    :duplicate_deed => error.conflict("that deed is already in the chain", code: "duplicate_deed")
-    :no_such_deed => error.not_found("the plot has no such deed")
-    :later_deed_same_day => error.conflict(
-      "the chain has later deeds of that day: void those first, last to first, and enter them again in order",
-      code: "later_deed_same_day",
-    )
-    :not_owner => error.conflict("that isn't one of the plot's current owners", code: "not_holder")
-  }
 }
 
 // Reads just the deeds, since a change of address has no bearing on them or on their chain. Fails
