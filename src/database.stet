@@ -118,6 +118,9 @@ pub Migrations is db.Schema {
       .block_rollback(),
     // An older build blanked the address of an owner who conveyed all of their share to themselves.
     // SQL can't walk a chain, so this lists the plots where that's possible, for `refresh_stale`.
+    // Those have an owner with no address, an address that could have been lost, and two deeds or
+    // more, since that owner first had to get a share from an earlier deed. Deeds are numbered from
+    // 1 with no gaps, so `number = 2` finds the plots that have at least two.
     db.step(
       "create_stale_plot",
       """

@@ -1,5 +1,6 @@
-// Loads and saves a plot's deed book. Every change to one goes through `change_book`.
-part records/notice_proofs
+// Loads and saves a plot's deed book. Only `update_book` saves one. It's called by `change_book`
+// for each of the clerk's changes, and by an upgrade's `refresh_stale`, which changes no book.
+part records/notice_proofs, records/upgrade
 
 import error
 import json
@@ -85,16 +86,13 @@ spec fn are_owners_after(owners: Map<Text, Addressee>, chain: [Link]) -> Bool {
   } and every key, owner in owners { chains.is_spelled(chain, key, owner.name) }
 }
 
-// A migration's mark on a plot whose owners have to be worked out again. Saving them removes it.
-data StaleMark is Row {}
-
 // A plot's row, its deeds' rows by number, and its owners and changes of address by names' keys.
 data PlotRows {
   plot: Holder,
   deeds: Map<Int, Entry>,
   owners: Map<Text, Addressee>,
   address_changes: Map<Text, AddressChange>,
-  stale: StaleMark? = none,
+  stale: StaleMark?,  // This is only loaded so that a save deletes its row.
 }
 
 fn PlotRows.tables(edit self, edit tables: db_group.Tables) {
@@ -135,7 +133,13 @@ fn PlotRows.of(book: Book) -> PlotRows {
   chain = book.chain()
   outcome = chains.walk(chain)
   owners = addressees(outcome, book)
-  PlotRows { plot: Holder.of(outcome, chain), deeds, owners, address_changes: book.address_changes }
+  PlotRows {
+    plot: Holder.of(outcome, chain),
+    deeds,
+    owners,
+    address_changes: book.address_changes,
+    stale: none,  // These owners have just been worked out.
+  }
 }
 
 fn PlotRows.book(self) -> Book { Book(@deeds.values(), @address_changes) }
@@ -159,6 +163,9 @@ fn PlotRows.apply<T: Owned>(edit self, change: pure fn(edit Book) -> T fails Ref
 
   // The holder and the owners that are saved are the ones that the saved deeds give.
   claim if succeeds { @match_book(@book()) }
+
+  // An upgrade's mark is removed, so a plot is only refreshed once.
+  claim if succeeds { @stale is none }
 
   // So the check before each commit never refuses a fair change.
   claim if succeeds { @agree() }
@@ -188,6 +195,15 @@ pub fn change_book<T: Owned>(
   claim if succeeds { PlotRows.apply returned _ }
   claim db_group.update.calls.size <= 1
 
+  update_book(edit tx, plot_id, change)
+}
+
+// This takes no clerk, since there's none during an upgrade, so it has to stay private.
+fn update_book<T: Owned>(
+  edit tx: Tx,
+  plot_id: Int,
+  change: pure fn(edit Book) -> T fails Refusal,
+) -> (T, Book) {
   key = db_group.key(["{plot_id}"])
   (answer, saved) = db_group.update(
     edit tx,
@@ -208,31 +224,6 @@ pub fn change_book<T: Owned>(
   }
 
   (answer, saved.book())
-}
-
-// Saves each stale plot's owners again, from its book as it is. This runs before the service
-// starts, or else the first change to such a plot would alter notices that it has nothing to do
-// with.
-pub fn refresh_stale() {
-  for id in db.all<Int>("select plot_id from {access.stale_plots()}") {
-    db.transaction(tx => refresh(edit tx, id))
-  }
-}
-
-fn refresh(edit tx: Tx, plot_id: Int) {
-  key = db_group.key(["{plot_id}"])
-  _ = db_group.update(
-    edit tx,
-    key,
-    PlotRows.of(Book([])),
-    PlotRows.tables,
-    PlotRows.agree,
-    rows => {
-      claim if succeeds { identical(rows.book(), (old rows).book()) }
-
-      rows.apply(_ => ())
-    },
-  )
 }
 
 // Reads just the deeds, since a change of address has no bearing on them or on their chain. Fails

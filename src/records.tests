@@ -16,6 +16,7 @@ fn sold_twice(plot: Holder, owners: [(Str, Str)] = [("bo ray", "Bo  Ray")]) -> P
     deeds: Map.of_pairs([(1, entry("Town", "Ann")), (2, entry("Ann", "Bo  Ray"))]),
     owners: Map.of(owners, ((key, name)) => (copy key, Addressee { name, address: none })),
     address_changes: Map(),
+    stale: none,
   }
 }
 
