@@ -179,6 +179,11 @@ fn PlotRows.apply<T: Owned>(edit self, change: pure fn(edit Book) -> T fails Ref
 
   var book = @book()
   changed = change(edit book)
+  spec stored = (old self).book().entries
+  prove book.entries.size >= stored.size and every at, was in stored {
+    book.entries[at].deed == was.deed and (book.entries[at].is_void or not was.is_void)
+  }
+
   self = PlotRows.of(book)
   changed
 }
