@@ -21,7 +21,7 @@ test key {
   "山田\u{3000}太郎"                     => "山田 太郎"
 }
 
-// This is NOTES.md's open question about Turkish names.
+// Ignoring case doesn't cover the Turkish ı and İ, as NOTES.md says.
 test "the capital of i is I, and not İ" {
   expect not are_same("Yıldız", "YILDIZ") and not are_same("İpek", "ipek")
 }

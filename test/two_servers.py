@@ -15,6 +15,7 @@ from fractions import Fraction
 
 TOKEN = "the-clerks-token-for-this-script"
 PORTS = [int(os.environ["PORT"]), int(os.environ["PORT"]) + 1]
+PSQL = ["psql", "-qAtX", os.environ["DATABASE_URL"]]
 MAX_DEEDS = 200
 
 
@@ -59,83 +60,82 @@ def deed(grantor, grantee, **rest):
     return {"grantor": grantor, "grantee": grantee, "date": "1950-06-01", "price": 25, **rest}
 
 
+def run_sql(statements):
+    """Runs these in one transaction, and fails if any of them does."""
+    command = [*PSQL, "-v", "ON_ERROR_STOP=1", "--single-transaction", "-f", "-"]
+    subprocess.run(command, input=statements, text=True, check=True)
+
+
+def notice(section):
+    """The holder and the address on each line of a section's notice, in order."""
+    sheet = expect(200, call("/holders.csv?" + urllib.parse.urlencode({"section": section})))
+    return [(line["holder"], line["address"]) for line in csv.DictReader(io.StringIO(sheet))]
+
+
+def race(plot, writes):
+    """Sends each (route, body) at the same moment, to the two servers in turn. Returns the replies."""
+
+    def send(i):
+        route, body = writes[i]
+        return call(f"/plots/{plot}/{route}", body, server=i % 2)
+
+    with ThreadPoolExecutor(len(writes)) as pool:
+        return list(pool.map(send, range(len(writes))))
+
+
+def winners(replies, others_get):
+    """The positions of the deeds that were accepted. Each other one has to get 409 with that code."""
+    for status, body in replies:
+        assert status == 201 or (status == 409 and body["code"] == others_get), replies
+    return [i for i, (status, _) in enumerate(replies) if status == 201]
+
+
 def racing_sales_have_one_winner():
     for number in range(10):
         plot = add_plot("Race", 1, number)
-
-        def sell(i):
-            return call(f"/plots/{plot}/transfers", deed("Town", f"Buyer {i}"), server=i % 2)
-
-        with ThreadPoolExecutor(8) as pool:
-            replies = list(pool.map(sell, range(8)))
-        winners = [i for i, (status, _) in enumerate(replies) if status == 201]
-        refusals = [body["code"] for status, body in replies if status == 409]
-        assert len(winners) == 1 and refusals == ["not_holder"] * 7, replies
-        assert expect(200, call(f"/plots/{plot}/chain"))["holder"] == f"Buyer {winners[0]}"
+        sales = [("transfers", deed("Town", f"Buyer {i}")) for i in range(8)]
+        [winner] = winners(race(plot, sales), others_get="not_holder")
+        assert expect(200, call(f"/plots/{plot}/chain"))["holder"] == f"Buyer {winner}"
 
 
 def racing_sales_of_a_third_have_three_winners():
     for number in range(10):
         plot = add_plot("Thirds", 1, number)
-
-        def sell(i):
-            sale = deed("Town", f"Buyer {i}", share="1/3")
-            return call(f"/plots/{plot}/transfers", sale, server=i % 2)
-
-        with ThreadPoolExecutor(10) as pool:
-            replies = list(pool.map(sell, range(10)))
-        refusals = [body["code"] for status, body in replies if status == 409]
-        assert refusals == ["not_holder"] * 7, replies
-        assert expect(200, call(f"/plots/{plot}/chain"))["owners"] == [
-            {"name": f"Buyer {i}", "share": "1/3"} for i, reply in enumerate(replies) if reply[0] == 201
-        ]
+        sales = [("transfers", deed("Town", f"Buyer {i}", share="1/3")) for i in range(10)]
+        buyers = winners(race(plot, sales), others_get="not_holder")
+        assert len(buyers) == 3, buyers
+        owners = expect(200, call(f"/plots/{plot}/chain"))["owners"]
+        assert owners == [{"name": f"Buyer {i}", "share": "1/3"} for i in buyers]
 
 
 def racing_copies_of_a_deed_have_one_winner():
+    sale = deed("Town", "Buyer", share="1/4")
+    copies = [("transfers" if i % 4 < 2 else "deeds", sale) for i in range(10)]
     for number in range(10):
         plot = add_plot("Copies", 1, number)
-
-        def send(i):
-            route = "transfers" if i % 4 < 2 else "deeds"
-            return call(f"/plots/{plot}/{route}", deed("Town", "Buyer", share="1/4"), server=i % 2)
-
-        with ThreadPoolExecutor(10) as pool:
-            replies = list(pool.map(send, range(10)))
-        refusals = [body["code"] for status, body in replies if status == 409]
-        assert refusals == ["duplicate_deed"] * 9, replies
+        assert len(winners(race(plot, copies), others_get="duplicate_deed")) == 1
         assert expect(200, call(f"/plots/{plot}/chain"))["owners"][0] == {"name": "Buyer", "share": "1/4"}
 
 
-def addresses_in(section):
-    sheet = expect(200, call("/holders.csv?" + urllib.parse.urlencode({"section": section})))
-    return {line["holder"]: line["address"] for line in csv.DictReader(io.StringIO(sheet))}
-
-
 def racing_changes_of_address_are_all_kept():
-    moves = {f"Heir {n}": f"{n} Elm St" for n in range(20)}
+    addresses = {f"Heir {n}": f"{n} Elm St" for n in range(20)}
     for number in range(10):
-        plot = add_plot(f"Moves {number}", 1, 5)
-        sale = deed("Town", None, grantees=[{"name": name} for name in moves])
+        plot = add_plot(f"Heirs {number}", 1, 5)
+        sale = deed("Town", None, grantees=[{"name": name} for name in addresses])
         expect(201, call(f"/plots/{plot}/transfers", sale))
 
-        writes = [("address", {"name": name, "address": moves[name]}, 200) for name in moves]
-        writes.insert(2 * number, ("transfers", deed("Heir 0", "Heir 1", share="1/40"), 201))
-
-        def send(i):
-            route, body, status = writes[i]
-            expect(status, call(f"/plots/{plot}/{route}", body, server=i % 2))
-
-        with ThreadPoolExecutor(len(writes)) as pool:
-            list(pool.map(send, range(len(writes))))
-        assert addresses_in(f"Moves {number}") == moves
+        writes = [("address", {"name": name, "address": addresses[name]}) for name in addresses]
+        writes.insert(2 * number, ("transfers", deed("Heir 0", "Heir 1", share="1/40")))
+        for (route, _), reply in zip(writes, race(plot, writes)):
+            expect(200 if route == "address" else 201, reply)
+        assert notice(f"Heirs {number}") == sorted(addresses.items())
         assert expect(200, call(f"/plots/{plot}/chain"))["owners"][1]["share"] == "3/40"
 
 
 @contextmanager
 def slow_searches():
     """Locks the table of plots, so that each search that gets a connection has to wait."""
-    command = ["psql", "-qAtX", os.environ["DATABASE_URL"]]
-    with subprocess.Popen(command, stdin=subprocess.PIPE, stdout=subprocess.PIPE, text=True) as psql:
+    with subprocess.Popen(PSQL, stdin=subprocess.PIPE, stdout=subprocess.PIPE, text=True) as psql:
         print("begin; lock table plot; select 'locked';", file=psql.stdin, flush=True)
         assert psql.stdout.readline() == "locked\n"
         yield
@@ -194,13 +194,11 @@ def the_fullest_plot_still_works():
 
     query = urllib.parse.urlencode({"section": section, "holder": holder})
     assert expect(200, call(f"/plots?{query}", token=None))["items"][0]["id"] == plot
-    sheet = expect(200, call("/holders.csv?" + urllib.parse.urlencode({"section": section})))
-    [line] = csv.DictReader(io.StringIO(sheet))
-    assert (line["holder"], line["address"]) == (holder, address)
+    assert notice(section) == [(holder, address)]
 
     new_address = "\U0001f3e1" * 500
     expect(200, call(f"/plots/{plot}/address", {"name": holder, "address": new_address}))
-    assert addresses_in(section) == {holder: new_address}
+    assert notice(section) == [(holder, new_address)]
 
     assert expect(200, call(f"/plots/{plot}/deeds/100/void", {}))["chain"]["deed"] == 101
 
@@ -234,7 +232,7 @@ def the_most_divided_plot_still_works():
     # Each request walks the whole chain, so all but the last two deeds are entered by SQL.
     rows = [{**one, "plot_id": plot, "number": n + 1, "is_void": False} for n, one in enumerate(deeds)]
     fill = f"insert into deed select * from json_populate_recordset(null::deed, '{json.dumps(rows[:-2])}')"
-    subprocess.run(["psql", "-qX", "-v", "ON_ERROR_STOP=1", os.environ["DATABASE_URL"]], input=fill, text=True, check=True)
+    run_sql(fill)
     expect(201, call(f"/plots/{plot}/deeds", deeds[-2]))
     assert expect(409, call(f"/plots/{plot}/deeds", deeds[-2]))["code"] == "duplicate_deed"
     verdict = expect(201, call(f"/plots/{plot}/transfers", deeds[-1]))["chain"]
@@ -245,21 +243,19 @@ def the_most_divided_plot_still_works():
     assert expect(200, call(f"/plots/{plot}/deeds"))["items"][-1]["grantees"] == deeds[-1]["grantees"]
     query = urllib.parse.urlencode({"holder": owners[-1]["name"], "section": "divided"})
     assert expect(200, call(f"/plots?{query}", token=None))["items"][0]["owners"] == owners
-    lines = csv.DictReader(io.StringIO(expect(200, call("/holders.csv?section=divided"))))
-    assert [line["holder"] for line in lines] == sorted(shares)[1:]
+    assert [holder for holder, _ in notice("divided")] == sorted(shares)[1:]
 
     # Every owner changes their address, and all but the first do that by SQL.
     first, new_address = owners[1]["name"], "\U0001f3e1" * 500
-    fill = f"""
+    run_sql(f"""
         insert into address_change (plot_id, name_key, address, last_deed)
         select plot_id, name_key, '{new_address}', {MAX_DEEDS} from owner
         where plot_id = {plot} and name not in ('Town', '{first}');
         update owner set address = '{new_address}'
         where plot_id = {plot} and name not in ('Town', '{first}')
-        """
-    subprocess.run(["psql", "-qX", os.environ["DATABASE_URL"], "-c", fill], check=True)
+        """)
     expect(200, call(f"/plots/{plot}/address", {"name": first, "address": new_address}))
-    assert addresses_in("divided") == dict.fromkeys(sorted(shares)[1:], new_address)
+    assert notice("divided") == [(name, new_address) for name in sorted(shares)[1:]]
     assert expect(200, call(f"/plots/{plot}/chain")) == verdict
 
     assert expect(200, call(f"/plots/{plot}/deeds/100/void", {}))["chain"]["deed"] == 101
@@ -268,7 +264,7 @@ def the_most_divided_plot_still_works():
 def a_large_section_is_exported_whole():
     """Fills a section by SQL, with far more plots than the export reads in one batch."""
     count = 30_000
-    fill = f"""
+    run_sql(f"""
         insert into plot (section, section_key, row, number, holder, holder_key, holder_deed)
         select 'Large', 'large', n / 100, n % 100, 'Heir ' || n, 'heir ' || n, 1
         from generate_series({count - 1}, 0, -1) n;
@@ -277,22 +273,19 @@ def a_large_section_is_exported_whole():
         insert into owner (plot_id, name_key, name)
         select id, holder_key, holder from plot where section_key = 'large';
         analyze
-        """
-    subprocess.run(["psql", "-qX", os.environ["DATABASE_URL"], "-c", fill], check=True)
-    sheet = expect(200, call("/holders.csv?section=large"))
-    holders = [line["holder"] for line in csv.DictReader(io.StringIO(sheet))]
+        """)
+    holders = [holder for holder, _ in notice("large")]
     assert holders == [f"Heir {n}" for n in range(count)], len(holders)
 
 
 def costly_filters_dont_shut_out_another_visitor():
     """Each filter has Postgres read a text of 32 KB once for every plot, which takes seconds."""
-    fill = """
+    run_sql("""
         insert into plot (section, section_key, row, number, holder, holder_key)
         select 'B2', 'b2', n / 100, n % 100, 'Town', 'town' from generate_series(1, 30000) n;
         insert into owner (plot_id, name_key, name)
         select id, holder_key, holder from plot where section_key = 'b2'
-        """
-    subprocess.run(["psql", "-qX", os.environ["DATABASE_URL"], "-c", fill], check=True)
+        """)
     query = urllib.parse.urlencode({"filter": f"'{'x' * 32_000}' contains section"})
     with ThreadPoolExecutor(4) as pool:
         for _ in range(4):
