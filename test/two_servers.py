@@ -178,6 +178,10 @@ def day_of(n):
     return "1950-06-01" if n < 100 else "1950-06-02"
 
 
+def a_void_breaks_its_chain(plot):
+    assert expect(200, call(f"/plots/{plot}/deeds/100/void", {}))["chain"]["deed"] == 101
+
+
 def the_fullest_plot_still_works():
     section, address = long_name(-1), "\U0001f3e0" * 500
     plot = add_plot(section, 2**63 - 1, 2**63 - 1)
@@ -200,7 +204,7 @@ def the_fullest_plot_still_works():
     expect(200, call(f"/plots/{plot}/address", {"name": holder, "address": new_address}))
     assert notice(section) == [(holder, new_address)]
 
-    assert expect(200, call(f"/plots/{plot}/deeds/100/void", {}))["chain"]["deed"] == 101
+    a_void_breaks_its_chain(plot)
 
 
 def heirs(generation):
@@ -212,9 +216,11 @@ def heirs(generation):
     ]
 
 
-def the_most_divided_plot_still_works():
-    """Each deed adds 20 owners, out of a share of the town's or all of an earlier heir's."""
-    plot = add_plot("Divided", 1, 1)
+def most_divided_chain():
+    """Returns a full plot's deeds, and the owners that they leave, in order and so the town first.
+
+    Each deed adds 20 owners, out of a share of the town's or all of an earlier heir's.
+    """
     shares, deeds = {"Town": Fraction(1)}, []
     for n in range(MAX_DEEDS):
         if n == MAX_DEEDS - 1:
@@ -229,36 +235,57 @@ def the_most_divided_plot_still_works():
         shares.update({heir["name"]: conveyed * heir["parts"] / 1999 for heir in heirs(n)})
         deeds.append({**side, "grantees": heirs(n), "date": day_of(n), "price": 25})
 
-    # Each request walks the whole chain, so all but the last two deeds are entered by SQL.
-    rows = [{**one, "plot_id": plot, "number": n + 1, "is_void": False} for n, one in enumerate(deeds)]
-    fill = f"insert into deed select * from json_populate_recordset(null::deed, '{json.dumps(rows[:-2])}')"
-    run_sql(fill)
-    expect(201, call(f"/plots/{plot}/deeds", deeds[-2]))
-    assert expect(409, call(f"/plots/{plot}/deeds", deeds[-2]))["code"] == "duplicate_deed"
-    verdict = expect(201, call(f"/plots/{plot}/transfers", deeds[-1]))["chain"]
-
     owners = [{"name": name, "share": str(shares[name])} for name in sorted(shares)]
-    assert len(owners) > 3800 and verdict["owners"] == owners
-    assert expect(200, call(f"/plots/{plot}/chain")) == verdict
-    assert expect(200, call(f"/plots/{plot}/deeds"))["items"][-1]["grantees"] == deeds[-1]["grantees"]
-    query = urllib.parse.urlencode({"holder": owners[-1]["name"], "section": "divided"})
-    assert expect(200, call(f"/plots?{query}", token=None))["items"][0]["owners"] == owners
-    assert [holder for holder, _ in notice("divided")] == sorted(shares)[1:]
+    assert len(owners) > 3800
+    return deeds, owners
 
-    # Every owner changes their address, and all but the first do that by SQL.
-    first, new_address = owners[1]["name"], "\U0001f3e1" * 500
+
+def add_plot_by_sql(section, deeds):
+    """Each request walks the whole chain, so this is far quicker. The next write saves the owners."""
+    plot = add_plot(section, 1, 1)
+    rows = [{**one, "plot_id": plot, "number": n + 1, "is_void": False} for n, one in enumerate(deeds)]
+    run_sql(f"insert into deed select * from json_populate_recordset(null::deed, '{json.dumps(rows)}')")
+    return plot
+
+
+def it_takes_its_last_deeds(plot, old_deed, sale, owners):
+    expect(201, call(f"/plots/{plot}/deeds", old_deed))
+    assert expect(409, call(f"/plots/{plot}/deeds", old_deed))["code"] == "duplicate_deed"
+    verdict = expect(201, call(f"/plots/{plot}/transfers", sale))["chain"]
+    assert verdict["owners"] == owners
+    assert expect(200, call(f"/plots/{plot}/chain")) == verdict
+    assert expect(200, call(f"/plots/{plot}/deeds"))["items"][-1]["grantees"] == sale["grantees"]
+
+
+def its_owners_are_found_and_get_the_notice(section, owners):
+    query = urllib.parse.urlencode({"holder": owners[-1]["name"], "section": section})
+    assert expect(200, call(f"/plots?{query}", token=None))["items"][0]["owners"] == owners
+    assert [holder for holder, _ in notice(section)] == [owner["name"] for owner in owners[1:]]
+
+
+def every_owner_can_change_their_address(plot, section, owners):
+    """All but the first do that by SQL."""
+    names, new_address = [owner["name"] for owner in owners[1:]], "\U0001f3e1" * 500
+    verdict = expect(200, call(f"/plots/{plot}/chain"))
+    the_others = f"plot_id = {plot} and name not in ('Town', '{names[0]}')"
     run_sql(f"""
         insert into address_change (plot_id, name_key, address, last_deed)
-        select plot_id, name_key, '{new_address}', {MAX_DEEDS} from owner
-        where plot_id = {plot} and name not in ('Town', '{first}');
-        update owner set address = '{new_address}'
-        where plot_id = {plot} and name not in ('Town', '{first}')
+        select plot_id, name_key, '{new_address}', {MAX_DEEDS} from owner where {the_others};
+        update owner set address = '{new_address}' where {the_others}
         """)
-    expect(200, call(f"/plots/{plot}/address", {"name": first, "address": new_address}))
-    assert notice("divided") == [(name, new_address) for name in sorted(shares)[1:]]
+    expect(200, call(f"/plots/{plot}/address", {"name": names[0], "address": new_address}))
+    assert notice(section) == [(name, new_address) for name in names]
     assert expect(200, call(f"/plots/{plot}/chain")) == verdict
 
-    assert expect(200, call(f"/plots/{plot}/deeds/100/void", {}))["chain"]["deed"] == 101
+
+def the_most_divided_plot_still_works():
+    """The steps share one plot, in this order, since it takes seconds to build."""
+    deeds, owners = most_divided_chain()
+    plot = add_plot_by_sql("Divided", deeds[:-2])
+    it_takes_its_last_deeds(plot, deeds[-2], deeds[-1], owners)
+    its_owners_are_found_and_get_the_notice("divided", owners)
+    every_owner_can_change_their_address(plot, "divided", owners)
+    a_void_breaks_its_chain(plot)
 
 
 def a_large_section_is_exported_whole():
