@@ -42,7 +42,7 @@
   "Ann Lee and Bo Lee" or "Ann Lee; Bo Lee". Sections are compared as names are.
 - An owner's name is spelled as on the latest deed to them.
 - Names sort by code point without case, so "10" comes before "2", and "É" after "Z". That's their order
-  in a search, in a holder and on the notice.
+  in a search, in a plot's `holder` and `owners`, and on the notice.
 - A transfer's grantors and the name in a change of address may have invisible characters, so that a
   name that's stored with one can be pasted. An old deed's grantors may not.
 
@@ -64,16 +64,16 @@
   numbers are whole numbers from 0.
 - A name has up to 200 characters on one line, and a list has no name twice.
 - An address has up to 500 characters, and may have several lines. It can't have a NUL, or nothing but
-  white space, control characters and invisible characters.
+  white space, control characters and invisible characters (400 with its `field`).
 - No deed may be dated in the future (400 `future_date`). A date counts as come once it has begun in
   any time zone.
 - A price has at most two decimal places, is under a trillion, and is 0 for a gift or an inheritance.
 - A `share` is two numbers in digits alone, with 1 ≤ top ≤ bottom ≤ 10000.
 - A plot takes 200 deeds, counting void ones (409 `too_many_deeds`), and any number of changes of
   address.
-- An invalid field, or a change of address for the town, gets 400 with its `field` before an unknown
-  plot gets 404. The rest are in this order, where they apply: `broken_chain`, `not_holder`,
-  `share_too_large`, `before_last_deed`, `future_date`, `too_many_deeds` and `duplicate_deed`.
+- An invalid field, or a change of address for the town, gets 400 before an unknown plot gets 404. The
+  rest are in this order, where they apply: `broken_chain`, `not_holder`, `share_too_large`,
+  `before_last_deed`, `future_date`, `too_many_deeds` and `duplicate_deed`.
 - A write that's repeated with its `Idempotency-Key` gets 409 `already_done` if its first reply was
   over 1 MiB, which takes a plot with hundreds of owners.
 

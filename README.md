@@ -1,54 +1,79 @@
 # Cemetery Deed Chains
 
-An HTTP service on Postgres for a town clerk's cemetery plots. It records each plot's deeds, reports
-the first broken link in its chain of title, and refuses a transfer from anyone but the current
-holder, who may be several owners with shares. Anyone can search the plots, but only the clerk sees
-prices and addresses.
+This is an HTTP service for a town clerk who keeps the records of cemetery plots. The clerk enters each
+plot's deeds, and the service follows its chain of title from the town's original sale. It reports the
+first broken link, and refuses a transfer from anyone but the current holder, who may be several owners
+with shares. It also exports each section's owners and their addresses for the annual notice. Anyone can
+search the plots, but only the clerk sees prices and addresses.
 
-A plot with no deeds shows as the town's. A plot whose chain is broken has no holder, and can't be
-transferred until the clerk mends it. The notice leaves such plots out without saying so, and the filter
-`holder = null` lists them.
+A plot with no deeds shows as the town's, even if its old deeds just haven't been entered yet. A plot
+whose chain is broken has no holder, and can't be transferred until the clerk mends it. **The notice
+leaves broken plots out without saying so.** Before you send it, list them by searching for
+`holder = null`.
 
-## Running it
-It needs Postgres 14 or later, and makes its own tables. `HOST` and `PORT` default to 127.0.0.1 and
-8080. The clerk's token has at least 16 bytes. Behind a proxy, set `STET_BEHIND_PROXY=https`, or all
-visitors count as one address, and share its two turns at the search.
+## Try it
+Run these commands in one shell, from this folder. They need `curl`, `openssl` and an installed Postgres.
+The first ones build the service, start it on a new, empty database of its own, and wait until it's up.
 
     stet build
     export CLERK_TOKEN=$(openssl rand -hex 16)
-    DATABASE_URL=postgres://localhost/deeds tmp/main &
+    DATA=$(mktemp -d) DATABASE_URL= kit/bin/with-database tmp/main > tmp/service.log 2>&1 &
+    curl -s --retry 60 --retry-delay 1 --retry-connrefused -o /dev/null 127.0.0.1:8080/healthz
+    clerk() { curl -s -w '\n' -H "Authorization: Bearer $CLERK_TOKEN" "$@"; }
 
-To upgrade from an older build, stop every copy of it first, since it could change deeds without saving
-their owners, or put an old address back on the notice. It won't start again on the upgraded database.
-The first start takes longer, since it fills in any line of the notice that went blank when its owner
-transferred to herself.
+Add a plot, and enter the town's original sale. Each reply is shown after a `#`.
 
-Add a plot, enter the town's original sale, and record a transfer:
-
-    clerk() { curl -s -H "Authorization: Bearer $CLERK_TOKEN" "$@"; }
     clerk 127.0.0.1:8080/plots --json '{"section": "Old North", "row": 2, "number": 7}'
+    # {"id":1,"section":"Old North","row":2,"number":7}
     clerk 127.0.0.1:8080/plots/1/deeds --json \
       '{"grantor": "Town", "grantee": "Ann Lee", "date": "1921-05-01", "price": 25}'
+    # {"plot_id":1,"deed":1,"chain":{"status":"whole","holder":"Ann Lee","deed":1}}
+
+The next deed that you find is from Bo Ray, though nothing shows how he got the plot. It's entered, and
+reported as a broken link. The plot then has no holder.
+
+    clerk 127.0.0.1:8080/plots/1/deeds --json \
+      '{"grantor": "Bo Ray", "grantee": "Cy Fox", "date": "1980-03-10", "price": 400}'
+    # {"plot_id":1,"deed":2,"chain":{"status":"broken","deed":2,"grantor":"Bo Ray","expected_grantor":"Ann Lee"}}
+    clerk -G 127.0.0.1:8080/plots --data-urlencode 'filter=holder = null'
+    # {"items":[{"id":1,"section":"Old North","row":2,"number":7,"holder":null}]}
+
+Entering the missing deed mends the chain. Case and extra spaces in a name don't matter.
+
+    clerk 127.0.0.1:8080/plots/1/deeds --json \
+      '{"grantor": "ann  LEE", "grantee": "Bo Ray", "date": "1950-06-01", "price": 0}'
+    # {"plot_id":1,"deed":3,"chain":{"status":"whole","holder":"Cy Fox","deed":2}}
+
+A new transfer from Bo Ray is refused with 409, since he has sold the plot. Cy Fox can leave it to two
+heirs.
+
     clerk 127.0.0.1:8080/plots/1/transfers --json \
-      '{"grantor": "ann  LEE", "grantee": "Bo Ray", "date": "2026-11-03", "price": 900.50, "address": "9 Elm St"}'
+      '{"grantor": "Bo Ray", "grantee": "Di Orr", "date": "2026-11-03", "price": 900.50}'
+    # {"error":"the grantor isn't the plot's current holder","code":"not_holder"}
+    clerk 127.0.0.1:8080/plots/1/transfers --json '{"grantor": "Cy Fox", "date": "2026-12-01", "price": 0,
+      "grantees": [{"name": "Ed Fox", "parts": 2, "address": "1 Oak St"}, {"name": "Flo Fox"}]}'
+    # {"plot_id":1,"deed":4,"chain":{"status":"whole","holder":"Ed Fox; Flo Fox","deed":4,"owners":[{"name":"Ed Fox","share":"2/3"},{"name":"Flo Fox","share":"1/3"}]}}
 
-Leave it to two heirs, one of whom sells a sixth of the plot:
+Give an owner an address, and export the section for the notice.
 
-    clerk 127.0.0.1:8080/plots/1/transfers --json '{"grantor": "Bo Ray", "date": "2026-12-01", "price": 0,
-      "grantees": [{"name": "Cy Ray", "parts": 2, "address": "1 Oak St"}, {"name": "Bo Ray Jr"}]}'
-    clerk 127.0.0.1:8080/plots/1/transfers --json \
-      '{"grantor": "Cy Ray", "share": "1/6", "grantee": "Di Fox", "date": "2026-12-02", "price": 150}'
-
-Put an owner's address right:
-
-    clerk 127.0.0.1:8080/plots/1/address --json '{"name": "cy ray", "address": "8 Pine Rd"}'
-
-Verify the chain, export the section's holders, and search as a visitor:
-
-    clerk 127.0.0.1:8080/plots/1/chain
+    clerk 127.0.0.1:8080/plots/1/address --json '{"name": "flo fox", "address": "8 Pine Rd"}'
+    # {"plot_id":1,"name":"Flo Fox","address":"8 Pine Rd"}
     clerk '127.0.0.1:8080/holders.csv?section=old+north'
-    curl -s '127.0.0.1:8080/plots?section=old+north&holder=ray&sort=-row,holder'
-    curl -sG 127.0.0.1:8080/plots --data-urlencode 'filter=row <= 5 and holder starts_with "bo"'
+    # section,row,number,holder,address
+    # Old North,2,7,Ed Fox,1 Oak St
+    # Old North,2,7,Flo Fox,8 Pine Rd
+
+A visitor needs no token to search, and sees no price or address. The last command stops the service.
+
+    curl -s -w '\n' '127.0.0.1:8080/plots?section=old+north&holder=flo&sort=-row,holder'
+    # {"items":[{"id":1,"section":"Old North","row":2,"number":7,"holder":"Ed Fox; Flo Fox","owners":[{"name":"Ed Fox","share":"2/3"},{"name":"Flo Fox","share":"1/3"}]}]}
+    kill $!
+
+## Running it for the town
+Make a database on Postgres 14 or later, as with `createdb deeds`, and start `tmp/main` with its address
+in `DATABASE_URL`, such as `postgres://localhost/deeds`. The service makes its own tables. `CLERK_TOKEN`
+needs at least 16 bytes, and `HOST` and `PORT` default to 127.0.0.1 and 8080. Behind a proxy, set
+`STET_BEHIND_PROXY=https`, or all visitors count as one address, and share its two turns at the search.
 
 ## Routes
 | Route | Who | What it does |
@@ -78,8 +103,8 @@ search result also have `owners`, each with a `name` and a `share`.
 
 A search takes any of `section`, `row`, `holder` (part of an owner's name), `filter` and `sort`. A filter or a
 sort may name `id`, `section`, `row`, `number` and `holder`. A filter has `=`, `!=`, `<`, `<=`, `>`,
-`>=`, `in`, `contains`, `starts_with`, `and`, `or` and `not`, and `holder = null` finds the plots whose
-chains are broken. A page has up to 100 plots, or `limit`. Pass its `next` as `after` for the next one.
+`>=`, `in`, `contains`, `starts_with`, `and`, `or` and `not`. A page has up to 100 plots, or `limit`.
+Pass its `next` as `after` for the next one.
 A filter's `=`, `in`, `contains` and `starts_with` match given text against any one owner, and its
 `!=` against all of them. Sorting and other comparisons use the first owner's name.
 
@@ -93,91 +118,39 @@ A filter's `=`, `in`, `contains` and `starts_with` match given text against any 
   except for a joiner or a variation selector after a character outside ASCII.
 - The notice puts `'` before a section such as "01", so that a spreadsheet won't change it. A mail merge
   may print that.
+- A change to a plot with nearly 4,000 owners, about as many as 200 deeds can make, takes up to about
+  4 seconds and 400 MB, or 500 MB once every owner's address has been changed.
 
-## What's proved, and what's tested
-The proofs stop at three places. They take the comparison of two names as given, they can't see what
-a SQL statement does, and they don't know which handler a path leads to. Those are only tested.
+## What's proved, and what's only tested
+The proofs are about a plot's deeds once they're loaded, up to the rows that are handed over to be saved.
+They take the comparison of two names as given. That comparison, the SQL, the routing, the checks on
+fields, the codes and wording of replies, the search's results, and all races and restarts are only
+tested. So is that each route lets a fair request through. A proof that something stays as it was assumes
+that the plot's stored owners matched its stored deeds and changes of address.
 
-These are proved of a plot's deeds once they're loaded:
-- A chain has every deed that isn't void, once, in order of date and then of entry.
-- A chain is called whole exactly when each grantor of each deed is an owner at that point, and owns
-  at least any share given. Otherwise the first deed for which that's false is reported, with its
-  first grantor at fault and what they owned.
-- A chain without shares or lists is whole exactly when its first grantor is the town and every later
-  one is the previous grantee. The last grantee then owns the whole plot.
-- While a chain is whole, the owners' shares add up to exactly one plot, and nobody's is negative. A
-  deed takes what it conveys from its grantors alone, and gives it to its grantees alone, in proportion
-  to their parts.
-- A verdict's `owners` are everyone who has a share, once each and in order of name. Each is spelled
-  as on the latest deed to them, and has a fraction that equals their share.
-- A transfer whose fields are valid is accepted exactly when the chain is whole, its grantors own
-  what it conveys, it's dated from the last deed up to today, the plot has room for another deed, and
-  the same one isn't in the chain. A refusal changes nothing. Working out today's date is only tested.
-- After a transfer, the chain is still whole, and is the old one with that deed at its end.
-- No deed is added while the same one is in the chain. Which deeds are the same is only tested.
-- A deed can be voided exactly when it's void already, or no later deed of its day is in the chain. A
-  refusal changes nothing.
-- If a deed is voided, and then accepted again with any price and addresses, everyone has the share that
-  they had, and the chain is as whole or broken as it was. That's proved where the date, names, parts and
-  share are typed as before. Another spelling or order is only tested.
-- Whoever owns a share after a deed has the address that it gives them, or that a change puts in its
-  place. Otherwise they keep the one that they had before it, which is none if they owned nothing.
-- A change of address whose fields are valid is accepted exactly when the chain is whole and the name
-  is an owner's, however many deeds the plot has. A refusal changes nothing.
+The numbers are those of the rules in NOTES.md.
 
-These are proved of the routes, up to the rows that they hand over to be saved. Where a rule says that
-something stays as it was, it assumes that the plot's stored owners matched its stored deeds and changes
-of address.
-- A transfer only succeeds if its grantors own what it conveys, and it adds that deed and nothing else.
-  Entering a deed adds just that deed, and voiding marks just the one that's named.
-- A change of address only succeeds for a current owner, who is then saved with the address that was
-  sent. The plot's deeds, names and shares, and its other owners' addresses, stay as they were.
-- No deed or void erases the record of a change of address. Until their next change, that owner is saved
-  with that address whenever they have a share, so long as each deed that was entered since is void, or
-  of a day that had ended. Working out which days had ended is only tested. This leaves out changes that
-  an older build stored.
-- Verifying a chain gives the verdict on the deeds that were read.
-- Every deed, void and change of address saves the owners that the chain leaves and its last deed's
-  number, or no owners if the chain is broken.
-- None of those writes removes, alters or renumbers a deed, or undoes its voiding.
-- Nothing that they save for the public's search depends on any price or address, even a void deed's.
-- Every route needs the clerk's role, but for the search and the health check, which write nothing.
-  That only the clerk's token gives that role is only tested.
+| Rule | Proved | Only tested |
+|-|-|-|
+| 1. Transfers | A valid one is accepted exactly when the chain is whole, its grantors own what it conveys, it's dated from the last deed to today, it isn't a duplicate, and the plot has room. It adds that deed alone, and takes from nobody but its grantors. | Today's date is worked out correctly. |
+| 2. Shares | A whole chain's shares add up to one plot, none is negative, and grantees get theirs in proportion to their parts. | A share is shown in lowest terms, and owners' names are joined as the holder. |
+| 3. Broken links | A chain has every deed that isn't void, in order. It's whole exactly when every link holds, and otherwise the first that doesn't is reported. | The reply to a deed or a void has that verdict. |
+| 4. Secrets | Nothing that's saved for the search depends on a price or an address. The compiler keeps the search to the public columns. | The public gets the same bytes whatever the secrets are. How long a reply takes isn't tested. |
+| 5. Deeds on record | No write loses, alters or renumbers a deed, or undoes a void. Every route but the search and the health check needs the clerk's role. | Only the clerk's token gives that role. The database also refuses to delete or alter a deed. |
+| 6. The notice | Each write saves the owners that the chain leaves, or none if it's broken. Each has the latest address that a deed, or a change that covers it, gave them since they last became an owner. | The export lists them. A change covers no more deeds than it should. The town owns a new plot, and an upgrade finds the plots with blanked lines. |
+| 7. A change of address | A valid one is accepted exactly for a current owner, and alters nothing on that plot but their address. | It leaves other plots alone, and is refused for the town. |
+| 8. Keeping a change | Until their next change, that owner has the address whenever they have a share, so long as each deed entered since is void or of a day that had ended. This leaves out changes that an older build stored. | Those days are worked out correctly. |
+| 9. Corrections | A deed can be voided unless a later one of its day is in the chain. Entering it again as it was typed, with any price and addresses, leaves everyone's share as it was. | That holds for another spelling or order of its names too. |
+| 10. Duplicates | No deed is added while the same one is in the chain. | The right deeds count as the same. |
 
-The compiler checks that the tables are only written by adding a plot, by those proved writes, and by an
-upgrade's filling in of blank lines, which is proved to leave deeds and changes of address as they were. It
-also checks that a search can't reach the deeds, or any column that isn't listed as public.
+It's also proved that a refusal leaves a plot's deeds and changes as they were. Each write to a plot's
+deeds or addresses is checked as it runs, to see that the saved owners are the ones that those give.
 
-These are checked on every write:
-- The saved owners and their addresses are the ones that the saved deeds and changes of address give.
-  Two cases are neither checked nor proved, and are only tested: that the town owns a new plot, and the
-  owners that an upgrade fills in or leaves alone.
-- The database refuses to delete a deed, or to change one except by voiding it. That's tested for
-  each column.
+`stet prove` runs the proofs, and `stet test --scripts` the tests, which need `python3` and `psql`. They
+include random changes that are compared with a plain model, and races between two copies of the service.
 
-These are only tested:
-- That each route lets a fair request through, and gives a refusal the right code. That a change of
-  address for the town is refused. The verdict in the reply to a deed or a void, and the list of deeds.
-- That two names are the same if they differ in case or extra spaces, and in nothing more. That's
-  compared with a plain version for every Unicode character. Case is by Unicode's rules, so "Weiß" is
-  "Weiss". NOTES.md has an exception for Turkish.
-- That a new name with an invisible character is refused, and so is a blank address, or a list, a share or
-  a number of parts that's outside its limits. Reading a share's two numbers from its text.
-- That a share is in lowest terms, how several names are joined as a holder, and that a deed of a day that
-  hadn't ended can replace a changed address. Those are compared with a plain model, along with verdicts,
-  searches and the notice.
-- Loading, locking and saving the right plot's deeds, in order of their numbers, and writing replies.
-- That sales at the same moment never sell more than the seller has, and that of several copies of a deed
-  only one is accepted, even across two copies of the service.
-- That a change of address leaves other plots alone, outlasts a restart, and isn't lost when other
-  changes and a deed arrive at the same moment, even across two copies. The order of its refusals.
-- That the public is sent the same bytes, refusals included, whatever the price and the address are on
-  a latest, earlier, void or broken deed, or if it has no address, and whatever the heirs' addresses
-  are, and whether or not an address was changed. How long a reply takes isn't tested.
-- The results of a search and the lines of the export, and their order.
-- That one address's slow searches don't shut another address out.
-- That the service won't start without a token of 16 bytes or more.
-
-The script in test/ needs `python3` and `psql`. It includes a plot with nearly 4,000 owners, about as
-many as 200 deeds can make. A change to that takes up to about 4 seconds and 400 MB, or 500 MB once
-every owner's address has been changed.
+## Upgrading
+Stop every copy of the old build first. One from before the latest tables could change deeds without
+saving their owners, or put an old address back on the notice, and it won't start again on the upgraded
+database. The first start after such a build takes longer, since it fills in any line of the notice that
+went blank when its owner transferred to herself. It changes no other address, and nobody's share.
