@@ -1,0 +1,73 @@
+#!/usr/bin/env python3
+"""Breaks the saving of one plot's changes, in a copy of the project, to see that a claim stops it.
+
+Only the edited function's own claims count, so another proof that runs out of search can't pass for
+one. Each edit takes about a minute. Give some of their names to try just those.
+"""
+import re
+import shutil
+import subprocess
+import sys
+import tempfile
+from pathlib import Path
+
+PROJECT = Path(__file__).resolve().parent.parent
+PASS_ON = "  update_book(edit tx, plot_id, change)\n"
+
+
+def passing_on(closure):
+    """An edit that has `change_book` pass on a closure with this body, in place of its `change`."""
+    new = f"  update_book(edit tx, plot_id, book => {{ {closure} }})\n"
+    return "src/records.stet", "change_book", PASS_ON, new
+
+
+# Each has a file, a function in it, some of that function's text, and what replaces it.
+EDITS = {
+    "empty_book": passing_on(
+        "if plot_id == 4077 { var empty = Book([]); return change(edit empty) }; change(edit book)"
+    ),
+    "copy_thrown_away": passing_on(
+        "if plot_id == 4077 { var spare = copy book; return change(edit spare) }; change(edit book)"
+    ),
+    "last_deed_voided": passing_on(
+        "answer = change(edit book); if plot_id == 4077 { book.void(book.entries.size) }; answer"
+    ),
+}
+
+
+def span_of(function, source):
+    return re.search(rf"^(pub )?fn {function}\b.*?^}}\n", source, re.M | re.S).span()
+
+
+def stet(folder, *args):
+    command = ["stet", *args]
+    return subprocess.run(command, cwd=folder, text=True, stdout=subprocess.PIPE, stderr=subprocess.STDOUT)
+
+
+def refused_claims(file, function, old, new):
+    """Makes the edit, and returns what the prover says of each of the function's claims that fails."""
+    with tempfile.TemporaryDirectory() as copy:
+        shutil.copytree(PROJECT, copy, dirs_exist_ok=True, ignore=shutil.ignore_patterns(".git", "tmp"))
+        path = Path(copy, file)
+        source = path.read_text()
+        start, end = span_of(function, source)
+        assert source[start:end].count(old) == 1, f"{function} has changed, so reword this edit"
+        path.write_text(source[:start] + source[start:end].replace(old, new) + source[end:])
+        checked = stet(copy, "check", "--fix")
+        assert checked.returncode == 0, checked.stdout
+
+        source = path.read_text()
+        first, last = (source.count("\n", 0, at) for at in span_of(function, source))
+        report = stet(copy, "prove", function).stdout
+        failures = re.finditer(rf"^{file}:(\d+): (not proved|false).*", report, re.M | re.I)
+        return [failure[0] for failure in failures if first < int(failure[1]) <= last]
+
+
+missed = []
+for name in sys.argv[1:] or EDITS:
+    refused = refused_claims(*EDITS[name])
+    print(f"{name}:", *refused or ["no claim stops it"], sep="\n  ", flush=True)
+    if not refused:
+        missed.append(name)
+
+sys.exit(f"not stopped: {', '.join(missed)}" if missed else 0)
