@@ -5,7 +5,8 @@ import server/scenarios { kill, start }
 import server/test_db
 import ../main { with_server }
 import ./helpers {
-  add_plot, chain, clerk, deed, deed_of, enter, run_sql, today, transfer, void, whole,
+  add_plot, address_on_notice, chain, change_address, clerk, deed, deed_count, deed_of, enter,
+  expect_conflict, run_sql, search, today, transfer, void, whole,
 }
 import ./sample_plots { all_to_di, ann_to_bo, marsh_plot, plot_held_by, to_marsh_heirs }
 
@@ -26,6 +27,41 @@ test "the list of deeds shows each as it was entered" {
           + "{at + 2},{parties},"
           + `"date":"1950-01-01","price":25.00,"is_void":false}`
     }
+  })
+}
+
+fn holder_in_search(plot: Int) -> Text {
+  search([("filter", "id = {plot}")]).text_at("items.0.holder")
+}
+
+test "each kind of change is saved as it was accepted, whatever the plot's id" {
+  id = each(1, 4077, 1 << 40)
+  with_server(() => {
+    run_sql("select setval('plot_id_seq', {id}, false)")
+    plot = add_plot()
+    expect plot == id
+
+    sale = deed("Town", "Ann Lee", "1950-01-01", price: 0, address: "1 Oak St")
+    expect enter(plot, sale).status() == 201
+    expect deed_count(plot) == 1 and holder_in_search(plot) == "Ann Lee"
+    expect_conflict(transfer(plot, deed("Town", "Bo Ray", "1960-01-01", price: 0)), "not_holder")
+
+    resale = transfer(plot, deed("Ann Lee", "Bo Ray", "1960-01-01", price: 0))
+    expect resale.status() == 201 and resale.int_at("deed") == 2
+    expect resale.json_at("chain") == whole("Bo Ray", 2) and holder_in_search(plot) == "Bo Ray"
+
+    expect void(plot, 2).json_at("chain") == whole("Ann Lee", 1)
+    expect holder_in_search(plot) == "Ann Lee"
+
+    expect change_address(plot, "Ann Lee", "2 New St").status() == 200
+    expect address_on_notice(plot, "Ann Lee") == "2 New St"
+
+    deeds = clerk().get("/plots/{plot}/deeds")
+    expect deeds.int_at("items.size") == 2
+    expect deeds.json_at("items.0")
+      == `{"number":1,"grantor":"Town","grantee":"Ann Lee","date":"1950-01-01","price":0.00,"address":"1 Oak St","is_void":false}`
+    expect deeds.json_at("items.1")
+      == `{"number":2,"grantor":"Ann Lee","grantee":"Bo Ray","date":"1960-01-01","price":0.00,"is_void":true}`
   })
 }
 
