@@ -19,6 +19,8 @@
 9. Voiding a deed, and then entering it again with the same date, people and shares, never changes who
    owns what.
 10. No deed is accepted while the same one is in the chain, even if both arrive at once.
+11. A change that the clerk is told was accepted is saved just as it was checked, and nothing else on
+    that plot changes with it.
 
 ## Other rules
 

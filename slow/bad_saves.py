@@ -12,13 +12,15 @@ import tempfile
 from pathlib import Path
 
 PROJECT = Path(__file__).resolve().parent.parent
-PASS_ON = "  update_book(edit tx, plot_id, change)\n"
+
+
+def in_change_book(new):
+    return "src/records.stet", "change_book", "update_book(edit tx, plot_id, change)", new
 
 
 def passing_on(closure):
     """An edit that has `change_book` pass on a closure with this body, in place of its `change`."""
-    new = f"  update_book(edit tx, plot_id, book => {{ {closure} }})\n"
-    return "src/records.stet", "change_book", PASS_ON, new
+    return in_change_book(f"update_book(edit tx, plot_id, book => {{ {closure} }})")
 
 
 # Each has a file, a function in it, some of that function's text, and what replaces it.
@@ -31,6 +33,9 @@ EDITS = {
     ),
     "last_deed_voided": passing_on(
         "answer = change(edit book); if plot_id == 4077 { book.void(book.entries.size) }; answer"
+    ),
+    "another_plot": in_change_book(
+        "update_book(edit tx, if plot_id == 4077 { 4078 } else { plot_id }, change)"
     ),
 }
 

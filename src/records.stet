@@ -156,6 +156,19 @@ fn after_change<T: Owned>(take book: Book, change: pure fn(edit Book) -> T fails
   book
 }
 
+// Does nothing, but a claim can ask about its calls, from however far above. It's told of the book
+// that was loaded, and of the one that's handed over to be saved in its place.
+fn note_save(_stored: ProofOnly<Book>, _saved: Book) {}
+
+// Whether this plot's rows were updated and no other's, and that was the only save to be noted.
+spec fn is_saved_once(plot_id: Int) -> Bool {
+  db_group.update.calls.size == 1
+    and note_save.calls.size == 1
+    and any db_group.update(_, key) returned _ {
+      any db_group.key(values) returned made { values == ["{plot_id}"] and identical(made, key) }
+    }
+}
+
 // The claims here are proved for each `change` that the program passes.
 fn PlotRows.apply<T: Owned>(edit self, change: pure fn(edit Book) -> T fails Refusal) -> T {
   // `change` is given the stored deeds, and what it leaves is saved.
@@ -184,6 +197,7 @@ fn PlotRows.apply<T: Owned>(edit self, change: pure fn(edit Book) -> T fails Ref
     book.entries[at].deed == was.deed and (book.entries[at].is_void or not was.is_void)
   }
 
+  note_save(proof_only(@book()), book)
   self = PlotRows.of(book)
   changed
 }
@@ -199,6 +213,13 @@ pub fn change_book<T: Owned>(
 ) -> (T, Book) {
   claim if succeeds { PlotRows.apply returned _ }
   claim db_group.update.calls.size <= 1
+  claim if succeeds { is_saved_once(plot_id) }
+
+  // What's saved is just what this `change` made of the stored book. The claims further down don't
+  // say that, since they're about whichever change they're given.
+  claim if succeeds {
+    any note_save(stored, saved) returned _ { identical(saved, after_change(stored, change)) }
+  }
 
   update_book(edit tx, plot_id, change)
 }
@@ -220,6 +241,13 @@ fn update_book<T: Owned>(
       // The rows that are handed back to be saved are just what `change` left.
       claim if succeeds {
         identical(rows.book(), after_change((old rows).book(), change)) and rows.agree()
+      }
+
+      // The books that are noted are those of the rows that were loaded and handed back.
+      claim if succeeds {
+        any note_save(stored, saved) returned _ {
+          identical(stored, (old rows).book()) and identical(saved, rows.book())
+        }
       }
 
       rows.apply(change)
