@@ -34,6 +34,10 @@ EDITS = {
     "last_deed_voided": passing_on(
         "answer = change(edit book); if plot_id == 4077 { book.void(book.entries.size) }; answer"
     ),
+    "answer_from_empty_book": passing_on(
+        "answer = change(edit book); var empty = Book([]);"
+        " if plot_id == 4077 { change(edit empty) } else { answer }"
+    ),
     "another_plot": in_change_book(
         "update_book(edit tx, if plot_id == 4077 { 4078 } else { plot_id }, change)"
     ),

@@ -151,9 +151,12 @@ fn PlotRows.agree(self) -> Bool {
 }
 
 // Only claims use this, since they can't make a call that edits its argument.
-fn after_change<T: Owned>(take book: Book, change: pure fn(edit Book) -> T fails Refusal) -> Book {
-  _ = change(edit book)
-  book
+fn after_change<T: Owned>(
+  take book: Book,
+  change: pure fn(edit Book) -> T fails Refusal,
+) -> (T, Book) {
+  answer = change(edit book)
+  (answer, book)
 }
 
 // Does nothing, but a claim can ask about its calls, from however far above. It's told of the book
@@ -169,10 +172,13 @@ spec fn is_saved_once(plot_id: Int) -> Bool {
     }
 }
 
-// The claims here are proved for each `change` that the program passes.
-fn PlotRows.apply<T: Owned>(edit self, change: pure fn(edit Book) -> T fails Refusal) -> T {
+// Returns what `change` returns, and the book that it left. The claims here are proved for each
+// `change` that the program passes.
+fn PlotRows.apply<T: Owned>(edit self, change: pure fn(edit Book) -> T fails Refusal) -> (T, Book) {
   // `change` is given the stored deeds, and what it leaves is saved.
-  claim if succeeds { identical(@book(), after_change((old self).book(), change)) }
+  claim if succeeds {
+    identical(result, after_change((old self).book(), change)) and identical(@book(), result.1)
+  }
 
   // The holder and the owners that are saved are the ones that the saved deeds give.
   claim if succeeds { @match_book(@book()) }
@@ -191,7 +197,7 @@ fn PlotRows.apply<T: Owned>(edit self, change: pure fn(edit Book) -> T fails Ref
   }
 
   var book = @book()
-  changed = change(edit book)
+  answer = change(edit book)
   spec stored = (old self).book().entries
   prove book.entries.size >= stored.size and every at, was in stored {
     book.entries[at].deed == was.deed and (book.entries[at].is_void or not was.is_void)
@@ -199,11 +205,19 @@ fn PlotRows.apply<T: Owned>(edit self, change: pure fn(edit Book) -> T fails Ref
 
   note_save(proof_only(@book()), book)
   self = PlotRows.of(book)
-  changed
+  proof new_rows_agree(self, book)
+  (answer, book)
+}
+
+// This is proved once, where `apply` would have to search for it with each change.
+proof fn new_rows_agree(rows: PlotRows, book: Book) {
+  require PlotRows.of(book) returns _ and identical(rows, PlotRows.of(book))
+
+  claim rows.agree()
 }
 
 // Locks the plot until the transaction ends, and saves what `change` does to its book. Returns
-// what `change` returns, and the book as it's now stored. Fails with 404 if there's no such plot,
+// what `change` returns, and the book that it left. Fails with 404 if there's no such plot,
 // and with the client's error for a refusal.
 pub fn change_book<T: Owned>(
   _: Clerk,
@@ -215,10 +229,12 @@ pub fn change_book<T: Owned>(
   claim db_group.update.calls.size <= 1
   claim if succeeds { is_saved_once(plot_id) }
 
-  // What's saved is just what this `change` made of the stored book. The claims further down don't
-  // say that, since they're about whichever change they're given.
+  // What's saved and what's returned are just what this `change` made of the stored book. The
+  // claims in `update_book` and `apply` don't say that, as they're about any change they're given.
   claim if succeeds {
-    any note_save(stored, saved) returned _ { identical(saved, after_change(stored, change)) }
+    any note_save(stored, saved) returned _ {
+      identical(result, after_change(stored, change)) and identical(saved, result.1)
+    }
   }
 
   update_book(edit tx, plot_id, change)
@@ -231,7 +247,7 @@ fn update_book<T: Owned>(
   change: pure fn(edit Book) -> T fails Refusal,
 ) -> (T, Book) {
   key = db_group.key(["{plot_id}"])
-  (answer, saved) = db_group.update(
+  (changed, _) = db_group.update(
     edit tx,
     key,
     PlotRows.of(Book([])),
@@ -240,7 +256,7 @@ fn update_book<T: Owned>(
     rows => {
       // The rows that are handed back to be saved are just what `change` left.
       claim if succeeds {
-        identical(rows.book(), after_change((old rows).book(), change)) and rows.agree()
+        identical(rows.book(), after_change((old rows).book(), change).1) and rows.agree()
       }
 
       // The books that are noted are those of the rows that were loaded and handed back.
@@ -256,7 +272,7 @@ fn update_book<T: Owned>(
     fail refusal.to_error()
   }
 
-  (answer, saved.book())
+  changed
 }
 
 // Reads just the deeds, since a change of address has no bearing on them or on their chain. Fails
