@@ -23,6 +23,12 @@ def passing_on(closure):
     return in_change_book(f"update_book(edit tx, plot_id, book => {{ {closure} }})")
 
 
+def on_a_copy(route, call):
+    """An edit that has a route make this call on a copy of the book, and throw the copy away."""
+    new = f"if id.value == 4077 {{ var spare = copy book; spare.{call} }} else {{ book.{call} }}"
+    return "src/deed_routes.stet", route, f"book.{call}", new
+
+
 # Each has a file, a function in it, some of that function's text, and what replaces it.
 EDITS = {
     "empty_book": passing_on(
@@ -40,6 +46,16 @@ EDITS = {
     ),
     "another_plot": in_change_book(
         "update_book(edit tx, if plot_id == 4077 { 4078 } else { plot_id }, change)"
+    ),
+    "deed_on_a_copy": on_a_copy("enter_deed", "enter(deed, today)"),
+    "transfer_on_a_copy": on_a_copy("transfer", "transfer(deed, today)"),
+    "void_on_a_copy": on_a_copy("void_deed", "void(number)"),
+    "address_on_a_copy": on_a_copy("change_address", "change_address(sent.name, sent.address, ended_day)"),
+    "verdict_on_empty_book": (
+        "src/deed_routes.stet",
+        "void_deed",
+        "Receipt(id, number, saved)",
+        "Receipt(id, number, if id.value == 4077 { Book([]) } else { saved })",
     ),
 }
 

@@ -7,7 +7,7 @@ import server/http { Created }
 import server/row_ids { Id }
 import server/verbs { Verbs }
 import ./access { Clerk, Plots }
-import ./books { Book, Entry }
+import ./books { Book }
 import ./chains { Verdict }
 import ./deeds { DeedFields, NewAddress }
 import ./names { Name }
@@ -39,6 +39,20 @@ fn Receipt.new(plot_id: Id<Plots>, deed: Int, saved: Book) -> Receipt {
   Receipt { plot_id, deed, chain: saved.verify() }
 }
 
+// Whether this is the receipt for that deed of that plot, with the verdict on the saved book.
+spec fn Receipt.is_for(self, plot_id: Id<Plots>, deed: Int, saved: Book) -> Bool {
+  @plot_id.value == plot_id.value and @deed == deed and @chain == chains.verify(saved.chain())
+}
+
+// Whether `saved` is `stored` with this deed at its end, and nothing else.
+spec fn adds_only(stored: Book, saved: Book, sent: DeedFields) -> Bool {
+  saved.entries.last() is some(added)
+    and added.deed == sent
+    and not added.is_void
+    and saved.entries == stored.entries + [added]
+    and identical(saved.address_changes, stored.address_changes)
+}
+
 fn enter_deed(clerk: Clerk, edit tx: Tx, id: Id<Plots>, sent: DeedFields) -> Created<Receipt> {
   claim before records.change_book(_, _, plot_id, _) { plot_id == id.value }
   claim records.change_book.calls.size <= 1
@@ -46,15 +60,17 @@ fn enter_deed(clerk: Clerk, edit tx: Tx, id: Id<Plots>, sent: DeedFields) -> Cre
     any Book.enter(_, entered, _) returned _ { entered == sent }
   }
 
+  // Each route says what's saved up here, since a claim on its closure wouldn't say where that ran.
+  claim before records.note_save(stored, saved) { adds_only(stored, saved, sent) }
+  claim if succeeds {
+    any records.note_save(_, saved) returned _ {
+      result.value.is_for(id, saved.entries.size, saved)
+    }
+  }
+
   deed = deeds.check_old_deed(sent)
   today = latest_date_on_earth()
-  (number, saved) = records.change_book(clerk, edit tx, id.value, book => {
-    claim if succeeds { book.entries == (old book).entries + [Entry { deed }] }
-    claim identical(book.address_changes, (old book).address_changes)
-
-    book.enter(deed, today)
-  })
-
+  (number, saved) = records.change_book(clerk, edit tx, id.value, book => book.enter(deed, today))
   Created(Receipt(id, number, saved))
 }
 
@@ -67,21 +83,34 @@ fn transfer(clerk: Clerk, edit tx: Tx, id: Id<Plots>, sent: DeedFields) -> Creat
     any Book.transfer(_, sale, _) returned number { sale == sent and number == result.value.deed }
   }
 
+  // It's from owners of what it conveys, and adds this deed and nothing else.
+  claim before records.note_save(stored, saved) {
+    adds_only(stored, saved, sent)
+      and books.is_from_owners(stored.chain(), saved.entries[stored.entries.size].deed)
+  }
+
+  claim if succeeds {
+    any records.note_save(_, saved) returned _ {
+      result.value.is_for(id, saved.entries.size, saved)
+    }
+  }
+
   deed = deeds.check_transfer(sent)
   today = latest_date_on_earth()
-  (number, saved) = records.change_book(clerk, edit tx, id.value, book => {
-    // It's from owners of what it conveys, and adds this deed and nothing else.
-    claim if succeeds {
-      books.is_from_owners((old book).chain(), deed)
-        and book.entries == (old book).entries + [Entry { deed }]
-    }
-
-    claim identical(book.address_changes, (old book).address_changes)
-
-    book.transfer(deed, today)
-  })
-
+  (number, saved) =
+    records.change_book(clerk, edit tx, id.value, book => book.transfer(deed, today))
   Created(Receipt(id, number, saved))
+}
+
+// Whether `saved` is `stored` with the deed of this number void, and nothing else.
+spec fn voids_only(stored: Book, saved: Book, number: Int) -> Bool {
+  1 <= number <= stored.entries.size
+    and saved.entries.size == stored.entries.size
+    and every at, entry in stored.entries {
+      saved.entries[at].deed == entry.deed
+        and saved.entries[at].is_void == (entry.is_void or at + 1 == number)
+    }
+    and identical(saved.address_changes, stored.address_changes)
 }
 
 fn void_deed(clerk: Clerk, edit tx: Tx, id: Id<Plots>, number: Int) -> Receipt {
@@ -89,17 +118,12 @@ fn void_deed(clerk: Clerk, edit tx: Tx, id: Id<Plots>, number: Int) -> Receipt {
   claim records.change_book.calls.size <= 1
   claim if succeeds { Book.void(_, number) returned _ }
 
-  (_, saved) = records.change_book(clerk, edit tx, id.value, book => {
-    claim book.entries.size == (old book).entries.size
-    claim every at, entry in (old book).entries {
-      book.entries[at].is_void == (entry.is_void or (succeeds and at + 1 == number))
-    }
+  claim before records.note_save(stored, saved) { voids_only(stored, saved, number) }
+  claim if succeeds {
+    any records.note_save(_, saved) returned _ { result.is_for(id, number, saved) }
+  }
 
-    claim identical(book.address_changes, (old book).address_changes)
-
-    book.void(number)
-  })
-
+  (_, saved) = records.change_book(clerk, edit tx, id.value, book => book.void(number))
   Receipt(id, number, saved)
 }
 
@@ -117,14 +141,23 @@ fn change_address(clerk: Clerk, edit tx: Tx, id: Id<Plots>, sent: SentAddress) -
     }
   }
 
+  // It's for a current owner, and changes their address and nothing else.
+  claim before records.note_save(stored, saved) {
+    books.is_owner(stored.chain(), sent.name) and any latest_date_ended_on_earth returned day {
+      saved.is_after_address_change(stored, names.key(sent.name), sent.address, day)
+    }
+  }
+
+  claim if succeeds {
+    any records.note_save(_, saved) returned _ {
+      result.plot_id.value == id.value
+        and chains.is_spelled(saved.chain(), names.key(sent.name), result.name)
+        and result.address == sent.address
+    }
+  }
+
   ended_day = latest_date_ended_on_earth()
   (name, _) = records.change_book(clerk, edit tx, id.value, book => {
-    // It's for a current owner, and changes their address and nothing else.
-    claim if succeeds {
-      books.is_owner((old book).chain(), sent.name)
-        and book.is_after_address_change(old book, names.key(sent.name), sent.address, ended_day)
-    }
-
     book.change_address(sent.name, sent.address, ended_day)
   })
 
