@@ -57,6 +57,12 @@ EDITS = {
         "Receipt(id, number, saved)",
         "Receipt(id, number, if id.value == 4077 { Book([]) } else { saved })",
     ),
+    "upgrade_voids_a_deed": (
+        "src/records/upgrade.stet",
+        "refresh_stale",
+        "refresh(edit tx, id)",
+        "{ refresh(edit tx, id); if id == 4077 { _ = update_book(edit tx, id, book => book.void(1)) } }",
+    ),
 }
 
 

@@ -10,13 +10,11 @@ data StaleMark is Row {}
 // runs before the service starts, or else the first change to such a plot would alter notices that
 // it has nothing to do with.
 pub fn refresh_stale() {
+  claim before note_save(stored, saved) { identical(saved, stored) }
+
   for id in db.all<Int>("select plot_id from {access.stale_plots()}") {
     db.transaction(tx => refresh(edit tx, id))
   }
 }
 
-fn refresh(edit tx: Tx, plot_id: Int) {
-  _ = update_book(edit tx, plot_id, book => {
-    claim identical(book, old book)
-  })
-}
+fn refresh(edit tx: Tx, plot_id: Int) { _ = update_book(edit tx, plot_id, _ => ()) }
