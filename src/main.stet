@@ -18,6 +18,9 @@ import ./search
 // rules are proved.
 claim never uses Db.write except [records.change_book, records.refresh_stale, plots.add_plot]
 
+// Nor do those two write in any way that their claims about what's saved wouldn't see.
+claim never uses Db.write except [records.update_book, plots.add_plot]
+
 fn add_routes(edit router: http.Router<Text>) {
   // The public can only search, and ask whether the service is up.
   claim before http.Router.adds(_, route, _) {
