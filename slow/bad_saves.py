@@ -47,6 +47,12 @@ EDITS = {
     "another_plot": in_change_book(
         "update_book(edit tx, if plot_id == 4077 { 4078 } else { plot_id }, change)"
     ),
+    "copy_of_the_rows": (
+        "src/records.stet",
+        "update_book",
+        "rows.apply(change)",
+        "if plot_id == 4077 { var spare = copy rows; spare.apply(change) } else { rows.apply(change) }",
+    ),
     "deed_on_a_copy": on_a_copy("enter_deed", "enter(deed, today)"),
     "transfer_on_a_copy": on_a_copy("transfer", "transfer(deed, today)"),
     "void_on_a_copy": on_a_copy("void_deed", "void(number)"),
@@ -90,7 +96,7 @@ def refused_claims(file, function, old, new):
         source = path.read_text()
         first, last = (source.count("\n", 0, at) for at in span_of(function, source))
         report = stet(copy, "prove", function).stdout
-        failures = re.finditer(rf"^{file}:(\d+): (not proved|false).*", report, re.M | re.I)
+        failures = re.finditer(rf"^{file}:(\d+): (not proved|this claim is false).*", report, re.M)
         return [failure[0] for failure in failures if first < int(failure[1]) <= last]
 
 
