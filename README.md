@@ -134,7 +134,7 @@ The numbers are those of the rules in NOTES.md.
 |-|-|-|
 | 1. Transfers | A valid one is accepted exactly when the chain is whole, its grantors own what it conveys, it's dated from the last deed to today, it isn't a duplicate, and the plot has room. It adds that deed alone, and takes from nobody but its grantors. | Today's date is worked out correctly. |
 | 2. Shares | A whole chain's shares add up to one plot, none is negative, and grantees get theirs in proportion to their parts. | A share is shown in lowest terms, and owners' names are joined as the holder. |
-| 3. Broken links | A chain has every deed that isn't void, in order. It's whole exactly when every link holds, and otherwise the first that doesn't is reported. | The reply to a deed or a void has that verdict. |
+| 3. Broken links | A chain has every deed that isn't void, in order. It's whole exactly when every link holds, and otherwise the first that doesn't is reported. The reply to a deed, a transfer or a void has that verdict on the deeds that are saved. | How the verdict is written as JSON. |
 | 4. Secrets | Nothing that's saved for the search depends on a price or an address. The compiler keeps the search to the public columns. | The public gets the same bytes whatever the secrets are. How long a reply takes isn't tested. |
 | 5. Deeds on record | No write loses, alters or renumbers a deed, or undoes a void. Every route but the search and the health check needs the clerk's role. | Only the clerk's token gives that role. The database also refuses to delete or alter a deed. |
 | 6. The notice | Each write saves the owners that the chain leaves, or none if it's broken. Each has the latest address that a deed, or a change that covers it, gave them since they last became an owner. | The export lists them. A change covers no more deeds than it should. The town owns a new plot, and an upgrade finds the plots with blanked lines. |
@@ -142,12 +142,15 @@ The numbers are those of the rules in NOTES.md.
 | 8. Keeping a change | Until their next change, that owner has the address whenever they have a share, so long as each deed entered since is void or of a day that had ended. This leaves out changes that an older build stored. | Those days are worked out correctly. |
 | 9. Corrections | A deed can be voided unless a later one of its day is in the chain. Entering it again as it was typed, with any price and addresses, leaves everyone's share as it was. | That holds for another spelling or order of its names too. |
 | 10. Duplicates | No deed is added while the same one is in the chain. | The right deeds count as the same. |
+| 11. Saving a change | An accepted deed, transfer, void or change of address is made to that plot's stored deeds and changes of address. They're handed over to be saved once, with that change and no other, and the reply comes from that same change. | The database loads and keeps those rows. A repeat with an `Idempotency-Key` gets the first reply. |
 
-It's also proved that a refusal leaves a plot's deeds and changes as they were. Each write to a plot's
-deeds or addresses is checked as it runs, to see that the saved owners are the ones that those give.
+It's also proved that a refusal leaves a plot's deeds and changes as they were, and so does an upgrade's
+filling in of blank lines. Each write to a plot's deeds or addresses is checked as it runs, to see that
+the saved owners are the ones that those give.
 
 `stet prove` runs the proofs, and `stet test --scripts` the tests, which need `python3` and `psql`. They
 include random changes that are compared with a plain model, and races between two copies of the service.
+`slow/bad_saves.py` takes about ten minutes, and checks that the proofs refuse code that saves the wrong thing.
 
 ## Upgrading
 Stop every copy of the old build first. One from before the latest tables could change deeds without
