@@ -60,14 +60,14 @@ EDITS = {
     "verdict_on_empty_book": (
         "src/deed_routes.stet",
         "void_deed",
-        "Receipt(id, number, saved)",
-        "Receipt(id, number, if id.value == 4077 { Book([]) } else { saved })",
+        "Receipt(id, number, book)",
+        "Receipt(id, number, if id.value == 4077 { Book([]) } else { book })",
     ),
     "upgrade_voids_a_deed": (
         "src/records/upgrade.stet",
         "refresh_stale",
         "refresh(edit tx, id)",
-        "{ refresh(edit tx, id); if id == 4077 { _ = update_book(edit tx, id, book => book.void(1)) } }",
+        "{ refresh(edit tx, id); if id == 4077 { update_book(edit tx, id, book => book.void(1)) } }",
     ),
 }
 

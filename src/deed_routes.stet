@@ -35,8 +35,8 @@ data Receipt is Json { plot_id: Id<Plots>, deed: Int, chain: Verdict }
 // The verdict's names are from deeds, which are never deleted, so a repeat may always show them.
 Receipt is row_ids.Searchable { skip chain }
 
-fn Receipt.new(plot_id: Id<Plots>, deed: Int, saved: Book) -> Receipt {
-  Receipt { plot_id, deed, chain: saved.verify() }
+fn Receipt.new(plot_id: Id<Plots>, deed: Int, changed: Book) -> Receipt {
+  Receipt { plot_id, deed, chain: changed.verify() }
 }
 
 // Whether this is the receipt for that deed of that plot, with the verdict on the saved book.
@@ -70,8 +70,12 @@ fn enter_deed(clerk: Clerk, edit tx: Tx, id: Id<Plots>, sent: DeedFields) -> Cre
 
   deed = deeds.check_old_deed(sent)
   today = latest_date_on_earth()
-  (number, saved) = records.change_book(clerk, edit tx, id.value, book => book.enter(deed, today))
-  Created(Receipt(id, number, saved))
+  receipt = records.change_book(clerk, edit tx, id.value, book => {
+    number = book.enter(deed, today)
+    Receipt(id, number, book)
+  })
+
+  Created(receipt)
 }
 
 fn transfer(clerk: Clerk, edit tx: Tx, id: Id<Plots>, sent: DeedFields) -> Created<Receipt> {
@@ -97,9 +101,12 @@ fn transfer(clerk: Clerk, edit tx: Tx, id: Id<Plots>, sent: DeedFields) -> Creat
 
   deed = deeds.check_transfer(sent)
   today = latest_date_on_earth()
-  (number, saved) =
-    records.change_book(clerk, edit tx, id.value, book => book.transfer(deed, today))
-  Created(Receipt(id, number, saved))
+  receipt = records.change_book(clerk, edit tx, id.value, book => {
+    number = book.transfer(deed, today)
+    Receipt(id, number, book)
+  })
+
+  Created(receipt)
 }
 
 // Whether `saved` is `stored` with the deed of this number void, and nothing else.
@@ -123,8 +130,10 @@ fn void_deed(clerk: Clerk, edit tx: Tx, id: Id<Plots>, number: Int) -> Receipt {
     any records.note_save(_, saved) returned _ { result.is_for(id, number, saved) }
   }
 
-  (_, saved) = records.change_book(clerk, edit tx, id.value, book => book.void(number))
-  Receipt(id, number, saved)
+  records.change_book(clerk, edit tx, id.value, book => {
+    book.void(number)
+    Receipt(id, number, book)
+  })
 }
 
 type NotTown = Name where not names.are_same(it, titles.town), "is the town, which gets no notice"
@@ -157,7 +166,7 @@ fn change_address(clerk: Clerk, edit tx: Tx, id: Id<Plots>, sent: SentAddress) -
   }
 
   ended_day = latest_date_ended_on_earth()
-  (name, _) = records.change_book(clerk, edit tx, id.value, book => {
+  name = records.change_book(clerk, edit tx, id.value, book => {
     book.change_address(sent.name, sent.address, ended_day)
   })
 

@@ -172,12 +172,11 @@ spec fn is_saved_once(plot_id: Int) -> Bool {
     }
 }
 
-// Returns what `change` returns, and the book that it left. The claims here are proved for each
-// `change` that the program passes.
-fn PlotRows.apply<T: Owned>(edit self, change: pure fn(edit Book) -> T fails Refusal) -> (T, Book) {
+// The claims here are proved for each `change` that the program passes.
+fn PlotRows.apply<T: Owned>(edit self, change: pure fn(edit Book) -> T fails Refusal) -> T {
   // `change` is given the stored deeds, and what it leaves is saved.
   claim if succeeds {
-    identical(result, after_change((old self).book(), change)) and identical(@book(), result.1)
+    identical((result, @book()), after_change((old self).book(), change))
   }
 
   // The holder and the owners that are saved are the ones that the saved deeds give.
@@ -206,7 +205,7 @@ fn PlotRows.apply<T: Owned>(edit self, change: pure fn(edit Book) -> T fails Ref
   note_save(proof_only(@book()), book)
   self = PlotRows.of(book)
   proof new_rows_agree(self, book)
-  (answer, book)
+  answer
 }
 
 // This is proved once, where `apply` would have to search for it with each change.
@@ -217,14 +216,14 @@ proof fn new_rows_agree(rows: PlotRows, book: Book) {
 }
 
 // Locks the plot until the transaction ends, and saves what `change` does to its book. Returns
-// what `change` returns, and the book that it left. Fails with 404 if there's no such plot,
-// and with the client's error for a refusal.
+// what `change` returns. Fails with 404 if there's no such plot, and with the client's error for a
+// refusal.
 pub fn change_book<T: Owned>(
   _: Clerk,
   edit tx: Tx,
   plot_id: Int,
   change: pure fn(edit Book) -> T fails Refusal,
-) -> (T, Book) {
+) -> T {
   claim if succeeds { PlotRows.apply returned _ }
   claim db_group.update.calls.size <= 1
   claim if succeeds { is_saved_once(plot_id) }
@@ -233,7 +232,7 @@ pub fn change_book<T: Owned>(
   // claims in `update_book` and `apply` don't say that, as they're about any change they're given.
   claim if succeeds {
     any note_save(stored, saved) returned _ {
-      identical(result, after_change(stored, change)) and identical(saved, result.1)
+      identical((result, saved), after_change(stored, change))
     }
   }
 
@@ -245,9 +244,9 @@ fn update_book<T: Owned>(
   edit tx: Tx,
   plot_id: Int,
   change: pure fn(edit Book) -> T fails Refusal,
-) -> (T, Book) {
+) -> T {
   key = db_group.key(["{plot_id}"])
-  (changed, _) = db_group.update(
+  (answer, _) = db_group.update(
     edit tx,
     key,
     PlotRows.of(Book([])),
@@ -272,7 +271,7 @@ fn update_book<T: Owned>(
     fail refusal.to_error()
   }
 
-  changed
+  answer
 }
 
 // Reads just the deeds, since a change of address has no bearing on them or on their chain. Fails

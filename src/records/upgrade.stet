@@ -17,4 +17,4 @@ pub fn refresh_stale() {
   }
 }
 
-fn refresh(edit tx: Tx, plot_id: Int) { _ = update_book(edit tx, plot_id, _ => ()) }
+fn refresh(edit tx: Tx, plot_id: Int) { update_book(edit tx, plot_id, _ => ()) }
