@@ -71,6 +71,9 @@ EDITS = {
     ),
 }
 
+# This has the same shape and does no harm, so it has to pass, or else a refusal would show nothing.
+HARMLESS = passing_on("if plot_id == 4077 { return change(edit book) }; change(edit book)")
+
 
 def span_of(function, source):
     return re.search(rf"^(pub )?fn {function}\b.*?^}}\n", source, re.M | re.S).span()
@@ -99,6 +102,9 @@ def refused_claims(file, function, old, new):
         failures = re.finditer(rf"^{file}:(\d+): (not proved|this claim is false).*", report, re.M)
         return [failure[0] for failure in failures if first < int(failure[1]) <= last]
 
+
+refused = refused_claims(*HARMLESS)
+assert not refused, f"a harmless edit is refused too: {refused}"
 
 missed = []
 for name in sys.argv[1:] or EDITS:

@@ -197,22 +197,33 @@ fn PlotRows.apply<T: Owned>(edit self, change: pure fn(edit Book) -> T fails Ref
 
   var book = @book()
   answer = change(edit book)
-  spec stored = (old self).book().entries
-  prove book.entries.size >= stored.size and every at, was in stored {
-    book.entries[at].deed == was.deed and (book.entries[at].is_void or not was.is_void)
-  }
-
   note_save(proof_only(@book()), book)
   self = PlotRows.of(book)
   proof new_rows_agree(self, book)
+  proof new_rows_keep_deeds(old self, self, (old self).book(), book)
   answer
 }
 
-// This is proved once, where `apply` would have to search for it with each change.
+// These two are proved once, where `apply` would have to search for them with each change.
 proof fn new_rows_agree(rows: PlotRows, book: Book) {
   require PlotRows.of(book) returns _ and identical(rows, PlotRows.of(book))
 
   claim rows.agree()
+}
+
+proof fn new_rows_keep_deeds(before: PlotRows, after: PlotRows, stored: Book, saved: Book) {
+  require after.match_book(saved) and saved.entries.size >= stored.entries.size
+  require every at, was in stored.entries {
+    saved.entries[at].deed == was.deed and (saved.entries[at].is_void or not was.is_void)
+  }
+
+  claim if before.match_book(stored) {
+    every number, was in before.deeds {
+      after.deeds.get(number) is some(now)
+        and now.deed == was.deed
+        and (now.is_void or not was.is_void)
+    }
+  }
 }
 
 // Locks the plot until the transaction ends, and saves what `change` does to its book. Returns
@@ -230,10 +241,9 @@ pub fn change_book<T: Owned>(
 
   // What's saved and what's returned are just what this `change` made of the stored book. The
   // claims in `update_book` and `apply` don't say that, as they're about any change they're given.
+  claim before note_save(stored, saved) { identical(saved, after_change(stored, change).1) }
   claim if succeeds {
-    any note_save(stored, saved) returned _ {
-      identical((result, saved), after_change(stored, change))
-    }
+    any note_save(stored, _) returned _ { identical(result, after_change(stored, change).0) }
   }
 
   update_book(edit tx, plot_id, change)
